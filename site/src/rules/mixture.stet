@@ -1,0 +1,152 @@
+// What's in one patch of sauce, and what whisking, heat and neglect do to it.
+import ./droplets { Droplets, Grade }
+import ./portion { Count, Portion }
+
+// Yolk scrambles at this temperature, in degrees Celsius.
+pub const scrambling_point = 72.0
+
+// One unit of yolk coats this much surface, and one unit of water meets this much thirst.
+const yolk_reach = 5
+const water_reach = 16
+
+// Everything but the warmth is counted in whole units. Only `yolk` can coat droplets. Spent yolk
+// has been swallowed by grease, and curds have been cooked.
+pub data Mixture {
+  droplets: Droplets = Droplets {},
+  pool: Count = 0,
+  yolk: Count = 0,
+  spent_yolk: Count = 0,
+  curds: Count = 0,
+  water: Count = 0,
+  warmth: F64 = 50.0,
+}
+
+pub type Trouble = too_hot | too_little_yolk | too_little_water
+
+pub fn Mixture.butter(self) -> Size { @droplets.butter() + @pool }
+pub fn Mixture.volume(self) -> Size { @butter() + @yolk + @spent_yolk + @curds + @water }
+
+pub fn Mixture.yolk_needed(self) -> Size { @droplets.surface().ceil_div(yolk_reach) }
+pub fn Mixture.water_needed(self) -> Size { @droplets.thirst().ceil_div(water_reach) }
+
+// Why this mixture can't hold together, if it can't.
+pub fn Mixture.trouble(self) -> Trouble? {
+  claim (result is none) == every trouble: Trouble { not suffers_from(self, trouble) }
+  claim if result is some(trouble) { suffers_from(self, trouble) }
+
+  if @warmth >= scrambling_point { return :too_hot }
+  if @yolk < @yolk_needed() { return :too_little_yolk }
+  if @water < @water_needed() { return :too_little_water }
+  none
+}
+
+// The brief's three reasons to split, stated apart from the code that looks for them.
+pub spec fn suffers_from(mixture: Mixture, trouble: Trouble) -> Bool {
+  match trouble {
+    :too_hot => mixture.warmth >= 72.0
+    :too_little_yolk => 5 * mixture.yolk < mixture.droplets.surface()
+    :too_little_water => 16 * mixture.water < mixture.droplets.thirst()
+  }
+}
+
+// What a split mixture needs before it can take its pool back: yolk to coat that as fine droplets,
+// and water to keep it apart on the way there.
+pub fn Mixture.yolk_to_mend(self) -> Size { (@droplets.surface() + @pool).ceil_div(yolk_reach) }
+
+pub fn Mixture.water_to_mend(self) -> Size {
+  (@droplets.thirst() + 3 * @pool).ceil_div(water_reach)
+}
+
+// Breaks droplets up, and tears new ones from the pool.
+pub fn Mixture.whisk(edit self, portion: Portion) {
+  claim @butter() == old @butter()
+  claim @pool <= old @pool and @droplets.surface() >= old @droplets.surface()
+  claim identical(self, Mixture { ..old self, droplets: @droplets, pool: @pool })
+
+  // Pieces that find no yolk would join again at once, so breaking stops while a tenth is still
+  // free. The pool is torn whether or not the sauce can take it, which is how haste splits it.
+  @droplets.break_up(portion, @yolk * yolk_reach * 9 / 10)
+  @tear_pool(portion.times(2.0))
+}
+
+fn Mixture.tear_pool(edit self, portion: Portion) {
+  if @pool >= Grade.large.butter {
+    torn = portion.of(@pool / Grade.large.butter)
+    @pool -= torn * Grade.large.butter
+    @droplets.large += torn
+  } else if @pool >= Grade.medium.butter {
+    torn = portion.of(@pool / Grade.medium.butter)
+    @pool -= torn * Grade.medium.butter
+    @droplets.medium += torn
+  } else {
+    torn = portion.times(0.5).of(@pool)
+    @pool -= torn
+    @droplets.fine += torn
+  }
+}
+
+// Lets droplets rejoin. Those that run into the pool drag some yolk down with them.
+pub fn Mixture.weep(edit self, portion: Portion) {
+  claim @butter() == old @butter()
+  claim @pool >= old @pool
+
+  grease = @droplets.rejoin(portion)
+  @pool += grease
+  swallowed = min(grease / 13, @yolk)
+  @yolk -= swallowed
+  @spent_yolk += swallowed
+}
+
+// Cooks a portion of the yolk into curds, if it's hot enough.
+pub fn Mixture.scramble(edit self, portion: Portion) {
+  if @warmth < scrambling_point { return }
+  cooked = portion.of(@yolk)
+  @yolk -= cooked
+  @curds += cooked
+}
+
+pub type Ingredient = butter | yolk | water
+
+pub fn Mixture.add(edit self, ingredient: Ingredient, units: Count, warmth: F64) {
+  claim @butter() == old @butter() + (if ingredient == :butter { units } else { 0 })
+
+  if units == 0 { return }
+  match ingredient {
+    :butter => @pool += units
+    :yolk => @yolk += units
+    :water => @water += units
+  }
+
+  @warmth += (warmth - @warmth) * F64(units) / F64(@volume())
+}
+
+// Makes two mixtures more alike. A share of a half makes them the same.
+pub fn blend(edit a: Mixture, edit b: Mixture, portion: Portion) {
+  claim a.butter() + b.butter() == old a.butter() + old b.butter()
+
+  even_out(edit a.droplets.large, edit b.droplets.large, portion)
+  even_out(edit a.droplets.medium, edit b.droplets.medium, portion)
+  even_out(edit a.droplets.small, edit b.droplets.small, portion)
+  even_out(edit a.droplets.fine, edit b.droplets.fine, portion)
+  even_out(edit a.yolk, edit b.yolk, portion)
+  even_out(edit a.spent_yolk, edit b.spent_yolk, portion)
+  even_out(edit a.curds, edit b.curds, portion)
+  even_out(edit a.water, edit b.water, portion)
+  seep(edit a, edit b, portion)
+}
+
+// Shares only what spreads without being stirred, which is pooled butter and warmth.
+pub fn seep(edit a: Mixture, edit b: Mixture, portion: Portion) {
+  claim a.butter() + b.butter() == old a.butter() + old b.butter()
+
+  even_out(edit a.pool, edit b.pool, portion)
+  passed = (a.warmth - b.warmth) * portion.share
+  a.warmth -= passed
+  b.warmth += passed
+}
+
+fn even_out(edit a: Count, edit b: Count, portion: Portion) {
+  moved: Int = if a >= b { portion.of(a - b) } else { -portion.of(b - a) }
+  a -= moved
+  b += moved
+}
