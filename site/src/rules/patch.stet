@@ -1,0 +1,49 @@
+// One patch of sauce, which either holds or has split.
+import ./mixture { Mixture, Trouble, suffers_from }
+import ./portion { Portion }
+
+// `split` is what made it split. That stays until it's mended, even once the trouble has passed.
+pub data Patch { mixture: Mixture = Mixture {}, split: Trouble? = none }
+
+pub fn Patch.is_split(self) -> Bool { @split is not none }
+
+// While a patch holds, it only has its droplets to provide for. To mend, it has its pool too.
+pub fn Patch.yolk_needed(self) -> Size {
+  if @is_split() { @mixture.yolk_to_mend() } else { @mixture.yolk_needed() }
+}
+
+pub fn Patch.water_needed(self) -> Size {
+  if @is_split() { @mixture.water_to_mend() } else { @mixture.water_needed() }
+}
+
+pub fn Patch.can_hold(self) -> Bool {
+  @mixture.trouble() is none
+    and @mixture.yolk >= @yolk_needed()
+    and @mixture.water >= @water_needed()
+}
+
+// Moves the patch on by a moment. Its droplets break up if it holds, and rejoin if it has split.
+// Then it's judged, and this is the only place where a patch splits or mends.
+pub fn Patch.advance(edit self, breaking: Portion, rejoining: Portion) {
+  claim @mixture.butter() == old @mixture.butter()
+  claim is_fairly_judged(old self, self)
+
+  // A sauce that's holding never turns greasy.
+  claim if old @split is none { @mixture.pool <= old @mixture.pool }
+
+  if @is_split() { @mixture.weep(rejoining) } else { @mixture.whisk(breaking) }
+
+  if not @is_split() {
+    @split = @mixture.trouble()
+  } else if breaking.share > 0.0 and @can_hold() {
+    @split = none
+  }
+}
+
+// A patch that has just split really has the trouble that it names, and one that holds has none.
+pub spec fn is_fairly_judged(before: Patch, after: Patch) -> Bool {
+  match after.split {
+    some(trouble) => before.split == trouble or suffers_from(after.mixture, trouble)
+    none => every trouble: Trouble { not suffers_from(after.mixture, trouble) }
+  }
+}
