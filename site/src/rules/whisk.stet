@@ -30,8 +30,8 @@ pub fn Whisk.follow(edit self, hand: Vector?, seconds: F64) {
   @swirl += (@position.cross(@velocity) * 0.6 - @swirl) * min(seconds * 1.5, 1.0)
 }
 
-// How hard the cook is working, where 1 is brisk.
-pub fn Whisk.effort(self) -> F64 { @velocity.length() / brisk_speed }
+// How hard the cook is working, where 1 is brisk. Even slow whisking does a fair amount.
+pub fn Whisk.effort(self) -> F64 { (@velocity.length() / brisk_speed).sqrt() }
 
 // How hard the sauce is being beaten at a point.
 pub fn Whisk.agitation(self, point: Vector) -> F64 {

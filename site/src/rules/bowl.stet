@@ -1,0 +1,152 @@
+// The bowl of sauce, and the jug that its butter comes from.
+import random { Rng }
+import ./grid { Place, patch_count }
+import ./mixture { Ingredient, Mixture, blend, seep }
+import ./patch { Patch, is_fairly_judged }
+import ./portion { Count, Portion, units_per_gram }
+import ./vector { Vector }
+import ./whisk { Whisk }
+
+pub const tick_seconds = 1.0 / 30.0
+
+pub const jugful = 150 * units_per_gram
+pub const spoonful = 15 * units_per_gram
+pub const one_yolk = 18 * units_per_gram
+
+// Where the butter lands, and where water and yolks do.
+pub const pouring_spot = Vector { x: -0.4, y: -0.15 }
+pub const spooning_spot = Vector { x: 0.15, y: -0.1 }
+
+// The bowl sits over a pan of water, which each flame keeps at this temperature.
+pub table Flame | warmth: F64 | label: Str {
+  off           | 22.0        | "Off"
+  low           | 60.0        | "Low"
+  high          | 98.0        | "High"
+}
+
+// `melted` is all the butter that has ever been put in the jug.
+pub type Bowl {
+  pub readonly patches: List<Patch>,
+  pub readonly jug: Count,
+  pub readonly melted: Count,
+}
+  claim @patches.size == patch_count
+  // Every unit of butter is in the jug, a droplet or a pool.
+  claim @jug + butter_in(@patches) == @melted
+
+pub spec fn butter_in(patches: [Patch]) -> Int { patches.sum(patch => patch.mixture.butter()) }
+
+// A new bowl has two yolks, loosened with a little water.
+pub fn Bowl.new() -> Bowl {
+  patch = Patch { mixture: Mixture { yolk: 114, water: 70, warmth: 55.0 } }
+  Bowl { patches: List.filled(patch_count, patch), jug: jugful, melted: jugful }
+}
+
+pub fn Bowl.melt(edit self, units: Count) {
+  @jug += units
+  @melted += units
+}
+
+// Pours this much butter, or all that's left if that's less.
+pub fn Bowl.pour(edit self, units: Count) {
+  claim @jug == max(old @jug - units, 0) and @melted == old @melted
+  claim have_same_splits(old @patches, @patches)
+
+  poured = min(units, @jug)
+  @jug -= poured
+  spread(edit @patches, :butter, poured, 58.0, grid.places_within(pouring_spot, 0.13))
+}
+
+pub fn Bowl.add_water(edit self) {
+  claim have_same_splits(old @patches, @patches)
+
+  spread(edit @patches, :water, spoonful, 12.0, grid.places_within(spooning_spot, 0.5))
+}
+
+pub fn Bowl.add_yolk(edit self) {
+  claim have_same_splits(old @patches, @patches)
+
+  spread(edit @patches, :yolk, one_yolk, 20.0, grid.places_within(spooning_spot, 0.24))
+}
+
+fn spread(edit patches: [Patch], ingredient: Ingredient, units: Count, warmth: F64, over: [Place]) {
+  require not over.is_empty()
+  claim butter_in(patches)
+    == butter_in(old patches) + (if ingredient == :butter { units } else { 0 })
+  claim have_same_splits(old patches, patches)
+
+  var left = units
+  for done, place in over {
+    invariant butter_in(patches)
+      == butter_in(old patches) + (if ingredient == :butter { units - left } else { 0 })
+    invariant have_same_splits(old patches, patches) and (done < over.size or left == 0)
+
+    share = left / (over.size - done)
+    patches[place].mixture.add(ingredient, share, warmth)
+    left -= share
+  }
+}
+
+// Moves the sauce on by one tick.
+pub fn Bowl.tick(edit self, whisk: Whisk, flame: Flame, edit rng: Rng) {
+  // Whisking never changes the total of butter.
+  claim butter_in(@patches) == butter_in(old @patches) and @jug == old @jug
+  claim every i in 0..patch_count { is_fairly_judged((old @patches)[i], @patches[i]) }
+
+  stir(edit @patches, whisk, edit rng)
+  for place in 0..patch_count {
+    invariant @patches.size == patch_count and butter_in(@patches) == butter_in(old @patches)
+    invariant every i in 0..place { is_fairly_judged((old @patches)[i], @patches[i]) }
+    invariant every i in place..patch_count { @patches[i].split == (old @patches)[i].split }
+
+    center = grid.center_of(place)
+    work(edit @patches[place], center, whisk.agitation(center), flame, rng.float())
+  }
+}
+
+fn work(edit patch: Patch, center: Vector, agitation: F64, flame: Flame, luck: F64) {
+  claim patch.mixture.butter() == old patch.mixture.butter() and is_fairly_judged(old patch, patch)
+
+  heat(edit patch.mixture, flame, center, luck)
+  breaking = 8.0 * agitation * runniness(patch.mixture.warmth)
+  patch.advance(each_second(breaking, luck), each_second(1.6, luck))
+}
+
+fn each_second(share: F64, luck: F64) -> Portion { Portion { share: share * tick_seconds, luck } }
+
+// Cool butter is stiff, and slow to break up.
+fn runniness(warmth: F64) -> F64 { max((warmth - 18.0) / 40.0, 0.1) }
+
+// Each patch trades with one that's nearby, or downstream if there's a current.
+fn stir(edit patches: [Patch], whisk: Whisk, edit rng: Rng) {
+  claim butter_in(patches) == butter_in(old patches) and have_same_splits(old patches, patches)
+
+  for place in 0..patch_count {
+    invariant butter_in(patches) == butter_in(old patches)
+      and have_same_splits(old patches, patches)
+
+    center = grid.center_of(place)
+    current = whisk.current(center)
+    jitter = Vector(rng.float() - 0.5, rng.float() - 0.5) * (3.0 * grid.spacing)
+    partner = grid.place_at(center + current * 0.22 + jitter)
+    if partner == place { continue }
+
+    var here = patches[place].mixture, there = patches[partner].mixture
+    mixing = min(9.0 * whisk.agitation(center) + 1.5 * current.length(), 13.0)
+    blend(edit here, edit there, each_second(mixing, rng.float()))
+    seep(edit here, edit there, each_second(1.2, rng.float()))
+    patches[place].mixture = here
+    patches[partner].mixture = there
+  }
+}
+
+// The sauce is shallowest at the edge, so that heats first.
+fn heat(edit contents: Mixture, flame: Flame, center: Vector, luck: F64) {
+  exposure = 0.02 + 0.05 * center.length_squared()
+  contents.warmth += (flame.warmth - contents.warmth) * exposure * tick_seconds
+  contents.scramble(each_second(0.05, luck))
+}
+
+pub spec fn have_same_splits(before: [Patch], after: [Patch]) -> Bool {
+  before.size == after.size and every i in 0..before.size { after[i].split == before[i].split }
+}

@@ -1,0 +1,82 @@
+// Whisks in circles at `turns` a second, while pouring `grams` a second.
+fn cook(edit bowl: Bowl, seconds: Int, turns: F64, grams: Int = 0, flame: Flame = :low) {
+  var rng = random.new(1), hand = Whisk {}
+  for tick in 0..seconds * 30 {
+    angle = F64(tick) * tick_seconds * turns * 6.283
+    hand.follow(if turns > 0.0 { Vector.at_angle(angle) * 0.55 } else { none }, tick_seconds)
+    bowl.pour(grams * units_per_gram / 30)
+    bowl.tick(hand, flame, edit rng)
+  }
+}
+
+fn split_count(bowl: Bowl) -> Int { bowl.patches.count(patch => patch.is_split()) }
+
+fn butter(bowl: Bowl) -> Int { bowl.patches.sum(patch => patch.mixture.butter()) }
+
+// The percentage of the bowl's butter that's in this part of each mixture.
+fn percent(bowl: Bowl, part: fn(Mixture) -> Int) -> Int {
+  100 * bowl.patches.sum(patch => part(patch.mixture)) / butter(bowl)
+}
+
+fn split_by_haste() -> Bowl {
+  var bowl = Bowl()
+  cook(edit bowl, 20, 1.0, grams: 30)
+  bowl
+}
+
+test "a thin thread of butter, briskly whisked, ends up as fine droplets" {
+  var bowl = Bowl()
+  cook(edit bowl, 60, 1.0, grams: 3)
+  expect (bowl.jug, butter(bowl), split_count(bowl)) == (0, 150_000, 0)
+  expect percent(bowl, it => it.droplets.fine) >= 98
+}
+
+test "the same butter, poured fast, splits into pools for want of water" {
+  bowl = split_by_haste()
+  expect bowl.patches.count(patch => patch.split == :too_little_water) > 280
+  expect percent(bowl, it => it.pool) >= 90
+}
+
+test "water and a fresh yolk rescue a sauce that whisking alone can't" {
+  var bowl = split_by_haste()
+  cook(edit bowl, 20, 1.0)
+  expect split_count(bowl) > 280
+
+  bowl.add_water()
+  bowl.add_yolk()
+  cook(edit bowl, 20, 1.0)
+  expect split_count(bowl) == 0 and percent(bowl, it => it.droplets.fine) >= 95
+}
+
+test "a split that's caught early mends once the pouring stops" {
+  var bowl = Bowl()
+  cook(edit bowl, 8, 1.0, grams: 9)
+  expect split_count(bowl) > 5
+  cook(edit bowl, 10, 1.0)
+  expect split_count(bowl) == 0
+}
+
+test "butter that nobody whisks just lies in a pool" {
+  var bowl = Bowl()
+  cook(edit bowl, 10, 0.0, grams: 30)
+  expect (percent(bowl, it => it.pool), split_count(bowl)) == (100, 0)
+}
+
+test "a high flame scrambles the edge first, and a low one never does" {
+  var bowl = Bowl()
+  cook(edit bowl, 60, 0.0)
+  expect split_count(bowl) == 0
+
+  cook(edit bowl, 10, 0.0, flame: :high)
+  edge = bowl.patches[grid.place_at(Vector(0.95, 0.0))]
+  expect edge.split == :too_hot and edge.mixture.curds > 0
+  expect not bowl.patches[grid.place_at(Vector {})].is_split()
+}
+
+test "all of a spoonful and all of a yolk reach the bowl" {
+  var bowl = Bowl()
+  bowl.add_water()
+  bowl.add_yolk()
+  expect bowl.patches.sum(patch => Int(patch.mixture.water)) == 316 * 70 + 15_000
+  expect bowl.patches.sum(patch => Int(patch.mixture.yolk)) == 316 * 114 + 18_000
+}
