@@ -1,0 +1,110 @@
+// One attempt at the sauce: the bowl, the tools, the spare ingredients and the clock.
+import random { Rng }
+import ./bowl { Bowl, Flame, jugful, tick_seconds }
+import ./portion { Count }
+import ./summary { Summary }
+import ./vector { Vector }
+import ./whisk { Whisk }
+
+pub const spare_yolks = 4
+pub const spare_spoonfuls = 6
+
+// There are 30 ticks in a second, so a thread is 3 grams a second.
+pub table Pour | units_a_tick: Count | label: Str {
+  stop         | 0                   | "Stop"
+  drip         | 40                  | "Drip"
+  thread       | 100                 | "Thread"
+  stream       | 300                 | "Stream"
+  glug         | 1000                | "Glug"
+}
+
+// `circling` is for a cook who has asked the page to do the whisking.
+pub type Hand = away | at(Vector) | circling
+
+pub type Kitchen {
+  pub flame: Flame = :low,
+  pub readonly bowl: Bowl = Bowl(),
+  pub readonly whisk: Whisk = Whisk {},
+  pub readonly pour: Pour = :stop,
+  // The jug is on the counter at 0, and over the bowl at 1.
+  pub readonly jug_lift: F64 = 0.0,
+  pub readonly yolks_left: Size = spare_yolks,
+  pub readonly spoonfuls_left: Size = spare_spoonfuls,
+  // The clock runs from the first drop of butter to the first peaks.
+  pub readonly ticks_taken: Int = 0,
+  pub readonly has_peaked: Bool = false,
+  pub readonly seconds: F64 = 0.0,
+  unticked_seconds: F64 = 0.0,
+  rng: Rng,
+}
+
+pub fn Kitchen.new(seed: Int) -> Kitchen { Kitchen { rng: random.new(seed) } }
+
+pub fn Kitchen.seconds_taken(self) -> Int { @ticks_taken / 30 }
+pub fn Kitchen.is_pouring(self) -> Bool { @pour != :stop and @jug_lift >= 1.0 }
+
+pub fn Kitchen.set_pour(edit self, pour: Pour) {
+  if @bowl.jug > 0 { @pour = pour }
+}
+
+// There's butter for one more jug.
+pub fn Kitchen.can_refill(self) -> Bool { @bowl.jug == 0 and @bowl.melted == jugful }
+
+pub fn Kitchen.refill(edit self) {
+  if @can_refill() { @bowl.melt(jugful) }
+}
+
+pub fn Kitchen.add_water(edit self) -> Bool {
+  if @spoonfuls_left == 0 { return false }
+  @spoonfuls_left -= 1
+  @bowl.add_water()
+  true
+}
+
+pub fn Kitchen.add_yolk(edit self) -> Bool {
+  if @yolks_left == 0 { return false }
+  @yolks_left -= 1
+  @bowl.add_yolk()
+  true
+}
+
+// The sauce moves on in fixed ticks, so that it behaves the same at any frame rate.
+pub fn Kitchen.advance(edit self, hand: Hand, seconds: F64) {
+  steps = (seconds / tick_seconds).ceil().to_int_clamped(0)
+  for _ in 0..steps {
+    @move_tools(hand, seconds / F64(steps))
+    @unticked_seconds += seconds / F64(steps)
+    if @unticked_seconds >= tick_seconds {
+      @unticked_seconds -= tick_seconds
+      @tick()
+    }
+  }
+}
+
+fn Kitchen.move_tools(edit self, hand: Hand, seconds: F64) {
+  @seconds += seconds
+  match hand {
+    :away => @whisk.follow(none, seconds)
+    :at(point) => @whisk.follow(point, seconds)
+    :circling => @whisk.follow(circling_at(@seconds), seconds)
+  }
+
+  lifting = if @pour == :stop { -2.0 } else { 3.0 }
+  @jug_lift = (@jug_lift + lifting * seconds).clamp(0.0, 1.0)
+}
+
+// The circles wander, so that they reach the middle and the edge.
+fn circling_at(seconds: F64) -> Vector {
+  Vector.at_angle(seconds * 8.0) * 0.5 + Vector.at_angle(seconds * -1.9) * 0.24
+}
+
+fn Kitchen.tick(edit self) {
+  if @is_pouring() { @bowl.pour(@pour.units_a_tick) }
+  if @bowl.jug == 0 { @pour = :stop }
+  @bowl.tick(@whisk, @flame, edit @rng)
+
+  if not @has_peaked and @bowl.jug < @bowl.melted {
+    @ticks_taken += 1
+    @has_peaked = Summary.of(@bowl).stage() == :peaks
+  }
+}

@@ -1,0 +1,60 @@
+import ./texture
+
+fn cooked(pour: Pour, seconds: F64, seed: Int = 1) -> Kitchen {
+  var kitchen = Kitchen(seed)
+  kitchen.set_pour(pour)
+  kitchen.advance(:circling, seconds)
+  kitchen
+}
+
+fn stage_of(kitchen: Kitchen) -> texture.Stage { Summary.of(kitchen.bowl).stage() }
+
+test "a thread comes to peaks in under a minute, and that stops the clock" {
+  kitchen = cooked(:thread, 70.0, seed: each(0..5))
+  expect stage_of(kitchen) == :peaks and 45 <= kitchen.seconds_taken() <= 55
+  expect kitchen.pour == :stop and kitchen.jug_lift == 0.0
+}
+
+test "a faster pour splits it, and one spoonful and one yolk bring it to peaks" {
+  var kitchen = cooked(each(Pour.stream, Pour.glug), 30.0, seed: each(0..3))
+  expect stage_of(kitchen) == :split and not kitchen.has_peaked
+  expect kitchen.add_water() and kitchen.add_yolk()
+  kitchen.advance(:circling, 30.0)
+  expect stage_of(kitchen) == :peaks
+}
+
+test "a second jug is more than two yolks can coat" {
+  var kitchen = cooked(:thread, 55.0)
+  for _ in 0..spare_spoonfuls { _ = kitchen.add_water() }
+  kitchen.refill()
+  kitchen.set_pour(:thread)
+  kitchen.advance(:circling, 50.0)
+  expect kitchen.bowl.patches.count(patch => patch.split == :too_little_yolk) > 250
+}
+
+test "as much butter is poured at any frame rate" {
+  frames = each(4, 24, 60, 144)
+  var kitchen = Kitchen(1)
+  kitchen.set_pour(:thread)
+  for _ in 0..2 * frames { kitchen.advance(:away, 1.0 / F64(frames)) }
+
+  // The jug takes a third of a second to get there.
+  expect (jugful - kitchen.bowl.jug - 5000).abs() <= 100
+}
+
+test "the spare ingredients run out" {
+  var kitchen = Kitchen(1)
+  for used in 0..8 {
+    expect (kitchen.add_yolk(), kitchen.add_water()) == (used < 4, used < 6)
+  }
+}
+
+test "the jug is refilled once, when it's empty" {
+  var kitchen = Kitchen(1)
+  for jugs in [1, 2, 2] {
+    kitchen.refill()
+    kitchen.set_pour(:glug)
+    kitchen.advance(:away, 6.0)
+    expect Summary.of(kitchen.bowl).in_pools == jugs * 150_000
+  }
+}

@@ -1,0 +1,30 @@
+// The sauce as a whole.
+import ./bowl { Bowl }
+import ./grid { patch_count }
+import ./texture { Percent, Stage }
+
+// `split` is rounded up, so that it's only 0 if every patch holds.
+pub data Summary {
+  in_droplets: Int,
+  in_pools: Int,
+  thickness: Percent,
+  split: Percent,
+  warmth: F64,
+}
+
+pub fn Summary.of(sauce: Bowl) -> Summary {
+  claim result.in_droplets + result.in_pools + sauce.jug == sauce.melted
+
+  patches = sauce.patches
+  in_pools = patches.sum(patch => Int(patch.mixture.pool))
+  Summary {
+    in_droplets: patches.sum(patch => patch.mixture.droplets.butter()),
+    in_pools,
+    thickness: patches.sum(patch => Int(texture.thickness(patch.mixture))) / patch_count,
+    split: (100 * patches.count(patch => patch.is_split())).ceil_div(patch_count),
+    warmth: patches.sum(patch => patch.mixture.warmth) / F64(patch_count),
+  }
+}
+
+pub fn Summary.butter(self) -> Int { @in_droplets + @in_pools }
+pub fn Summary.stage(self) -> Stage { texture.stage(@thickness, @split) }
