@@ -1,0 +1,44 @@
+// The buttons under the bowl.
+import ./cook
+import ./rules/bowl { Flame }
+import ./rules/kitchen { Pour }
+import ./rules/portion { units_per_gram }
+
+pub view Controls() {
+  <div class="controls">
+    <PourControl/>
+    <FlameControl/>
+  </div>
+}
+
+view PourControl() {
+  live grams_left = cook.attempt.bowl.jug.ceil_div(units_per_gram)
+
+  <section>
+    <h2>"Butter " <small id="jug">"{@grams_left} g in the jug"</small></h2>
+    <div class="segmented" role="group" aria-label="Pour">
+      for pour in Pour.all {
+        <button
+          aria-pressed={cook.attempt.pour == pour}
+          disabled={@grams_left == 0}
+          on.click={cook.set_pour(pour)}
+        >
+          {pour.label}
+        </button>
+      }
+    </div>
+  </section>
+}
+
+view FlameControl() {
+  <section>
+    <h2>"Flame " <small id="warmth">"{cook.sauce.warmth.floor().to_fixed(0)} °C"</small></h2>
+    <div class="segmented" role="group" aria-label="Flame">
+      for flame in Flame.all {
+        <button aria-pressed={cook.attempt.flame == flame} on.click={cook.set_flame(flame)}>
+          {flame.label}
+        </button>
+      }
+    </div>
+  </section>
+}
