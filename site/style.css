@@ -76,7 +76,8 @@ h2 small {
   container-type: size;
 }
 
-#worktop {
+.picture canvas {
+  grid-area: 1 / 1;
   width: min(100cqw, 100cqh * 960 / 660);
   height: auto;
   touch-action: none;

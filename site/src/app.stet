@@ -1,9 +1,24 @@
+import site
 import ./controls { Controls }
+import ./cook
 import ./worktop { Worktop }
+
+const config = site.Config { wasm: ["site/src/picture/sauce_top"] }
 
 view Page() {
   <main class="dark">
-    <header><h1>"Whisking " <em>"Hollandaise"</em></h1></header>
+    <header>
+      <h1>"Whisking " <em>"Hollandaise"</em></h1>
+      <label>
+        <input
+          type="checkbox"
+          role="switch"
+          checked={cook.is_whisking_itself}
+          on.change={cook.toggle_whisking()}
+        />
+        "Whisk for me"
+      </label>
+    </header>
     <div class="stove">
       <div class="picture"><Worktop/></div>
       <Controls/>

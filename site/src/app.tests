@@ -1,13 +1,12 @@
-import test_tabs { css, open_tab, wait }
+import test_tabs { wait }
+import ./helpers { open_kitchen, pour_for, text }
 
 with test_tabs
 
 test "a thread pours three grams a second, until it's stopped" {
-  tab = open_tab("/")
-  expect tab.texts(css("#jug")) == ["150 g in the jug"]
-  tab.click("Thread")
-  wait(2500ms)
-  tab.click("Stop")
+  tab = open_kitchen()
+  expect text(tab, "#jug") == "150 g in the jug"
+  pour_for(tab, "Thread", 2500ms)
   wait(1s)
-  expect tab.texts(css("#jug")) == ["144 g in the jug"]
+  expect text(tab, "#jug") == "144 g in the jug"
 }

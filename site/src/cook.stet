@@ -1,12 +1,24 @@
 // The state of the page, and the things that the cook can do.
 import ./rules/bowl { Flame }
-import ./rules/kitchen { Kitchen, Pour }
+import ./rules/kitchen { Hand, Kitchen, Pour }
 import ./rules/summary { Summary }
+import ./rules/vector { Vector }
 
 pub var attempt = Kitchen(Random.below(1_000_000))
 pub live sauce = Summary.of(@attempt.bowl)
 
-pub fn advance(seconds: F64) { @attempt.advance(:away, seconds) }
+pub var is_whisking_itself = false
+var pointer: Vector? = none
+
+fn hand() -> Hand {
+  if @is_whisking_itself { return :circling }
+  :at(@pointer else return :away)
+}
+
+pub fn advance(seconds: F64) { @attempt.advance(hand(), seconds) }
+
+pub fn move_hand(to: Vector?) { @pointer = to }
+pub fn toggle_whisking() { @is_whisking_itself = not @is_whisking_itself }
 
 pub fn set_pour(pour: Pour) { @attempt.set_pour(pour) }
 pub fn set_flame(flame: Flame) { @attempt.flame = flame }

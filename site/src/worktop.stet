@@ -2,24 +2,52 @@
 import browser
 import ./cook
 import ./picture/cookware
+import ./picture/painter { Painter }
 import ./picture/scene { Level }
+import ./rules/vector { Vector }
 
 // The canvas has this many pixels to each unit of the picture.
 const sharpness = 1.5
 
 pub view Worktop() {
   <canvas
+    width={scene.width * sharpness}
+    height={scene.height * sharpness}
+    aria-hidden="true"
+    on.mount={cookware.draw_backdrop(pen_for(element) else return)}
+  ></canvas>
+  <canvas
     id="worktop"
     width={scene.width * sharpness}
     height={scene.height * sharpness}
     role="img"
     aria-label="The bowl"
+    on.pointerdown={move_hand(event)}
+    on.pointermove={move_hand(event)}
+    on.pointerleave={cook.move_hand(none)}
     on.mount={await animate(element)}
   ></canvas>
 }
 
+fn pixel_of(event: PointerEvent) -> Vector {
+  Vector(event.x, event.y) * (scene.width / event.width)
+}
+
+// The whisk stays in a hand that swings a good way wide of the bowl.
+fn move_hand(event: PointerEvent) {
+  point = Level.of(cook.attempt.bowl).to_sauce(pixel_of(event))
+  cook.move_hand(if Vector(point.x, point.y * 0.65).length() < 1.3 { point } else { none })
+}
+
+fn pen_for(canvas: HTMLCanvasElement) -> CanvasRenderingContext2D? {
+  pen = try canvas.get_context("2d")
+  pen.set_transform(sharpness, 0, 0, sharpness, 0, 0)
+  pen
+}
+
 fn animate(canvas: HTMLCanvasElement) {
-  pen = canvas.get_context("2d") else return
+  pen = pen_for(canvas) else return
+  var painter = Painter()
   var last_frame = await Window.next_frame()
   loop {
     now = await Window.next_frame()
@@ -28,11 +56,7 @@ fn animate(canvas: HTMLCanvasElement) {
     seconds = min(now - last_frame, 250.0) / 1000.0
     last_frame = now
     cook.advance(seconds)
-
-    pen.set_transform(sharpness, 0, 0, sharpness, 0, 0)
-    pen.clear_rect(0, 0, scene.width, scene.height)
-    cookware.draw_stove(pen, cook.attempt.flame, cook.attempt.seconds)
-    cookware.draw_bowl(pen, Level.of(cook.attempt.bowl))
-    cookware.within_bowl(pen, () => {})
+    painter.advance(cook.attempt, seconds)
+    painter.draw(pen, cook.attempt)
   }
 }

@@ -3,7 +3,7 @@ import browser
 import math { pi }
 import ../rules/bowl { Flame }
 import ../rules/vector { Vector }
-import ./pen { Pen, fill, fill_along, fill_gradient, glow, oval, placed, shadow, stroke }
+import ./pen { Pen, fill, fill_along, fill_gradient, oval, placed, shadow, stroke }
 import ./scene { Level, rim_center, rim_radius, squash }
 
 const pan_center = rim_center + Vector { y: 122.0 }
@@ -11,21 +11,26 @@ const pan_radius = 268.0
 const pan_depth = 58.0
 const burner_center = pan_center + Vector { y: pan_depth + 30.0 }
 
-pub fn draw_stove(pen: Pen, flame: Flame, seconds: F64) {
+// None of this ever changes, so it's drawn once, on a canvas of its own.
+pub fn draw_backdrop(pen: Pen) {
   shadow(pen, burner_center + Vector(24.0, -22.0), 350.0)
   oval(pen, burner_center + Vector(0.0, 6.0), 262.0)
   fill(pen, "#0d1518")
   stroke(pen, "#33454a", 3.0)
   draw_pan(pen)
+  draw_bowl(pen)
+}
+
+pub fn draw_flame(pen: Pen, flame: Flame, seconds: F64) {
   match flame {
     :off => {}
-    :low => draw_flames(pen, 20.0, seconds, ["#d6f1ff", "#4aa3ff", "#3560ff40"])
-    :high => draw_flames(pen, 62.0, seconds, ["#d6f1ff", "#4aa3ffe0", "#ffb347d0", "#ff6a2a30"])
+    :low => draw_jets(pen, 20.0, seconds, ["#d6f1ff", "#4aa3ff", "#3560ff40"])
+    :high => draw_jets(pen, 62.0, seconds, ["#d6f1ff", "#4aa3ffe0", "#ffb347d0", "#ff6a2a30"])
   }
 }
 
-fn draw_flames(pen: Pen, height: F64, seconds: F64, colors: [Str]) {
-  for jet in 1..32 {
+fn draw_jets(pen: Pen, height: F64, seconds: F64, colors: [Str]) {
+  for jet in 4..29 {
     around = Vector.at_angle(pi * F64(jet) / 32.0)
     tall = height * (1.0 + 0.16 * (seconds * 13.0 + F64(jet * jet)).sin())
     placed(pen, burner_center + Vector(around.x, around.y * squash) * 250.0, around.x * 0.5, () => {
@@ -50,7 +55,7 @@ fn draw_pan(pen: Pen) {
   stroke(pen, "#e59b6b", 6.0)
 }
 
-pub fn draw_bowl(pen: Pen, level: Level) {
+fn draw_bowl(pen: Pen) {
   Vector { x, y } = rim_center
   pen.begin_path()
   pen.ellipse(x, y, rim_radius, 266.0, 0, 0, pi)
@@ -63,11 +68,13 @@ pub fn draw_bowl(pen: Pen, level: Level) {
     "#fffdf6",
   ]
   fill_gradient(pen, pen.create_conic_gradient(0, x, y + 90.0), inside)
+  draw_rim(pen, pi)
+}
 
-  // The sauce throws a little of its color up the wall.
-  glow(pen, level.center, level.radius * 1.25, [
-    "#c98a10", "#c98a10", "#c98a10", "#c98a10", "#d9a23a48", "#e8c06000",
-  ])
+// The sauce throws a little of its color up the wall.
+pub fn draw_tide_mark(pen: Pen, level: Level) {
+  oval(pen, level.center, level.radius - 2.0)
+  for width in [3.0, 7.0, 11.0] { stroke(pen, "#d9961424", width) }
 }
 
 // Draws only what can be seen through the bowl's mouth, or stands above it.
@@ -78,7 +85,6 @@ pub fn within_bowl(pen: Pen, draw: fn()) {
   pen.line_to(0, 0)
   pen.line_to(scene.width, 0)
   pen.clip()
-  draw_rim(pen, pi)
   draw()
   pen.restore()
   draw_rim(pen, 0.0)

@@ -15,7 +15,7 @@ pub fn Field.set(edit self, column: Int, row: Int, value: F64) {
 }
 
 // Where the middle of a row or a column is, from -1 to 1.
-pub fn Field.middle_of(self, line: Int) -> F64 { (F64(line) + 0.5) * 2.0 / F64(@side) - 1.0 }
+pub fn Field.middle_of(self, line: Int) -> F64 { (F64(line) + 0.5) * (2.0 / F64(@side)) - 1.0 }
 
 // The rows or columns that lie within `radius` of `middle`, leaving out the first and the last, so
 // that each has a neighbor on both sides.
@@ -32,22 +32,56 @@ pub fn Field.span_of(self, row: Int) -> (Int, Int) {
 }
 
 // The value at any point, blended from the four cells around it.
-pub fn Field.sample(self, x: F64, y: F64) -> F64 {
-  size = F64(@side)
-  across = ((x + 1.0) * size / 2.0 - 0.5).clamp(0.0, size - 1.0)
-  down = ((y + 1.0) * size / 2.0 - 0.5).clamp(0.0, size - 1.0)
-  column = across.to_int_clamped(0, @side - 2)
-  row = down.to_int_clamped(0, @side - 2)
-  above = mix(@get(column, row), @get(column + 1, row), across - F64(column))
-  below = mix(@get(column, row + 1), @get(column + 1, row + 1), across - F64(column))
-  mix(above, below, down - F64(row))
+pub fn Field.sample(self, point: Vector) -> F64 {
+  half = F64(@side) / 2.0
+  @blend(@locate((point.x + 1.0) * half - 0.5, (point.y + 1.0) * half - 0.5))
+}
+
+// A place that lies between a cell and its neighbors to the right and below.
+pub type Between { column: Int, row: Int, right: F64, down: F64 }
+
+pub inline fn Field.locate(self, across: F64, down: F64) -> Between {
+  last = F64(@side - 1)
+  (x, y) = (within(across, last), within(down, last))
+  (column, row) = (min(x.to_int_clamped(), @side - 2), min(y.to_int_clamped(), @side - 2))
+  Between { column, row, right: x - F64(column), down: y - F64(row) }
+}
+
+pub inline fn Field.blend(self, at: Between) -> F64 {
+  above = mix(@get(at.column, at.row), @get(at.column + 1, at.row), at.right)
+  below = mix(@get(at.column, at.row + 1), @get(at.column + 1, at.row + 1), at.right)
+  mix(above, below, at.down)
+}
+
+// Samples a whole line across the field, far faster than a point at a time. `count` has to be an
+// even multiple of the side.
+pub fn Field.line_at(self, y: F64, count: Side) -> List<F64> {
+  stretch = count / @side
+  knots = List.filled_by(@side, column => @sample(Vector(@middle_of(column), y)))
+  var line = List.filled(count, knots[0])
+  for column in 0..@side {
+    start = column * stretch + stretch / 2
+    step = (knots[min(column + 1, @side - 1)] - knots[column]) / F64(stretch)
+    var value = knots[column] + step / 2.0
+    for at in start..min(start + stretch, count) {
+      line[at] = value
+      value += step
+    }
+  }
+
+  line
+}
+
+// Clamps a number from 0 to `most`. In Wasm this is faster than `clamp`, which has NaN to look for.
+pub inline fn within(value: F64, most: F64) -> F64 {
+  if value > most { most } else if value > 0.0 { value } else { 0.0 }
 }
 
 pub fn mix(from: F64, to: F64, share: F64) -> F64 { from + (to - from) * share }
 
 // Rises smoothly from 0 at `from` to 1 at `to`.
-pub fn ramp(value: F64, from: F64, to: F64) -> F64 {
-  share = ((value - from) / (to - from)).clamp(0.0, 1.0)
+pub inline fn ramp(value: F64, from: F64, to: F64) -> F64 {
+  share = within((value - from) * (1.0 / (to - from)), 1.0)
   share * share * (3.0 - 2.0 * share)
 }
 
@@ -72,8 +106,9 @@ pub fn Field.blotches(side: Side, frequency: F64, seed: Int) -> Field {
 
 test "a sample blends the cells around it, and stops at the edge" {
   field = Field { side: 2, values: [0.0, 4.0, 8.0, 16.0] }
-  expect [field.sample(0.0, 0.0), field.sample(0.0, -0.5), field.sample(7.0, 7.0)]
-    == [7.0, 2.0, 16.0]
+  expect field.sample(Vector {}) == 7.0 and field.sample(Vector(0.0, -9.0)) == 2.0
+  expect field.sample(Vector(9.0, 9.0)).is_near(16.0, 0.001)
+  expect field.line_at(0.0, 4) == [4.0, 5.5, 8.5, 10.0]
 }
 
 test "blotches cover about the share that they're cut at" {

@@ -1,0 +1,45 @@
+import test_tabs { BrowserTab, TestColor, css, open_tab, wait }
+
+// Every frame has to be painted, so these tests run at the lowest rate that the page keeps up with.
+pub fn open_kitchen() -> BrowserTab {
+  tab = open_tab("/")
+  tab.resize(1280, 800)
+  tab.set_frame_rate(4)
+  wait(500ms)
+  tab
+}
+
+pub fn text(tab: BrowserTab, selector: Str) -> Text { tab.texts(css(selector)).join(" | ") }
+
+// Converts a point of the picture, which is 960 wide, to pixels of the canvas on the screen.
+pub fn on_screen(tab: BrowserTab, x: F64, y: F64) -> (F64, F64) {
+  scale = tab.bounding_box(css("#worktop")).width / 960.0
+  (x * scale, y * scale)
+}
+
+pub fn point_at(tab: BrowserTab, x: F64, y: F64) {
+  (left, top) = on_screen(tab, x, y)
+  tab.point_at(css("#worktop"), left, top)
+}
+
+pub fn color_at(tab: BrowserTab, x: F64, y: F64) -> TestColor {
+  (left, top) = on_screen(tab, x, y)
+  tab.color_at(css("#worktop"), left, top)
+}
+
+// Beats from side to side with the mouse.
+pub fn whisk_by_hand(tab: BrowserTab, seconds: Int) {
+  (left, top) = on_screen(tab, 310.0, 250.0)
+  (right, bottom) = on_screen(tab, 650.0, 390.0)
+  for beat in 0..seconds * 4 {
+    y = top + (bottom - top) * F64(beat % 3) / 2.0
+    tab.point_at(css("#worktop"), if beat % 2 == 0 { left } else { right }, y)
+    wait(250ms)
+  }
+}
+
+pub fn pour_for(tab: BrowserTab, pour: Str, time: Duration) {
+  tab.click(pour)
+  wait(time)
+  tab.click("Stop")
+}
