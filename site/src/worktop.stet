@@ -56,7 +56,7 @@ fn animate(canvas: HTMLCanvasElement) {
     seconds = min(now - last_frame, 250.0) / 1000.0
     last_frame = now
     cook.advance(seconds)
-    painter.advance(cook.attempt, seconds)
+    painter.advance(cook.attempt, seconds, Window.matches_media("(prefers-reduced-motion: reduce)"))
     painter.draw(pen, cook.attempt)
   }
 }

@@ -8,6 +8,17 @@ pub type Side = Int where 2 <= it <= 1024
 
 pub fn Field.new(side: Side) -> Field { Field { side, values: List.filled(side * side, F32(0.0)) } }
 
+pub fn Field.of(side: Side, value_at: fn(Vector) -> F64) -> Field {
+  var field = Field(side)
+  for row in 0..side {
+    for column in 0..side {
+      field.set(column, row, value_at(Vector(field.middle_of(column), field.middle_of(row))))
+    }
+  }
+
+  field
+}
+
 pub fn Field.get(self, column: Int, row: Int) -> F64 { F64(@values[row * @side + column]) }
 
 pub fn Field.set(edit self, column: Int, row: Int, value: F64) {
@@ -88,20 +99,15 @@ pub inline fn ramp(value: F64, from: F64, to: F64) -> F64 {
 // Rounded blotches, whose values are spread about evenly from 0 to 1. So the cells that are below
 // 0.3 cover about 30% of the field.
 pub fn Field.blotches(side: Side, frequency: F64, seed: Int) -> Field {
-  var rng = random.new(seed), field = Field(side)
+  var rng = random.new(seed)
   waves = List.filled_by(16, i => {
     (Vector.at_angle(F64(i) * 2.4) * (frequency * (0.4 + rng.float())), rng.float() * 6.3)
   })
 
-  for row in 0..side {
-    for column in 0..side {
-      (x, y) = (field.middle_of(column), field.middle_of(row))
-      sum = waves.sum(((heading, phase)) => (heading.x * x + heading.y * y + phase).sin())
-      field.set(column, row, 1.0 / (1.0 + (-0.6 * sum).exp()))
-    }
-  }
-
-  field
+  Field.of(side, point => {
+    sum = waves.sum(((heading, phase)) => (heading.cross(point) + phase).sin())
+    1.0 / (1.0 + (-0.6 * sum).exp())
+  })
 }
 
 test "a sample blends the cells around it, and stops at the edge" {

@@ -4,7 +4,7 @@ import ../rules/mixture { Mixture }
 import ../rules/patch { Patch }
 import ../rules/texture
 import ../rules/vector { Vector }
-import ./field { Field, mix }
+import ./field { Field, Side, mix }
 
 // Each of these runs from 0 to 1. `grease` and `curds` are how much of the top they cover.
 pub data Look {
@@ -27,6 +27,18 @@ pub fn Look.follow(edit self, patches: [Patch], seconds: F64) {
       ease(edit @grease, column, row, grease_cover(contents), share)
       ease(edit @curds, column, row, min(F64(contents.curds) / 150.0, 0.5), share)
     }
+  }
+}
+
+// One line across the sauce, with a value for each of `count` pixels.
+pub data Strip { paleness: List<F64>, streaks: List<F64>, grease: List<F64>, curds: List<F64> }
+
+pub fn Look.strip_at(self, y: F64, count: Side) -> Strip {
+  Strip {
+    paleness: @paleness.line_at(y, count),
+    streaks: @streaks.line_at(y, count),
+    grease: @grease.line_at(y, count),
+    curds: @curds.line_at(y, count),
   }
 }
 

@@ -4,21 +4,21 @@ import ../rules/kitchen { Kitchen }
 import ../rules/vector { Vector }
 import ./cookware
 import ./field { ramp, within }
+import ./image
 import ./pen { Pen }
 import ./relief { side }
 import ./sauce_top { SauceTop }
 import ./scene { Level, squash }
-import ./surface
 import ./tools
 
 pub unique type Painter { top: SauceTop, sheet: OffscreenCanvas, whisk_resting: F64 = 1.0 }
 
 pub fn Painter.new() -> Painter {
-  Painter { top: SauceTop(), sheet: OffscreenCanvas(side, surface.rows) }
+  Painter { top: SauceTop(), sheet: OffscreenCanvas(side, image.rows) }
 }
 
-pub fn Painter.advance(edit self, now: Kitchen, seconds: F64) {
-  @top.advance(now.bowl.patches, now.whisk, seconds)
+pub fn Painter.advance(edit self, now: Kitchen, seconds: F64, is_calm: Bool) {
+  @top.advance(now.bowl.patches, now.whisk, seconds, not is_calm)
   @whisk_resting =
     within(@whisk_resting + seconds * (if now.whisk.is_dipped { -8.0 } else { 1.6 }), 1.0)
 }
@@ -33,7 +33,7 @@ pub fn Painter.draw(self, pen: Pen, now: Kitchen) {
 
 // When the cook lets go, the whisk lifts out, and comes down to lean on the side of the bowl.
 fn Painter.draw_whisk(self, pen: Pen, level: Level, held_at: Vector) {
-  at = held_at + (Vector(0.84, 0.08) - held_at) * ramp(@whisk_resting, 0.15, 0.9)
+  at = held_at + (Vector(0.76, 0.12) - held_at) * ramp(@whisk_resting, 0.15, 0.9)
   tools.draw_whisk(pen, level.to_picture(at), 4.0 * @whisk_resting * (1.0 - @whisk_resting))
 }
 
@@ -41,7 +41,7 @@ fn Painter.draw_sauce(self, pen: Pen, level: Level) {
   cookware.draw_tide_mark(pen, level)
   sheet_pen = @sheet.get_context("2d") else return
   sheet_pen.put_image_data(ImageData(Uint8ClampedArray(@top.paint()), side), 0, 0)
-  half_height = level.radius * squash * F64(surface.rows) / F64(side)
+  half_height = level.radius * squash * F64(image.rows) / F64(side)
   (left, top) = (level.center.x - level.radius, level.center.y - half_height)
   pen.draw_image(@sheet, left, top, 2.0 * level.radius, 2.0 * half_height)
 }
