@@ -93,6 +93,11 @@ h2 small {
   background: var(--panel);
 }
 
+.pouring {
+  min-width: 18.5rem;
+  outline: none;
+}
+
 .controls h2 { margin-bottom: 0.4rem }
 
 .segmented { background: #ffffff12 }

@@ -10,3 +10,16 @@ test "a thread pours three grams a second, until it's stopped" {
   wait(1s)
   expect text(tab, "#jug") == "144 g in the jug"
 }
+
+test "an empty jug stops pouring, and can be filled once more" {
+  tab = open_kitchen()
+  tab.click("Glug")
+  wait(5500ms)
+  expect text(tab, "#jug") == "0 g in the jug"
+  tab.click("Melt another jug")
+  wait(1s)
+  expect text(tab, "#jug") == "150 g in the jug"
+  tab.click("Glug")
+  wait(5500ms)
+  expect not tab.is_visible("Melt another jug") and tab.is_disabled("Thread")
+}

@@ -14,19 +14,23 @@ pub view Controls() {
 view PourControl() {
   live grams_left = cook.attempt.bowl.jug.ceil_div(units_per_gram)
 
-  <section>
+  <section class="pouring" tabindex="-1">
     <h2>"Butter " <small id="jug">"{@grams_left} g in the jug"</small></h2>
-    <div class="segmented" role="group" aria-label="Pour">
-      for pour in Pour.all {
-        <button
-          aria-pressed={cook.attempt.pour == pour}
-          disabled={@grams_left == 0}
-          on.click={cook.set_pour(pour)}
-        >
-          {pour.label}
-        </button>
-      }
-    </div>
+    if cook.attempt.can_refill() {
+      <button on.click={cook.refill()}>"Melt another jug"</button>
+    } else {
+      <div class="segmented" role="group" aria-label="Pour">
+        for pour in Pour.all {
+          <button
+            aria-pressed={cook.attempt.pour == pour}
+            disabled={@grams_left == 0}
+            on.click={cook.set_pour(pour)}
+          >
+            {pour.label}
+          </button>
+        }
+      </div>
+    }
   </section>
 }
 

@@ -21,4 +21,10 @@ pub fn move_hand(to: Vector?) { @pointer = to }
 pub fn toggle_whisking() { @is_whisking_itself = not @is_whisking_itself }
 
 pub fn set_pour(pour: Pour) { @attempt.set_pour(pour) }
+
+pub fn toggle_pouring() {
+  set_pour(if @attempt.pour == :stop { :thread } else { :stop })
+}
+
+pub fn refill() { @attempt.refill() }
 pub fn set_flame(flame: Flame) { @attempt.flame = flame }

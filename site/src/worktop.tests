@@ -16,3 +16,15 @@ test "the sauce turns paler when the pointer whisks it, and not when it rests th
   wait(2s)
   expect color_at(tab, 540.0, 370.0).g > 172
 }
+
+test "butter is seen to fall only while it's poured, and its level in the jug drops" {
+  tab = open_kitchen()
+  expect color_at(tab, 100.0, 510.0).a == 255 and color_at(tab, 376.0, 175.0).a == 0
+  tab.click("Glug")
+  wait(1500ms)
+  expect color_at(tab, 376.0, 175.0).a == 255
+  wait(1s)
+  tab.click("Stop")
+  wait(1s)
+  expect color_at(tab, 100.0, 510.0).a < 100 and color_at(tab, 100.0, 560.0).a == 255
+}

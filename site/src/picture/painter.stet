@@ -5,6 +5,7 @@ import ../rules/vector { Vector }
 import ./cookware
 import ./field { ramp, within }
 import ./image
+import ./jug
 import ./pen { Pen }
 import ./relief { side }
 import ./sauce_top { SauceTop }
@@ -28,6 +29,7 @@ pub fn Painter.draw(self, pen: Pen, now: Kitchen) {
   pen.clear_rect(0, 0, scene.width, scene.height)
   cookware.draw_flame(pen, now.flame, now.seconds)
   cookware.within_bowl(pen, () => @draw_sauce(pen, level))
+  jug.draw(pen, now, level)
   @draw_whisk(pen, level, now.whisk.position)
 }
 

@@ -11,6 +11,17 @@ pub const squash = 0.56
 pub const rim_center = Vector { x: 480.0, y: 275.0 }
 pub const rim_radius = 335.0
 
+// The things that stand on the counter, each of which can be clicked.
+pub table Prop | center: Vector {
+  jug          | Vector { x: 104.0, y: 530.0 }
+  water        | Vector { x: 884.0, y: 400.0 }
+  eggs         | Vector { x: 850.0, y: 572.0 }
+}
+
+pub fn prop_at(pixel: Vector) -> Prop? {
+  Prop.all.first_where(prop => (prop.center - pixel).length() < 72.0)
+}
+
 // The top of the sauce, which rises and widens as the bowl fills.
 pub data Level { center: Vector, radius: F64 }
 

@@ -1,0 +1,105 @@
+// The jug of melted butter, and what falls from it.
+import browser
+import ../rules/bowl { jugful, pouring_spot }
+import ../rules/kitchen { Kitchen, Pour }
+import ../rules/vector { Vector }
+import ./field { ramp }
+import ./pen { Pen, circle, fill, fill_along, oval, placed, shadow, stroke }
+import ./scene { Level, Prop }
+
+// The jug is drawn about its spout, so that it tips from there.
+const resting_spout = Prop.jug.center + Vector { x: 62.0, y: -66.0 }
+const pouring_height = 128.0
+
+pub fn draw(pen: Pen, now: Kitchen, level: Level) {
+  landing = level.to_picture(pouring_spot)
+  lift = ramp(now.jug_lift, 0.0, 1.0)
+  spout = resting_spout + (Vector(landing.x - 12.0, pouring_height) - resting_spout) * lift
+  fullness = F64(now.bowl.jug) / F64(jugful)
+  tilt = lift * lift * (1.2 - 0.85 * fullness)
+
+  shadow(pen, Prop.jug.center + Vector(14.0, 60.0), 76.0 * (1.0 - lift))
+  if now.is_pouring() { draw_stream(pen, spout, landing, now.pour, now.seconds) }
+  placed(pen, spout, tilt, () => {
+    outline(pen)
+    fill(pen, "#dff6ff2c")
+    if fullness > 0.0 {
+      draw_butter(pen, tilt, (126.0 - 100.0 * fullness) * (1.0 - lift * lift) - 3.0)
+    }
+
+    draw_glass(pen)
+  })
+}
+
+fn outline(pen: Pen) {
+  pen.begin_path()
+  pen.move_to(0, 0)
+  pen.quadratic_curve_to(-16, 14, -15, 36)
+  pen.line_to(-13, 112)
+  pen.bezier_curve_to(-13, 137, -105, 137, -105, 112)
+  pen.line_to(-102, 2)
+  pen.quadratic_curve_to(-56, -10, 0, 0)
+}
+
+// The butter stays level, at `depth` below the spout, however the jug is tipped.
+fn draw_butter(pen: Pen, tilt: F64, depth: F64) {
+  pen.save()
+  pen.clip()
+  pen.rotate(-tilt)
+  pen.begin_path()
+  pen.rect(-200, depth, 400, 200)
+  fill_along(pen, Vector(0.0, depth), Vector(0.0, depth + 110.0), ["#ffd94f", "#e9b117", "#c98a08"])
+  pen.fill_style = "#fff0a8"
+  pen.fill_rect(-200, depth, 400, 4)
+  pen.restore()
+}
+
+fn draw_glass(pen: Pen) {
+  outline(pen)
+  stroke(pen, "#cfe9efd0", 3.0)
+  pen.begin_path()
+  pen.move_to(-106, 20)
+  pen.bezier_curve_to(-146, 12, -142, 86, -109, 94)
+  stroke(pen, "#cfe9efa0", 8.0)
+  pen.begin_path()
+  pen.move_to(-91, 16)
+  pen.line_to(-93, 106)
+  stroke(pen, "#ffffff70", 6.0)
+  pen.begin_path()
+  for mark in 0..6 {
+    pen.move_to(-30, 26 + mark * 16)
+    pen.line_to(if mark % 2 == 0 { -50 } else { -41 }, 26 + mark * 16)
+  }
+
+  stroke(pen, "#c8452fd0", 2.0)
+}
+
+fn draw_stream(pen: Pen, spout: Vector, landing: Vector, pour: Pour, seconds: F64) {
+  width = F64(pour.units_a_tick).sqrt() * 0.42
+  oval(pen, landing, 6.0 + width * 1.5 + (seconds * 21.0).sin())
+  fill(pen, "#e9b117c0")
+  stroke(pen, "#fff0a8a0", 1.5)
+
+  pen.begin_path()
+  if pour == :drip {
+    for drop in 0..3 {
+      fallen = (seconds * 1.8 + F64(drop) / 3.0).floor_mod(1.0)
+      circle(pen, spout + Vector(12.0 * fallen, (landing.y - spout.y) * fallen * fallen), width)
+    }
+
+    fill(pen, "#ffdf66")
+  } else {
+    pen.move_to(spout.x - 2.0, spout.y)
+    pen.bezier_curve_to(
+      landing.x,
+      spout.y + 8.0,
+      landing.x + (seconds * 9.0).sin(),
+      spout.y + 70.0,
+      landing.x,
+      landing.y,
+    )
+  }
+
+  stroke(pen, "#d99c0c", width)
+  stroke(pen, "#ffdf66", width * 0.45)
+}
