@@ -23,3 +23,12 @@ test "an empty jug stops pouring, and can be filled once more" {
   wait(5500ms)
   expect not tab.is_visible("Melt another jug") and tab.is_disabled("Thread")
 }
+
+test "the water and the eggs run out" {
+  tab = open_kitchen()
+  for _ in 0..4 { tab.click("Fresh yolk") }
+  for _ in 0..5 { tab.click("Water") }
+  expect text(tab, "#spares") == "1 spoonful, 0 eggs" and tab.is_disabled("Fresh yolk")
+  tab.click("Water")
+  expect tab.is_disabled("Water")
+}

@@ -1,4 +1,5 @@
 // The buttons under the bowl.
+import icons { Icon }
 import ./cook
 import ./rules/bowl { Flame }
 import ./rules/kitchen { Pour }
@@ -8,6 +9,7 @@ pub view Controls() {
   <div class="controls">
     <PourControl/>
     <FlameControl/>
+    <RescueControl/>
   </div>
 }
 
@@ -43,6 +45,28 @@ view FlameControl() {
           {flame.label}
         </button>
       }
+    </div>
+  </section>
+}
+
+view RescueControl() {
+  live spoonfuls = cook.attempt.spoonfuls_left
+  live yolks = cook.attempt.yolks_left
+
+  <section>
+    <h2>
+      "Rescue "
+      <small id="spares">
+        "{@spoonfuls.with_noun("spoonful", "spoonfuls")}, {@yolks.with_noun("egg", "eggs")}"
+      </small>
+    </h2>
+    <div class="row">
+      <button disabled={@spoonfuls == 0} on.click={cook.add_water()}>
+        <Icon name={icons.droplet}/>"Water"
+      </button>
+      <button disabled={@yolks == 0} on.click={cook.add_yolk()}>
+        <Icon name={icons.egg}/>"Fresh yolk"
+      </button>
     </div>
   </section>
 }

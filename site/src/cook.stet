@@ -28,3 +28,5 @@ pub fn toggle_pouring() {
 
 pub fn refill() { @attempt.refill() }
 pub fn set_flame(flame: Flame) { @attempt.flame = flame }
+pub fn add_water() { _ = @attempt.add_water() }
+pub fn add_yolk() { _ = @attempt.add_yolk() }

@@ -43,3 +43,9 @@ pub fn pour_for(tab: BrowserTab, pour: Str, time: Duration) {
   wait(time)
   tab.click("Stop")
 }
+
+pub fn click_at(tab: BrowserTab, x: F64, y: F64) {
+  point_at(tab, x, y)
+  tab.pointer_down()
+  tab.pointer_up()
+}

@@ -3,11 +3,13 @@ import browser
 import ./cook
 import ./picture/cookware
 import ./picture/painter { Painter }
-import ./picture/scene { Level }
+import ./picture/scene { Level, Prop }
 import ./rules/vector { Vector }
 
 // The canvas has this many pixels to each unit of the picture.
 const sharpness = 1.5
+
+var pointed_prop: Prop? = none
 
 pub view Worktop() {
   <canvas
@@ -20,9 +22,10 @@ pub view Worktop() {
     id="worktop"
     width={scene.width * sharpness}
     height={scene.height * sharpness}
+    class.pointing={@pointed_prop is not none}
     role="img"
     aria-label="The bowl"
-    on.pointerdown={move_hand(event)}
+    on.pointerdown={press(event)}
     on.pointermove={move_hand(event)}
     on.pointerleave={cook.move_hand(none)}
     on.mount={await animate(element)}
@@ -33,10 +36,22 @@ fn pixel_of(event: PointerEvent) -> Vector {
   Vector(event.x, event.y) * (scene.width / event.width)
 }
 
+fn press(event: PointerEvent) {
+  if event.button != 0 { return }
+  move_hand(event)
+  match @pointed_prop else return {
+    :jug => cook.toggle_pouring()
+    :water => cook.add_water()
+    :eggs => cook.add_yolk()
+  }
+}
+
 // The whisk stays in a hand that swings a good way wide of the bowl.
 fn move_hand(event: PointerEvent) {
   point = Level.of(cook.attempt.bowl).to_sauce(pixel_of(event))
-  cook.move_hand(if Vector(point.x, point.y * 0.65).length() < 1.3 { point } else { none })
+  @pointed_prop = scene.prop_at(pixel_of(event), cook.attempt.is_pouring())
+  is_near = Vector(point.x, point.y * 0.65).length() < 1.3
+  cook.move_hand(if is_near { point } else { none })
 }
 
 fn pen_for(canvas: HTMLCanvasElement) -> CanvasRenderingContext2D? {

@@ -1,5 +1,5 @@
 import test_tabs { wait }
-import ./helpers { color_at, open_kitchen, point_at, pour_for, whisk_by_hand }
+import ./helpers { click_at, color_at, open_kitchen, point_at, pour_for, text, whisk_by_hand }
 
 with test_tabs
 
@@ -27,4 +27,20 @@ test "butter is seen to fall only while it's poured, and its level in the jug dr
   tab.click("Stop")
   wait(1s)
   expect color_at(tab, 100.0, 510.0).a < 100 and color_at(tab, 100.0, 560.0).a == 255
+}
+
+test "the jug, the glass and the eggs can be clicked" {
+  set_time_limit(120s)
+  tab = open_kitchen()
+  last_egg = color_at(tab, 862.0, 590.0)
+  click_at(tab, 850.0, 572.0)
+  click_at(tab, 884.0, 400.0)
+  expect text(tab, "#spares") == "5 spoonfuls, 3 eggs"
+
+  click_at(tab, 104.0, 530.0)
+  wait(1s)
+  expect color_at(tab, 862.0, 590.0) != last_egg
+  expect tab.attribute("Thread", "aria-pressed") == "true"
+  click_at(tab, 285.0, 110.0)
+  expect tab.attribute("Stop", "aria-pressed") == "true"
 }

@@ -9,7 +9,7 @@ import ./scene { Level, Prop }
 
 // The jug is drawn about its spout, so that it tips from there.
 const resting_spout = Prop.jug.center + Vector { x: 62.0, y: -66.0 }
-const pouring_height = 128.0
+const pouring_height = 96.0
 
 pub fn draw(pen: Pen, now: Kitchen, level: Level) {
   landing = level.to_picture(pouring_spot)

@@ -6,13 +6,20 @@ import ./cookware
 import ./field { ramp, within }
 import ./image
 import ./jug
+import ./pantry
 import ./pen { Pen }
 import ./relief { side }
 import ./sauce_top { SauceTop }
 import ./scene { Level, squash }
+import ./splashes { Splashes }
 import ./tools
 
-pub unique type Painter { top: SauceTop, sheet: OffscreenCanvas, whisk_resting: F64 = 1.0 }
+pub unique type Painter {
+  top: SauceTop,
+  sheet: OffscreenCanvas,
+  splashes: Splashes = Splashes(),
+  whisk_resting: F64 = 1.0,
+}
 
 pub fn Painter.new() -> Painter {
   Painter { top: SauceTop(), sheet: OffscreenCanvas(side, image.rows) }
@@ -20,6 +27,7 @@ pub fn Painter.new() -> Painter {
 
 pub fn Painter.advance(edit self, now: Kitchen, seconds: F64, is_calm: Bool) {
   @top.advance(now.bowl.patches, now.whisk, seconds, not is_calm)
+  @splashes.advance(now, seconds)
   @whisk_resting =
     within(@whisk_resting + seconds * (if now.whisk.is_dipped { -8.0 } else { 1.6 }), 1.0)
 }
@@ -28,7 +36,10 @@ pub fn Painter.draw(self, pen: Pen, now: Kitchen) {
   level = Level.of(now.bowl)
   pen.clear_rect(0, 0, scene.width, scene.height)
   cookware.draw_flame(pen, now.flame, now.seconds)
+  pantry.draw_water(pen, now.spoonfuls_left)
+  pantry.draw_eggs(pen, now.yolks_left)
   cookware.within_bowl(pen, () => @draw_sauce(pen, level))
+  @splashes.draw(pen, level)
   jug.draw(pen, now, level)
   @draw_whisk(pen, level, now.whisk.position)
 }

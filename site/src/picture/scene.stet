@@ -18,7 +18,8 @@ pub table Prop | center: Vector {
   eggs         | Vector { x: 850.0, y: 572.0 }
 }
 
-pub fn prop_at(pixel: Vector) -> Prop? {
+pub fn prop_at(pixel: Vector, is_jug_lifted: Bool) -> Prop? {
+  if is_jug_lifted and (pixel - Vector(285.0, 110.0)).length() < 72.0 { return :jug }
   Prop.all.first_where(prop => (prop.center - pixel).length() < 72.0)
 }
 

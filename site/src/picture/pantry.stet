@@ -1,0 +1,67 @@
+// The glass of water and the dish of eggs, which show how much of each is left.
+import browser
+import math { pi }
+import ../rules/kitchen { spare_spoonfuls }
+import ../rules/vector { Vector }
+import ./pen { Pen, fill, fill_along, fill_around, oval, placed, shadow, stroke }
+import ./scene { Prop }
+
+const egg_places = [
+  Vector(-16.0, -22.0), Vector(30.0, -16.0), Vector(-36.0, 0.0), Vector(12.0, 6.0),
+]
+
+pub fn draw_eggs(pen: Pen, count: Size) {
+  placed(pen, Prop.eggs.center, 0.0, () => {
+    shadow(pen, Vector(10.0, 28.0), 96.0)
+    oval(pen, Vector(0.0, 20.0), 76.0)
+    fill(pen, "#1a3a70")
+    oval(pen, Vector(0.0, 12.0), 78.0)
+    fill_along(pen, Vector(-78.0, 0.0), Vector(78.0, 0.0), ["#bfc6c8", "#f7f5ec"])
+    stroke(pen, "#27539c", 5.0)
+    for place in egg_places[..count] { placed(pen, place, place.x / 80.0, () => draw_egg(pen)) }
+  })
+}
+
+fn draw_egg(pen: Pen) {
+  shadow(pen, Vector(6.0, 20.0), 28.0)
+  pen.begin_path()
+  pen.ellipse(0, 4, 23, 34, 0, pi, 0)
+  pen.ellipse(0, 4, 23, 23, 0, 0, pi)
+  fill_around(pen, Vector(-9.0, -10.0), 44.0, ["#fbe3c4", "#e3b183", "#a56c40"])
+}
+
+pub fn draw_water(pen: Pen, spoonfuls: Size) {
+  placed(pen, Prop.water.center, 0.0, () => {
+    shadow(pen, Vector(10.0, 46.0), 52.0)
+    pen.begin_path()
+    pen.move_to(-12, 34)
+    pen.line_to(42, -84)
+    stroke(pen, "#c9d3d8", 5.0)
+    oval(pen, Vector(-10.0, 36.0), 14.0)
+    fill(pen, "#c9d3d8")
+
+    if spoonfuls > 0 {
+      top = 40.0 - 62.0 * F64(spoonfuls) / F64(spare_spoonfuls)
+      tumbler(pen, top)
+      fill(pen, "#8fd4f070")
+      oval(pen, Vector(0.0, top), glass_radius(top))
+      fill(pen, "#d4f2ff70")
+    }
+
+    tumbler(pen, -40.0)
+    fill_along(pen, Vector(-38.0, 0.0), Vector(38.0, 0.0), ["#ffffff50", "#ffffff0c", "#ffffff24"])
+    stroke(pen, "#cfe9efb0", 2.0)
+    oval(pen, Vector(0.0, -40.0), glass_radius(-40.0))
+    stroke(pen, "#e6f7fad0", 2.0)
+  })
+}
+
+fn glass_radius(y: F64) -> F64 { 33.0 - y / 10.0 }
+
+// The outline of the glass, from its base up to `top`.
+fn tumbler(pen: Pen, top: F64) {
+  pen.begin_path()
+  pen.ellipse(0, top, glass_radius(top), glass_radius(top) * scene.squash, 0, pi, 0)
+  pen.ellipse(0, 40, glass_radius(40.0), glass_radius(40.0) * scene.squash, 0, 0, pi)
+  pen.close_path()
+}

@@ -1,0 +1,93 @@
+// Whole yolks and splashes of water. The patches already hold these, so this is only their picture.
+import browser
+import math { pi }
+import ../rules/bowl { spooning_spot }
+import ../rules/kitchen { Kitchen, spare_spoonfuls, spare_yolks }
+import ../rules/vector { Vector }
+import ./field { ramp }
+import ./pen { Pen, circle, fill, fill_around, glow, oval, placed, stroke }
+import ./scene { Level }
+
+const falling_seconds = 0.3
+
+type Yolk { at: Vector, age: F64 = 0.0, wholeness: F64 = 1.0 }
+
+// There's an entry for each yolk and each spoonful that has gone in.
+pub type Splashes { yolks: List<Yolk>, water_ages: List<F64> = [] }
+
+const first_yolks = [
+  Yolk { at: Vector(-0.2, 0.0), age: 9.0 },
+  Yolk { at: Vector(0.2, -0.22), age: 9.0 },
+]
+
+pub fn Splashes.new() -> Splashes { Splashes { yolks: first_yolks[..] } }
+
+pub fn Splashes.advance(edit self, now: Kitchen, seconds: F64) {
+  if @yolks.size < first_yolks.size + spare_yolks - now.yolks_left {
+    @yolks.push(Yolk { at: spooning_spot + Vector.at_angle(F64(@yolks.size) * 2.0) * 0.12 })
+  }
+
+  if @water_ages.size < spare_spoonfuls - now.spoonfuls_left { @water_ages.push(0.0) }
+
+  for edit age in @water_ages { age += seconds }
+  for edit yolk in @yolks {
+    yolk.age += seconds
+    if yolk.age < 2.0 * falling_seconds { continue }
+    yolk.at = (yolk.at + now.whisk.current(yolk.at) * (0.5 * seconds)).limited_to(0.7)
+
+    // A yolk that has been nicked goes on running by itself.
+    running = if yolk.wholeness < 0.8 { 1.2 } else { 0.0 }
+    yolk.wholeness =
+      max(yolk.wholeness - (running + 3.0 * now.whisk.agitation(yolk.at)) * seconds, 0.0)
+  }
+}
+
+pub fn Splashes.draw(self, pen: Pen, level: Level) {
+  for age in @water_ages {
+    if age < 2.0 {
+      placed(pen, level.to_picture(spooning_spot), 0.0, () => draw_water(pen, age))
+    }
+  }
+
+  for yolk in @yolks {
+    if yolk.wholeness > 0.0 {
+      placed(pen, level.to_picture(yolk.at), 0.0, () => yolk.draw(pen))
+    }
+  }
+}
+
+fn height_at(age: F64) -> F64 { 340.0 * max(1.0 - (age / falling_seconds).powi(2), 0.0) }
+
+fn Yolk.draw(self, pen: Pen) {
+  jiggle = 0.2 * (@age * 22.0).sin() * (-3.0 * @age).exp()
+  pen.global_alpha = ramp(@wholeness, 0.0, 0.8)
+  glow(pen, Vector(9.0, 7.0), 62.0, ["#a84a00c0", "#a84a0090", "#a84a0000"])
+  pen.translate(0, -height_at(@age))
+  pen.scale(1.4 - 0.4 * @wholeness + jiggle, 0.5 + 0.5 * @wholeness - jiggle)
+  pen.begin_path()
+  pen.ellipse(0, 0, 45, 40, 0, pi, 0)
+  pen.ellipse(0, 0, 45, 25, 0, 0, pi)
+  fill_around(pen, Vector(-10.0, -18.0), 60.0, ["#ffc93a", "#ffa313", "#e06d00"])
+  pen.begin_path()
+  pen.ellipse(0, -2, 33, 28, 0, 3.6, 4.3)
+  stroke(pen, "#fffaf0d8", 6.0)
+}
+
+fn draw_water(pen: Pen, age: F64) {
+  pen.begin_path()
+  for drop in 0..5 {
+    height = height_at(max(age - 0.06 * F64(drop), 0.0))
+    if height > 0.0 { circle(pen, Vector(0.0, -height), 15.0 - 2.5 * F64(drop)) }
+  }
+
+  fill(pen, "#bfe8ffd0")
+
+  for ring in 0..3 {
+    spread = age - falling_seconds - 0.15 * F64(ring)
+    if spread < 0.0 { continue }
+    pen.global_alpha = ramp(spread, 1.2, 0.0)
+    oval(pen, Vector {}, 130.0 * spread.sqrt())
+    fill(pen, "#e4f6ff38")
+    stroke(pen, "#ffffffc0", 3.0)
+  }
+}
