@@ -6,7 +6,7 @@ import ./portion { Count, Portion }
 pub const scrambling_point = 72.0
 
 // One unit of yolk coats this much surface, and one unit of water meets this much thirst.
-const yolk_reach = 5
+pub const yolk_reach = 5
 const water_reach = 16
 
 // Everything but the warmth is counted in whole units. Only `yolk` can coat droplets. Spent yolk
