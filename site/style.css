@@ -106,3 +106,30 @@ h2 small {
   color: #2b2100;
   background: var(--butter);
 }
+
+aside {
+  display: flex;
+  flex-direction: column;
+  gap: 0.75rem;
+  overflow-y: auto;
+}
+
+aside > section {
+  padding: 0.8rem 1rem 1rem;
+  border-radius: 1rem;
+  background: var(--panel);
+  font-variant-numeric: tabular-nums;
+}
+
+.bar {
+  position: relative;
+  display: flex;
+  height: 0.4rem;
+  border-radius: 1rem;
+  background: var(--line);
+}
+
+.bar > div {
+  border-radius: inherit;
+  background: var(--tint, var(--butter));
+}

@@ -1,6 +1,7 @@
 import site
 import ./controls { Controls }
 import ./cook
+import ./magnifier { Magnifier }
 import ./worktop { Worktop }
 
 const config = site.Config { wasm: ["site/src/picture/sauce_top"] }
@@ -23,5 +24,8 @@ view Page() {
       <div class="picture"><Worktop/></div>
       <Controls/>
     </div>
+    <aside>
+      <Magnifier/>
+    </aside>
   </main>
 }

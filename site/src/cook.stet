@@ -1,11 +1,15 @@
 // The state of the page, and the things that the cook can do.
 import ./rules/bowl { Flame }
+import ./rules/grid { Place }
 import ./rules/kitchen { Hand, Kitchen, Pour }
 import ./rules/summary { Summary }
 import ./rules/vector { Vector }
 
 pub var attempt = Kitchen(Random.below(1_000_000))
 pub live sauce = Summary.of(@attempt.bowl)
+
+pub var lens_place: Place = grid.place_at(Vector(-0.45, 0.45))
+pub live magnified = @attempt.bowl.patches[@lens_place]
 
 pub var is_whisking_itself = false
 var pointer: Vector? = none

@@ -1,6 +1,7 @@
 // The big canvas, with the bowl on it.
 import browser
 import ./cook
+import ./frames { each_frame }
 import ./picture/cookware
 import ./picture/painter { Painter }
 import ./picture/scene { Level, Prop }
@@ -63,15 +64,9 @@ fn pen_for(canvas: HTMLCanvasElement) -> CanvasRenderingContext2D? {
 fn animate(canvas: HTMLCanvasElement) {
   pen = pen_for(canvas) else return
   var painter = Painter()
-  var last_frame = await Window.next_frame()
-  loop {
-    now = await Window.next_frame()
-
-    // A hidden tab gets no frames, and the sauce shouldn't spoil while the cook is away.
-    seconds = min(now - last_frame, 250.0) / 1000.0
-    last_frame = now
+  await each_frame(seconds => {
     cook.advance(seconds)
     painter.advance(cook.attempt, seconds, Window.matches_media("(prefers-reduced-motion: reduce)"))
-    painter.draw(pen, cook.attempt)
-  }
+    painter.draw(pen, cook.attempt, cook.lens_place)
+  })
 }

@@ -3,7 +3,7 @@ import browser
 import math { pi }
 import ../rules/bowl { Flame }
 import ../rules/vector { Vector }
-import ./pen { Pen, fill, fill_along, fill_gradient, oval, placed, shadow, stroke }
+import ./drawing { Pen, fill, fill_along, fill_gradient, oval, placed, shadow, stroke }
 import ./scene { Level, rim_center, rim_radius, squash }
 
 const pan_center = rim_center + Vector { y: 122.0 }

@@ -4,7 +4,7 @@ import ../rules/bowl { jugful, pouring_spot }
 import ../rules/kitchen { Kitchen, Pour }
 import ../rules/vector { Vector }
 import ./field { ramp }
-import ./pen { Pen, circle, fill, fill_along, oval, placed, shadow, stroke }
+import ./drawing { Pen, circle, fill, fill_along, oval, placed, shadow, stroke }
 import ./scene { Level, Prop }
 
 // The jug is drawn about its spout, so that it tips from there.

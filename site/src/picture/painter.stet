@@ -1,5 +1,6 @@
 // Puts the whole picture together, and keeps the parts of it that are only for show.
 import browser
+import ../rules/grid { Place }
 import ../rules/kitchen { Kitchen }
 import ../rules/vector { Vector }
 import ./cookware
@@ -7,7 +8,7 @@ import ./field { ramp, within }
 import ./image
 import ./jug
 import ./pantry
-import ./pen { Pen }
+import ./drawing { Pen }
 import ./relief { side }
 import ./sauce_top { SauceTop }
 import ./scene { Level, squash }
@@ -32,7 +33,7 @@ pub fn Painter.advance(edit self, now: Kitchen, seconds: F64, is_calm: Bool) {
     within(@whisk_resting + seconds * (if now.whisk.is_dipped { -8.0 } else { 1.6 }), 1.0)
 }
 
-pub fn Painter.draw(self, pen: Pen, now: Kitchen) {
+pub fn Painter.draw(self, pen: Pen, now: Kitchen, lens_place: Place) {
   level = Level.of(now.bowl)
   pen.clear_rect(0, 0, scene.width, scene.height)
   cookware.draw_flame(pen, now.flame, now.seconds)
@@ -40,6 +41,7 @@ pub fn Painter.draw(self, pen: Pen, now: Kitchen) {
   pantry.draw_eggs(pen, now.yolks_left)
   cookware.within_bowl(pen, () => @draw_sauce(pen, level))
   @splashes.draw(pen, level)
+  tools.draw_magnifier(pen, level.to_picture(grid.center_of(lens_place)))
   jug.draw(pen, now, level)
   @draw_whisk(pen, level, now.whisk.position)
 }

@@ -3,7 +3,7 @@ import browser
 import math { pi }
 import ../rules/kitchen { spare_spoonfuls }
 import ../rules/vector { Vector }
-import ./pen { Pen, fill, fill_along, fill_around, oval, placed, shadow, stroke }
+import ./drawing { Pen, fill, fill_along, fill_around, oval, placed, shadow, stroke }
 import ./scene { Prop }
 
 const egg_places = [

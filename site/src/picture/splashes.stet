@@ -5,7 +5,7 @@ import ../rules/bowl { spooning_spot }
 import ../rules/kitchen { Kitchen, spare_spoonfuls, spare_yolks }
 import ../rules/vector { Vector }
 import ./field { ramp }
-import ./pen { Pen, circle, fill, fill_around, glow, oval, placed, stroke }
+import ./drawing { Pen, circle, fill, fill_around, glow, oval, placed, stroke }
 import ./scene { Level }
 
 const falling_seconds = 0.3

@@ -1,7 +1,7 @@
-// The whisk.
+// The whisk and the magnifier.
 import browser
 import ../rules/vector { Vector }
-import ./pen { Pen, circle, fill_along, glow, placed, stroke }
+import ./drawing { Pen, circle, fill, fill_along, glow, oval, placed, stroke }
 
 // `lift` is 0 when the wires are in the sauce at `at`, and 1 when they're held clear above it.
 pub fn draw_whisk(pen: Pen, at: Vector, lift: F64) {
@@ -52,4 +52,22 @@ fn draw_handle(pen: Pen) {
   pen.begin_path()
   circle(pen, Vector(0.0, -332.0), 8.0)
   stroke(pen, "#b9c4c9", 2.5)
+}
+
+pub const magnifier_radius = 28.0
+
+pub fn draw_magnifier(pen: Pen, at: Vector) {
+  trace_magnifier(pen, at + Vector(4.0, 5.0), "#6b3a0040")
+  trace_magnifier(pen, at, "#10323a")
+  fill(pen, "#ffffff30")
+  stroke(pen, "#dfe9ea", 2.0)
+}
+
+fn trace_magnifier(pen: Pen, at: Vector, color: Str) {
+  pen.begin_path()
+  pen.move_to(at.x - 25.0, at.y + 11.0)
+  pen.line_to(at.x - 54.0, at.y + 24.0)
+  stroke(pen, color, 9.0)
+  oval(pen, at, magnifier_radius)
+  stroke(pen, color, 6.0)
 }

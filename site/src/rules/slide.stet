@@ -26,7 +26,8 @@ pub fn Slide.show(edit self, contents: Mixture, agitation: F64, seconds: F64) {
   area = F64(area_for(contents))
   for i, piece in pieces {
     edit body = bodies[i]
-    body.radius += (radius_of(piece, area) - body.radius) * min(seconds * 9.0, 1.0)
+    full_size = radius_of(piece, area)
+    body.radius = min(body.radius + full_size * seconds * 7.0, full_size)
     body.drift(agitation, seconds, edit @rng)
   }
 

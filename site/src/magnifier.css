@@ -1,0 +1,120 @@
+.magnifier {
+  --frame: #b9c8ca;
+  flex: 1;
+  display: flex;
+  flex-direction: column;
+  gap: 0.55rem;
+}
+
+.magnifier.broken { --frame: var(--alarm) }
+
+header {
+  display: flex;
+  align-items: center;
+  justify-content: space-between;
+}
+
+#verdict {
+  padding: 0.1rem 0.6rem;
+  border-radius: 1rem;
+  color: #a6e8c0;
+  background: #ffffff12;
+  font-size: 0.8rem;
+}
+
+.broken #verdict {
+  color: #38100a;
+  background: var(--alarm);
+}
+
+.eyepiece {
+  flex: 1;
+  display: grid;
+  place-items: center;
+  min-height: 11rem;
+  container-type: size;
+}
+
+#lens {
+  width: calc(100cqmin - 12px);
+  height: auto;
+  border-radius: 50%;
+  box-shadow: 0 0 0 2px var(--panel), 0 0 0 6px var(--frame);
+}
+
+.caption {
+  margin: 0;
+  color: var(--faint);
+  font-size: 0.75rem;
+  text-align: center;
+}
+
+.tally {
+  display: grid;
+  grid-template-columns: repeat(5, 1fr);
+  margin: 0;
+  padding: 0;
+}
+
+.tally li {
+  display: grid;
+  grid-template-rows: 1.6rem;
+  place-items: center;
+  margin: 0;
+  font-size: 0.75rem;
+  line-height: 1.25;
+}
+
+.tally b { font-size: 1rem }
+
+small {
+  color: var(--faint);
+  font-size: 0.75rem;
+}
+
+.tally i {
+  width: var(--size);
+  height: var(--size);
+  border: 1.5px solid #f59a1e;
+  border-radius: 50%;
+  background: #ffeca0;
+}
+
+#pool i {
+  width: 32px;
+  height: 20px;
+  border-color: #a87400;
+  border-radius: 60% 40% 55% 45% / 50% 60% 40% 50%;
+  background: #dfa812;
+}
+
+#large { --size: 22px }
+#medium { --size: 15px }
+#small { --size: 10px }
+#fine { --size: 7px }
+
+.gauge {
+  display: grid;
+  grid-template-columns: 1fr auto;
+  align-items: baseline;
+  gap: 0.15rem;
+}
+
+.gauge .bar { grid-column: 1 / -1 }
+
+.gauge i {
+  position: absolute;
+  inset-block: -3px;
+  width: 2px;
+  background: var(--cream);
+  box-shadow: 0 0 0 1px var(--panel);
+}
+
+.wrong small {
+  color: var(--alarm);
+  font-weight: 700;
+}
+
+#yolk { --tint: #f59a1e }
+#water { --tint: #8fd4f0 }
+#heat { --tint: #e8735a }

@@ -1,0 +1,53 @@
+import test_tabs { BrowserTab, TestColor, css, wait }
+import ./helpers { open_kitchen, pour_for, text }
+
+with test_tabs
+
+// How many of 16 points, spread over the lens, have such a color.
+fn lens_points(tab: BrowserTab, is_wanted: fn(TestColor) -> Bool) -> Int {
+  step = tab.bounding_box(css("#lens")).width / 5.0
+  colors = List.filled_by(
+    16,
+    i => tab.color_at(css("#lens"), step * F64(1 + i % 4), step * F64(1 + i / 4)),
+  )
+  colors.count(is_wanted)
+}
+
+fn is_water(color: TestColor) -> Bool { color.b > color.r }
+fn is_grease(color: TestColor) -> Bool { 160 < color.g < 195 and color.b < 60 }
+
+fn tally(tab: BrowserTab) -> List<Int> {
+  tab.texts(css(".tally b")).filter_map(count => count.replace(",", "").to_int())
+}
+
+test "at first the magnifier finds only yolk and water" {
+  set_time_limit(120s)
+  tab = open_kitchen()
+  expect tally(tab) == [0, 0, 0, 0, 0] and text(tab, "#verdict") == "Holding"
+  expect text(tab, ".gauge small") == "has 114, needs 0 | has 70, needs 0 | 55 °C, scrambles at 72"
+  expect lens_points(tab, is_water) >= 13
+}
+
+test "what a patch needs follows from the droplets that it's shown to have" {
+  set_time_limit(120s)
+  tab = open_kitchen()
+  tab.click("Whisk for me")
+  pour_for(tab, "Thread", 8s)
+  [_, large, medium, small, fine] = tally(tab) else panic("there should be five counts")
+  expect fine > small > 0
+  expect text(tab, "#yolk small")
+    .ends_with("needs {(8 * large + 4 * medium + 2 * small + fine + 4) / 5}")
+  expect text(tab, "#water small")
+    .ends_with("needs {(135 * large + 27 * medium + 6 * small + fine + 15) / 16}")
+}
+
+test "a split patch shows its grease, and says why it split" {
+  set_time_limit(120s)
+  tab = open_kitchen()
+  tab.click("Whisk for me")
+  tab.click("Glug")
+  wait(14s)
+  expect text(tab, "#verdict") == "Split: short of water" and tally(tab)[0] > 400
+  expect tab.count(css("#water.wrong")) == 1 and tab.count(css("#heat.wrong")) == 0
+  expect lens_points(tab, is_grease) >= 9
+}
