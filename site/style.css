@@ -84,6 +84,9 @@ h2 small {
   user-select: none;
 }
 
+#worktop { cursor: crosshair }
+#worktop.pointing { cursor: pointer }
+
 .controls {
   display: flex;
   flex-wrap: wrap;

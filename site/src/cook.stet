@@ -21,6 +21,7 @@ fn hand() -> Hand {
 
 pub fn advance(seconds: F64) { @attempt.advance(hand(), seconds) }
 
+pub fn look_at(point: Vector) { @lens_place = grid.place_at(point) }
 pub fn move_hand(to: Vector?) { @pointer = to }
 pub fn toggle_whisking() { @is_whisking_itself = not @is_whisking_itself }
 

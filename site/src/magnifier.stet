@@ -36,7 +36,7 @@ pub view Magnifier() {
         on.mount={await animate(element)}
       ></canvas>
     </div>
-    <p class="caption">"Every droplet in one patch."</p>
+    <p class="caption">"Every droplet in one patch. Click the sauce to move."</p>
     <ul class="tally" aria-label="Butter in this patch">
       <Tally name="pool" count={@contents.pool} label="Pooled" each="units"/>
       for grade in Grade.all {

@@ -54,8 +54,6 @@ fn draw_handle(pen: Pen) {
   stroke(pen, "#b9c4c9", 2.5)
 }
 
-pub const magnifier_radius = 28.0
-
 pub fn draw_magnifier(pen: Pen, at: Vector) {
   trace_magnifier(pen, at + Vector(4.0, 5.0), "#6b3a0040")
   trace_magnifier(pen, at, "#10323a")
@@ -68,6 +66,6 @@ fn trace_magnifier(pen: Pen, at: Vector, color: Str) {
   pen.move_to(at.x - 25.0, at.y + 11.0)
   pen.line_to(at.x - 54.0, at.y + 24.0)
   stroke(pen, color, 9.0)
-  oval(pen, at, magnifier_radius)
+  oval(pen, at, 28.0)
   stroke(pen, color, 6.0)
 }

@@ -1,0 +1,60 @@
+import test_tabs { BrowserTab, css, wait }
+import ./helpers { click_at, color_at, on_screen, open_kitchen, point_at, pour_for, text }
+
+with test_tabs
+
+// Leaves a pool round (374, 302), where the butter lands, and none on the right of the bowl.
+fn with_a_pool() -> BrowserTab {
+  tab = open_kitchen()
+  pour_for(tab, "Stream", 2s)
+  tab
+}
+
+fn pooled(tab: BrowserTab) -> Int {
+  text(tab, "#pool b").replace(",", "").to_int() else panic("the pool isn't a number")
+}
+
+test "a click moves the magnifier to the patch under it, and a whisking drag doesn't" {
+  set_time_limit(120s)
+  tab = with_a_pool()
+  click_at(tab, 374.0, 302.0)
+  expect pooled(tab) > 300
+  click_at(tab, 680.0, 330.0)
+  expect pooled(tab) == 0
+
+  point_at(tab, 374.0, 302.0)
+  tab.pointer_down()
+  point_at(tab, 420.0, 302.0)
+  point_at(tab, 374.0, 302.0)
+  tab.pointer_up()
+  expect pooled(tab) == 0
+}
+
+test "the magnifier can be dragged, and stays where it's let go" {
+  set_time_limit(120s)
+  tab = with_a_pool()
+  click_at(tab, 680.0, 330.0)
+  tab.pointer_down()
+  point_at(tab, 374.0, 302.0)
+  expect pooled(tab) > 300
+  tab.pointer_up()
+  point_at(tab, 680.0, 330.0)
+  expect pooled(tab) > 300
+}
+
+test "a finger holds the whisk until it's lifted or its touch is canceled" {
+  set_time_limit(120s)
+  tab = open_kitchen()
+  (x, y) = on_screen(tab, 330.0, 300.0)
+  for is_canceled in [false, true] {
+    tab.finger_down(css("#worktop"), x, y)
+    tab.finger_move(css("#worktop"), x + 40.0, y)
+    wait(750ms)
+
+    // This is where the handle is while the whisk leans on the bowl.
+    expect color_at(tab, 722.0, 130.0).a == 0
+    if is_canceled { tab.cancel_touch() } else { tab.finger_up() }
+    wait(1s)
+    expect color_at(tab, 722.0, 130.0).a == 255
+  }
+}
