@@ -1,0 +1,107 @@
+// What a friend at the cook's elbow would say.
+import ./bowl { Bowl }
+import ./droplets { Droplets }
+import ./grid { patch_count }
+import ./kitchen { Kitchen }
+import ./mixture { Mixture, scrambling_point, yolk_reach }
+import ./portion { Count, units_per_gram }
+import ./summary { Summary }
+import ./texture
+
+pub type Tone = calm | wary | alarmed | delighted
+
+pub table Advice | tone: Tone | headline: Str {
+  begin          | :calm      | "Two yolks, a jug of butter and your wrist."
+  keep_pouring   | :calm      | "That's it. Keep the whisk moving."
+  keep_whisking  | :calm      | "All it needs now is whisking."
+  pour_more      | :calm      | "It's holding nicely."
+  melt_more      | :wary      | "It's too watery to stand."
+  too_coarse     | :wary      | "The yolk is stretched thin."
+  pooling        | :wary      | "Butter is pooling on top."
+  too_cool       | :wary      | "It's going cold."
+  getting_hot    | :wary      | "Careful, it's getting hot."
+  whisk_back     | :wary      | "It has all that it needs to come back."
+  scrambling     | :alarmed   | "The yolks are scrambling!"
+  cool_down      | :alarmed   | "It's still too hot to hold."
+  stop_pouring   | :alarmed   | "It's splitting!"
+  add_water      | :alarmed   | "It has split, and it's short of water."
+  add_yolk       | :alarmed   | "It has split, and it's short of yolk."
+  add_both       | :alarmed   | "It has split, but you can save it."
+  start_over     | :alarmed   | "This one may be past saving."
+  done           | :delighted | "Quivering peaks!"
+}
+
+pub table detail(advice: Advice) -> Str {
+  :begin         => "Choose Thread to start pouring, then whisk quick circles in the bowl."
+  :keep_pouring  => "Each stroke breaks droplets smaller, so the sauce turns paler and thicker."
+  :keep_whisking => "Go right out to the edges, until every droplet is fine."
+  :pour_more     => "It needs more butter before it will stand. Pour it in a thread."
+  :melt_more     => "Melt another jug, and whisk in a little more butter."
+  :too_coarse    => "The droplets can't get any smaller without a fresh yolk to coat them."
+  :pooling       => "Stop the jug, and whisk in what's there a little at a time."
+  :too_cool      => "Cool butter is slow to break up, so light the flame."
+  :getting_hot   => "Warm butter breaks up faster, but yolk scrambles at 72 °C."
+  :whisk_back    => "Whisk all over the bowl, and watch the grease go back in."
+  :scrambling    => "Turn the flame off, and keep whisking."
+  :cool_down     => "Keep it off the flame, or whisk in a spoonful of cold water."
+  :stop_pouring  => "The droplets are running together. Stop pouring, and whisk hard."
+  :add_water     => "Add a spoonful to keep the droplets apart, and whisk."
+  :add_yolk      => "Add a fresh yolk to coat the droplets, and whisk."
+  :add_both      => "Add a spoonful of water and a fresh yolk, and whisk."
+  :start_over    => "You've run out of what it needs. Every cook has been here, so start over."
+  :done          => "That's hollandaise. Take the whisk away, and watch it stand."
+}
+
+pub fn advice_for(now: Kitchen) -> Advice {
+  sauce = Summary.of(now.bowl)
+  if now.bowl.patches.any(patch => patch.mixture.warmth >= scrambling_point) {
+    return if now.flame == :high { :scrambling } else { :cool_down }
+  }
+
+  // A patch or two may split under the jug, and mend with the next stroke.
+  if now.pour != :stop and sauce.split > 3 { return :stop_pouring }
+  if now.pour == :stop and sauce.split > 0 { return remedy(now) }
+  if now.flame == :high and sauce.warmth > 62.0 { return :getting_hot }
+  if sauce.stage() == :peaks { return :done }
+  if sauce.in_pools > 10 * units_per_gram { return :pooling }
+  if now.flame == :off and sauce.warmth < 40.0 { return :too_cool }
+  if now.pour != :stop { return :keep_pouring }
+  if sauce.butter() == 0 { :begin } else { next_step(now) }
+}
+
+fn remedy(now: Kitchen) -> Advice {
+  lacks_water = mean(now.bowl, it => it.water) <= mean(now.bowl, it => it.water_to_mend())
+  lacks_yolk = mean(now.bowl, it => it.yolk) <= mean(now.bowl, it => it.yolk_to_mend())
+  if (lacks_water and now.spoonfuls_left == 0) or (lacks_yolk and now.yolks_left == 0) {
+    return :start_over
+  }
+
+  match (lacks_water, lacks_yolk) {
+    (true, true) => :add_both
+    (true, false) => :add_water
+    (false, true) => :add_yolk
+    (false, false) => :whisk_back
+  }
+}
+
+// This asks whether whisking alone could bring the sauce to peaks, with a little to spare.
+fn next_step(now: Kitchen) -> Advice {
+  by_butter = mean(now.bowl, it => it.butter()) * 99 / 100
+  by_yolk = mean(now.bowl, it => it.yolk) * yolk_reach * 88 / 100
+  at_best = Mixture {
+    droplets: Droplets { fine: min(by_butter, by_yolk) },
+    water: mean(now.bowl, it => it.water),
+  }
+
+  if texture.thickness(at_best) == 100 { return :keep_whisking }
+  if by_yolk < by_butter {
+    return if now.yolks_left > 0 { :too_coarse } else { :start_over }
+  }
+
+  if now.can_refill() { :melt_more } else { :pour_more }
+}
+
+// What each patch would have if the whole bowl were stirred together.
+fn mean(sauce: Bowl, part: fn(Mixture) -> Int) -> Count {
+  sauce.patches.sum(patch => part(patch.mixture)) / patch_count
+}

@@ -1,0 +1,53 @@
+import ./bowl { Flame }
+import ./kitchen { Pour }
+
+// Does just what the advice says, whisking all the while, and returns the last thing that it said.
+fn obey(edit now: Kitchen) -> Advice {
+  for _ in 0..100 {
+    match advice_for(now) {
+      :begin | :pour_more => now.set_pour(:thread)
+      :pooling | :stop_pouring => now.set_pour(:stop)
+      :melt_more => now.refill()
+      :too_cool | :getting_hot => now.flame = :low
+      :scrambling | :cool_down => now.flame = :off
+      :add_water => _ = now.add_water()
+      :add_yolk | :too_coarse => _ = now.add_yolk()
+      :add_both => _ = now.add_water() and now.add_yolk()
+      :keep_pouring | :keep_whisking | :whisk_back => {}
+      :start_over | :done => break
+    }
+
+    now.advance(:circling, 2.0)
+  }
+
+  advice_for(now)
+}
+
+test "after any bad start, following the advice leads to peaks" {
+  set_time_limit(120s)
+  var now = Kitchen(1)
+  now.set_pour(each(Pour.stop, Pour.thread, Pour.glug))
+  now.flame = each(Flame.off, Flame.low, Flame.high)
+  for _ in 0..each(0, 5) { _ = now.add_water() }
+  now.advance(if each(true, false) { :circling } else { :away }, 30.0)
+  expect obey(edit now) == :done
+}
+
+test "a sauce that's poured too fast is given each remedy that it still needs" {
+  var now = Kitchen(1)
+  now.set_pour(:glug)
+  now.advance(:circling, 3.0)
+  expect advice_for(now) == :stop_pouring
+  now.advance(:circling, 15.0)
+  expect advice_for(now) == :add_both
+  expect now.add_water() and advice_for(now) == :add_yolk
+  expect now.add_yolk() and advice_for(now) == :whisk_back
+}
+
+test "once every egg is scrambled, it doesn't ask for another" {
+  var now = Kitchen(1)
+  while now.add_yolk() {}
+  now.flame = :high
+  now.advance(:circling, 90.0)
+  expect obey(edit now) == :start_over
+}
