@@ -1,7 +1,9 @@
 import site
+import ./coach { Coach }
 import ./controls { Controls }
 import ./cook
 import ./magnifier { Magnifier }
+import ./progress { Progress }
 import ./worktop { Worktop }
 
 const config = site.Config { wasm: ["site/src/picture/sauce_top"] }
@@ -21,10 +23,12 @@ view Page() {
       </label>
     </header>
     <div class="stove">
+      <Coach/>
       <div class="picture"><Worktop/></div>
       <Controls/>
     </div>
     <aside>
+      <Progress/>
       <Magnifier/>
     </aside>
   </main>

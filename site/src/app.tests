@@ -1,4 +1,4 @@
-import test_tabs { wait }
+import test_tabs { BrowserTab, css, wait }
 import ./helpers { open_kitchen, pour_for, text }
 
 with test_tabs
@@ -31,4 +31,70 @@ test "the water and the eggs run out" {
   expect text(tab, "#spares") == "1 spoonful, 0 eggs" and tab.is_disabled("Fresh yolk")
   tab.click("Water")
   expect tab.is_disabled("Water")
+}
+
+// The butter in the jug, in pools and in droplets, and then the total.
+fn ledger(tab: BrowserTab) -> List<Int> {
+  tab.texts(css("#ledger dd")).filter_map(units => units.replace(",", "").to_int())
+}
+
+test "whisking moves butter from pools to droplets, and the figures always add up" {
+  set_time_limit(120s)
+  tab = open_kitchen()
+  expect ledger(tab) == [150_000, 0, 0, 150_000]
+  pour_for(tab, "Thread", 2s)
+  poured = 150_000 - ledger(tab)[0]
+  expect poured > 4000 and ledger(tab) == [150_000 - poured, poured, 0, 150_000]
+
+  tab.click("Whisk for me")
+  for _ in 0..5 {
+    wait(1s)
+    expect ledger(tab)[1..3].sum() == poured
+  }
+
+  expect ledger(tab)[2] > poured * 9 / 10
+}
+
+test "a patient cook gets through each stage to quivering peaks" {
+  set_time_limit(180s)
+  tab = open_kitchen()
+  expect text(tab, "#stage, #thickness") == "Runny | 0% thick"
+  tab.click("Thread")
+  tab.click("Whisk for me")
+  for (time, stage) in [
+    (19s, "Creamy"),
+    (11s, "Ribbons"),
+    (11s, "Soft peaks"),
+    (16s, "Quivering peaks"),
+  ] {
+    wait(time)
+    expect text(tab, "#stage") == stage
+  }
+
+  expect text(tab, ".coach strong, #thickness") == "Quivering peaks! | 100% thick"
+}
+
+test "a hasty cook splits the sauce, and rescues it as the page says" {
+  set_time_limit(180s)
+  tab = open_kitchen()
+  tab.click("Glug")
+  tab.click("Whisk for me")
+  wait(18s)
+  expect text(tab, ".coach span, #stage")
+    == "Add a spoonful of water and a fresh yolk, and whisk. | Split"
+  tab.click("Water")
+  tab.click("Fresh yolk")
+  wait(25s)
+  expect text(tab, "#stage, #verdict") == "Quivering peaks | Holding"
+}
+
+test "a high flame scrambles the yolks, after a warning" {
+  set_time_limit(120s)
+  tab = open_kitchen()
+  tab.click("High")
+  wait(6s)
+  expect text(tab, ".coach strong, #verdict") == "Careful, it's getting hot. | Holding"
+  wait(9s)
+  expect text(tab, ".coach strong, #verdict") == "The yolks are scrambling! | Split: too hot"
+  expect text(tab, "#warmth") == "75 °C"
 }
