@@ -48,6 +48,24 @@ h1 {
 
 h1 em { color: var(--butter) }
 
+#stopwatch {
+  margin: 0;
+  color: var(--faint);
+  font-variant-numeric: tabular-nums;
+}
+
+#stopwatch b { color: var(--cream) }
+
+main > header label { margin-inline: 0.75rem }
+
+button:not(.primary, .segmented *) {
+  border-color: var(--line);
+  color: var(--cream);
+  background: #ffffff12;
+
+  &:hover:enabled { background: #ffffff26 }
+}
+
 h2 {
   margin: 0;
   font-size: 1.1rem;
@@ -135,4 +153,25 @@ aside > section {
 .bar > div {
   border-radius: inherit;
   background: var(--tint, var(--butter));
+}
+
+/* On a narrow screen it's one column that scrolls, with the bowl and its buttons together at the top. */
+@media (max-width: 56rem) {
+  main {
+    grid-template: none / minmax(0, 1fr);
+    height: auto;
+    padding: 0.5rem;
+  }
+
+  .picture {
+    flex: none;
+    height: min(68vw, 80svh);
+  }
+}
+
+@media (max-width: 36rem) {
+  h1 { font-size: 1.4rem }
+  .pouring { flex: 100% }
+  .pouring .segmented { display: flex }
+  .pouring .segmented button { flex: 1 }
 }

@@ -1,9 +1,11 @@
+import icons { Icon }
 import site
 import ./coach { Coach }
 import ./controls { Controls }
 import ./cook
 import ./magnifier { Magnifier }
 import ./progress { Progress }
+import ./stopwatch { Stopwatch }
 import ./worktop { Worktop }
 
 const config = site.Config { wasm: ["site/src/picture/sauce_top"] }
@@ -12,6 +14,7 @@ view Page() {
   <main class="dark">
     <header>
       <h1>"Whisking " <em>"Hollandaise"</em></h1>
+      <Stopwatch/>
       <label>
         <input
           type="checkbox"
@@ -21,10 +24,11 @@ view Page() {
         />
         "Whisk for me"
       </label>
+      <button on.click={cook.start_over()}><Icon name={icons.rotate_ccw}/>"Start over"</button>
     </header>
     <div class="stove">
-      <Coach/>
-      <div class="picture"><Worktop/></div>
+      <Coach key={cook.attempt_number}/>
+      <div class="picture"><Worktop key={cook.attempt_number}/></div>
       <Controls/>
     </div>
     <aside>

@@ -98,3 +98,22 @@ test "a high flame scrambles the yolks, after a warning" {
   expect text(tab, ".coach strong, #verdict") == "The yolks are scrambling! | Split: too hot"
   expect text(tab, "#warmth") == "75 °C"
 }
+
+test "starting over in the middle of a pour gives a fresh, still kitchen" {
+  set_time_limit(120s)
+  tab = open_kitchen()
+  at_first = tab.screen()
+  for button in ["Glug", "High", "Water", "Fresh yolk", "Whisk for me"] { tab.click(button) }
+  wait(3s)
+  tab.click("Start over")
+  wait(500ms)
+  expect tab.screen() == at_first
+}
+
+test "on a phone, the bowl and its buttons fit the screen together" {
+  tab = open_kitchen()
+  tab.resize(360, 700)
+  rescue = tab.bounding_box("Fresh yolk")
+  expect not tab.overflows_horizontally(css("html")) and rescue.y + rescue.height < 700.0
+  expect tab.bounding_box(css("#worktop")).width > 330.0
+}

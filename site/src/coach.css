@@ -32,3 +32,14 @@ span {
   25% { transform: skewX(-10deg) }
   75% { transform: skewX(10deg) }
 }
+
+/* The advice keeps one height however it wraps, so that the bowl doesn't move under the whisk. */
+@media (max-width: 64rem) {
+  .coach { min-height: 5.6rem }
+}
+
+@media (max-width: 36rem) {
+  .coach { min-height: 5rem }
+  strong { font-size: 1.05rem }
+  span { font-size: 0.85rem }
+}

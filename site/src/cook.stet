@@ -5,7 +5,10 @@ import ./rules/kitchen { Hand, Kitchen, Pour }
 import ./rules/summary { Summary }
 import ./rules/vector { Vector }
 
-pub var attempt = Kitchen(Random.below(1_000_000))
+// Views that remember anything about an attempt are keyed by its number, so they start over with
+// it.
+pub var attempt_number = 1
+pub var attempt = new_kitchen()
 pub live sauce = Summary.of(@attempt.bowl)
 
 pub var lens_place: Place = grid.place_at(Vector(-0.45, 0.45))
@@ -13,6 +16,14 @@ pub live magnified = @attempt.bowl.patches[@lens_place]
 
 pub var is_whisking_itself = false
 var pointer: Vector? = none
+
+fn new_kitchen() -> Kitchen { Kitchen(Random.below(1_000_000)) }
+
+pub fn start_over() {
+  @attempt = new_kitchen()
+  @attempt_number += 1
+  @is_whisking_itself = false
+}
 
 fn hand() -> Hand {
   if @is_whisking_itself { return :circling }

@@ -27,13 +27,13 @@ pub fn color_at(tab: BrowserTab, x: F64, y: F64) -> TestColor {
   tab.color_at(css("#worktop"), left, top)
 }
 
-// Beats from side to side with the mouse.
+// Takes the mouse round the bowl, in long strokes.
 pub fn whisk_by_hand(tab: BrowserTab, seconds: Int) {
-  (left, top) = on_screen(tab, 310.0, 250.0)
-  (right, bottom) = on_screen(tab, 650.0, 390.0)
-  for beat in 0..seconds * 4 {
-    y = top + (bottom - top) * F64(beat % 3) / 2.0
-    tab.point_at(css("#worktop"), if beat % 2 == 0 { left } else { right }, y)
+  (x, y) = on_screen(tab, 480.0, 315.0)
+  (wide, deep) = on_screen(tab, 190.0, 105.0)
+  for stroke in 0..seconds * 4 {
+    angle = F64(stroke) * 1.57
+    tab.point_at(css("#worktop"), x + wide * angle.cos(), y + deep * angle.sin())
     wait(250ms)
   }
 }

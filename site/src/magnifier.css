@@ -118,3 +118,7 @@ small {
 #yolk { --tint: #f59a1e }
 #water { --tint: #8fd4f0 }
 #heat { --tint: #e8735a }
+
+@media (max-width: 56rem) {
+  .eyepiece { min-height: 18rem }
+}

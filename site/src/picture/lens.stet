@@ -38,10 +38,18 @@ fn bodies_of(seen: Slide, is_wanted: fn(Piece) -> Bool) -> List<Body> {
   for i, piece in seen.pieces {
     if is_wanted(piece) { bodies.push(seen.bodies[i]) }
   }
+
   bodies
 }
 
-fn fill_each(pen: Pen, bodies: [Body], color: Str, scale: F64 = 1.0, extra: F64 = 0.0, toward_light: F64 = 0.0) {
+fn fill_each(
+  pen: Pen,
+  bodies: [Body],
+  color: Str,
+  scale: F64 = 1.0,
+  extra: F64 = 0.0,
+  toward_light: F64 = 0.0,
+) {
   pen.fill_style = color
   for body in bodies {
     center = body.at - Vector(1.0, 1.0) * (body.radius * toward_light)

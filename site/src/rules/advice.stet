@@ -1,11 +1,8 @@
 // What a friend at the cook's elbow would say.
-import ./bowl { Bowl }
-import ./droplets { Droplets }
-import ./grid { patch_count }
 import ./kitchen { Kitchen }
-import ./mixture { Mixture, scrambling_point, yolk_reach }
-import ./portion { Count, units_per_gram }
-import ./summary { Summary }
+import ./mixture { scrambling_point, yolk_reach }
+import ./portion { units_per_gram }
+import ./summary { Summary, mean }
 import ./texture
 
 pub type Tone = calm | wary | alarmed | delighted
@@ -88,20 +85,11 @@ fn remedy(now: Kitchen) -> Advice {
 fn next_step(now: Kitchen) -> Advice {
   by_butter = mean(now.bowl, it => it.butter()) * 99 / 100
   by_yolk = mean(now.bowl, it => it.yolk) * yolk_reach * 88 / 100
-  at_best = Mixture {
-    droplets: Droplets { fine: min(by_butter, by_yolk) },
-    water: mean(now.bowl, it => it.water),
-  }
-
-  if texture.thickness(at_best) == 100 { return :keep_whisking }
+  at_best = texture.thickness_for(min(by_butter, by_yolk), mean(now.bowl, it => it.water), 0)
+  if at_best == 100 { return :keep_whisking }
   if by_yolk < by_butter {
     return if now.yolks_left > 0 { :too_coarse } else { :start_over }
   }
 
   if now.can_refill() { :melt_more } else { :pour_more }
-}
-
-// What each patch would have if the whole bowl were stirred together.
-fn mean(sauce: Bowl, part: fn(Mixture) -> Int) -> Count {
-  sauce.patches.sum(patch => part(patch.mixture)) / patch_count
 }

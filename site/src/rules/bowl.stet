@@ -127,12 +127,14 @@ fn stir(edit patches: [Patch], whisk: Whisk, edit rng: Rng) {
 
     center = grid.center_of(place)
     current = whisk.current(center)
-    jitter = Vector(rng.float() - 0.5, rng.float() - 0.5) * (3.0 * grid.spacing)
+    jitter =
+      Vector(rng.float() - 0.5, rng.float() - 0.5) * ((3.0 + 3.0 * whisk.effort()) * grid.spacing)
     partner = grid.place_at(center + current * 0.22 + jitter)
     if partner == place { continue }
 
     var here = patches[place].mixture, there = patches[partner].mixture
-    mixing = min(9.0 * whisk.agitation(center) + 1.5 * current.length(), 13.0)
+    mixing =
+      min(9.0 * whisk.agitation(center) + 1.5 * current.length() + 2.5 * whisk.effort(), 13.0)
     blend(edit here, edit there, each_second(mixing, rng.float()))
     seep(edit here, edit there, each_second(1.2, rng.float()))
     patches[place].mixture = here

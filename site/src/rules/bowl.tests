@@ -50,7 +50,7 @@ test "water and a fresh yolk rescue a sauce that whisking alone can't" {
 
 test "a split that's caught early mends once the pouring stops" {
   var bowl = Bowl()
-  cook(edit bowl, 8, 1.0, grams: 9)
+  while split_count(bowl) <= 5 and bowl.jug > 0 { cook(edit bowl, 1, 1.0, grams: 12) }
   expect split_count(bowl) > 5
   cook(edit bowl, 10, 1.0)
   expect split_count(bowl) == 0

@@ -14,7 +14,7 @@ pub table Pour | units_a_tick: Count | label: Str {
   stop         | 0                   | "Stop"
   drip         | 40                  | "Drip"
   thread       | 100                 | "Thread"
-  stream       | 300                 | "Stream"
+  stream       | 500                 | "Stream"
   glug         | 1000                | "Glug"
 }
 
@@ -33,6 +33,7 @@ pub type Kitchen {
   // The clock runs from the first drop of butter to the first peaks.
   pub readonly ticks_taken: Int = 0,
   pub readonly has_peaked: Bool = false,
+  pub readonly was_helped: Bool = false,
   pub readonly seconds: F64 = 0.0,
   unticked_seconds: F64 = 0.0,
   rng: Rng,
@@ -41,6 +42,7 @@ pub type Kitchen {
 pub fn Kitchen.new(seed: Int) -> Kitchen { Kitchen { rng: random.new(seed) } }
 
 pub fn Kitchen.seconds_taken(self) -> Int { @ticks_taken / 30 }
+fn Kitchen.is_timing(self) -> Bool { @bowl.jug < @bowl.melted and not @has_peaked }
 pub fn Kitchen.is_pouring(self) -> Bool { @pour != :stop and @jug_lift >= 1.0 }
 
 pub fn Kitchen.set_pour(edit self, pour: Pour) {
@@ -70,6 +72,7 @@ pub fn Kitchen.add_yolk(edit self) -> Bool {
 
 // The sauce moves on in fixed ticks, so that it behaves the same at any frame rate.
 pub fn Kitchen.advance(edit self, hand: Hand, seconds: F64) {
+  if hand == :circling and @is_timing() { @was_helped = true }
   steps = (seconds / tick_seconds).ceil().to_int_clamped(0)
   for _ in 0..steps {
     @move_tools(hand, seconds / F64(steps))
@@ -93,9 +96,10 @@ fn Kitchen.move_tools(edit self, hand: Hand, seconds: F64) {
   @jug_lift = (@jug_lift + lifting * seconds).clamp(0.0, 1.0)
 }
 
-// The circles wander, so that they reach the middle and the edge.
+// The circles wander, so that they reach the middle and the edge. They keep up with a thread, and
+// leave a stream to a cook with a faster wrist.
 fn circling_at(seconds: F64) -> Vector {
-  Vector.at_angle(seconds * 8.0) * 0.5 + Vector.at_angle(seconds * -1.9) * 0.24
+  Vector.at_angle(seconds * 6.0) * 0.5 + Vector.at_angle(seconds * -1.9) * 0.24
 }
 
 fn Kitchen.tick(edit self) {
@@ -103,7 +107,7 @@ fn Kitchen.tick(edit self) {
   if @bowl.jug == 0 { @pour = :stop }
   @bowl.tick(@whisk, @flame, edit @rng)
 
-  if not @has_peaked and @bowl.jug < @bowl.melted {
+  if @is_timing() {
     @ticks_taken += 1
     @has_peaked = Summary.of(@bowl).stage() == :peaks
   }

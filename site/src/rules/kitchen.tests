@@ -58,3 +58,27 @@ test "the jug is refilled once, when it's empty" {
     expect Summary.of(kitchen.bowl).in_pools == jugs * 150_000
   }
 }
+
+// Whisks round an oval, at `turns` a second.
+fn by_hand(pour: Pour, turns: F64, oval: Vector) -> Kitchen {
+  var kitchen = Kitchen(1)
+  kitchen.set_pour(pour)
+  for frame in 0..60 * 60 {
+    around = Vector.at_angle(F64(frame) / 60.0 * turns * 6.283)
+    kitchen.advance(:at(Vector(around.x * oval.x, around.y * oval.y)), 1.0 / 60.0)
+  }
+
+  kitchen
+}
+
+test "a thread forgives small circles, wide ones and strokes from side to side" {
+  kitchen = by_hand(:thread, 0.7, each(Vector(0.25, 0.25), Vector(1.0, 1.0), Vector(0.6, 0.1)))
+  expect kitchen.has_peaked and not kitchen.was_helped
+}
+
+test "a stream takes a fast wrist, and no wrist can keep up with a glug" {
+  oval = Vector(0.5, 0.6)
+  expect by_hand(:stream, 2.0, oval).has_peaked
+  expect stage_of(by_hand(:stream, 0.7, oval)) == :split
+  expect stage_of(by_hand(:glug, 3.0, oval)) == :split
+}

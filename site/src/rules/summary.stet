@@ -1,6 +1,7 @@
 // The sauce as a whole.
 import ./bowl { Bowl }
 import ./grid { patch_count }
+import ./mixture { Mixture }
 import ./texture { Percent, Stage }
 
 // `split` is rounded up, so that it's only 0 if every patch holds.
@@ -17,10 +18,11 @@ pub fn Summary.of(sauce: Bowl) -> Summary {
 
   patches = sauce.patches
   in_pools = patches.sum(patch => Int(patch.mixture.pool))
+  surface = mean(sauce, it => it.droplets.surface())
   Summary {
     in_droplets: patches.sum(patch => patch.mixture.droplets.butter()),
     in_pools,
-    thickness: patches.sum(patch => Int(texture.thickness(patch.mixture))) / patch_count,
+    thickness: texture.thickness_for(surface, mean(sauce, it => it.water), in_pools / patch_count),
     split: (100 * patches.count(patch => patch.is_split())).ceil_div(patch_count),
     warmth: patches.sum(patch => patch.mixture.warmth) / F64(patch_count),
   }
@@ -28,3 +30,8 @@ pub fn Summary.of(sauce: Bowl) -> Summary {
 
 pub fn Summary.butter(self) -> Int { @in_droplets + @in_pools }
 pub fn Summary.stage(self) -> Stage { texture.stage(@thickness, @split) }
+
+// What each patch would have if the whole bowl were stirred together.
+pub fn mean(sauce: Bowl, part: fn(Mixture) -> Size) -> Size {
+  sauce.patches.sum(patch => part(patch.mixture)) / patch_count
+}

@@ -4,9 +4,13 @@ import ./portion { Portion }
 
 pub type Percent = Int where 0 <= it <= 100
 
-// Crowded droplets jam against each other. Water and grease let them slide.
 pub fn thickness(contents: Mixture) -> Percent {
-  min(100 * contents.droplets.surface() / (385 + contents.water / 2 + contents.pool), 100)
+  thickness_for(contents.droplets.surface(), contents.water, contents.pool)
+}
+
+// Crowded droplets jam against each other. Water and grease let them slide.
+pub fn thickness_for(surface: Size, water: Size, pool: Size) -> Percent {
+  min(100 * surface / (385 + water / 2 + pool), 100)
 }
 
 // Each droplet's surface scatters a little light.
