@@ -155,6 +155,25 @@ aside > section {
   background: var(--tint, var(--butter));
 }
 
+dialog {
+  color: var(--cream);
+  background: var(--panel);
+}
+
+dialog h2 { font-size: 1.5rem }
+
+dialog.help {
+  display: flex;
+  gap: 2.5rem;
+  width: min(46rem, 100vw - 2rem);
+  max-width: none;
+}
+
+.help section { margin: 0 }
+.help section:first-child { flex: 1 }
+.help section:last-child { width: 12rem }
+.help p { margin-block: 0.8rem }
+
 /* On a narrow screen it's one column that scrolls, with the bowl and its buttons together at the top. */
 @media (max-width: 56rem) {
   main {

@@ -3,6 +3,8 @@ import site
 import ./coach { Coach }
 import ./controls { Controls }
 import ./cook
+import ./help { Help }
+import ./keys
 import ./magnifier { Magnifier }
 import ./progress { Progress }
 import ./stopwatch { Stopwatch }
@@ -11,7 +13,7 @@ import ./worktop { Worktop }
 const config = site.Config { wasm: ["site/src/picture/sauce_top"] }
 
 view Page() {
-  <main class="dark">
+  <main class="dark" on.keydown={keys.press(event)}>
     <header>
       <h1>"Whisking " <em>"Hollandaise"</em></h1>
       <Stopwatch/>
@@ -24,6 +26,7 @@ view Page() {
         />
         "Whisk for me"
       </label>
+      <button class="icon" aria-label="How it works" on.click={cook.pause_for(:help)}><Icon name={icons.circle_question_mark}/></button>
       <button on.click={cook.start_over()}><Icon name={icons.rotate_ccw}/>"Start over"</button>
     </header>
     <div class="stove">
@@ -35,5 +38,6 @@ view Page() {
       <Progress/>
       <Magnifier/>
     </aside>
+    if cook.interlude == :help { <Help on.close={cook.resume()}/> }
   </main>
 }

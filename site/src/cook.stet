@@ -14,6 +14,10 @@ pub live sauce = Summary.of(@attempt.bowl)
 pub var lens_place: Place = grid.place_at(Vector(-0.45, 0.45))
 pub live magnified = @attempt.bowl.patches[@lens_place]
 
+// The cooking waits while a dialog covers the bowl.
+pub type Interlude = help
+pub var interlude: Interlude? = none
+
 pub var is_whisking_itself = false
 var pointer: Vector? = none
 
@@ -31,6 +35,9 @@ fn hand() -> Hand {
 }
 
 pub fn advance(seconds: F64) { @attempt.advance(hand(), seconds) }
+
+pub fn pause_for(reason: Interlude) { @interlude = reason }
+pub fn resume() { @interlude = none }
 
 pub fn look_at(point: Vector) { @lens_place = grid.place_at(point) }
 pub fn move_hand(to: Vector?) { @pointer = to }

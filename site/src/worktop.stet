@@ -43,6 +43,7 @@ fn animate(canvas: HTMLCanvasElement) {
   pen = pen_for(canvas) else return
   var painter = Painter()
   await each_frame(seconds => {
+    if cook.interlude is not none { return }
     cook.advance(seconds)
     painter.advance(cook.attempt, seconds, Window.matches_media("(prefers-reduced-motion: reduce)"))
     painter.draw(pen, cook.attempt, cook.lens_place)

@@ -1,0 +1,35 @@
+import widgets/dialog { Dialog }
+import widgets/shortcuts
+import ./keys
+
+pub view Help(on.close) {
+  <Dialog class="help" aria-label="How it works" on.close={on.close()}>
+    <section>
+      <h2>"How it works"</h2>
+      <p>
+        "Hollandaise is melted butter, broken into droplets so many and so small that they jam "
+        "together. Each droplet needs a coat of yolk, and a film of water to keep it off the next."
+      </p>
+      <p>
+        <b>"Whisking"</b>
+        " breaks a droplet in three. That makes more surface, which takes more yolk, scatters "
+        "more light and thickens the sauce. It never changes how much butter there is."
+      </p>
+      <p>
+        <b>"Pouring too fast"</b>
+        " crowds the bowl with large droplets, which need far more water than fine ones."
+      </p>
+      <p>
+        <b>"A patch splits"</b>
+        " when it's too hot, or has too little yolk or water for its droplets. They run together "
+        "into grease, which swallows some of the yolk."
+      </p>
+      <p><b>"To rescue it,"</b> " add a spoonful of water and a fresh yolk, and whisk."</p>
+      <button class="primary" on.click={on.close()}>"Back to the bowl"</button>
+    </section>
+    <section class="wide-only">
+      <h2>"Keys"</h2>
+      <shortcuts.Sheet commands={keys.commands}/>
+    </section>
+  </Dialog>
+}

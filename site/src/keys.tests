@@ -1,0 +1,38 @@
+import test_tabs { css, wait }
+import ./helpers { open_kitchen, text }
+
+with test_tabs
+
+test "the keys pour, heat, whisk and rescue, and a held key counts once" {
+  set_time_limit(120s)
+  tab = open_kitchen()
+  for key in ["3", "f", "a", "w"] { tab.press(key) }
+  tab.key_down("e")
+  tab.key_repeat("e")
+  tab.key_up("e")
+  expect text(tab, "[aria-pressed=true], #spares") == "Thread | High | 5 spoonfuls, 3 eggs"
+  expect tab.is_checked("Whisk for me")
+}
+
+test "the arrows walk the magnifier over to the butter" {
+  set_time_limit(120s)
+  tab = open_kitchen()
+  tab.press("3")
+  wait(1s)
+  expect text(tab, "#pool b") == "0"
+  for _ in 0..6 { tab.press("up") }
+  expect (text(tab, "#pool b").to_int() else 0) > 50
+}
+
+test "nothing cooks, and no key adds anything, while the help is open" {
+  set_time_limit(120s)
+  tab = open_kitchen()
+  tab.click("Glug")
+  tab.click("How it works")
+  tab.press("e")
+  wait(2s)
+  tab.press("escape")
+  expect text(tab, "#jug, #spares") == "150 g in the jug | 6 spoonfuls, 4 eggs"
+  wait(1s)
+  expect text(tab, "#jug") != "150 g in the jug"
+}
