@@ -160,7 +160,11 @@ dialog {
   background: var(--panel);
 }
 
-dialog h2 { font-size: 1.5rem }
+dialog h2 { font: 500 1.6rem var(--font-heading) }
+
+dialog.served { text-align: center }
+.served p { margin-top: 0.4rem }
+.served .row { justify-content: center }
 
 dialog.help {
   display: flex;

@@ -6,6 +6,7 @@ import ./cook
 import ./help { Help }
 import ./keys
 import ./magnifier { Magnifier }
+import ./plate { Served }
 import ./progress { Progress }
 import ./stopwatch { Stopwatch }
 import ./worktop { Worktop }
@@ -14,21 +15,7 @@ const config = site.Config { wasm: ["site/src/picture/sauce_top"] }
 
 view Page() {
   <main class="dark" on.keydown={keys.press(event)}>
-    <header>
-      <h1>"Whisking " <em>"Hollandaise"</em></h1>
-      <Stopwatch/>
-      <label>
-        <input
-          type="checkbox"
-          role="switch"
-          checked={cook.is_whisking_itself}
-          on.change={cook.toggle_whisking()}
-        />
-        "Whisk for me"
-      </label>
-      <button class="icon" aria-label="How it works" on.click={cook.pause_for(:help)}><Icon name={icons.circle_question_mark}/></button>
-      <button on.click={cook.start_over()}><Icon name={icons.rotate_ccw}/>"Start over"</button>
-    </header>
+    <TopBar/>
     <div class="stove">
       <Coach key={cook.attempt_number}/>
       <div class="picture"><Worktop key={cook.attempt_number}/></div>
@@ -39,5 +26,27 @@ view Page() {
       <Magnifier/>
     </aside>
     if cook.interlude == :help { <Help on.close={cook.resume()}/> }
+    if cook.interlude == :serving { <Served/> }
   </main>
+}
+
+view TopBar() {
+  <header>
+    <h1>"Whisking " <em>"Hollandaise"</em></h1>
+    <Stopwatch/>
+    <label>
+      <input
+        type="checkbox"
+        role="switch"
+        checked={cook.is_whisking_itself}
+        on.change={cook.toggle_whisking()}
+      />
+      "Whisk for me"
+    </label>
+    <button class="icon" aria-label="How it works" on.click={cook.pause_for(:help)}><Icon name={icons.circle_question_mark}/></button>
+    <button on.click={cook.start_over()}><Icon name={icons.rotate_ccw}/>"Start over"</button>
+    <button class.primary={cook.sauce.stage() == :peaks} on.click={cook.pause_for(:serving)}>
+      <Icon name={icons.utensils}/>"Serve"
+    </button>
+  </header>
 }

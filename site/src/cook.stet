@@ -15,7 +15,7 @@ pub var lens_place: Place = grid.place_at(Vector(-0.45, 0.45))
 pub live magnified = @attempt.bowl.patches[@lens_place]
 
 // The cooking waits while a dialog covers the bowl.
-pub type Interlude = help
+pub type Interlude = help | serving
 pub var interlude: Interlude? = none
 
 pub var is_whisking_itself = false
@@ -27,6 +27,7 @@ pub fn start_over() {
   @attempt = new_kitchen()
   @attempt_number += 1
   @is_whisking_itself = false
+  @interlude = none
 }
 
 fn hand() -> Hand {
