@@ -43,7 +43,9 @@ view TopBar() {
       />
       "Whisk for me"
     </label>
-    <button class="icon" aria-label="How it works" on.click={cook.pause_for(:help)}><Icon name={icons.circle_question_mark}/></button>
+    <button class="icon" aria-label="How it works" on.click={cook.pause_for(:help)}>
+      <Icon name={icons.circle_question_mark}/>
+    </button>
     <button on.click={cook.start_over()}><Icon name={icons.rotate_ccw}/>"Start over"</button>
     <button class.primary={cook.sauce.stage() == :peaks} on.click={cook.pause_for(:serving)}>
       <Icon name={icons.utensils}/>"Serve"

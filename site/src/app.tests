@@ -84,6 +84,7 @@ test "a hasty cook splits the sauce, and rescues it as the page says" {
     == "Add a spoonful of water and a fresh yolk, and whisk. | Split"
   tab.click("Water")
   tab.click("Fresh yolk")
+  expect text(tab, ".coach strong") == "It has all that it needs to come back."
   wait(25s)
   expect text(tab, "#stage, #verdict") == "Quivering peaks | Holding"
 }
@@ -95,7 +96,7 @@ test "a high flame scrambles the yolks, after a warning" {
   wait(6s)
   expect text(tab, ".coach strong, #verdict") == "Careful, it's getting hot. | Holding"
   wait(9s)
-  expect text(tab, ".coach strong, #verdict") == "The yolks are scrambling! | Split: too hot"
+  expect text(tab, ".coach strong, #verdict") == "The yolks are scrambling! | Split by heat"
   expect text(tab, "#warmth") == "75 °C"
 }
 

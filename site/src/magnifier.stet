@@ -12,9 +12,9 @@ const lens_pixels = 560.0
 
 table verdict(split: Trouble?) -> Str {
   none                    => "Holding"
-  some(:too_hot)          => "Split: too hot"
-  some(:too_little_yolk)  => "Split: short of yolk"
-  some(:too_little_water) => "Split: short of water"
+  some(:too_hot)          => "Split by heat"
+  some(:too_little_yolk)  => "Split for lack of yolk"
+  some(:too_little_water) => "Split for lack of water"
 }
 
 pub view Magnifier() {
@@ -36,7 +36,9 @@ pub view Magnifier() {
         on.mount={await animate(element)}
       ></canvas>
     </div>
-    <p class="caption">"Every droplet in one patch. Click the sauce to move."</p>
+    <p class="caption">
+      "Every droplet in one patch, among specks of spare yolk. Click the sauce to look somewhere else."
+    </p>
     <ul class="tally" aria-label="Butter in this patch">
       <Tally name="pool" count={@contents.pool} label="Pooled" each="units"/>
       for grade in Grade.all {

@@ -47,7 +47,7 @@ test "a split patch shows its grease, and says why it split" {
   tab.click("Whisk for me")
   tab.click("Glug")
   wait(14s)
-  expect text(tab, "#verdict") == "Split: short of water" and tally(tab)[0] > 400
+  expect text(tab, "#verdict") == "Split for lack of water" and tally(tab)[0] > 400
   expect tab.count(css("#water.wrong")) == 1 and tab.count(css("#heat.wrong")) == 0
   expect lens_points(tab, is_grease) >= 9
 }

@@ -23,7 +23,7 @@ pub view Worktop() {
     height={scene.height * sharpness}
     class.pointing={gestures.is_over_prop}
     role="img"
-    aria-label="The bowl"
+    aria-label="The bowl of sauce: {cook.sauce.stage().label}"
     on.pointerdown={gestures.press(event)}
     on.pointermove={gestures.move(event)}
     on.pointerup={gestures.release(event)}

@@ -29,7 +29,7 @@ pub table Advice | tone: Tone | headline: Str {
 }
 
 pub table detail(advice: Advice) -> Str {
-  :begin         => "Choose Thread to start pouring, then whisk quick circles in the bowl."
+  :begin         => "Click the jug to pour a thread, then circle the pointer in the bowl to whisk."
   :keep_pouring  => "Each stroke breaks droplets smaller, so the sauce turns paler and thicker."
   :keep_whisking => "Go right out to the edges, until every droplet is fine."
   :pour_more     => "It needs more butter before it will stand. Pour it in a thread."
@@ -46,7 +46,7 @@ pub table detail(advice: Advice) -> Str {
   :add_yolk      => "Add a fresh yolk to coat the droplets, and whisk."
   :add_both      => "Add a spoonful of water and a fresh yolk, and whisk."
   :start_over    => "You've run out of what it needs. Every cook has been here, so start over."
-  :done          => "That's hollandaise. Take the whisk away, and watch it stand."
+  :done          => "That's hollandaise. Take the whisk away to watch it stand, and then serve it."
 }
 
 pub fn advice_for(now: Kitchen) -> Advice {
