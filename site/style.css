@@ -194,7 +194,19 @@ dialog.help {
 
 @media (max-width: 36rem) {
   h1 { font-size: 1.4rem }
+  main > header { gap: 0.4rem }
+  main > header label { margin: 0 auto 0 0 }
+  main > header button:not(.icon) svg, .controls svg { display: none }
+  #stopwatch { flex: 1 0 calc(100% - 14rem); font-size: 0.75rem; text-align: right }
+  .controls { gap: 0.5rem; padding: 0.5rem 0.6rem 0.7rem }
+  .controls h2 { font-size: 1rem }
+  aside { flex-direction: column-reverse }
   .pouring { flex: 100% }
   .pouring .segmented { display: flex }
   .pouring .segmented button { flex: 1 }
+}
+
+/* A short, wide window has room to put the magnifier's figures beside its lens. */
+@media (min-width: 78rem) and (max-height: 46rem) {
+  main { grid-template-columns: minmax(0, 1fr) min(40vw, 36rem) }
 }

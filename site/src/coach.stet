@@ -9,7 +9,10 @@ pub view Coach() {
   // Each piece of advice stays long enough to be read, even while the sauce is on a knife's edge.
   // But it's answered at once when the cook acts, or they might add a second yolk.
   task keep_up {
-    restart on cook.attempt.flame, cook.attempt.pour, cook.attempt.spoonfuls_left, cook.attempt.yolks_left
+    restart on cook.attempt.flame,
+      cook.attempt.pour,
+      cook.attempt.spoonfuls_left,
+      cook.attempt.yolks_left
 
     loop {
       await until @latest != @shown

@@ -31,7 +31,7 @@ header {
   flex: 1;
   display: grid;
   place-items: center;
-  min-height: 11rem;
+  min-height: 9.5rem;
   container-type: size;
 }
 
@@ -121,4 +121,18 @@ small {
 
 @media (max-width: 56rem) {
   .eyepiece { min-height: 18rem }
+}
+
+@media (min-width: 78rem) and (max-height: 46rem) {
+  .magnifier {
+    display: grid;
+    grid-template: auto repeat(3, 1fr) auto auto / 1fr 12.5rem;
+    column-gap: 1rem;
+  }
+
+  header, .caption, .tally { grid-column: 1 / -1 }
+  .eyepiece { grid-area: 2 / 1 / 5 }
+  .caption { grid-row: 5 }
+  .tally { grid-row: 6 }
+  .gauge { align-self: center }
 }

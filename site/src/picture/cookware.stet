@@ -3,7 +3,8 @@ import browser
 import math { pi }
 import ../rules/bowl { Flame }
 import ../rules/vector { Vector }
-import ./drawing { Pen, fill, fill_along, fill_gradient, oval, placed, shadow, stroke }
+import ./drawing { Pen, fill, fill_along, fill_gradient, glow, oval, placed, shadow, stroke }
+import ./field { ramp }
 import ./scene { Level, rim_center, rim_radius, squash }
 
 const pan_center = rim_center + Vector { y: 122.0 }
@@ -99,4 +100,19 @@ fn draw_rim(pen: Pen, from: F64) {
   pen.begin_path()
   pen.ellipse(x, y - 3.0, rim_radius, rim_radius * squash, 0, from + 1.75, from + 2.6)
   stroke(pen, "#b9d4ffa0", 2.5)
+}
+
+// Steam begins to rise a few degrees before the yolks would scramble.
+pub fn draw_steam(pen: Pen, level: Level, warmth: F64, seconds: F64) {
+  strength = ramp(warmth, 61.0, 74.0)
+  if strength == 0.0 { return }
+  for puff in 0..12 {
+    age = (seconds * 0.35 + F64(puff) * 0.618).floor_mod(1.0)
+    source = level.to_picture(Vector.at_angle(F64(puff) * 1.1) * 0.7)
+    pen.global_alpha = strength * 4.0 * age * (1.0 - age)
+    rise = Vector(24.0 * (age * 5.0 + F64(puff)).sin(), -150.0 * age)
+    glow(pen, source + rise, 45.0 + 55.0 * age, ["#ffffff60", "#ffffff28", "#ffffff00"])
+  }
+
+  pen.global_alpha = 1
 }

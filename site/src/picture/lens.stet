@@ -26,9 +26,20 @@ pub fn draw(pen: Pen, seen: Slide, pixels: F64) {
   fill_each(pen, bodies_of(seen, piece => piece.is_bare), "#e9b824")
   fill_each(pen, droplets + puddles, "#fffbe8c0", scale: 0.2, toward_light: 0.33)
 
-  curds = bodies_of(seen, piece => piece.kind == :curd)
+  curds = bodies_of(seen, piece => piece.kind == :curd).flat_map(lobes_of)
   fill_each(pen, curds, "#9c7c48", extra: 0.012)
   fill_each(pen, curds, "#f1e3bd", extra: 0.004)
+}
+
+// A curd is lumpy, so that it isn't taken for a droplet.
+fn lobes_of(curd: Body) -> List<Body> {
+  List.filled_by(5, i => {
+    heading = Vector.at_angle(F64(i) * 1.2 + curd.at.x * 3.0)
+    Body {
+      at: curd.at + heading * (curd.radius * 0.5),
+      radius: curd.radius * (0.36 + 0.06 * F64(i)),
+    }
+  })
 }
 
 fn is_coated(piece: Piece) -> Bool { piece.kind is :droplet(_) and not piece.is_bare }

@@ -2,6 +2,7 @@
 import browser
 import ../rules/grid { Place }
 import ../rules/kitchen { Kitchen }
+import ../rules/summary { Summary }
 import ../rules/vector { Vector }
 import ./cookware
 import ./field { ramp, within }
@@ -42,6 +43,7 @@ pub fn Painter.draw(self, pen: Pen, now: Kitchen, lens_place: Place) {
   cookware.within_bowl(pen, () => @draw_sauce(pen, level))
   @splashes.draw(pen, level)
   tools.draw_magnifier(pen, level.to_picture(grid.center_of(lens_place)))
+  cookware.draw_steam(pen, level, Summary.of(now.bowl).warmth, now.seconds)
   jug.draw(pen, now, level)
   @draw_whisk(pen, level, now.whisk.position)
 }

@@ -7,11 +7,12 @@ import ./drawing { Pen, circle, fill, fill_along, glow, oval, placed, stroke }
 pub fn draw_whisk(pen: Pen, at: Vector, lift: F64) {
   glow(pen, at + Vector(22.0 + 40.0 * lift, 4.0), 70.0, ["#8a4a0048", "#8a4a0028", "#8a4a0000"])
 
-  // The handle points to a wrist that's up on the right.
-  lean = (900.0 - at.x).atan2(at.y + 330.0)
+  // The handle points to a wrist that's up on the right, and leans further to stay in the picture.
+  tip = at + Vector(-20.0 + 26.0 * lift, 38.0 - 118.0 * lift)
+  lean = max((900.0 - at.x).atan2(at.y + 330.0), min(tip.y / 350.0, 1.0).acos())
   pen.save()
   clip_above(pen, at)
-  placed(pen, at + Vector(-20.0 + 26.0 * lift, 38.0 - 118.0 * lift), lean + 0.3 * lift, () => {
+  placed(pen, tip, lean, () => {
     draw_wires(pen)
     draw_handle(pen)
   })

@@ -74,26 +74,32 @@ fn Body.drift(edit self, agitation: F64, seconds: F64, edit rng: Rng) {
   @at = @at * turn.x + @at.quarter_turn() * turn.y + tremble
 }
 
-// Pushes overlapping bodies apart. Going from left to right, each need only meet the next few.
+// Pushes neighbors apart. Going from left to right, each need only meet the next few.
 fn jostle(edit bodies: [Body]) {
+  // They share out the empty space, so that they spread over the slide and don't clump.
+  empty = max(1.0 - bodies.sum(body => body.radius * body.radius), 0.0)
+  elbow_room = (empty / F64(bodies.size + 100)).sqrt()
+
   order = List.filled_by(bodies.size, i => i).sorted_by(i => bodies[i].at.x - bodies[i].radius)
   for rank, i in order {
     for j in order[rank + 1..] {
-      reach = bodies[i].radius + bodies[j].radius
+      reach = bodies[i].radius + bodies[j].radius + elbow_room
       if bodies[j].at.x - bodies[i].at.x > reach { break }
-      if (bodies[j].at.y - bodies[i].at.y).abs() < reach { separate(edit bodies, i, j) }
+      if (bodies[j].at.y - bodies[i].at.y).abs() < reach { separate(edit bodies, i, j, elbow_room) }
     }
 
     bodies[i].at = bodies[i].at.limited_to(1.0 - bodies[i].radius)
   }
 }
 
-// The smaller one gives way more.
-fn separate(edit bodies: [Body], i: Int, j: Int) {
+// Two bodies part at once if they overlap, and gently if they're only close. The smaller one gives
+// way more.
+fn separate(edit bodies: [Body], i: Int, j: Int, elbow_room: F64) {
   gap = bodies[j].at - bodies[i].at
-  (distance, reach) = (gap.length(), bodies[i].radius + bodies[j].radius)
-  if not (0.0 < distance < reach) { return }
-  push = gap * ((reach - distance) / distance / reach)
+  (distance, touching) = (gap.length(), bodies[i].radius + bodies[j].radius)
+  if touching == 0.0 or not (0.0 < distance < touching + elbow_room) { return }
+  parting = max(touching - distance, 0.0) + 0.1 * min(touching + elbow_room - distance, elbow_room)
+  push = gap * (parting / distance / touching)
   bodies[i].at -= push * bodies[j].radius
   bodies[j].at += push * bodies[i].radius
 }
