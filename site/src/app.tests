@@ -118,3 +118,18 @@ test "on a phone, the bowl and its buttons fit the screen together" {
   expect not tab.overflows_horizontally(css("html")) and rescue.y + rescue.height < 700.0
   expect tab.bounding_box(css("#worktop")).width > 330.0
 }
+
+test "nothing pours while the tab is hidden" {
+  tab = open_kitchen()
+  tab.click("Glug")
+  tab.hide()
+  wait(1m)
+  tab.show()
+  wait(250ms)
+  expect ledger(tab)[0] > 140_000
+}
+
+test "clicking at random never breaks the page" {
+  set_time_limit(180s)
+  open_kitchen().run_random_steps(30)
+}

@@ -1,5 +1,9 @@
+import random
+import ../rules/bowl { Flame, pouring_spot }
 import ../rules/droplets { Droplets }
+import ../rules/kitchen { Kitchen, Pour }
 import ../rules/mixture { Mixture }
+import ../rules/slide { Slide }
 import ./image
 import ./relief { side }
 
@@ -80,4 +84,28 @@ test "only a thick sauce wobbles, and it comes to rest for someone who wants les
   expect top.wobble(Vector {}).abs() > 0.2
   left_alone(edit top, stiff, 6, trembles: false)
   expect top.quiver < 0.01
+}
+
+test "a reckless cook can't make the sauce, its picture or the slide panic" {
+  set_time_limit(180s)
+  var rng = random.new(each(0..4)), now = Kitchen(1), top = SauceTop(), seen = Slide()
+  for _ in 0..100 {
+    match rng.below(8) {
+      0 => _ = now.add_water()
+      1 => _ = now.add_yolk()
+      2 => now.refill()
+      3 => now.flame = Flame.all[rng.below(3)]
+      else => now.set_pour(Pour.all[rng.below(5)])
+    }
+
+    for _ in 0..rng.below(12) {
+      now.advance(:at(Vector(rng.normal(), rng.normal())), 0.25 * rng.float())
+    }
+
+    seconds = [0.0, 0.004, 0.25][rng.below(3)]
+    top.advance(now.bowl.patches, now.whisk, seconds, true)
+    seen.show(now.bowl.patches[grid.place_at(pouring_spot)].mixture, now.whisk.effort(), seconds)
+    expect painted_at(top.paint(), 0.0, 0.0)[0] > 150
+    expect seen.bodies.all(body => body.at.length() < 1.001)
+  }
 }

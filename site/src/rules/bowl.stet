@@ -38,11 +38,15 @@ pub spec fn butter_in(patches: [Patch]) -> Int { patches.sum(patch => patch.mixt
 
 // A new bowl has two yolks, loosened with a little water.
 pub fn Bowl.new() -> Bowl {
+  claim every patch in result.patches { patch.split is none }
+
   patch = Patch { mixture: Mixture { yolk: 114, water: 70, warmth: 55.0 } }
   Bowl { patches: List.filled(patch_count, patch), jug: jugful, melted: jugful }
 }
 
 pub fn Bowl.melt(edit self, units: Count) {
+  claim identical(@patches, old @patches)
+
   @jug += units
   @melted += units
 }
