@@ -24,7 +24,8 @@ pub fn draw(pen: Pen, seen: Slide, pixels: F64) {
   fill_each(pen, bodies_of(seen, is_coated), "#f59a1e", extra: 0.002)
   fill_each(pen, bodies_of(seen, is_coated), "#ffeca0", extra: -0.007)
   fill_each(pen, bodies_of(seen, piece => piece.is_bare), "#e9b824")
-  fill_each(pen, droplets + puddles, "#fffbe8c0", scale: 0.2, toward_light: 0.33)
+  shiny = (droplets + puddles).filter(body => body.radius > 0.045)
+  fill_each(pen, shiny, "#fffbe8c0", scale: 0.2, toward_light: 0.33)
 
   curds = bodies_of(seen, piece => piece.kind == :curd).flat_map(lobes_of)
   fill_each(pen, curds, "#9c7c48", extra: 0.012)

@@ -1,4 +1,5 @@
 // The peaks that a whisk pulls up behind it, once the sauce is thick enough to stand.
+import math { pi }
 import ../rules/vector { Vector }
 import ../rules/whisk { Whisk }
 import ./color { Color }
@@ -70,7 +71,18 @@ pub fn Peak.paint(self, edit picture: Image, sauce: Color, sway: F64) {
 
 // Which way a peak's side leans. The wires leave flutes in it, which twist toward the tip.
 fn flank(aside: F64, below: F64) -> Vector {
-  around = aside * 1.3 + 0.42 * (aside * 8.0 + below * 5.0).sin()
-  Vector(around.sin() + 0.25, 0.3 * around.cos() - 0.25 + 0.9 * aside.powi(8))
-    * (1.35 - below * below)
+  around = aside * 1.3 + 0.42 * rough_sine(aside * 8.0 + below * 5.0)
+  forward = 0.3 * rough_sine(around + pi / 2.0) - 0.25 + 0.9 * ramp(aside.abs(), 0.68, 1.05)
+  Vector(rough_sine(around) + 0.25, forward) * (1.35 - below * below)
+}
+
+// This is made of parabolas, since a true sine is too slow to take for every pixel.
+fn rough_sine(angle: F64) -> F64 {
+  turns = angle * (0.5 / pi)
+  part = turns - (turns + 0.5).floor()
+  16.0 * part * (0.5 - part.abs())
+}
+
+test "a rough sine is near a true one" {
+  for tenths in -100..100 { expect rough_sine(F64(tenths) / 10.0).is_near((F64(tenths) / 10.0).sin(), 0.06) }
 }
