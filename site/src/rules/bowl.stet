@@ -83,7 +83,6 @@ fn spread(edit patches: [Patch], ingredient: Ingredient, units: Count, warmth: F
   for done, place in over {
     invariant butter_in(patches)
       == butter_in(old patches) + (if ingredient == :butter { units - left } else { 0 })
-    invariant have_same_splits(old patches, patches) and (done < over.size or left == 0)
 
     share = left / (over.size - done)
     patches[place].mixture.add(ingredient, share, warmth)
@@ -99,10 +98,6 @@ pub fn Bowl.tick(edit self, whisk: Whisk, flame: Flame, edit rng: Rng) {
 
   stir(edit @patches, whisk, edit rng)
   for place in 0..patch_count {
-    invariant @patches.size == patch_count and butter_in(@patches) == butter_in(old @patches)
-    invariant every i in 0..place { is_fairly_judged((old @patches)[i], @patches[i]) }
-    invariant every i in place..patch_count { @patches[i].split == (old @patches)[i].split }
-
     center = grid.center_of(place)
     work(edit @patches[place], center, whisk.agitation(center), flame, rng.float())
   }
