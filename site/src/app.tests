@@ -1,5 +1,5 @@
 import test_tabs { BrowserTab, css, wait }
-import ./helpers { open_kitchen, pour_for, text }
+import ./helpers { color_at, open_kitchen, pour_for, text }
 
 with test_tabs
 
@@ -82,6 +82,7 @@ test "a hasty cook splits the sauce, and rescues it as the page says" {
   wait(18s)
   expect text(tab, ".coach span, #stage")
     == "Add a spoonful of water and a fresh yolk, and whisk. | Split"
+  expect (text(tab, "#thickness b").cut('%').0.to_int() else 0) >= 80
   tab.click("Water")
   tab.click("Fresh yolk")
   expect text(tab, ".coach strong") == "It has all that it needs to come back."
@@ -104,11 +105,12 @@ test "starting over in the middle of a pour gives a fresh, still kitchen" {
   set_time_limit(120s)
   tab = open_kitchen()
   at_first = tab.screen()
+  whole_yolk = color_at(tab, 430.0, 312.0)
   for button in ["Glug", "High", "Water", "Fresh yolk", "Whisk for me"] { tab.click(button) }
   wait(3s)
   tab.click("Start over")
   wait(500ms)
-  expect tab.screen() == at_first
+  expect tab.screen() == at_first and color_at(tab, 430.0, 312.0) == whole_yolk
 }
 
 test "on a phone, the bowl and its buttons fit the screen together" {

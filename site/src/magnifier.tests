@@ -1,5 +1,5 @@
 import test_tabs { BrowserTab, TestColor, css, wait }
-import ./helpers { open_kitchen, pour_for, text }
+import ./helpers { click_at, open_kitchen, pour_for, text }
 
 with test_tabs
 
@@ -14,6 +14,7 @@ fn lens_points(tab: BrowserTab, is_wanted: fn(TestColor) -> Bool) -> Int {
 }
 
 fn is_water(color: TestColor) -> Bool { color.b > color.r }
+fn is_droplet(color: TestColor) -> Bool { color.g > 215 and color.r > color.b }
 fn is_grease(color: TestColor) -> Bool { 160 < color.g < 195 and color.b < 60 }
 
 fn tally(tab: BrowserTab) -> List<Int> {
@@ -50,4 +51,29 @@ test "a split patch shows its grease, and says why it split" {
   expect text(tab, "#verdict") == "Split for lack of water" and tally(tab)[0] > 400
   expect tab.count(css("#water.wrong")) == 1 and tab.count(css("#heat.wrong")) == 0
   expect lens_points(tab, is_grease) >= 9
+}
+
+test "the lens shows the patch that was picked, and not its neighbors" {
+  set_time_limit(120s)
+  tab = open_kitchen()
+  pour_for(tab, "Stream", 2s)
+  click_at(tab, 374.0, 302.0)
+  wait(750ms)
+  expect lens_points(tab, is_grease) >= 9
+  click_at(tab, 690.0, 330.0)
+  wait(250ms)
+  expect lens_points(tab, is_water) >= 13
+}
+
+test "a finished sauce fills the lens with its share of the jug, as fine droplets" {
+  set_time_limit(180s)
+  tab = open_kitchen()
+  for button in ["Water", "Stream", "Whisk for me"] { tab.click(button) }
+  wait(35s)
+
+  // The jug's 150,000 units come to about 475 for each of the 316 patches.
+  expect tally(tab) is [0, 0, 0, 0, 470..=480]
+
+  // With their coats they cover about 70% of the lens, and their pale middles about 45%.
+  expect lens_points(tab, is_water) <= 8 and lens_points(tab, is_droplet) >= 2
 }
