@@ -21,7 +21,7 @@ body {
 /* On a wide screen everything fits the window, and the picture takes the room that's left. */
 main {
   display: grid;
-  grid-template: auto minmax(0, 1fr) / minmax(0, 1fr) 21.5rem;
+  grid-template: auto minmax(0, 1fr) / minmax(0, 1fr) clamp(21.5rem, 25vw, 30rem);
   gap: 0.75rem 1rem;
   max-width: 100rem;
   height: 100dvh;

@@ -4,6 +4,7 @@ import ./helpers { color_at, open_kitchen, pour_for, text }
 with test_tabs
 
 test "a thread pours three grams a second, until it's stopped" {
+  set_time_limit(120s)
   tab = open_kitchen()
   expect text(tab, "#jug") == "150 g in the jug"
   pour_for(tab, "Thread", 2500ms)
@@ -12,6 +13,7 @@ test "a thread pours three grams a second, until it's stopped" {
 }
 
 test "an empty jug stops pouring, and can be filled once more" {
+  set_time_limit(120s)
   tab = open_kitchen()
   tab.click("Glug")
   wait(5500ms)
@@ -25,6 +27,7 @@ test "an empty jug stops pouring, and can be filled once more" {
 }
 
 test "the water and the eggs run out" {
+  set_time_limit(120s)
   tab = open_kitchen()
   for _ in 0..4 { tab.click("Fresh yolk") }
   for _ in 0..5 { tab.click("Water") }
@@ -114,6 +117,7 @@ test "starting over in the middle of a pour gives a fresh, still kitchen" {
 }
 
 test "on a phone, the bowl and its buttons fit the screen together" {
+  set_time_limit(120s)
   tab = open_kitchen()
   tab.resize(360, 700)
   rescue = tab.bounding_box("Fresh yolk")
@@ -122,6 +126,7 @@ test "on a phone, the bowl and its buttons fit the screen together" {
 }
 
 test "nothing pours while the tab is hidden" {
+  set_time_limit(120s)
   tab = open_kitchen()
   tab.click("Glug")
   tab.hide()

@@ -28,7 +28,8 @@ pub view Served() {
 }
 
 view Breakfast(serving: Serving) {
-  live sauce = color.of_sauce(F64(mean(cook.attempt.bowl, it => texture.paleness(it))) / 100.0)
+  live paleness = F64(mean(cook.attempt.bowl, it => texture.paleness(it))) / 100.0
+  live sauce = if serving.is_greasy { color.melted_butter } else { color.of_sauce(@paleness) }
   live thickness = F64(cook.sauce.thickness) / 100.0
   live puddle = 150.0 - 42.0 * @thickness
 
@@ -38,13 +39,7 @@ view Breakfast(serving: Serving) {
   </radialGradient>
   <ellipse cx="200" cy="165" rx="190" ry="64" fill="#f7f5ec" stroke="#27539c" stroke-width="7"/>
   <ellipse cx="200" cy="168" rx="156" ry="48" fill="#e4e4dc"/>
-  <ellipse
-    cx="200"
-    cy="172"
-    rx={@puddle}
-    ry={@puddle * 0.28}
-    fill={if serving.is_greasy { "#dfa812" } else { "url(#sauce)" }}
-  />
+  <ellipse cx="200" cy="172" rx={@puddle} ry={@puddle * 0.28} fill="url(#sauce)"/>
   <MuffinAndEgg/>
   <Blanket thickness={@thickness}/>
   if serving.is_greasy {
@@ -72,7 +67,7 @@ view MuffinAndEgg() {
     stroke="#c2655f"
     stroke-width="3"
   />
-  <path d="M124 118 c-2 -44 36 -78 78 -78 s76 36 74 78 c-10 36 -142 36 -152 0" fill="#fffdf6"/>
+  <path d="M123 104 c2 -40 37 -69 79 -69 s75 31 77 69 c2 54 -158 54 -156 0" fill="#fffdf6"/>
 }
 
 // A thick sauce hides the egg, and a thin one only stains it.

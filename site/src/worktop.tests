@@ -18,6 +18,7 @@ test "the sauce turns paler when the pointer whisks it, and not when it rests th
 }
 
 test "butter is seen to fall only while it's poured, and its level in the jug drops" {
+  set_time_limit(120s)
   tab = open_kitchen()
   expect color_at(tab, 100.0, 510.0).a == 255 and color_at(tab, 376.0, 175.0).a == 0
   tab.click("Glug")

@@ -84,5 +84,7 @@ fn rough_sine(angle: F64) -> F64 {
 }
 
 test "a rough sine is near a true one" {
-  for tenths in -100..100 { expect rough_sine(F64(tenths) / 10.0).is_near((F64(tenths) / 10.0).sin(), 0.06) }
+  for tenths in -100..100 {
+    expect rough_sine(F64(tenths) / 10.0).is_near((F64(tenths) / 10.0).sin(), 0.06)
+  }
 }
