@@ -94,7 +94,7 @@ fn spread(edit patches: [Patch], ingredient: Ingredient, units: Count, warmth: F
 pub fn Bowl.tick(edit self, whisk: Whisk, flame: Flame, edit rng: Rng) {
   // Whisking never changes the total of butter.
   claim butter_in(@patches) == butter_in(old @patches) and @jug == old @jug
-  claim every i in 0..patch_count { is_fairly_judged((old @patches)[i], @patches[i]) }
+  claim are_fairly_judged(old self, self, whisk)
 
   stir(edit @patches, whisk, edit rng)
   for place in 0..patch_count {
@@ -104,11 +104,12 @@ pub fn Bowl.tick(edit self, whisk: Whisk, flame: Flame, edit rng: Rng) {
 }
 
 fn work(edit patch: Patch, center: Vector, agitation: F64, flame: Flame, luck: F64) {
-  claim patch.mixture.butter() == old patch.mixture.butter() and is_fairly_judged(old patch, patch)
+  claim patch.mixture.butter() == old patch.mixture.butter()
+  claim is_fairly_judged(old patch, patch, agitation > 0.0)
 
   heat(edit patch.mixture, flame, center, luck)
   breaking = 8.0 * agitation * runniness(patch.mixture.warmth)
-  patch.advance(each_second(breaking, luck), each_second(1.6, luck))
+  patch.advance(each_second(breaking, luck), each_second(1.6, luck), is_whisked: agitation > 0.0)
 }
 
 fn each_second(share: F64, luck: F64) -> Portion { Portion { share: share * tick_seconds, luck } }
@@ -146,6 +147,14 @@ fn heat(edit contents: Mixture, flame: Flame, center: Vector, luck: F64) {
   exposure = 0.02 + 0.05 * center.length_squared()
   contents.warmth += (flame.warmth - contents.warmth) * exposure * tick_seconds
   contents.scramble(each_second(0.05, luck))
+}
+
+// A patch counts as whisked if the whisk agitates it at all.
+pub spec fn are_fairly_judged(before: Bowl, after: Bowl, whisk: Whisk) -> Bool {
+  every place in 0..patch_count {
+    is_whisked = whisk.agitation(grid.center_of(place)) > 0.0
+    is_fairly_judged(before.patches[place], after.patches[place], is_whisked)
+  }
 }
 
 pub spec fn have_same_splits(before: [Patch], after: [Patch]) -> Bool {

@@ -56,6 +56,18 @@ test "a split that's caught early mends once the pouring stops" {
   expect split_count(bowl) == 0
 }
 
+test "a sauce that has cooled again stays split, until the whisk reaches each part" {
+  var bowl = Bowl(), rng = random.new(1)
+  cook(edit bowl, 20, 0.0, flame: :high)
+  cook(edit bowl, 20, 0.0, flame: :off)
+  expect bowl.patches.all(patch => patch.split == :too_hot and patch.mixture.warmth < 72.0)
+
+  bowl.tick(Whisk { position: Vector(0.5, 0.0), velocity: Vector(0.0, 1.0) }, :off, edit rng)
+  for place, patch in bowl.patches {
+    expect patch.is_split() == ((grid.center_of(place) - Vector(0.5, 0.0)).length() > 0.6)
+  }
+}
+
 test "butter that nobody whisks just lies in a pool" {
   var bowl = Bowl()
   cook(edit bowl, 10, 0.0, grams: 30)

@@ -49,6 +49,13 @@ pub spec fn suffers_from(mixture: Mixture, trouble: Trouble) -> Bool {
   }
 }
 
+// What it takes to mend, stated apart from the code in the same way.
+pub spec fn is_fit_to_mend(mixture: Mixture) -> Bool {
+  not suffers_from(mixture, :too_hot)
+    and 5 * mixture.yolk >= mixture.droplets.surface() + mixture.pool
+    and 16 * mixture.water >= mixture.droplets.thirst() + 3 * mixture.pool
+}
+
 // What a split mixture needs before it can take its pool back: yolk to coat that as fine droplets,
 // and water to keep it apart on the way there.
 pub fn Mixture.yolk_to_mend(self) -> Size { (@droplets.surface() + @pool).ceil_div(yolk_reach) }

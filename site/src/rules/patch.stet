@@ -1,5 +1,5 @@
 // One patch of sauce, which either holds or has split.
-import ./mixture { Mixture, Trouble, suffers_from }
+import ./mixture { Mixture, Trouble, is_fit_to_mend, suffers_from }
 import ./portion { Portion }
 
 // `split` is what made it split. That stays until it's mended, even once the trouble has passed.
@@ -24,26 +24,35 @@ pub fn Patch.can_hold(self) -> Bool {
 
 // Moves the patch on by a moment. Its droplets break up if it holds, and rejoin if it has split.
 // Then it's judged, and this is the only place where a patch splits or mends.
-pub fn Patch.advance(edit self, breaking: Portion, rejoining: Portion) {
+pub fn Patch.advance(edit self, breaking: Portion, rejoining: Portion, is_whisked: Bool) {
   claim @mixture.butter() == old @mixture.butter()
-  claim is_fairly_judged(old self, self)
+  claim is_fairly_judged(old self, self, is_whisked)
 
-  // A sauce that's holding never turns greasy.
+  // A sauce that's holding never turns greasy, and a split one takes no grease back until it mends.
   claim if old @split is none { @mixture.pool <= old @mixture.pool }
+  claim if old @split is not none { @mixture.pool >= old @mixture.pool }
 
   if @is_split() { @mixture.weep(rejoining) } else { @mixture.whisk(breaking) }
 
   if not @is_split() {
     @split = @mixture.trouble()
-  } else if breaking.share > 0.0 and @can_hold() {
+  } else if is_whisked and @can_hold() {
     @split = none
   }
 }
 
-// A patch that has just split really has the trouble that it names, and one that holds has none.
-pub spec fn is_fairly_judged(before: Patch, after: Patch) -> Bool {
-  match after.split {
-    some(trouble) => before.split == trouble or suffers_from(after.mixture, trouble)
-    none => every trouble: Trouble { not suffers_from(after.mixture, trouble) }
+// A patch splits just when it has a trouble, and names one that it really has. It keeps that reason
+// until it mends, which is just when it's whisked and fit to.
+pub spec fn is_fairly_judged(before: Patch, after: Patch, is_whisked: Bool) -> Bool {
+  should_mend = is_whisked and is_fit_to_mend(after.mixture)
+  match (before.split, after.split) {
+    (none, none) => is_untroubled(after.mixture)
+    (none, some(trouble)) => suffers_from(after.mixture, trouble)
+    (some(reason), some(kept)) => kept == reason and not should_mend
+    (some(_), none) => should_mend and is_untroubled(after.mixture)
   }
+}
+
+pub spec fn is_untroubled(contents: Mixture) -> Bool {
+  every trouble: Trouble { not suffers_from(contents, trouble) }
 }
