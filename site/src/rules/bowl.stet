@@ -1,7 +1,7 @@
 // The bowl of sauce, and the jug that its butter comes from.
 import random { Rng }
 import ./grid { Place, patch_count }
-import ./mixture { Ingredient, Mixture, blend, seep }
+import ./mixture { Ingredient, Mixture, amount_of, blend, has_same_amounts, seep }
 import ./patch { Patch, is_fairly_judged }
 import ./portion { Count, Portion, units_per_gram }
 import ./vector { Vector }
@@ -32,9 +32,22 @@ pub type Bowl {
 }
   claim @patches.size == patch_count
   // Every unit of butter is in the jug, a droplet or a pool.
-  claim @jug + butter_in(@patches) == @melted
+  claim @jug + total_of(:butter, @patches) == @melted
+  // Each ingredient has one way into the bowl, and no way out.
+  claim every method except [pour] { gain_of(:butter, old @patches, @patches) == 0 }
+  claim every method except [add_yolk] { gain_of(:yolk, old @patches, @patches) == 0 }
+  claim every method except [add_water] { gain_of(:water, old @patches, @patches) == 0 }
+  claim every method except [melt] { @melted == old @melted }
+  // Only a tick splits or mends a patch.
+  claim every method except [tick] { have_same_splits(old @patches, @patches) }
 
-pub spec fn butter_in(patches: [Patch]) -> Int { patches.sum(patch => patch.mixture.butter()) }
+pub spec fn total_of(ingredient: Ingredient, patches: [Patch]) -> Int {
+  patches.sum(patch => amount_of(ingredient, patch.mixture))
+}
+
+pub spec fn gain_of(ingredient: Ingredient, before: [Patch], after: [Patch]) -> Int {
+  total_of(ingredient, after) - total_of(ingredient, before)
+}
 
 // A new bowl has two yolks, loosened with a little water.
 pub fn Bowl.new() -> Bowl {
@@ -53,8 +66,7 @@ pub fn Bowl.melt(edit self, units: Count) {
 
 // Pours this much butter, or all that's left if that's less.
 pub fn Bowl.pour(edit self, units: Count) {
-  claim @jug == max(old @jug - units, 0) and @melted == old @melted
-  claim have_same_splits(old @patches, @patches)
+  claim @jug == max(old @jug - units, 0)
 
   poured = min(units, @jug)
   @jug -= poured
@@ -62,27 +74,30 @@ pub fn Bowl.pour(edit self, units: Count) {
 }
 
 pub fn Bowl.add_water(edit self) {
-  claim have_same_splits(old @patches, @patches)
+  claim gain_of(:water, old @patches, @patches) == spoonful
 
   spread(edit @patches, :water, spoonful, 12.0, grid.places_within(spooning_spot, 0.5))
 }
 
 pub fn Bowl.add_yolk(edit self) {
-  claim have_same_splits(old @patches, @patches)
+  claim gain_of(:yolk, old @patches, @patches) == one_yolk
 
   spread(edit @patches, :yolk, one_yolk, 20.0, grid.places_within(spooning_spot, 0.24))
 }
 
 fn spread(edit patches: [Patch], ingredient: Ingredient, units: Count, warmth: F64, over: [Place]) {
   require not over.is_empty()
-  claim butter_in(patches)
-    == butter_in(old patches) + (if ingredient == :butter { units } else { 0 })
+  claim every kind: Ingredient {
+    gain_of(kind, old patches, patches) == (if kind == ingredient { units } else { 0 })
+  }
+
   claim have_same_splits(old patches, patches)
 
   var left = units
   for done, place in over {
-    invariant butter_in(patches)
-      == butter_in(old patches) + (if ingredient == :butter { units - left } else { 0 })
+    invariant every kind: Ingredient {
+      gain_of(kind, old patches, patches) == (if kind == ingredient { units - left } else { 0 })
+    }
 
     share = left / (over.size - done)
     patches[place].mixture.add(ingredient, share, warmth)
@@ -92,8 +107,7 @@ fn spread(edit patches: [Patch], ingredient: Ingredient, units: Count, warmth: F
 
 // Moves the sauce on by one tick.
 pub fn Bowl.tick(edit self, whisk: Whisk, flame: Flame, edit rng: Rng) {
-  // Whisking never changes the total of butter.
-  claim butter_in(@patches) == butter_in(old @patches) and @jug == old @jug
+  claim @jug == old @jug
   claim are_fairly_judged(old self, self, whisk)
 
   stir(edit @patches, whisk, edit rng)
@@ -104,7 +118,7 @@ pub fn Bowl.tick(edit self, whisk: Whisk, flame: Flame, edit rng: Rng) {
 }
 
 fn work(edit patch: Patch, center: Vector, agitation: F64, flame: Flame, luck: F64) {
-  claim patch.mixture.butter() == old patch.mixture.butter()
+  claim has_same_amounts(old patch.mixture, patch.mixture)
   claim is_fairly_judged(old patch, patch, agitation > 0.0)
 
   heat(edit patch.mixture, flame, center, luck)
@@ -119,11 +133,10 @@ fn runniness(warmth: F64) -> F64 { max((warmth - 18.0) / 40.0, 0.1) }
 
 // Each patch trades with one that's nearby, or downstream if there's a current.
 fn stir(edit patches: [Patch], whisk: Whisk, edit rng: Rng) {
-  claim butter_in(patches) == butter_in(old patches) and have_same_splits(old patches, patches)
+  claim have_same_totals(old patches, patches) and have_same_splits(old patches, patches)
 
   for place in 0..patch_count {
-    invariant butter_in(patches) == butter_in(old patches)
-      and have_same_splits(old patches, patches)
+    invariant have_same_totals(old patches, patches) and have_same_splits(old patches, patches)
 
     center = grid.center_of(place)
     current = whisk.current(center)
@@ -144,6 +157,11 @@ fn stir(edit patches: [Patch], whisk: Whisk, edit rng: Rng) {
 
 // The sauce is shallowest at the edge, so that heats first.
 fn heat(edit contents: Mixture, flame: Flame, center: Vector, luck: F64) {
+  // Short of scrambling, heat changes nothing but the warmth.
+  claim if contents.warmth < 72.0 {
+    identical(contents, Mixture { ..old contents, warmth: contents.warmth })
+  }
+
   exposure = 0.02 + 0.05 * center.length_squared()
   contents.warmth += (flame.warmth - contents.warmth) * exposure * tick_seconds
   contents.scramble(each_second(0.05, luck))
@@ -155,6 +173,10 @@ pub spec fn are_fairly_judged(before: Bowl, after: Bowl, whisk: Whisk) -> Bool {
     is_whisked = whisk.agitation(grid.center_of(place)) > 0.0
     is_fairly_judged(before.patches[place], after.patches[place], is_whisked)
   }
+}
+
+spec fn have_same_totals(before: [Patch], after: [Patch]) -> Bool {
+  every ingredient: Ingredient { gain_of(ingredient, before, after) == 0 }
 }
 
 pub spec fn have_same_splits(before: [Patch], after: [Patch]) -> Bool {

@@ -23,7 +23,29 @@ pub data Mixture {
 
 pub type Trouble = too_hot | too_little_yolk | too_little_water
 
-pub fn Mixture.butter(self) -> Size { @droplets.butter() + @pool }
+pub type Ingredient = butter | yolk | water
+
+// How much of an ingredient a mixture has, whatever has become of it.
+pub spec fn amount_of(ingredient: Ingredient, mixture: Mixture) -> Int {
+  match ingredient {
+    :butter => mixture.droplets.butter() + mixture.pool
+    :yolk => mixture.yolk + mixture.spent_yolk + mixture.curds
+    :water => mixture.water
+  }
+}
+
+pub spec fn has_same_amounts(before: Mixture, after: Mixture) -> Bool {
+  every ingredient: Ingredient {
+    amount_of(ingredient, after) == amount_of(ingredient, before)
+  }
+}
+
+pub fn Mixture.butter(self) -> Size {
+  claim result == amount_of(:butter, self)
+
+  @droplets.butter() + @pool
+}
+
 pub fn Mixture.volume(self) -> Size { @butter() + @yolk + @spent_yolk + @curds + @water }
 
 pub fn Mixture.yolk_needed(self) -> Size { @droplets.surface().ceil_div(yolk_reach) }
@@ -94,8 +116,9 @@ fn Mixture.tear_pool(edit self, portion: Portion) {
 
 // Lets droplets rejoin. Those that run into the pool drag some yolk down with them.
 pub fn Mixture.weep(edit self, portion: Portion) {
-  claim @butter() == old @butter()
+  claim has_same_amounts(old self, self)
   claim @pool >= old @pool
+  claim @curds == old @curds and if @pool == old @pool { @yolk == old @yolk }
 
   grease = @droplets.rejoin(portion)
   @pool += grease
@@ -106,16 +129,23 @@ pub fn Mixture.weep(edit self, portion: Portion) {
 
 // Cooks a portion of the yolk into curds, if it's hot enough.
 pub fn Mixture.scramble(edit self, portion: Portion) {
+  claim has_same_amounts(old self, self)
+  claim if old @warmth < 72.0 { identical(self, old self) }
+
   if @warmth < scrambling_point { return }
   cooked = portion.of(@yolk)
   @yolk -= cooked
   @curds += cooked
 }
 
-pub type Ingredient = butter | yolk | water
-
 pub fn Mixture.add(edit self, ingredient: Ingredient, units: Count, warmth: F64) {
-  claim @butter() == old @butter() + (if ingredient == :butter { units } else { 0 })
+  claim every kind: Ingredient {
+    amount_of(kind, self)
+      == amount_of(kind, old self) + (if kind == ingredient { units } else { 0 })
+  }
+
+  // Butter arrives as a pool, and yolk arrives fresh.
+  claim @droplets == old @droplets and @spent_yolk == old @spent_yolk and @curds == old @curds
 
   if units == 0 { return }
   match ingredient {
@@ -129,7 +159,7 @@ pub fn Mixture.add(edit self, ingredient: Ingredient, units: Count, warmth: F64)
 
 // Makes two mixtures more alike. A share of a half makes them the same.
 pub fn blend(edit a: Mixture, edit b: Mixture, portion: Portion) {
-  claim a.butter() + b.butter() == old a.butter() + old b.butter()
+  claim is_fair_trade(old a, old b, a, b)
 
   even_out(edit a.droplets.large, edit b.droplets.large, portion)
   even_out(edit a.droplets.medium, edit b.droplets.medium, portion)
@@ -144,12 +174,19 @@ pub fn blend(edit a: Mixture, edit b: Mixture, portion: Portion) {
 
 // Shares only what spreads without being stirred, which is pooled butter and warmth.
 pub fn seep(edit a: Mixture, edit b: Mixture, portion: Portion) {
-  claim a.butter() + b.butter() == old a.butter() + old b.butter()
+  claim is_fair_trade(old a, old b, a, b)
 
   even_out(edit a.pool, edit b.pool, portion)
   passed = (a.warmth - b.warmth) * portion.share
   a.warmth -= passed
   b.warmth += passed
+}
+
+// Whatever one mixture has lost, the other has gained.
+spec fn is_fair_trade(a_before: Mixture, b_before: Mixture, a: Mixture, b: Mixture) -> Bool {
+  every kind: Ingredient {
+    amount_of(kind, a) + amount_of(kind, b) == amount_of(kind, a_before) + amount_of(kind, b_before)
+  }
 }
 
 fn even_out(edit a: Count, edit b: Count, portion: Portion) {

@@ -1,5 +1,5 @@
 // One patch of sauce, which either holds or has split.
-import ./mixture { Mixture, Trouble, is_fit_to_mend, suffers_from }
+import ./mixture { Mixture, Trouble, has_same_amounts, is_fit_to_mend, suffers_from }
 import ./portion { Portion }
 
 // `split` is what made it split. That stays until it's mended, even once the trouble has passed.
@@ -25,11 +25,13 @@ pub fn Patch.can_hold(self) -> Bool {
 // Moves the patch on by a moment. Its droplets break up if it holds, and rejoin if it has split.
 // Then it's judged, and this is the only place where a patch splits or mends.
 pub fn Patch.advance(edit self, breaking: Portion, rejoining: Portion, is_whisked: Bool) {
-  claim @mixture.butter() == old @mixture.butter()
+  claim has_same_amounts(old @mixture, @mixture)
   claim is_fairly_judged(old self, self, is_whisked)
 
-  // A sauce that's holding never turns greasy, and a split one takes no grease back until it mends.
+  // A sauce that's holding never turns greasy or spends yolk, and a split one takes no grease back
+  // until it has mended.
   claim if old @split is none { @mixture.pool <= old @mixture.pool }
+  claim if old @split is none { @mixture.yolk == old @mixture.yolk }
   claim if old @split is not none { @mixture.pool >= old @mixture.pool }
 
   if @is_split() { @mixture.weep(rejoining) } else { @mixture.whisk(breaking) }
