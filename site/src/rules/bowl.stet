@@ -13,6 +13,10 @@ pub const jugful = 150 * units_per_gram
 pub const spoonful = 15 * units_per_gram
 pub const one_yolk = 18 * units_per_gram
 
+// A new bowl has two yolks, loosened with a little water.
+pub const first_yolk = 114 * patch_count
+pub const first_water = 70 * patch_count
+
 // Where the butter lands, and where water and yolks do.
 pub const pouring_spot = Vector { x: -0.4, y: -0.15 }
 pub const spooning_spot = Vector { x: 0.15, y: -0.1 }
@@ -49,9 +53,11 @@ pub spec fn gain_of(ingredient: Ingredient, before: [Patch], after: [Patch]) -> 
   total_of(ingredient, after) - total_of(ingredient, before)
 }
 
-// A new bowl has two yolks, loosened with a little water.
 pub fn Bowl.new() -> Bowl {
   claim every patch in result.patches { patch.split is none }
+  claim result.jug == jugful and result.melted == jugful
+  claim total_of(:yolk, result.patches) == first_yolk
+  claim total_of(:water, result.patches) == first_water
 
   patch = Patch { mixture: Mixture { yolk: 114, water: 70, warmth: 55.0 } }
   Bowl { patches: List.filled(patch_count, patch), jug: jugful, melted: jugful }

@@ -1,6 +1,12 @@
 // One attempt at the sauce: the bowl, the tools, the spare ingredients and the clock.
 import random { Rng }
-import ./bowl { Bowl, Flame, jugful, tick_seconds }
+import ./bowl {
+  Bowl, Flame, are_fairly_judged, first_water, first_yolk, gain_of, have_same_splits, jugful,
+  one_yolk, spoonful, tick_seconds, total_of,
+}
+import ./grid { Place, patch_count }
+import ./mixture { Trouble, is_fit_to_mend, suffers_from }
+import ./patch { is_untroubled }
 import ./portion { Count }
 import ./summary { Summary }
 import ./vector { Vector }
@@ -38,6 +44,24 @@ pub type Kitchen {
   unticked_seconds: F64 = 0.0,
   rng: Rng,
 }
+  // The bowl has the yolk and water that it began with, and just what the cook has added since.
+  claim total_of(:yolk, @bowl.patches) == first_yolk + (spare_yolks - @yolks_left) * one_yolk
+  claim total_of(:water, @bowl.patches)
+    == first_water + (spare_spoonfuls - @spoonfuls_left) * spoonful
+  claim @bowl.melted == jugful or @bowl.melted == 2 * jugful
+  // While the jug is stopped, nothing that the cook does changes how much butter is in the bowl.
+  claim every method {
+    if old @pour == :stop { gain_of(:butter, old @bowl.patches, @bowl.patches) == 0 }
+  }
+  // Nothing is poured, melted or added unless the cook asks for it.
+  claim every method except [set_pour] { @pour == old @pour or @pour == :stop }
+  claim every method except [refill] {
+    @bowl.melted == old @bowl.melted and @bowl.jug <= old @bowl.jug
+  }
+  claim every method except [add_yolk] { @yolks_left == old @yolks_left }
+  claim every method except [add_water] { @spoonfuls_left == old @spoonfuls_left }
+  // A patch only splits or mends as time passes.
+  claim every method except [advance, tick] { have_same_splits(old @bowl.patches, @bowl.patches) }
 
 pub fn Kitchen.new(seed: Int) -> Kitchen { Kitchen { rng: random.new(seed) } }
 
@@ -57,6 +81,9 @@ pub fn Kitchen.refill(edit self) {
 }
 
 pub fn Kitchen.add_water(edit self) -> Bool {
+  claim result == (old @spoonfuls_left > 0)
+  claim if result { @spoonfuls_left == old @spoonfuls_left - 1 } else { identical(self, old self) }
+
   if @spoonfuls_left == 0 { return false }
   @spoonfuls_left -= 1
   @bowl.add_water()
@@ -64,6 +91,9 @@ pub fn Kitchen.add_water(edit self) -> Bool {
 }
 
 pub fn Kitchen.add_yolk(edit self) -> Bool {
+  claim result == (old @yolks_left > 0)
+  claim if result { @yolks_left == old @yolks_left - 1 } else { identical(self, old self) }
+
   if @yolks_left == 0 { return false }
   @yolks_left -= 1
   @bowl.add_yolk()
@@ -72,15 +102,49 @@ pub fn Kitchen.add_yolk(edit self) -> Bool {
 
 // The sauce moves on in fixed ticks, so that it behaves the same at any frame rate.
 pub fn Kitchen.advance(edit self, hand: Hand, seconds: F64) {
+  claim has_cause_for_each_change(old @bowl, @bowl)
+  claim if Kitchen.tick called { hides_no_trouble(@bowl) } else { identical(@bowl, old @bowl) }
+
   if hand == :circling and @is_timing() { @was_helped = true }
   steps = (seconds / tick_seconds).ceil().to_int_clamped(0)
   for _ in 0..steps {
+    invariant has_cause_for_each_change(old @bowl, @bowl)
+    invariant if Kitchen.tick called {
+      hides_no_trouble(@bowl)
+    } else {
+      identical(@bowl, old @bowl)
+    }
+
     @move_tools(hand, seconds / F64(steps))
     @unticked_seconds += seconds / F64(steps)
     if @unticked_seconds >= tick_seconds {
       @unticked_seconds -= tick_seconds
       @tick()
     }
+  }
+}
+
+// A frame may have several ticks, and a patch's trouble can pass before the last of them. So this
+// asks for one tick that left the patch with the trouble that it names, or whisked and fit to mend.
+spec fn has_cause_for_each_change(before: Bowl, after: Bowl) -> Bool {
+  every place in 0..patch_count {
+    split = after.patches[place].split
+    split == before.patches[place].split
+      or any Kitchen.tick(then) returned _ { gives_cause(then, place, split) }
+  }
+}
+
+spec fn gives_cause(then: Kitchen, place: Place, split: Trouble?) -> Bool {
+  contents = then.bowl.patches[place].mixture
+  match split {
+    some(trouble) => suffers_from(contents, trouble)
+    none => then.whisk.agitation(grid.center_of(place)) > 0.0 and is_fit_to_mend(contents)
+  }
+}
+
+spec fn hides_no_trouble(sauce: Bowl) -> Bool {
+  every patch in sauce.patches {
+    if patch.split is none { is_untroubled(patch.mixture) }
   }
 }
 
@@ -103,6 +167,10 @@ fn circling_at(seconds: F64) -> Vector {
 }
 
 fn Kitchen.tick(edit self) {
+  claim are_fairly_judged(old @bowl, @bowl, @whisk)
+  claim gain_of(:butter, old @bowl.patches, @bowl.patches)
+    == if @jug_lift >= 1.0 { min(old @pour.units_a_tick, old @bowl.jug) } else { 0 }
+
   if @is_pouring() { @bowl.pour(@pour.units_a_tick) }
   if @bowl.jug == 0 { @pour = :stop }
   @bowl.tick(@whisk, @flame, edit @rng)
