@@ -8,10 +8,17 @@ import ./keys
 import ./magnifier { Magnifier }
 import ./plate { Served }
 import ./progress { Progress }
+import ./rules/bowl { Bowl }
+import ./rules/kitchen { Kitchen }
+import ./rules/patch { Patch }
 import ./stopwatch { Stopwatch }
 import ./worktop { Worktop }
 
 const config = site.Config { wasm: ["site/src/picture/sauce_top"] }
+
+// No handler pours or cooks behind the back of the kitchen's claims.
+claim never uses Bowl.pour except [Kitchen.advance]
+claim never uses Patch.advance except [Kitchen.advance]
 
 view Page() {
   <main class="dark" on.keydown={keys.press(event)}>

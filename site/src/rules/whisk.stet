@@ -35,6 +35,10 @@ pub fn Whisk.effort(self) -> F64 { (@velocity.length() / brisk_speed).sqrt() }
 
 // How hard the sauce is being beaten at a point.
 pub fn Whisk.agitation(self, point: Vector) -> F64 {
+  // A whisk that's still beats nothing, and nor does one that's out of reach.
+  claim if result > 0.0 { @velocity.x != 0.0 or @velocity.y != 0.0 }
+  claim if result > 0.0 { not ((point - @position).length_squared() > reach * reach) }
+
   nearness = max(1.0 - (point - @position).length_squared() / (reach * reach), 0.0)
   @effort() * nearness * nearness
 }
