@@ -7,7 +7,7 @@ import ./portion { Count }
 const puddleful = 162
 const lumpful = 6
 
-// A `grain` is a unit of yolk that isn't yet coating anything.
+// A `grain` is a unit of yolk that the droplets don't need.
 pub type Kind = puddle | droplet(Grade) | curd | grain
 
 pub data Piece { kind: Kind, units: Count, is_bare: Bool = false }
@@ -16,42 +16,85 @@ spec fn droplets_among(pieces: [Piece], grade: Grade) -> Int {
   pieces.count(piece => piece.kind == :droplet(grade))
 }
 
-spec fn pool_among(pieces: [Piece]) -> Int {
-  pieces.sum(piece => if piece.kind == :puddle { Int(piece.units) } else { 0 })
+spec fn coated_among(pieces: [Piece], grade: Grade) -> Int {
+  pieces.count(piece => piece.kind == :droplet(grade) and not piece.is_bare)
+}
+
+spec fn units_among(pieces: [Piece], kind: Kind) -> Int {
+  pieces.sum(piece => if piece.kind == kind { Int(piece.units) } else { 0 })
 }
 
 spec fn has_bare(pieces: [Piece]) -> Bool { pieces.count(piece => piece.is_bare) > 0 }
+
+// How many droplets of one size there's yolk for, once all the smaller ones have had theirs.
+spec fn coatable(contents: Mixture, grade: Grade) -> Int {
+  Droplets { large, medium, small, fine } = contents.droplets
+  match grade {
+    :fine => min(fine, 5 * contents.yolk)
+    :small => min(small, max(5 * contents.yolk - fine, 0) / 2)
+    :medium => min(medium, max(5 * contents.yolk - fine - 2 * small, 0) / 4)
+    :large => min(large, max(5 * contents.yolk - fine - 2 * small - 4 * medium, 0) / 8)
+  }
+}
 
 pub fn pieces_in(contents: Mixture) -> List<Piece> {
   claim every grade: Grade {
     droplets_among(result, grade) == contents.droplets.count(grade)
   }
 
+  claim every grade: Grade { coated_among(result, grade) == coatable(contents, grade) }
   claim every piece in result {
-    if piece.kind is :droplet(grade) { piece.units == grade.butter }
+    match piece.kind {
+      :droplet(grade) => piece.units == grade.butter
+      :grain => piece.units == 1 and not piece.is_bare
+      :puddle | :curd => piece.units > 0 and not piece.is_bare
+    }
   }
 
-  claim pool_among(result) == contents.pool
+  claim units_among(result, :puddle) == contents.pool
+  claim units_among(result, :curd) == contents.curds
+  claim units_among(result, :grain) == max(5 * contents.yolk - contents.droplets.surface(), 0) / 5
   claim has_bare(result) == suffers_from(contents, :too_little_yolk)
 
-  // Yolk goes to the smallest droplets first.
+  // A cook who's short of yolk is never shown any to spare.
+  claim if has_bare(result) { units_among(result, :grain) == 0 }
+
+  spare_yolk = max(contents.yolk - contents.yolk_needed(), 0)
+  divided(:puddle, contents.pool, puddleful)
+    + droplets_in(contents)
+    + divided(:curd, contents.curds, lumpful)
+    + divided(:grain, spare_yolk, 1)
+}
+
+// Yolk goes to the smallest droplets first.
+fn droplets_in(contents: Mixture) -> List<Piece> {
+  claim every grade: Grade {
+    droplets_among(result, grade) == contents.droplets.count(grade)
+  }
+
+  claim every grade: Grade { coated_among(result, grade) == coatable(contents, grade) }
+  claim every kind: Kind { kind is :droplet(_) or units_among(result, kind) == 0 }
+  claim has_bare(result) == suffers_from(contents, :too_little_yolk)
+
   var cover: Size = contents.yolk * yolk_reach
   fine = coated(:fine, contents.droplets.fine, edit cover)
   small = coated(:small, contents.droplets.small, edit cover)
   medium = coated(:medium, contents.droplets.medium, edit cover)
   large = coated(:large, contents.droplets.large, edit cover)
-  grains = List.filled(cover / yolk_reach, Piece { kind: :grain, units: 1 })
-  puddles = divided(:puddle, contents.pool, puddleful)
-  puddles + large + medium + small + fine + divided(:curd, contents.curds, lumpful) + grains
+  large + medium + small + fine
 }
 
 // Coats as many of these droplets as `cover` allows, and leaves the rest bare.
 fn coated(grade: Grade, count: Count, edit cover: Size) -> List<Piece> {
+  spec most = min(count, old cover / grade.surface)
   claim every other: Grade {
     droplets_among(result, other) == (if other == grade { count } else { 0 })
+      and coated_among(result, other) == (if other == grade { most } else { 0 })
   }
 
-  claim pool_among(result) == 0 and has_bare(result) == (old cover < count * grade.surface)
+  claim cover == old cover - most * grade.surface
+  claim every kind: Kind { kind is :droplet(_) or units_among(result, kind) == 0 }
+  claim has_bare(result) == (old cover < count * grade.surface)
 
   covered = min(count, cover / grade.surface)
   cover -= covered * grade.surface
@@ -61,8 +104,15 @@ fn coated(grade: Grade, count: Count, edit cover: Size) -> List<Piece> {
 
 fn divided(kind: Kind, units: Count, most: Count) -> List<Piece> {
   require kind is not :droplet(_)
-  claim every grade: Grade { droplets_among(result, grade) == 0 }
-  claim pool_among(result) == (if kind == :puddle { units } else { 0 }) and not has_bare(result)
+  claim every grade: Grade {
+    droplets_among(result, grade) == 0 and coated_among(result, grade) == 0
+  }
+
+  claim every other: Kind {
+    units_among(result, other) == (if other == kind { units } else { 0 })
+  }
+
+  claim not has_bare(result)
 
   var pieces = List.filled(units / most, Piece { kind, units: most })
   if units % most > 0 { pieces.push(Piece { kind, units: units % most }) }
@@ -84,4 +134,9 @@ test "a patch that's short of yolk shows its largest droplets bare" {
 test "yolk that isn't needed shows as grains" {
   pieces = pieces_in(Mixture { droplets: Droplets { small: 6 }, yolk: 10 })
   expect pieces.count(piece => piece.kind == :grain) == 7
+}
+
+test "yolk that's too little for a large droplet doesn't show as spare" {
+  expect pieces_in(Mixture { droplets: Droplets { large: 1 }, yolk: 1 })
+    == [Piece { kind: :droplet(:large), units: 27, is_bare: true }]
 }
