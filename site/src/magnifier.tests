@@ -1,5 +1,6 @@
 import test_tabs { BrowserTab, TestColor, css, wait }
 import ./helpers { click_at, open_kitchen, pour_for, text }
+import ./rules/vector { Vector }
 
 with test_tabs
 
@@ -76,4 +77,64 @@ test "a finished sauce fills the lens with its share of the jug, as fine droplet
 
   // With their coats they cover about 70% of the lens, and their pale middles about 45%.
   expect lens_points(tab, is_water) <= 8 and lens_points(tab, is_droplet) >= 2
+}
+
+// The colors at 200 points, which are spread evenly over the lens in a spiral.
+fn lens_colors(tab: BrowserTab) -> List<TestColor> {
+  radius = tab.bounding_box(css("#lens")).width / 2.0
+  List.filled_by(200, i => {
+    at = Vector.at_angle(F64(i) * 2.4) * ((F64(i) + 0.5) / 200.0).sqrt()
+    tab.color_at(css("#lens"), radius * (1.0 + at.x), radius * (1.0 + at.y))
+  })
+}
+
+fn is_speck(color: TestColor) -> Bool { (color.r, color.g, color.b) == (0xff, 0x9d, 0x2e) }
+fn is_curd(color: TestColor) -> Bool { (color.r, color.g, color.b) == (0xf1, 0xe3, 0xbd) }
+fn is_bare(color: TestColor) -> Bool { (color.r, color.g, color.b) == (0xe9, 0xb8, 0x24) }
+
+fn in_droplets(tab: BrowserTab) -> Int {
+  [_, large, medium, small, fine] = tally(tab) else panic("there should be five counts")
+  27 * large + 9 * medium + 3 * small + fine
+}
+
+test "the lens shows spare yolk as specks, and curds in their place once it has scrambled" {
+  set_time_limit(240s)
+  tab = open_kitchen()
+
+  // The lens has room for 400 units, so a point stands for two. A speck takes up a sixth of a unit,
+  // so the patch's 114 come to about 9 points. A minute's heat makes 106 units of curds, or 53.
+  at_first = lens_colors(tab)
+  expect 4 <= at_first.count(is_speck) <= 14 and at_first.count(is_curd) == 0
+
+  tab.click("High")
+  wait(60s)
+  scrambled = lens_colors(tab)
+  expect scrambled.count(is_speck) <= 2 and 40 <= scrambled.count(is_curd) <= 65
+}
+
+test "the lens shows droplets bare when there's no yolk to coat them" {
+  set_time_limit(240s)
+  tab = open_kitchen()
+  click_at(tab, 468.0, 306.0)
+
+  // Cook nearly all the yolk, and then cool the bowl and whisk it until it holds again.
+  tab.click("High")
+  wait(100s)
+  for button in ["Off", "Water", "Water", "Water", "Whisk for me"] { tab.click(button) }
+  wait(5s)
+
+  // The first stroke tears droplets from a waiting pool, just before the patch splits.
+  for button in ["Whisk for me", "Glug"] { tab.click(button) }
+  wait(8s)
+  tab.click("Whisk for me")
+  wait(250ms)
+
+  // The help stops the cooking, while the lens goes on settling behind it.
+  tab.click("How it works")
+  wait(1s)
+  expect text(tab, "#verdict") == "Split for lack of yolk" and tab.count(css("#yolk.wrong")) == 1
+
+  // With this much butter, it covers three quarters of the lens.
+  expected = 150 * in_droplets(tab) / (in_droplets(tab) + tally(tab)[0])
+  expect expected >= 6 and expected / 2 <= lens_colors(tab).count(is_bare) <= expected * 3 / 2
 }
