@@ -3,18 +3,19 @@ import ../rules/slide { Body, Slide }
 import ../rules/specimen { Piece }
 import ../rules/vector { Vector }
 
-// Puddles are drawn a little large, and edges first, so that those that touch run together.
+// Puddles are drawn a little large, and edges first, so that those that touch run together. The
+// kinds that can be smallest go on top, so that their larger neighbors don't hide them.
 pub table Layer | color: Str  | scale: F64 | extra: F64 | toward_light: F64 {
-  specks        | "#ff9d2e"   | 1.0        | 0.0        | 0.0
   puddle_edges  | "#a87400"   | 1.04       | 0.012      | 0.0
   puddles       | "#dfa812"   | 1.04       | 0.0        | 0.0
   puddle_tops   | "#e5b11a"   | 0.88       | 0.0        | 0.06
+  curd_edges    | "#9c7c48"   | 1.0        | 0.012      | 0.0
+  curds         | "#f1e3bd"   | 1.0        | 0.004      | 0.0
   coats         | "#f59a1e"   | 1.0        | 0.002      | 0.0
   coated        | "#ffeca0"   | 1.0        | -0.007     | 0.0
   bare          | "#e9b824"   | 1.0        | 0.0        | 0.0
   shine         | "#fffbe8c0" | 0.2        | 0.0        | 0.33
-  curd_edges    | "#9c7c48"   | 1.0        | 0.012      | 0.0
-  curds         | "#f1e3bd"   | 1.0        | 0.004      | 0.0
+  specks        | "#ff9d2e"   | 1.0        | 0.0        | 0.0
 }
 
 pub fn Layer.disc_for(self, body: Body) -> Body {

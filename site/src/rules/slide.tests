@@ -1,6 +1,6 @@
 import ./droplets { Droplets }
 
-fn settled(contents: Mixture) -> Slide {
+pub fn settled(contents: Mixture) -> Slide {
   var slide = Slide()
   for _ in 0..60 { slide.show(contents, 0.0, 0.016) }
   slide

@@ -56,7 +56,7 @@ pub fn pieces_in(contents: Mixture) -> List<Piece> {
   claim units_among(result, :grain) == max(5 * contents.yolk - contents.droplets.surface(), 0) / 5
   claim has_bare(result) == suffers_from(contents, :too_little_yolk)
 
-  // A cook who's short of yolk is never shown any to spare.
+  // No yolk is shown as spare while a droplet goes without.
   claim if has_bare(result) { units_among(result, :grain) == 0 }
 
   spare_yolk = max(contents.yolk - contents.yolk_needed(), 0)

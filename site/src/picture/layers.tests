@@ -1,0 +1,68 @@
+import ../rules/droplets { Droplets }
+import ../rules/mixture { Mixture }
+import ../rules/slide { settled }
+
+// Every disc, in the order that it's painted. The shine is left out, since it can be seen through.
+fn discs_of(seen: Slide) -> List<(Layer, Body)> {
+  Layer.all
+    .filter(layer => layer != :shine)
+    .flat_map(layer => bodies_in(layer, seen).map(body => (layer, layer.disc_for(body))))
+}
+
+fn topmost(discs: [(Layer, Body)], point: Vector) -> Layer? {
+  (try discs.last_where(((_, disc)) => (point - disc.at).length() < disc.radius)).0
+}
+
+fn looks_like(piece: Piece, layer: Layer?) -> Bool {
+  match piece.kind {
+    :grain => layer == :specks
+    :puddle => layer == :puddle_tops
+    :droplet(_) => layer == (if piece.is_bare { Layer.bare } else { Layer.coated })
+    :curd => layer == :curds
+  }
+}
+
+// The pieces whose middles don't show as what they are, each with what shows there instead.
+fn hidden_in(contents: Mixture) -> List<(Piece, Layer?)> {
+  seen = settled(contents)
+  discs = discs_of(seen)
+  var hidden = List<(Piece, Layer?)>()
+  for i, piece in seen.pieces {
+    layer = topmost(discs, seen.bodies[i].at)
+    if not looks_like(piece, layer) { hidden.push((piece, layer)) }
+  }
+
+  hidden
+}
+
+test "every piece can be seen for what it is, and none is painted over" {
+  set_time_limit(120s)
+  droplets =
+    each(Droplets {}, Droplets { large: 3, medium: 6, small: 7, fine: 11 }, Droplets { fine: 475 })
+  contents = Mixture {
+    droplets,
+    pool: each(0, 475, 1600),
+    yolk: each(0, 8, 114),
+    curds: each(0, 75),
+    water: 70,
+  }
+
+  expect hidden_in(contents) == []
+}
+
+test "a droplet is painted at its size, with a ring of yolk unless it's bare" {
+  for (yolk, inside, edge) in [(1, Layer.coated, Layer.coats), (0, Layer.bare, Layer.bare)] {
+    seen = settled(Mixture { droplets: Droplets { medium: 1 }, yolk })
+    outward =
+      [0.14, 0.148, 0.155].map(x => topmost(discs_of(seen), seen.bodies[0].at + Vector(x, 0.0)))
+    expect outward == [some(inside), some(edge), none]
+  }
+}
+
+test "a patch of plain water has nothing to paint" {
+  expect discs_of(settled(Mixture { water: 70 })).is_empty()
+}
+
+test "no two layers have the same color" {
+  expect Set.of(Layer.all.map(layer => layer.color)).size == Layer.all.size
+}
