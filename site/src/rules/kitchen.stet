@@ -60,6 +60,13 @@ pub type Kitchen {
   }
   claim every method except [add_yolk] { @yolks_left == old @yolks_left }
   claim every method except [add_water] { @spoonfuls_left == old @spoonfuls_left }
+  // The clock stops at the first peaks, and help is never forgotten.
+  claim every method {
+    if old @has_peaked { @has_peaked and @ticks_taken == old @ticks_taken }
+  }
+  claim every method {
+    if old @was_helped { @was_helped }
+  }
   // A patch only splits or mends as time passes.
   claim every method except [advance, tick] { have_same_splits(old @bowl.patches, @bowl.patches) }
 
@@ -105,7 +112,11 @@ pub fn Kitchen.advance(edit self, hand: Hand, seconds: F64) {
   claim has_cause_for_each_change(old @bowl, @bowl)
   claim if Kitchen.tick called { hides_no_trouble(@bowl) } else { identical(@bowl, old @bowl) }
 
-  if hand == :circling and @is_timing() { @was_helped = true }
+  // A time isn't by hand if the page whisked for any of it.
+  claim if hand == :circling and @ticks_taken != old @ticks_taken { @was_helped }
+  claim if hand != :circling or old @has_peaked { @was_helped == old @was_helped }
+
+  ticks_before = @ticks_taken
   steps = (seconds / tick_seconds).ceil().to_int_clamped(0)
   for _ in 0..steps {
     invariant has_cause_for_each_change(old @bowl, @bowl)
@@ -122,6 +133,9 @@ pub fn Kitchen.advance(edit self, hand: Hand, seconds: F64) {
       @tick()
     }
   }
+
+  // The clock may have started or stopped partway through.
+  if hand == :circling and (@is_timing() or @ticks_taken != ticks_before) { @was_helped = true }
 }
 
 // A frame may have several ticks, and a patch's trouble can pass before the last of them. So this

@@ -82,3 +82,15 @@ test "a stream takes a fast wrist, and no wrist can keep up with a glug" {
   expect stage_of(by_hand(:stream, 0.7, oval)) == :split
   expect stage_of(by_hand(:glug, 3.0, oval)) == :split
 }
+
+test "help counts even if it's only for the frame in which the clock starts" {
+  kitchen = cooked(:thread, 0.5)
+  expect kitchen.ticks_taken > 0 and kitchen.was_helped
+}
+
+test "help doesn't count if it ends before the first drop" {
+  var kitchen = cooked(:stop, 1.0)
+  kitchen.set_pour(:thread)
+  kitchen.advance(:away, 1.0)
+  expect kitchen.ticks_taken > 0 and not kitchen.was_helped
+}

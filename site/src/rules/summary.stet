@@ -15,6 +15,13 @@ pub data Summary {
 
 pub fn Summary.of(sauce: Bowl) -> Summary {
   claim result.in_droplets + result.in_pools + sauce.jug == sauce.melted
+  claim result.in_pools == sauce.patches.sum(patch => Int(patch.mixture.pool))
+  claim (result.split == 0) == every patch in sauce.patches { patch.split is none }
+
+  // No sauce is called finished while a patch of it is split.
+  claim if result.stage() == :peaks {
+    every patch in sauce.patches { patch.split is none }
+  }
 
   patches = sauce.patches
   in_pools = patches.sum(patch => Int(patch.mixture.pool))
