@@ -140,3 +140,19 @@ test "the lens shows droplets bare when there's no yolk to coat them" {
   expected = 150 * in_droplets(tab) / (in_droplets(tab) + tally(tab)[0])
   expect expected >= 6 and expected / 2 <= lens_colors(tab).count(is_bare) <= expected * 3 / 2
 }
+
+test "the figures and the lens both change at the very edge of a fresh yolk" {
+  set_time_limit(180s)
+  tab = open_kitchen()
+
+  // Its 18,000 units land on 16 patches, and stay there until they're whisked.
+  tab.press("e")
+  for _ in 0..5 { tab.press("up") }
+  for _ in 0..2 { tab.press("right") }
+  for (key, yolk) in [("right", 114), ("right", 1239), ("down", 114)] {
+    tab.press(key)
+    wait(2s)
+    expect text(tab, "#yolk small") == "has {yolk}, needs 0"
+    expect (lens_colors(tab).count(is_speck) > 18) == (yolk > 114)
+  }
+}

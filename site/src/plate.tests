@@ -26,3 +26,15 @@ test "after serving, the cook can go back to the same sauce or make another" {
   for button in ["Serve", "Make another"] { tab.click(button) }
   expect text(tab, "#spares") == "6 spoonfuls, 4 eggs" and tab.count(css("dialog")) == 0
 }
+
+test "nothing cooks, and no key adds anything, while the plate is shown" {
+  set_time_limit(120s)
+  tab = open_kitchen()
+  for button in ["Glug", "High", "Serve"] { tab.click(button) }
+  tab.press("w")
+  wait(5s)
+  tab.click("Back to the bowl")
+  expect text(tab, "#jug, #warmth, #spares") == "150 g in the jug | 55 °C | 6 spoonfuls, 4 eggs"
+  wait(1s)
+  expect text(tab, "#jug") != "150 g in the jug"
+}
