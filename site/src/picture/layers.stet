@@ -40,6 +40,8 @@ spec fn layer_for(piece: Piece) -> Layer {
 }
 
 pub fn bodies_in(layer: Layer, seen: Slide) -> List<Body> {
+  claim never panics
+
   // No piece is left out.
   claim every i, piece in seen.pieces {
     if layer_for(piece) == layer {

@@ -38,3 +38,14 @@ test "mending takes yolk, water, a whisk and no great heat" (
   patch.advance(if is_whisked { all } else { still }, all, is_whisked)
   expect patch.is_split() != (has_yolk and has_water and is_whisked and not is_hot)
 }
+
+test "one patch can take everything in the kitchen, and lose it all to grease and curds" {
+  var patch = Patch { mixture: Mixture { pool: 300_000, yolk: 108_024, water: 112_120 } }
+  for _ in 0..10 { patch.advance(all, all, is_whisked: true) }
+  expect patch.mixture.droplets == Droplets { fine: 300_000 } and not patch.is_split()
+
+  patch.mixture.warmth = 98.0
+  for _ in 0..10 { patch.advance(all, all, is_whisked: true) }
+  patch.mixture.scramble(all)
+  expect patch.split == :too_hot and (patch.mixture.pool, patch.mixture.yolk) == (300_000, 0)
+}

@@ -20,6 +20,7 @@ pub fn Slide.new() -> Slide { Slide { rng: random.new(3) } }
 
 pub fn Slide.show(edit self, contents: Mixture, agitation: F64, seconds: F64) {
   claim @pieces == pieces_in(contents)
+  claim never panics
 
   pieces = pieces_in(contents)
   var bodies = rehouse(pieces, by_kind(@pieces, @bodies), edit @rng)
