@@ -54,6 +54,16 @@ test "a split patch shows its grease, and says why it split" {
   expect lens_points(tab, is_grease) >= 9
 }
 
+test "a patch that's short of yolk to mend isn't said to have some to spare" {
+  set_time_limit(120s)
+  tab = open_kitchen()
+  for button in ["Glug", "Whisk for me"] { tab.click(button) }
+  wait(16s)
+  expect tab.count(css("#yolk.wrong")) == 1 and lens_colors(tab).count(is_speck) > 0
+  expect tab.has_text(css(".caption"), "specks of unused yolk")
+  expect text(tab, "#yolk small").ends_with(" to mend")
+}
+
 test "the lens shows the patch that was picked, and not its neighbors" {
   set_time_limit(120s)
   tab = open_kitchen()
