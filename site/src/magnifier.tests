@@ -43,6 +43,26 @@ test "what a patch needs follows from the droplets that it's shown to have" {
     .ends_with("needs {(135 * large + 27 * medium + 6 * small + fine + 15) / 16}")
 }
 
+test "a gauge asks for what the droplets in view need, or says that it's asking for more to mend" {
+  set_time_limit(120s)
+  (buttons, time, verdict) = each(
+    ("Stream,Whisk for me", 2s, "Holding"),
+    ("Glug,Whisk for me", 7s, "Split for lack of water"),
+    ("High,Thread,Whisk for me", 14s, "Split by heat"),
+  )
+  tab = open_kitchen()
+  for button in buttons.split(',') { tab.click(button) }
+  wait(time)
+  [pool, large, medium, small, fine] = tally(tab) else panic("there should be five counts")
+  expect text(tab, "#verdict") == verdict and pool > 5
+
+  (extra, purpose) = if verdict == "Holding" { (0, "") } else { (pool, " to mend") }
+  yolk = (8 * large + 4 * medium + 2 * small + fine + extra).ceil_div(5)
+  water = (135 * large + 27 * medium + 6 * small + fine + 3 * extra).ceil_div(16)
+  expect text(tab, "#yolk small").ends_with("needs {yolk}{purpose}")
+  expect text(tab, "#water small").ends_with("needs {water}{purpose}")
+}
+
 test "a split patch shows its grease, and says why it split" {
   set_time_limit(120s)
   tab = open_kitchen()
