@@ -37,7 +37,7 @@ pub view Magnifier() {
       ></canvas>
     </div>
     <p class="caption">
-      "Every droplet in one patch, among specks of spare yolk. Click the sauce to look somewhere else."
+      "Every droplet in one patch, among specks of unused yolk. Click the sauce to look somewhere else."
     </p>
     <ul class="tally" aria-label="Butter in this patch">
       <Tally name="pool" count={@contents.pool} label="Pooled" each="units"/>
@@ -75,6 +75,7 @@ view Tally(name: Literal, count: Int, label: Str, each: Str) {
 
 view Supply(name: Literal, label: Str, has: Int, needs: Int) {
   live scale = F64(max(max(has, needs), 180))
+  live purpose = if cook.magnified.is_split() { " to mend" } else { "" }
 
   <Gauge
     name={name}
@@ -83,7 +84,7 @@ view Supply(name: Literal, label: Str, has: Int, needs: Int) {
     mark={F64(needs) / @scale}
     is_wrong={has < needs}
   >
-    "has {has}, needs {needs}"
+    "has {has}, needs {needs}{@purpose}"
   </Gauge>
 }
 
