@@ -22,6 +22,10 @@ fn tally(tab: BrowserTab) -> List<Int> {
   tab.texts(css(".tally b")).filter_map(count => count.replace(",", "").to_int())
 }
 
+fn numbers_in(tab: BrowserTab, selector: Str) -> List<Int> {
+  text(tab, selector).replace(",", "").words().list().filter_map(word => word.to_int())
+}
+
 test "at first the magnifier finds only yolk and water" {
   set_time_limit(120s)
   tab = open_kitchen()
@@ -82,6 +86,17 @@ test "a patch that's short of yolk to mend isn't said to have some to spare" {
   expect tab.count(css("#yolk.wrong")) == 1 and lens_colors(tab).count(is_speck) > 0
   expect tab.has_text(css(".caption"), "specks of unused yolk")
   expect text(tab, "#yolk small").ends_with(" to mend")
+}
+
+test "the magnifier says how much yolk the grease has swallowed" {
+  set_time_limit(120s)
+  tab = open_kitchen()
+  expect text(tab, "#lost") == "0 lost to grease, 0 to curds"
+  for button in ["Glug", "Whisk for me"] { tab.click(button) }
+  wait(16s)
+
+  // It's about a unit for every 13 that have run out of the droplets.
+  expect numbers_in(tab, "#lost") is [25..=37, 0]
 }
 
 test "the lens shows the patch that was picked, and not its neighbors" {
