@@ -99,6 +99,19 @@ test "the magnifier says how much yolk the grease has swallowed" {
   expect numbers_in(tab, "#lost") is [25..=37, 0]
 }
 
+test "whatever becomes of a patch's yolk, the magnifier's figures account for all of it" {
+  set_time_limit(180s)
+
+  // Whisking trades a few units between neighbors, and a still patch keeps just its own.
+  (buttons, time, traded) =
+    each(("High", 20s, 0), ("Stream,Whisk for me", 20s, 3), ("Glug,High,Whisk for me", 20s, 3))
+  tab = open_kitchen()
+  for button in buttons.split(',') { tab.click(button) }
+  wait(time)
+  fresh = numbers_in(tab, "#yolk small")[0]
+  expect fresh < 100 and (fresh + numbers_in(tab, "#lost").sum() - 114).abs() <= traded
+}
+
 test "the lens shows the patch that was picked, and not its neighbors" {
   set_time_limit(120s)
   tab = open_kitchen()
