@@ -115,6 +115,14 @@ small {
   font-weight: 700;
 }
 
+#lost {
+  margin: 0.25rem 0 0;
+  color: var(--faint);
+  font-size: 0.75rem;
+  line-height: 1;
+  text-align: right;
+}
+
 #yolk { --tint: #f59a1e }
 #water { --tint: #8fd4f0 }
 #heat { --tint: #e8735a }
@@ -126,7 +134,7 @@ small {
 @media (min-width: 78rem) and (max-height: 46rem) {
   .magnifier {
     display: grid;
-    grid-template: auto repeat(3, 1fr) auto auto / 1fr 12.5rem;
+    grid-template: auto repeat(3, 1fr) auto auto / 1fr 13.5rem;
     column-gap: 1rem;
   }
 
@@ -134,5 +142,5 @@ small {
   .eyepiece { grid-area: 2 / 1 / 5 }
   .caption { grid-row: 5 }
   .tally { grid-row: 6 }
-  .gauge { align-self: center }
+  .gauge, .all-yolk { align-self: center }
 }

@@ -50,7 +50,10 @@ pub view Magnifier() {
         />
       }
     </ul>
-    <Supply name="yolk" label="Yolk" has={@contents.yolk} needs={cook.magnified.yolk_needed()}/>
+    <div class="all-yolk">
+      <Supply name="yolk" label="Yolk" has={@contents.yolk} needs={cook.magnified.yolk_needed()}/>
+      <p id="lost">"{@contents.spent_yolk} lost to grease, {@contents.curds} to curds"</p>
+    </div>
     <Supply name="water" label="Water" has={@contents.water} needs={cook.magnified.water_needed()}/>
     <Gauge
       name="heat"
