@@ -1,5 +1,6 @@
 import ./bowl { Flame }
 import ./kitchen { Pour }
+import ./tasting { Serving }
 
 // Does just what the advice says, whisking all the while, and returns the last thing that it said.
 fn obey(edit now: Kitchen) -> Advice {
@@ -50,4 +51,21 @@ test "once every egg is scrambled, it doesn't ask for another" {
   now.flame = :high
   now.advance(:circling, 90.0)
   expect obey(edit now) == :start_over
+}
+
+test "a thick sauce under an oil slick isn't called ready to serve" {
+  var now = Kitchen(1)
+  while now.add_yolk() {}
+  expect now.add_water() and now.add_water()
+  now.set_pour(:thread)
+  now.advance(:circling, 52.0)
+  now.refill()
+  now.set_pour(:thread)
+  now.advance(:circling, 27.0)
+  expect advice_for(now) == :done
+
+  now.set_pour(:glug)
+  now.advance(:away, 4.0)
+  expect Serving.of(now.bowl).taste() == :greasy and advice_for(now) == :pooling
+  expect obey(edit now) == :done and Serving.of(now.bowl).taste() == :perfect
 }
