@@ -3,6 +3,7 @@ import ./kitchen { Kitchen }
 import ./mixture { scrambling_point, yolk_reach }
 import ./portion { units_per_gram }
 import ./summary { Summary, mean }
+import ./tasting { Serving }
 import ./texture
 
 pub type Tone = calm | wary | alarmed | delighted
@@ -50,6 +51,9 @@ pub table detail(advice: Advice) -> Str {
 }
 
 pub fn advice_for(now: Kitchen) -> Advice {
+  // A sauce that's called ready has peaks, and the table finds no fault in it but curds.
+  claim if result == :done { Serving.of(now.bowl).taste() is :perfect | :lumpy }
+
   sauce = Summary.of(now.bowl)
   if now.bowl.patches.any(patch => patch.mixture.warmth >= scrambling_point) {
     return if now.flame == :high { :scrambling } else { :cool_down }

@@ -1,6 +1,5 @@
 import ./bowl { Flame }
 import ./kitchen { Pour }
-import ./tasting { Serving }
 
 // Does just what the advice says, whisking all the while, and returns the last thing that it said.
 fn obey(edit now: Kitchen) -> Advice {
