@@ -63,8 +63,8 @@ pub fn advice_for(now: Kitchen) -> Advice {
   if now.pour != :stop and sauce.split > 3 { return :stop_pouring }
   if now.pour == :stop and sauce.split > 0 { return remedy(now) }
   if now.flame == :high and sauce.warmth > 62.0 { return :getting_hot }
-  if sauce.stage() == :peaks { return :done }
   if sauce.in_pools > 10 * units_per_gram { return :pooling }
+  if sauce.stage() == :peaks { return :done }
   if now.flame == :off and sauce.warmth < 40.0 { return :too_cool }
   if now.pour != :stop { return :keep_pouring }
   if sauce.butter() == 0 { :begin } else { next_step(now) }

@@ -23,6 +23,9 @@ pub fn Summary.of(sauce: Bowl) -> Summary {
     every patch in sauce.patches { patch.split is none }
   }
 
+  // Nor without at least 120 grams of butter in droplets.
+  claim if result.stage() == :peaks { result.in_droplets >= 120_000 }
+
   patches = sauce.patches
   in_pools = patches.sum(patch => Int(patch.mixture.pool))
   surface = mean(sauce, it => it.droplets.surface())
