@@ -68,3 +68,13 @@ test "a thick sauce under an oil slick isn't called ready to serve" {
   expect Serving.of(now.bowl).taste() == :greasy and advice_for(now) == :pooling
   expect obey(edit now) == :done and Serving.of(now.bowl).taste() == :perfect
 }
+
+test "a split sauce on a high flame isn't just told to whisk while it nears scrambling" {
+  var now = Kitchen(1)
+  now.set_pour(:glug)
+  now.advance(:circling, 18.0)
+  now.flame = :high
+  now.advance(:circling, 8.0)
+  expect 68.0 < Summary.of(now.bowl).warmth < 71.0
+  expect advice_for(now) == :getting_hot
+}
