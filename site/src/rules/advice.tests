@@ -1,5 +1,5 @@
 import ./bowl { Flame }
-import ./kitchen { Pour }
+import ./kitchen { Hand, Pour }
 
 // Does just what the advice says, whisking all the while, and returns the last thing that it said.
 fn obey(edit now: Kitchen) -> Advice {
@@ -77,4 +77,22 @@ test "a split sauce on a high flame isn't just told to whisk while it nears scra
   now.advance(:circling, 8.0)
   expect 68.0 < Summary.of(now.bowl).warmth < 71.0
   expect advice_for(now) == :getting_hot
+}
+
+test "whatever else is going on, a high flame is warned of for 3 seconds before any yolk cooks" {
+  set_time_limit(120s)
+  var now = Kitchen(1)
+  hand: Hand = each(Hand.away, Hand.circling)
+  now.set_pour(each(Pour.stop, Pour.thread, Pour.stream, Pour.glug))
+  now.advance(hand, 4.0)
+  now.flame = :high
+  for _ in 0..each(0, 6) { _ = now.add_water() }
+
+  var tenths_warned = 0
+  while now.bowl.patches.all(patch => patch.mixture.warmth < 72.0) {
+    if advice_for(now) == :getting_hot { tenths_warned += 1 }
+    now.advance(hand, 0.1)
+  }
+
+  expect tenths_warned >= 30
 }
