@@ -55,19 +55,26 @@ pub fn advice_for(now: Kitchen) -> Advice {
   claim if result == :done { Serving.of(now.bowl).taste() is :perfect | :lumpy }
 
   sauce = Summary.of(now.bowl)
-  if now.bowl.patches.any(patch => patch.mixture.warmth >= scrambling_point) {
+
+  // Heat comes first, since curds can't be undone. The edge can be far hotter than the whole.
+  if has_reached(now, scrambling_point) {
     return if now.flame == :high { :scrambling } else { :cool_down }
   }
+
+  if now.flame == :high and has_reached(now, 62.0) { return :getting_hot }
 
   // A patch or two may split under the jug, and mend with the next stroke.
   if now.pour != :stop and sauce.split > 3 { return :stop_pouring }
   if now.pour == :stop and sauce.split > 0 { return remedy(now) }
-  if now.flame == :high and sauce.warmth > 62.0 { return :getting_hot }
   if sauce.in_pools > 10 * units_per_gram { return :pooling }
   if sauce.stage() == :peaks { return :done }
   if now.flame == :off and sauce.warmth < 40.0 { return :too_cool }
   if now.pour != :stop { return :keep_pouring }
   if sauce.butter() == 0 { :begin } else { next_step(now) }
+}
+
+fn has_reached(now: Kitchen, warmth: F64) -> Bool {
+  now.bowl.patches.any(patch => patch.mixture.warmth >= warmth)
 }
 
 fn remedy(now: Kitchen) -> Advice {
