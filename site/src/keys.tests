@@ -36,3 +36,11 @@ test "nothing cooks, and no key adds anything, while the help is open" {
   wait(1s)
   expect text(tab, "#jug") != "150 g in the jug"
 }
+
+test "the help says how to move the magnifier, in a window that's zoomed to 200%" {
+  set_time_limit(120s)
+  tab = open_kitchen()
+  tab.resize(640, 400)
+  tab.press_in("How it works", "enter")
+  expect tab.has_text(css("dialog"), "Magnifier left")
+}
