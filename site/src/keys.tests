@@ -44,3 +44,14 @@ test "the help says how to move the magnifier, in a window that's zoomed to 200%
   tab.press_in("How it works", "enter")
   expect tab.has_text(css("dialog"), "Magnifier left")
 }
+
+test "in a window of any size, the help lists every key, and none is cut off" {
+  set_time_limit(120s)
+  tab = open_kitchen()
+  tab.click("How it works")
+  for (width, height) in [(1280, 800), (800, 600), (640, 400), (320, 568)] {
+    tab.resize(width, height)
+    for command in commands { expect tab.has_text(css("dialog"), command.label) }
+    expect not tab.overflows_horizontally(css("dialog"))
+  }
+}
