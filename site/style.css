@@ -168,13 +168,14 @@ dialog.served { text-align: center }
 
 dialog.help {
   display: flex;
-  gap: 2.5rem;
+  flex-wrap: wrap;
+  gap: 1.5rem 2.5rem;
   width: min(46rem, 100vw - 2rem);
   max-width: none;
 }
 
 .help section { margin: 0 }
-.help section:first-child { flex: 1 }
+.help section:first-child { flex: 1 24rem }
 .help section:last-child { width: 12rem }
 .help p { margin-block: 0.8rem }
 

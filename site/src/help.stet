@@ -27,7 +27,7 @@ pub view Help(on.close) {
       <p><b>"To rescue it,"</b> " add a spoonful of water and a fresh yolk, and whisk."</p>
       <button class="primary" on.click={on.close()}>"Back to the bowl"</button>
     </section>
-    <section class="wide-only">
+    <section>
       <h2>"Keys"</h2>
       <shortcuts.Sheet commands={keys.commands}/>
     </section>
