@@ -58,3 +58,27 @@ test "a finger holds the whisk until it's lifted or its touch is canceled" {
     expect color_at(tab, 722.0, 130.0).a == 255
   }
 }
+
+// Its handle is only at this point while it leans on the bowl.
+fn is_whisk_held(tab: BrowserTab) -> Bool { color_at(tab, 722.0, 130.0).a == 0 }
+
+fn touch(tab: BrowserTab, finger: Int, x: F64, y: F64) {
+  (left, top) = on_screen(tab, x, y)
+  tab.finger_down(css("#worktop"), left, top, finger: finger)
+}
+
+fn slide(tab: BrowserTab, finger: Int, x: F64, y: F64) {
+  (left, top) = on_screen(tab, x, y)
+  tab.finger_move(css("#worktop"), left, top, finger: finger)
+}
+
+test "one hand can add water while the other holds the whisk" {
+  set_time_limit(120s)
+  tab = open_kitchen()
+  touch(tab, 1, 330.0, 300.0)
+  slide(tab, 1, 375.0, 300.0)
+  touch(tab, 2, 884.0, 400.0)
+  tab.finger_up(finger: 2)
+  wait(1s)
+  expect text(tab, "#spares") == "5 spoonfuls, 4 eggs" and is_whisk_held(tab)
+}
