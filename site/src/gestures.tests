@@ -82,3 +82,52 @@ test "one hand can add water while the other holds the whisk" {
   wait(1s)
   expect text(tab, "#spares") == "5 spoonfuls, 4 eggs" and is_whisk_held(tab)
 }
+
+test "whatever another finger does beside the whisk, it neither lifts it nor moves it" {
+  set_time_limit(120s)
+  (from, to) = each(
+    ((104.0, 530.0), (480.0, 380.0)),  // From the jug
+    ((850.0, 572.0), (850.0, 560.0)),  // On the eggs
+    ((370.0, 389.0), (600.0, 300.0)),  // With the magnifier
+    ((480.0, 620.0), (600.0, 350.0)),  // From the counter
+  )
+  tab = open_kitchen()
+  touch(tab, 1, 330.0, 300.0)
+  tab.press("3")
+  wait(1s)
+
+  touch(tab, 2, from.0, from.1)
+  slide(tab, 2, to.0, to.1)
+  wait(1s)
+  expect is_whisk_held(tab)
+  tab.finger_up(finger: 2)
+  wait(1s)
+
+  // Any stroke would have torn droplets from the butter that's been poured beside the whisk.
+  expect is_whisk_held(tab) and tab.texts(css("#ledger dd"))[2] == "0"
+}
+
+test "a finger keeps the magnifier while another takes up the whisk" {
+  set_time_limit(120s)
+  tab = with_a_pool()
+  touch(tab, 1, 370.0, 389.0)
+  slide(tab, 1, 680.0, 330.0)
+  touch(tab, 2, 560.0, 380.0)
+  slide(tab, 1, 374.0, 302.0)
+  expect pooled(tab) > 300
+  wait(1s)
+  expect is_whisk_held(tab)
+}
+
+test "starting over takes the magnifier out of the hand that was carrying it" {
+  set_time_limit(120s)
+  tab = open_kitchen()
+  click_at(tab, 680.0, 330.0)
+  tab.pointer_down()
+  point_at(tab, 1100.0, 330.0)
+  tab.press_in("Start over", "enter")
+  tab.pointer_up()
+  pour_for(tab, "Stream", 2s)
+  point_at(tab, 374.0, 302.0)
+  expect pooled(tab) == 0
+}
