@@ -11,11 +11,22 @@ const lens_slack = 34.0
 
 type Target = prop(Prop) | lens | sauce | counter
 
-// A press on the sauce that may yet turn out to be a click, or one that's carrying the magnifier.
-type Grip = clicking(pointer: Int, from: Vector) | carrying(pointer: Int)
+// A press on the sauce that may yet turn out to be a click.
+type Click { pointer: Int, from: Vector }
 
-var grip: Grip? = none
+// Each of these belongs to one pointer, so that two fingers can do different things.
+var whisk_holder: Int? = none
+var lens_holder: Int? = none
+var click: Click? = none
+
 pub var is_over_prop = false
+
+// A canvas that's been replaced or covered may never hear that a pointer was lifted.
+task let_go {
+  restart on cook.attempt_number, cook.interlude
+
+  for holder in [@whisk_holder, @lens_holder, @click?.pointer] { cancel(holder else continue) }
+}
 
 pub fn press(event: PointerEvent) {
   if event.button != 0 { return }
@@ -23,8 +34,11 @@ pub fn press(event: PointerEvent) {
     :prop(:jug) => cook.toggle_pouring()
     :prop(:water) => cook.add_water()
     :prop(:eggs) => cook.add_yolk()
-    :lens => @grip = :carrying(event.id)
-    :sauce => @grip = :clicking(event.id, pixel_of(event))
+    :lens => @lens_holder = event.id
+    :sauce => {
+      @click = Click { pointer: event.id, from: pixel_of(event) }
+      @whisk_holder = event.id
+    }
     :counter => {}
   }
 
@@ -34,35 +48,49 @@ pub fn press(event: PointerEvent) {
 pub fn move(event: PointerEvent) {
   pixel = pixel_of(event)
   point = level().to_sauce(pixel)
-  if @grip == :carrying(event.id) {
+  if @lens_holder == event.id {
     cook.look_at(point)
-    cook.move_hand(none)
+    drop_whisk(event.id)
     return
   }
 
-  if @grip is some(:clicking(pointer, from)) and pointer == event.id {
-    if (pixel - from).length() > click_slack { @grip = none }
+  if @click is some(click) and click.pointer == event.id {
+    if (pixel - click.from).length() > click_slack { @click = none }
   }
 
   @is_over_prop = target_at(pixel) is :prop(_)
 
   // The whisk stays in a hand that swings a good way wide of the bowl.
-  cook.move_hand(if Vector(point.x, point.y * 0.65).length() < 1.3 { point } else { none })
+  if Vector(point.x, point.y * 0.65).length() >= 1.3 {
+    drop_whisk(event.id)
+  } else if @whisk_holder is none or @whisk_holder == event.id {
+    @whisk_holder = event.id
+    cook.move_hand(point)
+  }
 }
 
 pub fn release(event: PointerEvent) {
-  match @grip else return {
-    :clicking(pointer, from) if pointer == event.id => cook.look_at(level().to_sauce(from))
-    :carrying(pointer) if pointer == event.id => {}
-    else => return
+  if @click is some(click) and click.pointer == event.id {
+    cook.look_at(level().to_sauce(click.from))
   }
 
-  @grip = none
+  end_press(event.id)
 }
 
-pub fn cancel() {
-  @grip = none
+pub fn cancel(pointer: Int) {
+  end_press(pointer)
+  drop_whisk(pointer)
+}
+
+pub fn drop_whisk(pointer: Int) {
+  if @whisk_holder != pointer { return }
+  @whisk_holder = none
   cook.move_hand(none)
+}
+
+fn end_press(pointer: Int) {
+  if @click?.pointer == pointer { @click = none }
+  if @lens_holder == pointer { @lens_holder = none }
 }
 
 fn level() -> Level { Level.of(cook.attempt.bowl) }

@@ -27,8 +27,8 @@ pub view Worktop() {
     on.pointerdown={gestures.press(event)}
     on.pointermove={gestures.move(event)}
     on.pointerup={gestures.release(event)}
-    on.pointercancel={gestures.cancel()}
-    on.pointerleave={cook.move_hand(none)}
+    on.pointercancel={gestures.cancel(event.id)}
+    on.pointerleave={gestures.drop_whisk(event.id)}
     on.mount={await animate(element)}
   ></canvas>
 }
