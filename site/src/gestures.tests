@@ -42,6 +42,16 @@ test "the magnifier can be dragged, and stays where it's let go" {
   expect pooled(tab) > 300
 }
 
+test "the magnifier can be dragged by its handle" {
+  set_time_limit(120s)
+  tab = with_a_pool()
+  click_at(tab, 680.0, 330.0)
+  point_at(tab, 645.0, 349.0)
+  tab.pointer_down()
+  point_at(tab, 374.0, 302.0)
+  expect pooled(tab) > 300
+}
+
 test "a finger holds the whisk until it's lifted or its touch is canceled" {
   set_time_limit(120s)
   tab = open_kitchen()
