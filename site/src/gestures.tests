@@ -52,6 +52,27 @@ test "the magnifier can be dragged by its handle" {
   expect pooled(tab) > 300
 }
 
+test "the magnifier can be picked up wherever it's painted" {
+  set_time_limit(180s)
+  tab = open_kitchen()
+
+  // It starts at (370, 389), and this looks all round there for the dark blue of its frame.
+  points = List.filled_by(20 * 10, i => (300.0 + 6.0 * F64(i % 20), 365.0 + 6.0 * F64(i / 20)))
+  painted = points.filter(((x, y)) => color_at(tab, x, y).r < 40)
+  expect painted.size >= 8
+
+  tab.press("e")
+  for (x, y) in painted {
+    point_at(tab, x, y)
+    tab.pointer_down()
+    point_at(tab, 517.0, 310.0)
+    expect text(tab, "#yolk small") == "has 1239, needs 0"
+    point_at(tab, 370.0, 389.0)
+    tab.pointer_up()
+    expect text(tab, "#yolk small") == "has 114, needs 0"
+  }
+}
+
 test "a finger holds the whisk until it's lifted or its touch is canceled" {
   set_time_limit(120s)
   tab = open_kitchen()
