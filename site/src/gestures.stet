@@ -1,13 +1,12 @@
 // What the pointer does on the big canvas.
 import ./cook
 import ./picture/scene { Level, Prop }
+import ./picture/tools
 import ./rules/grid
 import ./rules/vector { Vector }
 
-// A press is a click until it has moved this far, and this is how near it has to be to pick up the
-// magnifier.
+// A press is a click until it has moved this far.
 const click_slack = 10.0
-const lens_slack = 34.0
 
 type Target = prop(Prop) | lens | sauce | counter
 
@@ -102,6 +101,6 @@ fn pixel_of(event: PointerEvent) -> Vector {
 fn target_at(pixel: Vector) -> Target {
   if scene.prop_at(pixel, cook.attempt.is_pouring()) is some(prop) { return :prop(prop) }
   lens = level().to_picture(grid.center_of(cook.lens_place))
-  if (pixel - lens).length() < lens_slack { return :lens }
+  if tools.is_on_magnifier(pixel - lens) { return :lens }
   if level().to_sauce(pixel).length() < 1.0 { :sauce } else { :counter }
 }

@@ -55,6 +55,11 @@ fn draw_handle(pen: Pen) {
   stroke(pen, "#b9c4c9", 2.5)
 }
 
+// Whether a point this far from the middle of the magnifier's glass is on that or on its handle.
+pub fn is_on_magnifier(offset: Vector) -> Bool {
+  offset.length() < 34.0 or (offset - Vector(-42.0, 19.0)).length() < 20.0
+}
+
 pub fn draw_magnifier(pen: Pen, at: Vector) {
   trace_magnifier(pen, at + Vector(4.0, 5.0), "#6b3a0040")
   trace_magnifier(pen, at, "#10323a")
