@@ -51,6 +51,8 @@ pub table detail(advice: Advice) -> Str {
 }
 
 pub fn advice_for(now: Kitchen) -> Advice {
+  claim never panics
+
   // A sauce that's called ready has peaks, and the table finds no fault in it but curds.
   claim if result == :done { Serving.of(now.bowl).taste() is :perfect | :lumpy }
 

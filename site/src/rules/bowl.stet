@@ -1,9 +1,9 @@
 // The bowl of sauce, and the jug that its butter comes from.
 import random { Rng }
 import ./grid { Place, patch_count }
-import ./mixture { Ingredient, Mixture, amount_of, blend, has_same_amounts, seep }
+import ./mixture { Ingredient, Mixture, amount_of, blend, has_same_amounts, is_countable, seep }
 import ./patch { Patch, is_fairly_judged }
-import ./portion { Count, Portion, units_per_gram }
+import ./portion { Count, Portion, most_units, units_per_gram }
 import ./vector { Vector }
 import ./whisk { Whisk }
 
@@ -20,6 +20,9 @@ pub const first_water = 70 * patch_count
 // Where the butter lands, and where water and yolks do.
 pub const pouring_spot = Vector { x: -0.4, y: -0.15 }
 pub const spooning_spot = Vector { x: 0.15, y: -0.1 }
+const under_jug = grid.places_within(pouring_spot, 0.13)
+const under_spoon = grid.places_within(spooning_spot, 0.5)
+const under_yolk = grid.places_within(spooning_spot, 0.24)
 
 // The bowl sits over a pan of water, which each flame keeps at this temperature.
 pub table Flame | warmth: F64 | label: Str {
@@ -76,19 +79,19 @@ pub fn Bowl.pour(edit self, units: Count) {
 
   poured = min(units, @jug)
   @jug -= poured
-  spread(edit @patches, :butter, poured, 58.0, grid.places_within(pouring_spot, 0.13))
+  spread(edit @patches, :butter, poured, 58.0, under_jug)
 }
 
 pub fn Bowl.add_water(edit self) {
   claim gain_of(:water, old @patches, @patches) == spoonful
 
-  spread(edit @patches, :water, spoonful, 12.0, grid.places_within(spooning_spot, 0.5))
+  spread(edit @patches, :water, spoonful, 12.0, under_spoon)
 }
 
 pub fn Bowl.add_yolk(edit self) {
   claim gain_of(:yolk, old @patches, @patches) == one_yolk
 
-  spread(edit @patches, :yolk, one_yolk, 20.0, grid.places_within(spooning_spot, 0.24))
+  spread(edit @patches, :yolk, one_yolk, 20.0, under_yolk)
 }
 
 fn spread(edit patches: [Patch], ingredient: Ingredient, units: Count, warmth: F64, over: [Place]) {
@@ -113,6 +116,8 @@ fn spread(edit patches: [Patch], ingredient: Ingredient, units: Count, warmth: F
 
 // Moves the sauce on by one tick.
 pub fn Bowl.tick(edit self, whisk: Whisk, flame: Flame, edit rng: Rng) {
+  proved require every ingredient: Ingredient { total_of(ingredient, @patches) <= most_units }
+  claim never panics
   claim @jug == old @jug
   claim are_fairly_judged(old self, self, whisk)
 
@@ -124,6 +129,8 @@ pub fn Bowl.tick(edit self, whisk: Whisk, flame: Flame, edit rng: Rng) {
 }
 
 fn work(edit patch: Patch, center: Vector, agitation: F64, flame: Flame, luck: F64) {
+  proved require is_countable(patch.mixture)
+  claim never panics
   claim has_same_amounts(old patch.mixture, patch.mixture)
   claim is_fairly_judged(old patch, patch, agitation > 0.0)
 
@@ -139,6 +146,7 @@ fn runniness(warmth: F64) -> F64 { max((warmth - 18.0) / 40.0, 0.1) }
 
 // Each patch trades with one that's nearby, or downstream if there's a current.
 fn stir(edit patches: [Patch], whisk: Whisk, edit rng: Rng) {
+  require patches.size == patch_count
   claim have_same_totals(old patches, patches) and have_same_splits(old patches, patches)
 
   for place in 0..patch_count {

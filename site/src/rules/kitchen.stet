@@ -84,10 +84,13 @@ pub fn Kitchen.set_pour(edit self, pour: Pour) {
 pub fn Kitchen.can_refill(self) -> Bool { @bowl.jug == 0 and @bowl.melted == jugful }
 
 pub fn Kitchen.refill(edit self) {
+  claim never panics
+
   if @can_refill() { @bowl.melt(jugful) }
 }
 
 pub fn Kitchen.add_water(edit self) -> Bool {
+  claim never panics
   claim result == (old @spoonfuls_left > 0)
   claim if result { @spoonfuls_left == old @spoonfuls_left - 1 } else { identical(self, old self) }
 
@@ -98,6 +101,7 @@ pub fn Kitchen.add_water(edit self) -> Bool {
 }
 
 pub fn Kitchen.add_yolk(edit self) -> Bool {
+  claim never panics
   claim result == (old @yolks_left > 0)
   claim if result { @yolks_left == old @yolks_left - 1 } else { identical(self, old self) }
 
@@ -109,6 +113,8 @@ pub fn Kitchen.add_yolk(edit self) -> Bool {
 
 // The sauce moves on in fixed ticks, so that it behaves the same at any frame rate.
 pub fn Kitchen.advance(edit self, hand: Hand, seconds: F64) {
+  // The clock's count would take millions of years to overflow.
+  claim never panics except [Kitchen.run_clock]
   claim has_cause_for_each_change(old @bowl, @bowl)
   claim if Kitchen.tick called { hides_no_trouble(@bowl) } else { identical(@bowl, old @bowl) }
 
@@ -188,9 +194,12 @@ fn Kitchen.tick(edit self) {
   if @is_pouring() { @bowl.pour(@pour.units_a_tick) }
   if @bowl.jug == 0 { @pour = :stop }
   @bowl.tick(@whisk, @flame, edit @rng)
+  if @is_timing() { @run_clock() }
+}
 
-  if @is_timing() {
-    @ticks_taken += 1
-    @has_peaked = Summary.of(@bowl).stage() == :peaks
-  }
+fn Kitchen.run_clock(edit self) {
+  proved require not @has_peaked
+
+  @ticks_taken += 1
+  @has_peaked = Summary.of(@bowl).stage() == :peaks
 }

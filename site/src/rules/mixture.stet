@@ -1,6 +1,6 @@
 // What's in one patch of sauce, and what whisking, heat and neglect do to it.
 import ./droplets { Droplets, Grade }
-import ./portion { Count, Portion }
+import ./portion { Count, Portion, most_units }
 
 // Yolk scrambles at this temperature, in degrees Celsius.
 pub const scrambling_point = 72.0
@@ -38,6 +38,11 @@ pub spec fn has_same_amounts(before: Mixture, after: Mixture) -> Bool {
   every ingredient: Ingredient {
     amount_of(ingredient, after) == amount_of(ingredient, before)
   }
+}
+
+// However its ingredients change form, each part of such a mixture still fits in a Count.
+pub spec fn is_countable(mixture: Mixture) -> Bool {
+  every ingredient: Ingredient { amount_of(ingredient, mixture) <= most_units }
 }
 
 pub fn Mixture.butter(self) -> Size {

@@ -2,7 +2,8 @@
 pub const units_per_gram = 1000
 
 // The kitchen has less than a kilogram of anything.
-pub type Count = Int where 0 <= it <= 1000 * units_per_gram
+pub const most_units = 1000 * units_per_gram
+pub type Count = Int where 0 <= it <= most_units
 
 // A share of a count.
 //

@@ -16,6 +16,8 @@ pub table Taste | title: Str                  | remark: Str {
 pub data Serving { stage: Stage, is_greasy: Bool, has_curds: Bool }
 
 pub fn Serving.of(sauce: Bowl) -> Serving {
+  claim never panics
+
   whole = Summary.of(sauce)
   Serving {
     stage: whole.stage(),
