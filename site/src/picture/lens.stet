@@ -17,11 +17,14 @@ pub fn draw(pen: Pen, seen: Slide, pixels: F64) {
 }
 
 fn paint(pen: Pen, layer: Layer, bodies: [Body]) {
+  claim every body in bodies { fill_disc(_, layer.disc_for(body)) called }
+
   pen.fill_style = layer.color
-  for body in bodies {
-    disc = layer.disc_for(body)
-    pen.begin_path()
-    pen.arc(disc.at.x, disc.at.y, disc.radius, 0, tau)
-    pen.fill()
-  }
+  for body in bodies { fill_disc(pen, layer.disc_for(body)) }
+}
+
+fn fill_disc(pen: Pen, disc: Body) {
+  pen.begin_path()
+  pen.arc(disc.at.x, disc.at.y, disc.radius, 0, tau)
+  pen.fill()
 }
