@@ -14,6 +14,12 @@ fn pooled(tab: BrowserTab) -> Int {
   text(tab, "#pool b").replace(",", "").to_int() else panic("the pool isn't a number")
 }
 
+// Whether the magnifier, which is drawn round the middle of its patch, is centered here. It goes by
+// the handle, which a step to any other patch would move off this point.
+fn is_magnified(tab: BrowserTab, x: F64, y: F64) -> Bool {
+  color_at(tab, x - 46.0, y + 20.5).r == 0x10
+}
+
 test "a click moves the magnifier to the patch under it, and a whisking drag doesn't" {
   set_time_limit(120s)
   tab = with_a_pool()
@@ -28,6 +34,25 @@ test "a click moves the magnifier to the patch under it, and a whisking drag doe
   point_at(tab, 374.0, 302.0)
   tab.pointer_up()
   expect pooled(tab) == 0
+}
+
+test "a click picks just the patch that's under it, however full the bowl and small the window" {
+  set_time_limit(180s)
+  (width, height) = each((1280, 800), (360, 700))
+  tab = open_kitchen()
+  tab.resize(width, height)
+
+  // The top of the sauce rises to 305 and widens to a radius of 287 as the jug is emptied.
+  tab.click("Glug")
+  wait(5500ms)
+  for (x, y) in [(0.55, 0.75), (-0.85, -0.25), (-0.25, 0.85), (0.05, -0.85)] {
+    (across, down) = (480.0 + 287.0 * x, 305.0 + 161.0 * y)
+    expect not is_magnified(tab, across, down)
+    click_at(tab, across, down)
+    point_at(tab, 480.0, 650.0)
+    wait(1500ms)
+    expect is_magnified(tab, across, down)
+  }
 }
 
 test "the magnifier can be dragged, and stays where it's let go" {
