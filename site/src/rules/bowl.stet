@@ -121,10 +121,34 @@ pub fn Bowl.tick(edit self, whisk: Whisk, flame: Flame, edit rng: Rng) {
   claim @jug == old @jug
   claim are_fairly_judged(old self, self, whisk)
 
+  // While the whole sauce holds, no butter goes back to grease and no yolk is spoiled.
+  claim if all_hold(old @patches) { pooled_in(@patches) <= pooled_in(old @patches) }
+  claim if all_hold(old @patches) and all_hold(@patches) {
+    fresh_yolk_in(@patches) == fresh_yolk_in(old @patches)
+  }
+
   stir(edit @patches, whisk, edit rng)
   for place in 0..patch_count {
+    invariant have_same_totals(old @patches, @patches)
+    invariant every later in place..patch_count {
+      @patches[later].split == old @patches[later].split
+    }
+
+    invariant if all_hold(old @patches) { pooled_in(@patches) <= pooled_in(old @patches) }
+    invariant if all_hold(old @patches) and all_hold(@patches) {
+      fresh_yolk_in(@patches) == fresh_yolk_in(old @patches)
+    }
+
+    proof no_patch_has_more_than_the_bowl(@patches, place)
     center = grid.center_of(place)
     work(edit @patches[place], center, whisk.agitation(center), flame, rng.float())
+  }
+}
+
+proof fn no_patch_has_more_than_the_bowl(patches: [Patch], place: Int) {
+  require 0 <= place < patches.size
+  claim every ingredient: Ingredient {
+    amount_of(ingredient, patches[place].mixture) <= total_of(ingredient, patches)
   }
 }
 
@@ -133,6 +157,10 @@ fn work(edit patch: Patch, center: Vector, agitation: F64, flame: Flame, luck: F
   claim never panics
   claim has_same_amounts(old patch.mixture, patch.mixture)
   claim is_fairly_judged(old patch, patch, agitation > 0.0)
+  claim if old patch.split is none { patch.mixture.pool <= old patch.mixture.pool }
+  claim if old patch.split is none and patch.split is none {
+    patch.mixture.yolk == old patch.mixture.yolk
+  }
 
   heat(edit patch.mixture, flame, center, luck)
   breaking = 8.0 * agitation * runniness(patch.mixture.warmth)
@@ -149,8 +177,14 @@ fn stir(edit patches: [Patch], whisk: Whisk, edit rng: Rng) {
   require patches.size == patch_count
   claim have_same_totals(old patches, patches) and have_same_splits(old patches, patches)
 
+  // Stirring only moves things about. It turns no droplet to grease, and spoils no yolk.
+  claim pooled_in(patches) == pooled_in(old patches)
+  claim fresh_yolk_in(patches) == fresh_yolk_in(old patches)
+
   for place in 0..patch_count {
     invariant have_same_totals(old patches, patches) and have_same_splits(old patches, patches)
+    invariant pooled_in(patches) == pooled_in(old patches)
+    invariant fresh_yolk_in(patches) == fresh_yolk_in(old patches)
 
     center = grid.center_of(place)
     current = whisk.current(center)
@@ -188,6 +222,13 @@ pub spec fn are_fairly_judged(before: Bowl, after: Bowl, whisk: Whisk) -> Bool {
     is_fairly_judged(before.patches[place], after.patches[place], is_whisked)
   }
 }
+
+spec fn all_hold(patches: [Patch]) -> Bool {
+  every patch in patches { patch.split is none }
+}
+
+spec fn pooled_in(patches: [Patch]) -> Int { patches.sum(patch => Int(patch.mixture.pool)) }
+spec fn fresh_yolk_in(patches: [Patch]) -> Int { patches.sum(patch => Int(patch.mixture.yolk)) }
 
 spec fn have_same_totals(before: [Patch], after: [Patch]) -> Bool {
   every ingredient: Ingredient { gain_of(ingredient, before, after) == 0 }

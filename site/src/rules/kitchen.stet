@@ -67,6 +67,9 @@ pub type Kitchen {
   claim every method {
     if old @was_helped { @was_helped }
   }
+  claim every method except [advance, tick, run_clock] {
+    @has_peaked == old @has_peaked and @ticks_taken == old @ticks_taken
+  }
   // A patch only splits or mends as time passes.
   claim every method except [advance, tick] { have_same_splits(old @bowl.patches, @bowl.patches) }
 
@@ -190,6 +193,13 @@ fn Kitchen.tick(edit self) {
   claim are_fairly_judged(old @bowl, @bowl, @whisk)
   claim gain_of(:butter, old @bowl.patches, @bowl.patches)
     == if @jug_lift >= 1.0 { min(old @pour.units_a_tick, old @bowl.jug) } else { 0 }
+
+  // Once butter has been poured, the clock counts each tick, and only peaks stop it.
+  claim if @bowl.jug < @bowl.melted and not old @has_peaked {
+    @ticks_taken == old @ticks_taken + 1 and @has_peaked == (Summary.of(@bowl).stage() == :peaks)
+  } else {
+    @ticks_taken == old @ticks_taken and @has_peaked == old @has_peaked
+  }
 
   if @is_pouring() { @bowl.pour(@pour.units_a_tick) }
   if @bowl.jug == 0 { @pour = :stop }

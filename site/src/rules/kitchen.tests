@@ -94,3 +94,30 @@ test "help doesn't count if it ends before the first drop" {
   kitchen.advance(:away, 1.0)
   expect kitchen.ticks_taken > 0 and not kitchen.was_helped
 }
+
+type Seconds = Int where 1 <= it <= 8
+type Step = pour(Pour) | light(Bool) | water | yolk | refill | rest(Seconds) | whisk(Seconds)
+type Steps = List<Step> where it.size <= 16
+
+// The claims take each patch's warmth as they find it, so they'd excuse a split by made-up heat.
+test "without a high flame, nothing is ever warmer than the pan or colder than the water" (
+  steps: Steps,
+) {
+  set_time_limit(120s)
+  var kitchen = Kitchen(1)
+  for step in steps {
+    match step {
+      :pour(pour) => kitchen.set_pour(pour)
+      :light(is_lit) => kitchen.flame = if is_lit { :low } else { :off }
+      :water => _ = kitchen.add_water()
+      :yolk => _ = kitchen.add_yolk()
+      :refill => kitchen.refill()
+      :rest(seconds) => kitchen.advance(:away, F64(seconds))
+      :whisk(seconds) => kitchen.advance(:circling, F64(seconds))
+    }
+
+    for patch in kitchen.bowl.patches {
+      expect 12.0 <= patch.mixture.warmth <= 60.0 and patch.mixture.curds == 0
+    }
+  }
+}

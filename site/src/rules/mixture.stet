@@ -137,8 +137,7 @@ pub fn Mixture.scramble(edit self, portion: Portion) {
   claim has_same_amounts(old self, self)
   claim if old @warmth < 72.0 { identical(self, old self) }
 
-  if @warmth < scrambling_point { return }
-  cooked = portion.of(@yolk)
+  cooked = if @warmth >= scrambling_point { portion.of(@yolk) } else { 0 }
   @yolk -= cooked
   @curds += cooked
 }
