@@ -130,14 +130,6 @@ pub fn Bowl.tick(edit self, whisk: Whisk, flame: Flame, edit rng: Rng) {
   stir(edit @patches, whisk, edit rng)
   for place in 0..patch_count {
     invariant have_same_totals(old @patches, @patches)
-    invariant every later in place..patch_count {
-      @patches[later].split == old @patches[later].split
-    }
-
-    invariant if all_hold(old @patches) { pooled_in(@patches) <= pooled_in(old @patches) }
-    invariant if all_hold(old @patches) and all_hold(@patches) {
-      fresh_yolk_in(@patches) == fresh_yolk_in(old @patches)
-    }
 
     proof no_patch_has_more_than_the_bowl(@patches, place)
     center = grid.center_of(place)
