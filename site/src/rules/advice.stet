@@ -54,6 +54,7 @@ pub fn advice_for(now: Kitchen) -> Advice {
   claim never panics
 
   // A sauce that's called ready has peaks, and the table finds no fault in it but curds.
+  claim if result == :done { Summary.of(now.bowl).stage() == :peaks }
   claim if result == :done { Serving.of(now.bowl).taste() is :perfect | :lumpy }
 
   sauce = Summary.of(now.bowl)

@@ -100,7 +100,7 @@ type Step = pour(Pour) | light(Bool) | water | yolk | refill | rest(Seconds) | w
 type Steps = List<Step> where it.size <= 16
 
 // The claims take each patch's warmth as they find it, so they'd excuse a split by made-up heat.
-test "without a high flame, nothing is ever warmer than the pan or colder than the water" (
+test "without a high flame, every patch stays between the cold water and the low pan" (
   steps: Steps,
 ) {
   set_time_limit(120s)
