@@ -9,6 +9,15 @@ pub fn open_kitchen() -> BrowserTab {
   tab
 }
 
+// A thread with "Whisk for me" for a minute, and then the whisk taken away.
+pub fn finished_sauce() -> BrowserTab {
+  tab = open_kitchen()
+  for button in ["Thread", "Whisk for me"] { tab.click(button) }
+  wait(60s)
+  tab.click("Whisk for me")
+  tab
+}
+
 pub fn text(tab: BrowserTab, selector: Str) -> Text { tab.texts(css(selector)).join(" | ") }
 
 // Converts a point of the picture, which is 960 wide, to pixels of the canvas on the screen.

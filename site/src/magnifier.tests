@@ -1,5 +1,5 @@
 import test_tabs { BrowserTab, TestColor, css, wait }
-import ./helpers { click_at, open_kitchen, pour_for, text }
+import ./helpers { click_at, finished_sauce, open_kitchen, pour_for, text }
 import ./rules/vector { Vector }
 
 with test_tabs
@@ -151,6 +151,7 @@ fn lens_colors(tab: BrowserTab) -> List<TestColor> {
 fn is_speck(color: TestColor) -> Bool { (color.r, color.g, color.b) == (0xff, 0x9d, 0x2e) }
 fn is_curd(color: TestColor) -> Bool { (color.r, color.g, color.b) == (0xf1, 0xe3, 0xbd) }
 fn is_bare(color: TestColor) -> Bool { (color.r, color.g, color.b) == (0xe9, 0xb8, 0x24) }
+fn is_coated(color: TestColor) -> Bool { (color.r, color.g, color.b) == (0xff, 0xec, 0xa0) }
 
 fn in_droplets(tab: BrowserTab) -> Int {
   [_, large, medium, small, fine] = tally(tab) else panic("there should be five counts")
@@ -197,6 +198,40 @@ test "the lens shows droplets bare when there's no yolk to coat them" {
   // With this much butter, it covers three quarters of the lens.
   expected = 150 * in_droplets(tab) / (in_droplets(tab) + tally(tab)[0])
   expect expected >= 6 and expected / 2 <= lens_colors(tab).count(is_bare) <= expected * 3 / 2
+}
+
+// Moves the magnifier, and lets the lens settle behind the help, which stops the cooking.
+fn magnify(tab: BrowserTab, x: F64, y: F64) -> List<TestColor> {
+  click_at(tab, x, y)
+  tab.click("How it works")
+  wait(2s)
+  tab.press("escape")
+  lens_colors(tab)
+}
+
+test "four seconds into a glug, the lens shows a split patch bare and a holding one coated" {
+  set_time_limit(180s)
+  tab = open_kitchen()
+  for button in ["Glug", "Whisk for me"] { tab.click(button) }
+  wait(4s)
+
+  split = magnify(tab, 360.0, 290.0)
+  expect text(tab, "#verdict") == "Split for lack of water" and in_droplets(tab) > 100
+  expect split.count(is_bare) > 20 and split.count(is_coated) == 0
+
+  holding = magnify(tab, 650.0, 330.0)
+  expect text(tab, "#verdict") == "Holding"
+  expect holding.count(is_bare) == 0 and holding.count(is_coated) > 20
+}
+
+test "a finished sauce that's split by heat is shown bare" {
+  set_time_limit(240s)
+  tab = finished_sauce()
+  tab.click("High")
+  wait(7s)
+  edge = magnify(tab, 750.0, 310.0)
+  expect text(tab, "#verdict") == "Split by heat"
+  expect edge.count(is_bare) > 20 and edge.count(is_coated) == 0
 }
 
 test "the figures and the lens both change at the very edge of a fresh yolk" {
