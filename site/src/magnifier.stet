@@ -108,7 +108,7 @@ fn animate(canvas: HTMLCanvasElement) {
   var seen = Slide()
   await each_frame(seconds => {
     agitation = cook.attempt.whisk.agitation(grid.center_of(cook.lens_place))
-    seen.show(cook.magnified.mixture, agitation, seconds)
+    seen.show(cook.magnified, agitation, seconds)
     lens.draw(pen, seen, lens_pixels)
   })
 }

@@ -104,7 +104,7 @@ test "a reckless cook can't make the sauce, its picture or the slide panic" {
 
     seconds = [0.0, 0.004, 0.25][rng.below(3)]
     top.advance(now.bowl.patches, now.whisk, seconds, true)
-    seen.show(now.bowl.patches[grid.place_at(pouring_spot)].mixture, now.whisk.effort(), seconds)
+    seen.show(now.bowl.patches[grid.place_at(pouring_spot)], now.whisk.effort(), seconds)
     expect painted_at(top.paint(), 0.0, 0.0)[0] > 150
     expect seen.bodies.all(body => body.at.length() < 1.001)
   }

@@ -49,6 +49,21 @@ fn Droplets.total(self, each_has: fn(Grade) -> Size) -> Size {
     + @fine * each_has(:fine)
 }
 
+// Rejoining would leave less butter in the droplets that are some size or smaller.
+pub spec fn have_not_rejoined(before: Droplets, after: Droplets) -> Bool {
+  every grade: Grade { butter_up_to(grade, after) >= butter_up_to(grade, before) }
+}
+
+spec fn butter_up_to(grade: Grade, droplets: Droplets) -> Int {
+  Droplets { large, medium, small, fine } = droplets
+  match grade {
+    :fine => fine
+    :small => fine + 3 * small
+    :medium => fine + 3 * small + 9 * medium
+    :large => fine + 3 * small + 9 * medium + 27 * large
+  }
+}
+
 // Breaks a portion of each size in three, for as long as their surface stays within
 // `most_surface`. Small droplets are the hardest to break.
 pub fn Droplets.break_up(edit self, portion: Portion, most_surface: Int) {

@@ -2,6 +2,7 @@
 import math { tau }
 import random { Rng }
 import ./mixture { Mixture }
+import ./patch { Patch }
 import ./specimen { Kind, Piece, pieces_in }
 import ./vector { Vector }
 
@@ -18,13 +19,13 @@ pub type Slide {
 
 pub fn Slide.new() -> Slide { Slide { rng: random.new(3) } }
 
-pub fn Slide.show(edit self, contents: Mixture, agitation: F64, seconds: F64) {
-  claim @pieces == pieces_in(contents)
+pub fn Slide.show(edit self, patch: Patch, agitation: F64, seconds: F64) {
+  claim @pieces == pieces_in(patch)
   claim never panics
 
-  pieces = pieces_in(contents)
+  pieces = pieces_in(patch)
   var bodies = rehouse(pieces, by_kind(@pieces, @bodies), edit @rng)
-  area = F64(area_for(contents))
+  area = F64(area_for(patch.mixture))
   for i, piece in pieces {
     edit body = bodies[i]
     full_size = radius_of(piece, area)

@@ -1,15 +1,16 @@
 import ./droplets { Droplets }
+import ./mixture { Trouble }
 
-pub fn settled(contents: Mixture) -> Slide {
+pub fn settled(contents: Mixture, split: Trouble? = none) -> Slide {
   var slide = Slide()
-  for _ in 0..60 { slide.show(contents, 0.0, 0.016) }
+  for _ in 0..60 { slide.show(Patch { mixture: contents, split }, 0.0, 0.016) }
   slide
 }
 
 test "a droplet's parts appear where it was" {
   var slide = settled(Mixture { droplets: Droplets { large: 1 } })
   parent = slide.bodies[0]
-  slide.show(Mixture { droplets: Droplets { medium: 3 } }, 0.0, 0.016)
+  slide.show(Patch { mixture: Mixture { droplets: Droplets { medium: 3 } } }, 0.0, 0.016)
   expect slide.bodies.count(body => (body.at - parent.at).length() < parent.radius + 0.02) == 3
 }
 

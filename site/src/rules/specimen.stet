@@ -1,7 +1,8 @@
 // What the magnifier finds in a patch, piece by piece.
-import ./droplets { Droplets, Grade }
+import ./droplets { Droplets, Grade, have_not_rejoined }
 import ./mixture { Mixture, suffers_from, yolk_reach }
-import ./portion { Count }
+import ./patch { Patch }
+import ./portion { Count, Portion }
 
 // A pool is shown as puddles of up to this many units, and curds as lumps.
 const puddleful = 162
@@ -37,12 +38,19 @@ spec fn coatable(contents: Mixture, grade: Grade) -> Int {
   }
 }
 
-pub fn pieces_in(contents: Mixture) -> List<Piece> {
-  claim every grade: Grade {
-    droplets_among(result, grade) == contents.droplets.count(grade)
+pub fn pieces_in(patch: Patch) -> List<Piece> {
+  claim every piece in result {
+    piece.is_bare == (piece.kind is :droplet(_) and patch.split is not none)
   }
 
-  claim every grade: Grade { coated_among(result, grade) == coatable(contents, grade) }
+  claim every grade: Grade {
+    droplets_among(result, grade) == patch.mixture.droplets.count(grade)
+  }
+
+  claim every grade: Grade {
+    coated_among(result, grade) == coatable(patch.mixture, grade)
+  }
+
   claim every piece in result {
     match piece.kind {
       :droplet(grade) => piece.units == grade.butter
@@ -51,14 +59,16 @@ pub fn pieces_in(contents: Mixture) -> List<Piece> {
     }
   }
 
-  claim units_among(result, :puddle) == contents.pool
-  claim units_among(result, :curd) == contents.curds
-  claim units_among(result, :grain) == max(5 * contents.yolk - contents.droplets.surface(), 0) / 5
-  claim has_bare(result) == suffers_from(contents, :too_little_yolk)
+  claim units_among(result, :puddle) == patch.mixture.pool
+  claim units_among(result, :curd) == patch.mixture.curds
+  claim units_among(result, :grain)
+    == max(5 * patch.mixture.yolk - patch.mixture.droplets.surface(), 0) / 5
+  claim has_bare(result) == suffers_from(patch.mixture, :too_little_yolk)
 
   // No yolk is shown as spare while a droplet goes without.
   claim if has_bare(result) { units_among(result, :grain) == 0 }
 
+  contents = patch.mixture
   spare_yolk = max(contents.yolk - contents.yolk_needed(), 0)
   divided(:puddle, contents.pool, puddleful)
     + droplets_in(contents)
@@ -119,9 +129,23 @@ fn divided(kind: Kind, units: Count, most: Count) -> List<Piece> {
   pieces
 }
 
+// The cook never sees coated droplets run together.
+pub proof fn only_bare_droplets_rejoin(before: Patch, portion: Portion, is_whisked: Bool) {
+  claim if advanced(before, portion, is_whisked) returns after {
+    if pieces_in(before) returns pieces {
+      has_bare(pieces) or have_not_rejoined(before.mixture.droplets, after.mixture.droplets)
+    }
+  }
+}
+
+fn advanced(take patch: Patch, portion: Portion, is_whisked: Bool) -> Patch {
+  patch.advance(portion, portion, is_whisked)
+  patch
+}
+
 test "a patch that's short of yolk shows its largest droplets bare" {
   droplets = Droplets { large: 2, fine: 1 }
-  expect pieces_in(Mixture { droplets, pool: 170, yolk: 2, curds: 4 }) == [
+  expect pieces_in(Patch { mixture: Mixture { droplets, pool: 170, yolk: 2, curds: 4 } }) == [
     Piece { kind: :puddle, units: 162 },
     Piece { kind: :puddle, units: 8 },
     Piece { kind: :droplet(:large), units: 27 },
@@ -132,11 +156,11 @@ test "a patch that's short of yolk shows its largest droplets bare" {
 }
 
 test "yolk that isn't needed shows as grains" {
-  pieces = pieces_in(Mixture { droplets: Droplets { small: 6 }, yolk: 10 })
+  pieces = pieces_in(Patch { mixture: Mixture { droplets: Droplets { small: 6 }, yolk: 10 } })
   expect pieces.count(piece => piece.kind == :grain) == 7
 }
 
 test "yolk that's too little for a large droplet doesn't show as spare" {
-  expect pieces_in(Mixture { droplets: Droplets { large: 1 }, yolk: 1 })
+  expect pieces_in(Patch { mixture: Mixture { droplets: Droplets { large: 1 }, yolk: 1 } })
     == [Piece { kind: :droplet(:large), units: 27, is_bare: true }]
 }
