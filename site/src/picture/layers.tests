@@ -1,5 +1,5 @@
 import ../rules/droplets { Droplets }
-import ../rules/mixture { Mixture }
+import ../rules/mixture { Mixture, Trouble }
 import ../rules/slide { settled }
 
 // Every disc, in the order that it's painted. The shine is left out, since it can be seen through.
@@ -23,8 +23,8 @@ fn looks_like(piece: Piece, layer: Layer?) -> Bool {
 }
 
 // The pieces whose middles don't show as what they are, each with what shows there instead.
-fn hidden_in(contents: Mixture) -> List<(Piece, Layer?)> {
-  seen = settled(contents)
+fn hidden_in(contents: Mixture, split: Trouble?) -> List<(Piece, Layer?)> {
+  seen = settled(contents, split: split)
   discs = discs_of(seen)
   var hidden = List<(Piece, Layer?)>()
   for i, piece in seen.pieces {
@@ -47,12 +47,14 @@ test "every piece can be seen for what it is, and none is painted over" {
     water: 70,
   }
 
-  expect hidden_in(contents) == []
+  expect hidden_in(contents, if each(false, true) { :too_hot } else { none }) == []
 }
 
 test "a droplet is painted at its size, with a ring of yolk unless it's bare" {
-  for (yolk, inside, edge) in [(1, Layer.coated, Layer.coats), (0, Layer.bare, Layer.bare)] {
-    seen = settled(Mixture { droplets: Droplets { medium: 1 }, yolk })
+  for is_split in [false, true] {
+    contents = Mixture { droplets: Droplets { medium: 1 }, yolk: if is_split { 0 } else { 1 } }
+    seen = settled(contents, split: if is_split { :too_little_yolk } else { none })
+    (inside, edge) = if is_split { (Layer.bare, Layer.bare) } else { (Layer.coated, Layer.coats) }
     outward =
       [0.14, 0.148, 0.155].map(x => topmost(discs_of(seen), seen.bodies[0].at + Vector(x, 0.0)))
     expect outward == [some(inside), some(edge), none]

@@ -1,5 +1,6 @@
 // The bowl of sauce, and the jug that its butter comes from.
 import random { Rng }
+import ./droplets { have_not_rejoined }
 import ./grid { Place, patch_count }
 import ./mixture { Ingredient, Mixture, amount_of, blend, has_same_amounts, is_countable, seep }
 import ./patch { Patch, is_fairly_judged }
@@ -150,6 +151,10 @@ fn work(edit patch: Patch, center: Vector, agitation: F64, flame: Flame, luck: F
   claim has_same_amounts(old patch.mixture, patch.mixture)
   claim is_fairly_judged(old patch, patch, agitation > 0.0)
   claim if old patch.split is none { patch.mixture.pool <= old patch.mixture.pool }
+  claim if old patch.split is none {
+    have_not_rejoined(old patch.mixture.droplets, patch.mixture.droplets)
+  }
+
   claim if old patch.split is none and patch.split is none {
     patch.mixture.yolk == old patch.mixture.yolk
   }

@@ -165,6 +165,12 @@ pub fn Mixture.add(edit self, ingredient: Ingredient, units: Count, warmth: F64)
 pub fn blend(edit a: Mixture, edit b: Mixture, portion: Portion) {
   claim is_fair_trade(old a, old b, a, b)
 
+  // Droplets change places whole, and none joins another on the way.
+  claim every grade: Grade {
+    a.droplets.count(grade) + b.droplets.count(grade)
+      == old a.droplets.count(grade) + old b.droplets.count(grade)
+  }
+
   even_out(edit a.droplets.large, edit b.droplets.large, portion)
   even_out(edit a.droplets.medium, edit b.droplets.medium, portion)
   even_out(edit a.droplets.small, edit b.droplets.small, portion)
@@ -179,6 +185,7 @@ pub fn blend(edit a: Mixture, edit b: Mixture, portion: Portion) {
 // Shares only what spreads without being stirred, which is pooled butter and warmth.
 pub fn seep(edit a: Mixture, edit b: Mixture, portion: Portion) {
   claim is_fair_trade(old a, old b, a, b)
+  claim a.droplets == old a.droplets and b.droplets == old b.droplets
 
   even_out(edit a.pool, edit b.pool, portion)
   passed = (a.warmth - b.warmth) * portion.share

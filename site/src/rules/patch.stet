@@ -1,4 +1,5 @@
 // One patch of sauce, which either holds or has split.
+import ./droplets { have_not_rejoined }
 import ./mixture { Mixture, Trouble, has_same_amounts, is_fit_to_mend, suffers_from }
 import ./portion { Portion }
 
@@ -33,6 +34,9 @@ pub fn Patch.advance(edit self, breaking: Portion, rejoining: Portion, is_whiske
   claim if old @split is none { @mixture.pool <= old @mixture.pool }
   claim if old @split is none { @mixture.yolk == old @mixture.yolk }
   claim if old @split is not none { @mixture.pool >= old @mixture.pool }
+
+  // Only a split patch's droplets rejoin.
+  claim if old @split is none { have_not_rejoined(old @mixture.droplets, @mixture.droplets) }
 
   if @is_split() { @mixture.weep(rejoining) } else { @mixture.whisk(breaking) }
 
