@@ -80,6 +80,11 @@ small {
   background: #ffeca0;
 }
 
+.broken .tally i {
+  border-color: transparent;
+  background: #96440e;
+}
+
 #pool i {
   width: 32px;
   height: 20px;

@@ -150,7 +150,7 @@ fn lens_colors(tab: BrowserTab) -> List<TestColor> {
 
 fn is_speck(color: TestColor) -> Bool { (color.r, color.g, color.b) == (0xff, 0x9d, 0x2e) }
 fn is_curd(color: TestColor) -> Bool { (color.r, color.g, color.b) == (0xf1, 0xe3, 0xbd) }
-fn is_bare(color: TestColor) -> Bool { (color.r, color.g, color.b) == (0xe9, 0xb8, 0x24) }
+fn is_bare(color: TestColor) -> Bool { (color.r, color.g, color.b) == (0x96, 0x44, 0x0e) }
 fn is_coated(color: TestColor) -> Bool { (color.r, color.g, color.b) == (0xff, 0xec, 0xa0) }
 
 fn in_droplets(tab: BrowserTab) -> Int {

@@ -4,7 +4,8 @@ import ../rules/specimen { Piece }
 import ../rules/vector { Vector }
 
 // Puddles are drawn a little large, and edges first, so that those that touch run together. The
-// kinds that can be smallest go on top, so that their larger neighbors don't hide them.
+// kinds that can be smallest go on top, so that their larger neighbors don't hide them. Bare
+// droplets are dark, since a fine one is too small to be known by its lack of a coat.
 pub table Layer | color: Str  | scale: F64 | extra: F64 | toward_light: F64 {
   puddle_edges  | "#a87400"   | 1.04       | 0.012      | 0.0
   puddles       | "#dfa812"   | 1.04       | 0.0        | 0.0
@@ -13,7 +14,8 @@ pub table Layer | color: Str  | scale: F64 | extra: F64 | toward_light: F64 {
   curds         | "#f1e3bd"   | 1.0        | 0.004      | 0.0
   coats         | "#f59a1e"   | 1.0        | 0.002      | 0.0
   coated        | "#ffeca0"   | 1.0        | -0.007     | 0.0
-  bare          | "#e9b824"   | 1.0        | 0.0        | 0.0
+  bare_edges    | "#4a1e04"   | 1.0        | 0.002      | 0.0
+  bare          | "#96440e"   | 1.0        | -0.005     | 0.0
   shine         | "#fffbe8c0" | 0.2        | 0.0        | 0.33
   specks        | "#ff9d2e"   | 1.0        | 0.0        | 0.0
 }
@@ -62,7 +64,7 @@ pub fn bodies_in(layer: Layer, seen: Slide) -> List<Body> {
     :specks => bodies_of(seen, piece => piece.kind == :grain)
     :puddle_edges | :puddles | :puddle_tops => bodies_of(seen, piece => piece.kind == :puddle)
     :coats | :coated => bodies_of(seen, piece => piece.kind is :droplet(_) and not piece.is_bare)
-    :bare => bodies_of(seen, piece => piece.kind is :droplet(_) and piece.is_bare)
+    :bare_edges | :bare => bodies_of(seen, piece => piece.kind is :droplet(_) and piece.is_bare)
     :shine => bodies_of(seen, piece => piece.kind is :droplet(_) | :puddle)
       .filter(body => body.radius > 0.045)
     :curd_edges | :curds => bodies_of(seen, piece => piece.kind == :curd).flat_map(lobes_of)

@@ -1,4 +1,4 @@
-import ../rules/droplets { Droplets }
+import ../rules/droplets { Droplets, Grade }
 import ../rules/mixture { Mixture, Trouble }
 import ../rules/slide { settled }
 
@@ -54,7 +54,12 @@ test "a droplet is painted at its size, with a ring of yolk unless it's bare" {
   for is_split in [false, true] {
     contents = Mixture { droplets: Droplets { medium: 1 }, yolk: if is_split { 0 } else { 1 } }
     seen = settled(contents, split: if is_split { :too_little_yolk } else { none })
-    (inside, edge) = if is_split { (Layer.bare, Layer.bare) } else { (Layer.coated, Layer.coats) }
+    (inside, edge) = if is_split {
+      (Layer.bare, Layer.bare_edges)
+    } else {
+      (Layer.coated, Layer.coats)
+    }
+
     outward =
       [0.14, 0.148, 0.155].map(x => topmost(discs_of(seen), seen.bodies[0].at + Vector(x, 0.0)))
     expect outward == [some(inside), some(edge), none]
@@ -67,4 +72,26 @@ test "a patch of plain water has nothing to paint" {
 
 test "no two layers have the same color" {
   expect Set.of(Layer.all.map(layer => layer.color)).size == Layer.all.size
+}
+
+// How light a layer looks, from 0 to 1, by the formula of the web's accessibility guidelines.
+fn luminance(layer: Layer) -> F64 {
+  [(1, 0.2126), (3, 0.7152), (5, 0.0722)].sum(((at, weight)) => {
+    level = layer.color[at..at + 2].parse_digits(16) else panic("a color is written in hex")
+    weight * ((F64(level) / 255.0 + 0.055) / 1.055).pow(2.4)
+  })
+}
+
+test "a bare droplet of any size is far darker than a coated one, a puddle, a curd or a speck" {
+  droplets = Droplets { large: 1, medium: 1, small: 1, fine: 1 }
+  seen = settled(Mixture { droplets, pool: 475, water: 70 }, split: :too_little_yolk)
+  grade = Grade.all[each(0..4)]
+  i = seen.pieces.find_where(piece => piece.kind == :droplet(grade)) else panic("it has each size")
+  body = seen.bodies[i]
+  shown = topmost(discs_of(seen), body.at + Vector(0.7 * body.radius, 0.0)) else panic("it's drawn")
+
+  // The guidelines ask for a contrast of three to one, which doesn't rely on seeing color.
+  for other in [Layer.coats, :coated, :puddles, :puddle_tops, :curds, :specks] {
+    expect luminance(other) + 0.05 >= 3.0 * (luminance(shown) + 0.05)
+  }
 }
