@@ -21,10 +21,13 @@ pub view Help(on.close) {
       </p>
       <p>
         <b>"A patch splits"</b>
-        " when it's too hot, or has too little yolk or water for its droplets. They run together "
-        "into grease, which swallows some of the yolk."
+        " when it's too hot, or has too little yolk or water for its droplets. Splitting strips "
+        "their coats, and the bare droplets run together into grease, which swallows some of the yolk."
       </p>
-      <p><b>"To rescue it,"</b> " add a spoonful of water and a fresh yolk, and whisk."</p>
+      <p>
+        <b>"To rescue it,"</b>
+        " add a spoonful of water and a fresh yolk, and whisk. Mending puts the coats back."
+      </p>
       <button class="primary" on.click={on.close()}>"Back to the bowl"</button>
     </section>
     <section>

@@ -49,6 +49,38 @@ header {
   text-align: center;
 }
 
+.legend {
+  display: flex;
+  flex-wrap: wrap;
+  justify-content: center;
+  gap: 0 0.75rem;
+  margin: -0.3rem 0 0;
+  padding: 0;
+  font-size: 0.75rem;
+}
+
+.legend li {
+  display: flex;
+  align-items: center;
+  gap: 0.3rem;
+  margin: 0;
+}
+
+.legend i {
+  width: 13px;
+  height: 13px;
+  border-radius: 50%;
+}
+
+#curds i {
+  width: 7px;
+  height: 7px;
+  margin: 3px;
+  color: #f1e3bd;
+  background: currentColor;
+  box-shadow: 0 -4px, 4px -1px, 2px 3px, -3px 3px, -4px -1px;
+}
+
 .tally {
   display: grid;
   grid-template-columns: repeat(5, 1fr);
@@ -80,7 +112,7 @@ small {
   background: #ffeca0;
 }
 
-.broken .tally i {
+#bare i, .broken .tally i {
   border-color: transparent;
   background: #96440e;
 }
@@ -139,13 +171,14 @@ small {
 @media (min-width: 78rem) and (max-height: 46rem) {
   .magnifier {
     display: grid;
-    grid-template: auto repeat(3, 1fr) auto auto / 1fr 13.5rem;
+    grid-template: auto repeat(3, 1fr) auto auto auto / 1fr 13.5rem;
     column-gap: 1rem;
   }
 
-  header, .caption, .tally { grid-column: 1 / -1 }
+  header, .caption, .legend, .tally { grid-column: 1 / -1 }
   .eyepiece { grid-area: 2 / 1 / 5 }
   .caption { grid-row: 5 }
-  .tally { grid-row: 6 }
+  .legend { grid-row: 6 }
+  .tally { grid-row: 7 }
   .gauge, .all-yolk { align-self: center }
 }

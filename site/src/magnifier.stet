@@ -39,6 +39,10 @@ pub view Magnifier() {
     <p class="caption">
       "Every droplet in one patch, among specks of unused yolk. Click the sauce to look somewhere else."
     </p>
+    <ul class="legend" aria-label="Signs of trouble">
+      <li id="bare"><i></i>"Bare: no coat, so it rejoins"</li>
+      <li id="curds"><i></i>"Curds: cooked yolk"</li>
+    </ul>
     <ul class="tally" aria-label="Butter in this patch">
       <Tally name="pool" count={@contents.pool} label="Pooled" each="units"/>
       for grade in Grade.all {

@@ -34,6 +34,19 @@ test "at first the magnifier finds only yolk and water" {
   expect lens_points(tab, is_water) >= 13
 }
 
+test "the legend explains bare droplets and curds, and the help says what strips the coats" {
+  set_time_limit(120s)
+  tab = open_kitchen()
+  for (width, height) in [(1280, 800), (1280, 640), (320, 568)] {
+    tab.resize(width, height)
+    expect text(tab, ".legend li") == "Bare: no coat, so it rejoins | Curds: cooked yolk"
+    expect not tab.overflows_horizontally(css(".magnifier"))
+  }
+
+  tab.click("How it works")
+  expect tab.has_text(css("dialog"), "Splitting strips their coats")
+}
+
 test "what a patch needs follows from the droplets that it's shown to have" {
   set_time_limit(120s)
   tab = open_kitchen()
