@@ -187,3 +187,62 @@ test "starting over takes the magnifier out of the hand that was carrying it" {
   point_at(tab, 374.0, 302.0)
   expect pooled(tab) == 0
 }
+
+fn in_droplets(tab: BrowserTab) -> Int {
+  tab.texts(css("#ledger dd"))[2].replace(",", "").to_int() else panic("that isn't a number")
+}
+
+// The finger stays down for two frames, and `wobble` is in pixels of the screen.
+fn tap(tab: BrowserTab, x: F64, y: F64, wobble: F64 = 0.0) {
+  (left, top) = on_screen(tab, x, y)
+  tab.finger_down(css("#worktop"), left, top)
+  wait(250ms)
+  tab.finger_move(css("#worktop"), left + wobble, top)
+  wait(250ms)
+  tab.finger_up()
+  wait(250ms)
+}
+
+test "a finger's tap only moves the magnifier, and its drag only whisks" {
+  set_time_limit(120s)
+  tab = open_kitchen()
+  pour_for(tab, "Stream", 4s)
+  for wobble in [0.0, 3.0, 0.0] {
+    tap(tab, 374.0, 302.0, wobble: wobble)
+    expect pooled(tab) > 300 and in_droplets(tab) == 0
+    tap(tab, 680.0, 323.0)
+    expect pooled(tab) == 0 and in_droplets(tab) == 0
+  }
+
+  expect text(tab, "#thickness") == "0% thick" and is_magnified(tab, 680.0, 323.0)
+
+  touch(tab, 1, 374.0, 260.0)
+  for (x, y) in [(430.0, 302.0), (374.0, 345.0), (320.0, 302.0), (374.0, 260.0)] {
+    slide(tab, 1, x, y)
+    wait(250ms)
+  }
+
+  tab.finger_up()
+  wait(1s)
+  expect in_droplets(tab) > 0 and is_magnified(tab, 680.0, 323.0)
+}
+
+test "a mouse that jumps from the counter to a pool puts the whisk there, and stirs nothing" {
+  set_time_limit(120s)
+  tab = open_kitchen()
+  pour_for(tab, "Stream", 4s)
+  point_at(tab, 160.0, 640.0)
+  wait(1s)
+  expect not has_wires_over(tab, 374.0, 302.0)
+  point_at(tab, 374.0, 302.0)
+  wait(1s)
+  expect has_wires_over(tab, 374.0, 302.0) and in_droplets(tab) == 0
+}
+
+// The wires are gray, and neither the sauce nor its pools have much blue in them.
+fn has_wires_over(tab: BrowserTab, x: F64, y: F64) -> Bool {
+  List
+      .filled_by(30, i => color_at(tab, x - 20.0 + 2.0 * F64(i), y - 15.0))
+      .count(color => color.b >= color.r)
+    >= 3
+}
