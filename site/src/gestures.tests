@@ -1,5 +1,8 @@
+import math { tau }
+import random { Rng }
 import test_tabs { BrowserTab, css, wait }
 import ./helpers { click_at, color_at, on_screen, open_kitchen, point_at, pour_for, text }
+import ./rules/vector { Vector }
 
 with test_tabs
 
@@ -245,4 +248,103 @@ fn has_wires_over(tab: BrowserTab, x: F64, y: F64) -> Bool {
       .filled_by(30, i => color_at(tab, x - 20.0 + 2.0 * F64(i), y - 15.0))
       .count(color => color.b >= color.r)
     >= 3
+}
+
+// One to three fingers tap together, anywhere on the sauce, the magnifier or the bowl's wall. Each
+// wobbles by up to 9 pixels of the screen, and frames fall at random among their steps.
+fn tap_at_random(tab: BrowserTab, edit rng: Rng) {
+  fingers = List.filled_by(1 + rng.below(3), i => {
+    at = Vector.at_angle(rng.float() * tau) * rng.float()
+    is_on_magnifier = rng.below(3) == 0
+    (x, y) = if is_on_magnifier {
+      (374.0, 302.0)
+    } else {
+      (480.0 + 330.0 * at.x, 330.0 + 150.0 * at.y)
+    }
+
+    (2 + i, on_screen(tab, x, y))
+  })
+
+  for (finger, (x, y)) in fingers {
+    tab.finger_down(css("#worktop"), x, y, finger: finger)
+    if rng.below(2) == 0 { wait(250ms) }
+  }
+
+  for (finger, (x, y)) in fingers {
+    wobble = Vector.at_angle(rng.float() * tau) * (9.0 * rng.float().sqrt())
+    tab.finger_move(css("#worktop"), x + wobble.x, y + wobble.y, finger: finger)
+    wait(250ms)
+  }
+
+  for (finger, _) in fingers {
+    tab.finger_up(finger: finger)
+    if rng.below(2) == 0 { wait(250ms) }
+  }
+}
+
+test "no taps stir the sauce, in a window of any size, or move a whisk that a finger is holding" {
+  set_time_limit(240s)
+  (width, height) = each((1280, 800), (320, 568))
+  is_held = each(false, true)
+  tab = open_kitchen()
+  tab.resize(width, height)
+  if is_held {
+    touch(tab, 1, 500.0, 330.0)
+    slide(tab, 1, 600.0, 330.0)
+    wait(1s)
+  }
+
+  // Any stroke would tear droplets from this much butter.
+  tab.press("5")
+  wait(5500ms)
+  var rng = random.new(width)
+  for _ in 0..10 {
+    tap_at_random(tab, edit rng)
+    expect in_droplets(tab) == 0
+  }
+
+  if is_held {
+    slide(tab, 1, 374.0, 302.0)
+    wait(500ms)
+    expect in_droplets(tab) > 0
+  }
+}
+
+type Lifting = by_leaving | by_the_magnifier | by_a_dialog
+
+test "however the whisk was lifted, and however lately, it goes straight back in" {
+  set_time_limit(240s)
+  tab = open_kitchen()
+  point_at(tab, 600.0, 330.0)
+  wait(1s)
+  tab.press("5")
+  wait(5500ms)
+
+  for lifting in Lifting.all {
+    for (pause, x) in [(0s, 330.0), (1s, 600.0)] {
+      match lifting {
+        :by_leaving => point_at(tab, 160.0, 640.0)
+        :by_the_magnifier => {
+          // The first click brings it under the mouse, and the second picks it up.
+          for _ in 0..2 {
+            tab.pointer_down()
+            tab.pointer_up()
+          }
+        }
+        :by_a_dialog => {
+          tab.press_in("How it works", "enter")
+          tab.press("escape")
+        }
+      }
+
+      wait(pause)
+      point_at(tab, x, 302.0)
+      wait(1s)
+      expect has_wires_over(tab, x, 302.0) and in_droplets(tab) == 0
+    }
+  }
+
+  point_at(tab, 330.0, 302.0)
+  wait(500ms)
+  expect in_droplets(tab) > 0
 }

@@ -172,6 +172,13 @@ spec fn hides_no_trouble(sauce: Bowl) -> Bool {
 }
 
 fn Kitchen.move_tools(edit self, hand: Hand, seconds: F64) {
+  // A lifted whisk goes straight in at the cook's hand, and stirs nothing on the way.
+  claim if hand is :at(point) and not old @whisk.is_dipped and seconds > 0.0 {
+    @whisk.is_dipped
+      and identical(@whisk.position, point.limited_to(whisk.range))
+      and @whisk.velocity == Vector {}
+  }
+
   @seconds += seconds
   match hand {
     :away => @whisk.follow(none, seconds)
