@@ -41,7 +41,12 @@ pub fn pause_for(reason: Interlude) { @interlude = reason }
 pub fn resume() { @interlude = none }
 
 pub fn look_at(point: Vector) { @lens_place = grid.place_at(point) }
-pub fn move_hand(to: Vector?) { @pointer = to }
+
+pub fn move_hand(to: Vector?) {
+  if hand() == :away and to is some(point) { @attempt.take_up_whisk(point) }
+  @pointer = to
+}
+
 pub fn toggle_whisking() { @is_whisking_itself = not @is_whisking_itself }
 
 pub fn set_pour(pour: Pour) { @attempt.set_pour(pour) }

@@ -5,18 +5,21 @@ import ./picture/tools
 import ./rules/grid
 import ./rules/vector { Vector }
 
-// A press is a click until it has moved this far.
-const click_slack = 10.0
+// A press is a tap until it has moved this many pixels of the screen, whatever the picture's size.
+const tap_slack = 10.0
 
 type Target = prop(Prop) | lens | sauce | counter
 
-// A press on the sauce that may yet turn out to be a click.
-type Click { pointer: Int, from: Vector }
+// A press, by a finger or a mouse, that may yet turn out to be a tap. `from` is in the window,
+// since longer advice can move the canvas under it. Only one on the sauce `looks_at` a pixel.
+type Tap { from: Vector, looks_at: Vector? }
 
 // Each of these belongs to one pointer, so that two fingers can do different things.
 var whisk_holder: Int? = none
 var lens_holder: Int? = none
-var click: Click? = none
+
+// Each pointer has its own, since several fingers can be down at once.
+var taps = Map<Int, Tap>()
 
 pub var is_over_prop = false
 
@@ -24,21 +27,25 @@ pub var is_over_prop = false
 task let_go {
   restart on cook.attempt_number, cook.interlude
 
-  for holder in [@whisk_holder, @lens_holder, @click?.pointer] { cancel(holder else continue) }
+  for holder in [@whisk_holder, @lens_holder] { cancel(holder else continue) }
+  @taps.clear()
 }
 
 pub fn press(event: PointerEvent) {
   if event.button != 0 { return }
-  match target_at(pixel_of(event)) {
+  pixel = pixel_of(event)
+  target = target_at(pixel)
+  @taps[event.id] = Tap {
+    from: in_window(event),
+    looks_at: if target == :sauce { pixel } else { none },
+  }
+
+  match target {
     :prop(:jug) => cook.toggle_pouring()
     :prop(:water) => cook.add_water()
     :prop(:eggs) => cook.add_yolk()
     :lens => @lens_holder = event.id
-    :sauce => {
-      @click = Click { pointer: event.id, from: pixel_of(event) }
-      @whisk_holder = event.id
-    }
-    :counter => {}
+    :sauce | :counter => {}
   }
 
   move(event)
@@ -53,11 +60,14 @@ pub fn move(event: PointerEvent) {
     return
   }
 
-  if @click is some(click) and click.pointer == event.id {
-    if (pixel - click.from).length() > click_slack { @click = none }
-  }
-
   @is_over_prop = target_at(pixel) is :prop(_)
+
+  // A tap leaves the whisk alone, and a drag that began on the sauce takes it from whoever has it.
+  if @taps.get(event.id) is some(tap) {
+    if (in_window(event) - tap.from).length() <= tap_slack { return }
+    if tap.looks_at is not none { @whisk_holder = event.id }
+    _ = @taps.swap_remove(event.id)
+  }
 
   // The whisk stays in a hand that swings a good way wide of the bowl.
   if Vector(point.x, point.y * 0.65).length() >= 1.3 {
@@ -69,10 +79,7 @@ pub fn move(event: PointerEvent) {
 }
 
 pub fn release(event: PointerEvent) {
-  if @click is some(click) and click.pointer == event.id {
-    cook.look_at(level().to_sauce(click.from))
-  }
-
+  if @taps.get(event.id)?.looks_at is some(pixel) { cook.look_at(level().to_sauce(pixel)) }
   end_press(event.id)
 }
 
@@ -88,11 +95,13 @@ pub fn drop_whisk(pointer: Int) {
 }
 
 fn end_press(pointer: Int) {
-  if @click?.pointer == pointer { @click = none }
+  _ = @taps.swap_remove(pointer)
   if @lens_holder == pointer { @lens_holder = none }
 }
 
 fn level() -> Level { Level.of(cook.attempt.bowl) }
+
+fn in_window(event: PointerEvent) -> Vector { Vector(event.client_x, event.client_y) }
 
 fn pixel_of(event: PointerEvent) -> Vector {
   Vector(event.x, event.y) * (scene.width / max(event.width, 1.0))

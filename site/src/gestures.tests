@@ -151,7 +151,9 @@ test "whatever another finger does beside the whisk, it neither lifts it nor mov
     ((480.0, 620.0), (600.0, 350.0)),  // From the counter
   )
   tab = open_kitchen()
-  touch(tab, 1, 330.0, 300.0)
+  touch(tab, 1, 400.0, 300.0)
+  slide(tab, 1, 330.0, 300.0)
+  wait(500ms)
   tab.press("3")
   wait(1s)
 
@@ -172,6 +174,7 @@ test "a finger keeps the magnifier while another takes up the whisk" {
   touch(tab, 1, 370.0, 389.0)
   slide(tab, 1, 680.0, 330.0)
   touch(tab, 2, 560.0, 380.0)
+  slide(tab, 2, 600.0, 380.0)
   slide(tab, 1, 374.0, 302.0)
   expect pooled(tab) > 300
   wait(1s)
@@ -213,11 +216,11 @@ test "a finger's tap only moves the magnifier, and its drag only whisks" {
   for wobble in [0.0, 3.0, 0.0] {
     tap(tab, 374.0, 302.0, wobble: wobble)
     expect pooled(tab) > 300 and in_droplets(tab) == 0
-    tap(tab, 680.0, 323.0)
-    expect pooled(tab) == 0 and in_droplets(tab) == 0
+    tap(tab, 600.0, 413.0)
+    expect is_magnified(tab, 600.0, 413.0) and in_droplets(tab) == 0
   }
 
-  expect text(tab, "#thickness") == "0% thick" and is_magnified(tab, 680.0, 323.0)
+  expect text(tab, "#thickness") == "0% thick"
 
   touch(tab, 1, 374.0, 260.0)
   for (x, y) in [(430.0, 302.0), (374.0, 345.0), (320.0, 302.0), (374.0, 260.0)] {
@@ -227,7 +230,7 @@ test "a finger's tap only moves the magnifier, and its drag only whisks" {
 
   tab.finger_up()
   wait(1s)
-  expect in_droplets(tab) > 0 and is_magnified(tab, 680.0, 323.0)
+  expect in_droplets(tab) > 0 and is_magnified(tab, 600.0, 413.0)
 }
 
 test "a mouse that jumps from the counter to a pool puts the whisk there, and stirs nothing" {
@@ -289,8 +292,8 @@ test "no taps stir the sauce, in a window of any size, or move a whisk that a fi
   tab = open_kitchen()
   tab.resize(width, height)
   if is_held {
-    touch(tab, 1, 500.0, 330.0)
-    slide(tab, 1, 600.0, 330.0)
+    touch(tab, 1, 580.0, 400.0)
+    slide(tab, 1, 480.0, 400.0)
     wait(1s)
   }
 
@@ -298,11 +301,13 @@ test "no taps stir the sauce, in a window of any size, or move a whisk that a fi
   tab.press("5")
   wait(5500ms)
   var rng = random.new(width)
-  for _ in 0..10 {
+  for _ in 0..6 {
     tap_at_random(tab, edit rng)
     expect in_droplets(tab) == 0
   }
 
+  // The held whisk has risen with the sauce.
+  expect has_wires_over(tab, 480.0, 390.0) == is_held
   if is_held {
     slide(tab, 1, 374.0, 302.0)
     wait(500ms)

@@ -114,6 +114,20 @@ pub fn Kitchen.add_yolk(edit self) -> Bool {
   true
 }
 
+// A hand may take the whisk up between frames, even before a frame has shown it lifted.
+pub fn Kitchen.take_up_whisk(edit self, hand: Vector) {
+  claim has_gone_straight_in(@whisk, hand) and identical(@bowl, old @bowl)
+
+  @whisk.dip(hand)
+}
+
+// The whisk is at the hand, or as near as the wall allows. It's still, so it has stirred nothing.
+spec fn has_gone_straight_in(held: Whisk, hand: Vector) -> Bool {
+  held.is_dipped
+    and identical(held.position, hand.limited_to(whisk.range))
+    and held.velocity == Vector {}
+}
+
 // The sauce moves on in fixed ticks, so that it behaves the same at any frame rate.
 pub fn Kitchen.advance(edit self, hand: Hand, seconds: F64) {
   // The clock's count would take millions of years to overflow.
@@ -172,16 +186,12 @@ spec fn hides_no_trouble(sauce: Bowl) -> Bool {
 }
 
 fn Kitchen.move_tools(edit self, hand: Hand, seconds: F64) {
-  // A lifted whisk goes straight in at the cook's hand, and stirs nothing on the way.
-  claim if hand is :at(point) and not old @whisk.is_dipped and seconds > 0.0 {
-    @whisk.is_dipped
-      and identical(@whisk.position, point.limited_to(whisk.range))
-      and @whisk.velocity == Vector {}
-  }
+  claim if hand is :at(point) and not old @whisk.is_dipped { has_gone_straight_in(@whisk, point) }
 
   @seconds += seconds
   match hand {
     :away => @whisk.follow(none, seconds)
+    :at(point) if not @whisk.is_dipped => @whisk.dip(point)
     :at(point) => @whisk.follow(point, seconds)
     :circling => @whisk.follow(circling_at(@seconds), seconds)
   }

@@ -19,6 +19,13 @@ pub data Whisk {
   swirl: F64 = 0.0,
 }
 
+// Goes straight in at the cook's hand, from wherever it was.
+pub fn Whisk.dip(edit self, hand: Vector) {
+  @position = hand.limited_to(range)
+  @velocity = Vector {}
+  @is_dipped = true
+}
+
 // Moves toward the cook's hand, or lifts out of the sauce if the hand has gone.
 pub fn Whisk.follow(edit self, hand: Vector?, seconds: F64) {
   if seconds <= 0.0 { return }
