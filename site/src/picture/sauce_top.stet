@@ -34,7 +34,7 @@ export fn SauceTop.advance(
   @relief.flow(whisk, @look, seconds)
   at = whisk.position
   @relief.comb(@whisk_was else at, at, @look.thickness.sample(at))
-  @whisk_was = at
+  @whisk_was = if whisk.is_dipped { at } else { none }
   @peaks.advance(whisk, @look, seconds)
 
   shaking = max(min(whisk.effort(), 1.0), if trembles { 0.25 } else { 0.0 })

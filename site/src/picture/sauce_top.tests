@@ -36,10 +36,11 @@ test "each part of the bowl is painted from the patches that lie there" {
 }
 
 // How deep the whisk's marks are, two seconds after a stroke.
-fn marks_left_in(contents: Mixture) -> F32 {
+fn marks_left_in(contents: Mixture, starts_dipped: Bool = true) -> F32 {
   var top = SauceTop()
   for x in [-0.5, 0.5, 0.5, 0.5, 0.5, 0.5, 0.5, 0.5, 0.5, 0.5] {
-    top.advance(bowl_of(contents), Whisk { position: Vector(x, 0.0) }, 0.25, true)
+    whisk = Whisk { position: Vector(x, 0.0), is_dipped: starts_dipped or x > 0.0 }
+    top.advance(bowl_of(contents), whisk, 0.25, true)
   }
 
   top.relief.height.values.max() else 0.0
@@ -47,6 +48,10 @@ fn marks_left_in(contents: Mixture) -> F32 {
 
 test "a thick sauce keeps the marks of the whisk, and a thin one doesn't" {
   expect marks_left_in(stiff) > 0.02 and marks_left_in(plain_yolk) < 0.001
+}
+
+test "a lifted whisk leaves no marks on its way to where it goes in" {
+  expect marks_left_in(stiff, starts_dipped: false) < 0.001
 }
 
 fn left_alone(edit top: SauceTop, contents: Mixture, seconds: Int, trembles: Bool = true) {
