@@ -1,5 +1,5 @@
 import test_tabs { css, wait }
-import ./helpers { open_kitchen, text }
+import ./helpers { finished_sauce, open_kitchen, pour_for, text }
 
 with test_tabs
 
@@ -16,6 +16,29 @@ test "the plate shows the sauce that was served" {
   wait(time)
   tab.click("Serve")
   expect text(tab, "dialog h2") == title and tab.attribute(css("#blanket"), "opacity") == opacity
+}
+
+test "a finished sauce that has begun to split on the flame is on the turn" {
+  set_time_limit(240s)
+  tab = finished_sauce()
+  tab.click("High")
+  wait(7s)
+  expect text(tab, "#stage") == "Soft peaks" and text(tab, "#thickness b").ends_with("% split,")
+  tab.click("Serve")
+  expect text(tab, "dialog h2") == "On the turn"
+}
+
+test "a finished sauce isn't done right under 14 g of butter, but is under 5 g" {
+  set_time_limit(240s)
+  (time, title, remark) = each(
+    (5s, "So nearly there", "It's thick and rich, but there's butter lying on top."),
+    (2s, "Eggs Benedict, done right", "Pale, glossy and thick enough to stay where it's put."),
+  )
+  tab = finished_sauce()
+  tab.click("Melt another jug")
+  pour_for(tab, "Thread", time)
+  tab.click("Serve")
+  expect text(tab, "dialog h2") == title and text(tab, "dialog p") == remark
 }
 
 test "after serving, the cook can go back to the same sauce or make another" {
