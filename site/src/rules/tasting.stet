@@ -18,6 +18,14 @@ pub data Serving { stage: Stage, is_greasy: Bool, has_curds: Bool }
 pub fn Serving.of(sauce: Bowl) -> Serving {
   claim never panics
 
+  // A sauce with a split patch is never served as a good one, or as nearly so.
+  claim if any patch in sauce.patches { patch.split is not none } {
+    result.taste() is :splitting | :greasy | :scrambled
+  }
+
+  // Nor is one done right with over 10 grams of butter lying on it.
+  claim if result.taste() == :perfect { Summary.of(sauce).in_pools <= 10_000 }
+
   whole = Summary.of(sauce)
   Serving {
     stage: whole.stage(),
