@@ -1,7 +1,6 @@
 // What a friend at the cook's elbow would say.
 import ./kitchen { Kitchen }
 import ./mixture { scrambling_point, yolk_reach }
-import ./portion { units_per_gram }
 import ./summary { Summary, mean }
 import ./tasting { Serving }
 import ./texture
@@ -69,7 +68,7 @@ pub fn advice_for(now: Kitchen) -> Advice {
   // A patch or two may split under the jug, and mend with the next stroke.
   if now.pour != :stop and sauce.split > 3 { return :stop_pouring }
   if now.pour == :stop and sauce.split > 0 { return remedy(now) }
-  if sauce.in_pools > 10 * units_per_gram { return :pooling }
+  if sauce.is_pooling() { return :pooling }
   if sauce.stage() == :peaks { return :done }
   if now.flame == :off and sauce.warmth < 40.0 { return :too_cool }
   if now.pour != :stop { return :keep_pouring }

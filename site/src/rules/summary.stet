@@ -2,6 +2,7 @@
 import ./bowl { Bowl }
 import ./grid { patch_count }
 import ./mixture { Mixture }
+import ./portion { units_per_gram }
 import ./texture { Percent, Stage }
 
 // `split` is rounded up, so that it's only 0 if every patch holds.
@@ -39,6 +40,7 @@ pub fn Summary.of(sauce: Bowl) -> Summary {
 }
 
 pub fn Summary.butter(self) -> Int { @in_droplets + @in_pools }
+pub fn Summary.is_pooling(self) -> Bool { @in_pools > 10 * units_per_gram }
 pub fn Summary.stage(self) -> Stage { texture.stage(@thickness, @split) }
 
 // What each patch would have if the whole bowl were stirred together.
