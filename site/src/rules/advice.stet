@@ -56,6 +56,9 @@ pub fn advice_for(now: Kitchen) -> Advice {
   claim if result == :done { Summary.of(now.bowl).stage() == :peaks }
   claim if result == :done { Serving.of(now.bowl).taste() is :perfect | :lumpy }
 
+  // The cook is only told to stop a jug that's set to pour, and has butter in it.
+  claim if says_to_stop(result) { now.pour != :stop and now.bowl.jug > 0 }
+
   sauce = Summary.of(now.bowl)
 
   // Heat comes first, since curds can't be undone. The edge can be far hotter than the whole.
@@ -73,6 +76,11 @@ pub fn advice_for(now: Kitchen) -> Advice {
   if now.flame == :off and sauce.warmth < 40.0 { return :too_cool }
   if now.pour != :stop { return :keep_pouring }
   if sauce.butter() == 0 { :begin } else { next_step(now) }
+}
+
+// This goes by the words, so it covers any advice that's added later.
+spec fn says_to_stop(advice: Advice) -> Bool {
+  detail(advice).contains("Stop") or detail(advice).contains("stop")
 }
 
 fn has_reached(now: Kitchen, warmth: F64) -> Bool {

@@ -49,6 +49,8 @@ pub type Kitchen {
   claim total_of(:water, @bowl.patches)
     == first_water + (spare_spoonfuls - @spoonfuls_left) * spoonful
   claim @bowl.melted == jugful or @bowl.melted == 2 * jugful
+  // An empty jug is never set to pour.
+  claim if @bowl.jug == 0 { @pour == :stop }
   // While the jug is stopped, nothing that the cook does changes how much butter is in the bowl.
   claim every method {
     if old @pour == :stop { gain_of(:butter, old @bowl.patches, @bowl.patches) == 0 }
