@@ -15,6 +15,7 @@ pub table Advice | tone: Tone | headline: Str {
   melt_more      | :wary      | "It's too watery to stand."
   too_coarse     | :wary      | "The yolk is stretched thin."
   pooling        | :wary      | "Butter is pooling on top."
+  pools_left     | :wary      | "Butter is pooling on top."
   too_cool       | :wary      | "It's going cold."
   getting_hot    | :wary      | "Careful, it's getting hot."
   whisk_back     | :wary      | "It has all that it needs to come back."
@@ -36,6 +37,7 @@ pub table detail(advice: Advice) -> Str {
   :melt_more     => "Melt another jug, and whisk in a little more butter."
   :too_coarse    => "The droplets can't get any smaller without a fresh yolk to coat them."
   :pooling       => "Stop the jug, and whisk in what's there a little at a time."
+  :pools_left    => "Whisk the pools in, a little at a time."
   :too_cool      => "Cool butter is slow to break up, so light the flame."
   :getting_hot   => "Warm butter breaks up faster, but yolk scrambles at 72 °C."
   :whisk_back    => "Whisk all over the bowl, and watch the grease go back in."
@@ -71,7 +73,10 @@ pub fn advice_for(now: Kitchen) -> Advice {
   // A patch or two may split under the jug, and mend with the next stroke.
   if now.pour != :stop and sauce.split > 3 { return :stop_pouring }
   if now.pour == :stop and sauce.split > 0 { return remedy(now) }
-  if sauce.is_pooling() { return :pooling }
+  if sauce.is_pooling() {
+    return if now.pour == :stop { :pools_left } else { :pooling }
+  }
+
   if sauce.stage() == :peaks { return :done }
   if now.flame == :off and sauce.warmth < 40.0 { return :too_cool }
   if now.pour != :stop { return :keep_pouring }

@@ -13,7 +13,7 @@ fn obey(edit now: Kitchen) -> Advice {
       :add_water => _ = now.add_water()
       :add_yolk | :too_coarse => _ = now.add_yolk()
       :add_both => _ = now.add_water() and now.add_yolk()
-      :keep_pouring | :keep_whisking | :whisk_back => {}
+      :keep_pouring | :keep_whisking | :pools_left | :whisk_back => {}
       :start_over | :done => break
     }
 
@@ -65,7 +65,7 @@ test "a thick sauce under an oil slick isn't called ready to serve" {
 
   now.set_pour(:glug)
   now.advance(:away, 4.0)
-  expect Serving.of(now.bowl).taste() == :greasy and advice_for(now) == :pooling
+  expect Serving.of(now.bowl).taste() == :greasy and advice_for(now) == :pools_left
   expect obey(edit now) == :done and Serving.of(now.bowl).taste() == :perfect
 }
 
