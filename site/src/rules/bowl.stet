@@ -1,6 +1,6 @@
 // The bowl of sauce, and the jug that its butter comes from.
 import random { Rng }
-import ./droplets { have_not_rejoined }
+import ./droplets { Grade, have_not_rejoined }
 import ./grid { Place, patch_count }
 import ./mixture { Ingredient, Mixture, amount_of, blend, has_same_amounts, is_countable, seep }
 import ./patch { Patch, is_fairly_judged }
@@ -174,12 +174,14 @@ fn stir(edit patches: [Patch], whisk: Whisk, edit rng: Rng) {
   require patches.size == patch_count
   claim have_same_totals(old patches, patches) and have_same_splits(old patches, patches)
 
-  // Stirring only moves things about. It turns no droplet to grease, and spoils no yolk.
+  // Stirring only moves things about. It joins no droplets, makes no grease and spoils no yolk.
+  claim have_same_droplets(old patches, patches)
   claim pooled_in(patches) == pooled_in(old patches)
   claim fresh_yolk_in(patches) == fresh_yolk_in(old patches)
 
   for place in 0..patch_count {
     invariant have_same_totals(old patches, patches) and have_same_splits(old patches, patches)
+    invariant have_same_droplets(old patches, patches)
     invariant pooled_in(patches) == pooled_in(old patches)
     invariant fresh_yolk_in(patches) == fresh_yolk_in(old patches)
 
@@ -226,6 +228,14 @@ spec fn all_hold(patches: [Patch]) -> Bool {
 
 spec fn pooled_in(patches: [Patch]) -> Int { patches.sum(patch => Int(patch.mixture.pool)) }
 spec fn fresh_yolk_in(patches: [Patch]) -> Int { patches.sum(patch => Int(patch.mixture.yolk)) }
+
+spec fn have_same_droplets(before: [Patch], after: [Patch]) -> Bool {
+  every grade: Grade { droplets_in(grade, after) == droplets_in(grade, before) }
+}
+
+spec fn droplets_in(grade: Grade, patches: [Patch]) -> Int {
+  patches.sum(patch => Int(patch.mixture.droplets.count(grade)))
+}
 
 spec fn have_same_totals(before: [Patch], after: [Patch]) -> Bool {
   every ingredient: Ingredient { gain_of(ingredient, before, after) == 0 }
