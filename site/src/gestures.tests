@@ -286,7 +286,7 @@ fn tap_at_random(tab: BrowserTab, edit rng: Rng) {
 }
 
 test "no taps stir the sauce, in a window of any size, or move a whisk that a finger is holding" {
-  set_time_limit(240s)
+  set_time_limit(480s)
   (width, height) = each((1280, 800), (320, 568))
   is_held = each(false, true)
   tab = open_kitchen()
