@@ -2,7 +2,9 @@
 import random { Rng }
 import ./droplets { Grade, have_not_rejoined }
 import ./grid { Place, patch_count }
-import ./mixture { Ingredient, Mixture, amount_of, blend, has_same_amounts, is_countable, seep }
+import ./mixture {
+  Ingredient, Mixture, amount_of, blend, blend_seasoning, has_same_amounts, is_countable, seep,
+}
 import ./patch { Patch, is_fairly_judged }
 import ./portion { Count, Portion, most_units, units_per_gram }
 import ./vector { Vector }
@@ -14,11 +16,15 @@ pub const jugful = 150 * units_per_gram
 pub const spoonful = 15 * units_per_gram
 pub const one_yolk = 18 * units_per_gram
 
+// A squeeze has this many units of lemon, and a pinch as many of salt.
+pub const dose = 1000
+pub const water_in_squeeze = 5 * units_per_gram
+
 // A new bowl has two yolks, loosened with a little water.
 pub const first_yolk = 114 * patch_count
 pub const first_water = 70 * patch_count
 
-// Where the butter lands, and where water and yolks do.
+// Where the butter lands, and where everything else does.
 pub const pouring_spot = Vector { x: -0.4, y: -0.15 }
 pub const spooning_spot = Vector { x: 0.15, y: -0.1 }
 const under_jug = grid.places_within(pouring_spot, 0.13)
@@ -41,10 +47,12 @@ pub type Bowl {
   claim @patches.size == patch_count
   // Every unit of butter is in the jug, a droplet or a pool.
   claim @jug + total_of(:butter, @patches) == @melted
-  // Each ingredient has one way into the bowl, and no way out.
+  // These are the only ways into the bowl, and there's no way out.
   claim every method except [pour] { gain_of(:butter, old @patches, @patches) == 0 }
   claim every method except [add_yolk] { gain_of(:yolk, old @patches, @patches) == 0 }
-  claim every method except [add_water] { gain_of(:water, old @patches, @patches) == 0 }
+  claim every method except [add_water, add_lemon] { gain_of(:water, old @patches, @patches) == 0 }
+  claim every method except [add_lemon] { gain_of(:lemon, old @patches, @patches) == 0 }
+  claim every method except [add_salt] { gain_of(:salt, old @patches, @patches) == 0 }
   claim every method except [melt] { @melted == old @melted }
   // Only a tick splits or mends a patch.
   claim every method except [tick] { have_same_splits(old @patches, @patches) }
@@ -62,6 +70,7 @@ pub fn Bowl.new() -> Bowl {
   claim result.jug == jugful and result.melted == jugful
   claim total_of(:yolk, result.patches) == first_yolk
   claim total_of(:water, result.patches) == first_water
+  claim total_of(:lemon, result.patches) == 0 and total_of(:salt, result.patches) == 0
 
   patch = Patch { mixture: Mixture { yolk: 114, water: 70, warmth: 55.0 } }
   Bowl { patches: List.filled(patch_count, patch), jug: jugful, melted: jugful }
@@ -95,6 +104,20 @@ pub fn Bowl.add_yolk(edit self) {
   spread(edit @patches, :yolk, one_yolk, 20.0, under_yolk)
 }
 
+pub fn Bowl.add_lemon(edit self) {
+  claim gain_of(:lemon, old @patches, @patches) == dose
+  claim gain_of(:water, old @patches, @patches) == water_in_squeeze
+
+  spread(edit @patches, :water, water_in_squeeze, 20.0, under_yolk)
+  spread(edit @patches, :lemon, dose, 20.0, under_yolk)
+}
+
+pub fn Bowl.add_salt(edit self) {
+  claim gain_of(:salt, old @patches, @patches) == dose
+
+  spread(edit @patches, :salt, dose, 20.0, under_yolk)
+}
+
 fn spread(edit patches: [Patch], ingredient: Ingredient, units: Count, warmth: F64, over: [Place]) {
   require not over.is_empty()
   claim every kind: Ingredient {
@@ -121,6 +144,9 @@ pub fn Bowl.tick(edit self, whisk: Whisk, flame: Flame, edit rng: Rng) {
   claim never panics
   claim @jug == old @jug
   claim are_fairly_judged(old self, self, whisk)
+
+  // Lemon and salt spread only by whisking.
+  claim if whisk.velocity == Vector {} { have_same_seasoning(old @patches, @patches) }
 
   // While the whole sauce holds, no butter goes back to grease and no yolk is spoiled.
   claim if all_hold(old @patches) { pooled_in(@patches) <= pooled_in(old @patches) }
@@ -178,6 +204,7 @@ fn stir(edit patches: [Patch], whisk: Whisk, edit rng: Rng) {
   claim have_same_droplets(old patches, patches)
   claim pooled_in(patches) == pooled_in(old patches)
   claim fresh_yolk_in(patches) == fresh_yolk_in(old patches)
+  claim if not whisk.is_moving() { have_same_seasoning(old patches, patches) }
 
   for place in 0..patch_count {
     invariant have_same_totals(old patches, patches) and have_same_splits(old patches, patches)
@@ -195,7 +222,11 @@ fn stir(edit patches: [Patch], whisk: Whisk, edit rng: Rng) {
     var here = patches[place].mixture, there = patches[partner].mixture
     mixing =
       min(9.0 * whisk.agitation(center) + 1.5 * current.length() + 2.5 * whisk.effort(), 13.0)
-    blend(edit here, edit there, each_second(mixing, rng.float()))
+    mixed = each_second(mixing, rng.float())
+    blend(edit here, edit there, mixed)
+
+    // The sauce goes on turning after the whisk has stopped, but that spreads no seasoning.
+    if whisk.is_moving() { blend_seasoning(edit here, edit there, mixed) }
     seep(edit here, edit there, each_second(1.2, rng.float()))
     patches[place].mixture = here
     patches[partner].mixture = there
@@ -239,6 +270,13 @@ spec fn droplets_in(grade: Grade, patches: [Patch]) -> Int {
 
 spec fn have_same_totals(before: [Patch], after: [Patch]) -> Bool {
   every ingredient: Ingredient { gain_of(ingredient, before, after) == 0 }
+}
+
+spec fn have_same_seasoning(before: [Patch], after: [Patch]) -> Bool {
+  every place in 0..patch_count {
+    after[place].mixture.lemon == before[place].mixture.lemon
+      and after[place].mixture.salt == before[place].mixture.salt
+  }
 }
 
 pub spec fn have_same_splits(before: [Patch], after: [Patch]) -> Bool {

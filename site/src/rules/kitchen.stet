@@ -1,8 +1,8 @@
 // One attempt at the sauce: the bowl, the tools, the spare ingredients and the clock.
 import random { Rng }
 import ./bowl {
-  Bowl, Flame, are_fairly_judged, first_water, first_yolk, gain_of, have_same_splits, jugful,
-  one_yolk, spoonful, tick_seconds, total_of,
+  Bowl, Flame, are_fairly_judged, dose, first_water, first_yolk, gain_of, have_same_splits, jugful,
+  one_yolk, spoonful, tick_seconds, total_of, water_in_squeeze,
 }
 import ./grid { Place, patch_count }
 import ./mixture { Trouble, is_fit_to_mend, suffers_from }
@@ -14,6 +14,8 @@ import ./whisk { Whisk }
 
 pub const spare_yolks = 4
 pub const spare_spoonfuls = 6
+pub const spare_squeezes = 6
+pub const spare_pinches = 6
 
 // There are 30 ticks in a second, so a thread is 3 grams a second.
 pub table Pour | units_a_tick: Count | label: Str {
@@ -36,6 +38,8 @@ pub type Kitchen {
   pub readonly jug_lift: F64 = 0.0,
   pub readonly yolks_left: Size = spare_yolks,
   pub readonly spoonfuls_left: Size = spare_spoonfuls,
+  pub readonly squeezes_left: Size = spare_squeezes,
+  pub readonly pinches_left: Size = spare_pinches,
   // The clock runs from the first drop of butter to the first peaks.
   pub readonly ticks_taken: Int = 0,
   pub readonly has_peaked: Bool = false,
@@ -47,7 +51,13 @@ pub type Kitchen {
   // The bowl has the yolk and water that it began with, and just what the cook has added since.
   claim total_of(:yolk, @bowl.patches) == first_yolk + (spare_yolks - @yolks_left) * one_yolk
   claim total_of(:water, @bowl.patches)
-    == first_water + (spare_spoonfuls - @spoonfuls_left) * spoonful
+    == first_water
+      + (spare_spoonfuls - @spoonfuls_left) * spoonful
+      + (spare_squeezes - @squeezes_left) * water_in_squeeze
+  claim @spoonfuls_left <= spare_spoonfuls
+  // Each unit of lemon and of salt is on the counter or in a patch.
+  claim @squeezes_left * dose + total_of(:lemon, @bowl.patches) == spare_squeezes * dose
+  claim @pinches_left * dose + total_of(:salt, @bowl.patches) == spare_pinches * dose
   claim @bowl.melted == jugful or @bowl.melted == 2 * jugful
   // An empty jug is never set to pour.
   claim if @bowl.jug == 0 { @pour == :stop }
@@ -62,6 +72,8 @@ pub type Kitchen {
   }
   claim every method except [add_yolk] { @yolks_left == old @yolks_left }
   claim every method except [add_water] { @spoonfuls_left == old @spoonfuls_left }
+  claim every method except [add_lemon] { @squeezes_left == old @squeezes_left }
+  claim every method except [add_salt] { @pinches_left == old @pinches_left }
   // The clock stops at the first peaks, and help is never forgotten.
   claim every method {
     if old @has_peaked { @has_peaked and @ticks_taken == old @ticks_taken }
@@ -113,6 +125,28 @@ pub fn Kitchen.add_yolk(edit self) -> Bool {
   if @yolks_left == 0 { return false }
   @yolks_left -= 1
   @bowl.add_yolk()
+  true
+}
+
+pub fn Kitchen.add_lemon(edit self) -> Bool {
+  claim never panics
+  claim result == (old @squeezes_left > 0)
+  claim if result { @squeezes_left == old @squeezes_left - 1 } else { identical(self, old self) }
+
+  if @squeezes_left == 0 { return false }
+  @squeezes_left -= 1
+  @bowl.add_lemon()
+  true
+}
+
+pub fn Kitchen.add_salt(edit self) -> Bool {
+  claim never panics
+  claim result == (old @pinches_left > 0)
+  claim if result { @pinches_left == old @pinches_left - 1 } else { identical(self, old self) }
+
+  if @pinches_left == 0 { return false }
+  @pinches_left -= 1
+  @bowl.add_salt()
   true
 }
 

@@ -1,3 +1,4 @@
+import ./mixture { Mixture }
 import ./texture
 
 fn cooked(pour: Pour, seconds: F64, seed: Int = 1) -> Kitchen {
@@ -8,6 +9,10 @@ fn cooked(pour: Pour, seconds: F64, seed: Int = 1) -> Kitchen {
 }
 
 fn stage_of(kitchen: Kitchen) -> texture.Stage { Summary.of(kitchen.bowl).stage() }
+
+fn total(kitchen: Kitchen, part: fn(Mixture) -> Int) -> Int {
+  kitchen.bowl.patches.sum(patch => part(patch.mixture))
+}
 
 test "a thread comes to peaks in under a minute, and that stops the clock" {
   kitchen = cooked(:thread, 70.0, seed: each(0..5))
@@ -46,7 +51,10 @@ test "the spare ingredients run out" {
   var kitchen = Kitchen(1)
   for used in 0..8 {
     expect (kitchen.add_yolk(), kitchen.add_water()) == (used < 4, used < 6)
+    expect (kitchen.add_lemon(), kitchen.add_salt()) == (used < 6, used < 6)
   }
+
+  expect total(kitchen, it => it.lemon) == 6000 and total(kitchen, it => it.salt) == 6000
 }
 
 test "the jug is refilled once, when it's empty" {
@@ -95,8 +103,69 @@ test "help doesn't count if it ends before the first drop" {
   expect kitchen.ticks_taken > 0 and not kitchen.was_helped
 }
 
+fn whisk_to_peaks(edit kitchen: Kitchen) {
+  while not kitchen.has_peaked { kitchen.advance(:circling, 0.02) }
+}
+
+// These figures come from the kitchen as it was before it had any seasoning or steam.
+test "salt makes no difference on the way to peaks" {
+  var patient = Kitchen(1), hasty = cooked(:glug, 16.0, seed: 2)
+  for _ in 0..each(0, 6) { expect patient.add_salt() and hasty.add_salt() }
+  patient.set_pour(:thread)
+  whisk_to_peaks(edit patient)
+  expect (patient.ticks_taken, Summary.of(patient.bowl).in_pools) == (1416, 2950)
+  expect Summary.of(patient.bowl).warmth.is_near(59.279433734, 0.000001)
+
+  expect hasty.add_water() and hasty.add_yolk()
+  whisk_to_peaks(edit hasty)
+  expect (hasty.ticks_taken, Summary.of(hasty.bowl).in_pools) == (716, 242)
+  expect Summary.of(hasty.bowl).warmth.is_near(56.206175108, 0.000001)
+}
+
+test "lemon, its water and salt land just where a yolk does" {
+  var kitchen = Kitchen(1)
+  expect kitchen.add_yolk() and kitchen.add_lemon() and kitchen.add_salt()
+  for patch in kitchen.bowl.patches {
+    Mixture { yolk, water, lemon, salt, .. } = patch.mixture
+    expect (water > 70, lemon > 0, salt > 0) == (yolk > 114, yolk > 114, yolk > 114)
+  }
+
+  expect total(kitchen, it => it.water) == 316 * 70 + 5000
+}
+
+test "a squeeze cools a patch as its water would at 20 degrees" {
+  var kitchen = Kitchen(1)
+  expect kitchen.add_lemon()
+  landed = kitchen.bowl.patches[grid.place_at(bowl.spooning_spot)].mixture
+  water = F64(landed.water - 70)
+  expect landed.warmth.is_near((184.0 * 55.0 + water * 20.0) / (184.0 + water), 0.001)
+}
+
+test "seasoning stays where it lands in a sauce that's still turning, until it's whisked" {
+  var kitchen = cooked(:thread, 10.0)
+  expect kitchen.add_lemon() and kitchen.add_salt()
+  landed = kitchen.bowl.patches.map(patch => (patch.mixture.lemon, patch.mixture.salt))
+  kitchen.advance(:away, 5.0)
+  expect kitchen.bowl.patches.map(patch => (patch.mixture.lemon, patch.mixture.salt)) == landed
+  kitchen.advance(:circling, 10.0)
+  for patch in kitchen.bowl.patches {
+    expect 2 <= patch.mixture.lemon <= 5 and 2 <= patch.mixture.salt <= 5
+  }
+}
+
 type Seconds = Int where 1 <= it <= 8
-type Step = pour(Pour) | light(Bool) | water | yolk | refill | rest(Seconds) | whisk(Seconds)
+
+type Step =
+  | pour(Pour)
+  | light(Bool)
+  | water
+  | yolk
+  | lemon
+  | salt
+  | refill
+  | rest(Seconds)
+  | whisk(Seconds)
+
 type Steps = List<Step> where it.size <= 16
 
 // The claims take each patch's warmth as they find it, so they'd excuse a split by made-up heat.
@@ -111,6 +180,8 @@ test "without a high flame, every patch stays between the cold water and the low
       :light(is_lit) => kitchen.flame = if is_lit { :low } else { :off }
       :water => _ = kitchen.add_water()
       :yolk => _ = kitchen.add_yolk()
+      :lemon => _ = kitchen.add_lemon()
+      :salt => _ = kitchen.add_salt()
       :refill => kitchen.refill()
       :rest(seconds) => kitchen.advance(:away, F64(seconds))
       :whisk(seconds) => kitchen.advance(:circling, F64(seconds))

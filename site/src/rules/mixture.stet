@@ -18,12 +18,14 @@ pub data Mixture {
   spent_yolk: Count = 0,
   curds: Count = 0,
   water: Count = 0,
+  lemon: Count = 0,
+  salt: Count = 0,
   warmth: F64 = 50.0,
 }
 
 pub type Trouble = too_hot | too_little_yolk | too_little_water
 
-pub type Ingredient = butter | yolk | water
+pub type Ingredient = butter | yolk | water | lemon | salt
 
 // How much of an ingredient a mixture has, whatever has become of it.
 pub spec fn amount_of(ingredient: Ingredient, mixture: Mixture) -> Int {
@@ -31,6 +33,8 @@ pub spec fn amount_of(ingredient: Ingredient, mixture: Mixture) -> Int {
     :butter => mixture.droplets.butter() + mixture.pool
     :yolk => mixture.yolk + mixture.spent_yolk + mixture.curds
     :water => mixture.water
+    :lemon => mixture.lemon
+    :salt => mixture.salt
   }
 }
 
@@ -51,6 +55,7 @@ pub fn Mixture.butter(self) -> Size {
   @droplets.butter() + @pool
 }
 
+// Lemon and salt are only flavor, and take up no room.
 pub fn Mixture.volume(self) -> Size { @butter() + @yolk + @spent_yolk + @curds + @water }
 
 pub fn Mixture.yolk_needed(self) -> Size { @droplets.surface().ceil_div(yolk_reach) }
@@ -151,17 +156,25 @@ pub fn Mixture.add(edit self, ingredient: Ingredient, units: Count, warmth: F64)
   // Butter arrives as a pool, and yolk arrives fresh.
   claim @droplets == old @droplets and @spent_yolk == old @spent_yolk and @curds == old @curds
 
+  // Lemon and salt change nothing else, not even the warmth.
+  claim if ingredient is :lemon | :salt {
+    identical(self, Mixture { ..old self, lemon: @lemon, salt: @salt })
+  }
+
   if units == 0 { return }
   match ingredient {
     :butter => @pool += units
     :yolk => @yolk += units
     :water => @water += units
+    :lemon => @lemon += units
+    :salt => @salt += units
   }
 
+  if ingredient is :lemon | :salt { return }
   @warmth += (warmth - @warmth) * F64(units) / F64(@volume())
 }
 
-// Makes two mixtures more alike. A share of a half makes them the same.
+// Makes two mixtures more alike, in all but their seasoning. A share of a half makes them the same.
 pub fn blend(edit a: Mixture, edit b: Mixture, portion: Portion) {
   claim is_fair_trade(old a, old b, a, b)
 
@@ -180,6 +193,15 @@ pub fn blend(edit a: Mixture, edit b: Mixture, portion: Portion) {
   even_out(edit a.curds, edit b.curds, portion)
   even_out(edit a.water, edit b.water, portion)
   seep(edit a, edit b, portion)
+}
+
+pub fn blend_seasoning(edit a: Mixture, edit b: Mixture, portion: Portion) {
+  claim is_fair_trade(old a, old b, a, b)
+  claim identical(a, Mixture { ..old a, lemon: a.lemon, salt: a.salt })
+  claim identical(b, Mixture { ..old b, lemon: b.lemon, salt: b.salt })
+
+  even_out(edit a.lemon, edit b.lemon, portion)
+  even_out(edit a.salt, edit b.salt, portion)
 }
 
 // Shares only what spreads without being stirred, which is pooled butter and warmth.

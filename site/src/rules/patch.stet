@@ -62,3 +62,31 @@ pub spec fn is_fairly_judged(before: Patch, after: Patch, is_whisked: Bool) -> B
 pub spec fn is_untroubled(contents: Mixture) -> Bool {
   every trouble: Trouble { not suffers_from(contents, trouble) }
 }
+
+// However much lemon and salt a patch has, it's whisked, split and mended just as one with none.
+pub proof fn seasoning_changes_nothing(
+  patch: Patch,
+  breaking: Portion,
+  rejoining: Portion,
+  is_whisked: Bool,
+) {
+  claim if advanced(patch, breaking, rejoining, is_whisked) returns seasoned
+      and advanced(unseasoned(patch), breaking, rejoining, is_whisked) returns plain {
+    identical(unseasoned(seasoned), plain)
+  }
+}
+
+fn unseasoned(patch: Patch) -> Patch {
+  Patch { ..patch, mixture: Mixture { ..patch.mixture, lemon: 0, salt: 0 } }
+}
+
+// A claim can't edit a patch, so it calls this.
+pub fn advanced(
+  take patch: Patch,
+  breaking: Portion,
+  rejoining: Portion,
+  is_whisked: Bool,
+) -> Patch {
+  patch.advance(breaking, rejoining, is_whisked)
+  patch
+}

@@ -1,4 +1,4 @@
-// Butter, yolk and water are counted in whole units.
+// Every ingredient is counted in whole units.
 pub const units_per_gram = 1000
 
 // The kitchen has less than a kilogram of anything.

@@ -1,6 +1,6 @@
 // What the magnifier finds in a patch, piece by piece.
 import ./droplets { Droplets, Grade, have_not_rejoined }
-import ./patch { Patch }
+import ./patch { Patch, advanced }
 import ./portion { Count, Portion }
 
 // A pool is shown as puddles of up to this many units, and curds as lumps.
@@ -91,9 +91,4 @@ pub proof fn only_bare_droplets_rejoin(
       has_bare(pieces) or have_not_rejoined(before.mixture.droplets, after.mixture.droplets)
     }
   }
-}
-
-fn advanced(take patch: Patch, breaking: Portion, rejoining: Portion, is_whisked: Bool) -> Patch {
-  patch.advance(breaking, rejoining, is_whisked)
-  patch
 }

@@ -37,6 +37,8 @@ pub fn Whisk.follow(edit self, hand: Vector?, seconds: F64) {
   @swirl += (@position.cross(@velocity) * 0.6 - @swirl) * min(seconds * 1.5, 1.0)
 }
 
+pub fn Whisk.is_moving(self) -> Bool { @velocity != Vector {} }
+
 // How hard the cook is working, where 1 is brisk. Even slow whisking does a fair amount.
 pub fn Whisk.effort(self) -> F64 { (@velocity.length() / brisk_speed).sqrt() }
 
