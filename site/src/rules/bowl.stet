@@ -47,10 +47,12 @@ pub type Bowl {
   claim @patches.size == patch_count
   // Every unit of butter is in the jug, a droplet or a pool.
   claim @jug + total_of(:butter, @patches) == @melted
-  // These are the only ways into the bowl, and there's no way out.
+  // These are the only ways into the bowl, and only steam leaves it.
   claim every method except [pour] { gain_of(:butter, old @patches, @patches) == 0 }
   claim every method except [add_yolk] { gain_of(:yolk, old @patches, @patches) == 0 }
-  claim every method except [add_water, add_lemon] { gain_of(:water, old @patches, @patches) == 0 }
+  claim every method except [add_water, add_lemon, steam] {
+    gain_of(:water, old @patches, @patches) == 0
+  }
   claim every method except [add_lemon] { gain_of(:lemon, old @patches, @patches) == 0 }
   claim every method except [add_salt] { gain_of(:salt, old @patches, @patches) == 0 }
   claim every method except [melt] { @melted == old @melted }
@@ -136,6 +138,30 @@ fn spread(edit patches: [Patch], ingredient: Ingredient, units: Count, warmth: F
     patches[place].mixture.add(ingredient, share, warmth)
     left -= share
   }
+}
+
+// Takes a unit of water from each patch that's warm enough, and returns how many that makes.
+pub fn Bowl.steam(edit self) -> Size {
+  claim gain_of(:water, old @patches, @patches) == -result
+  claim every place in 0..patch_count {
+    has_steamed(old @patches[place].mixture, @patches[place].mixture)
+  }
+
+  var lost = 0
+  for edit patch in @patches {
+    if patch.mixture.can_steam() {
+      patch.mixture.water -= 1
+      lost += 1
+    }
+  }
+
+  lost
+}
+
+// Everything but that one unit stays behind.
+spec fn has_steamed(before: Mixture, after: Mixture) -> Bool {
+  identical(after, Mixture { ..before, water: after.water })
+    and after.water == if before.warmth >= 50.0 { max(before.water - 1, 0) } else { before.water }
 }
 
 // Moves the sauce on by one tick.

@@ -92,3 +92,12 @@ test "all of a spoonful and all of a yolk reach the bowl" {
   expect bowl.patches.sum(patch => Int(patch.mixture.water)) == 316 * 70 + 15_000
   expect bowl.patches.sum(patch => Int(patch.mixture.yolk)) == 316 * 114 + 18_000
 }
+
+test "only patches at 50 degrees or more steam, and only while they have water" {
+  var bowl = Bowl()
+  bowl.patches[0].mixture.warmth = 49.99
+  bowl.patches[1].mixture.warmth = 50.0
+  bowl.patches[2].mixture.water = 0
+  expect bowl.steam() == 314
+  expect bowl.patches[..4].map(patch => Int(patch.mixture.water)) == [70, 69, 0, 69]
+}

@@ -17,6 +17,9 @@ pub const spare_spoonfuls = 6
 pub const spare_squeezes = 6
 pub const spare_pinches = 6
 
+// A finished sauce gives off steam every six seconds.
+const ticks_between_steam = 6 * 30
+
 // There are 30 ticks in a second, so a thread is 3 grams a second.
 pub table Pour | units_a_tick: Count | label: Str {
   stop         | 0                   | "Stop"
@@ -44,13 +47,17 @@ pub type Kitchen {
   pub readonly ticks_taken: Int = 0,
   pub readonly has_peaked: Bool = false,
   pub readonly was_helped: Bool = false,
+  // This many units of water have steamed off since the first peaks.
+  pub readonly steam: Size = 0,
+  ticks_to_steam: Size = ticks_between_steam,
   pub readonly seconds: F64 = 0.0,
   unticked_seconds: F64 = 0.0,
   rng: Rng,
 }
-  // The bowl has the yolk and water that it began with, and just what the cook has added since.
+  // The bowl has the yolk and water that it began with, and just what the cook has added since,
+  // less the steam.
   claim total_of(:yolk, @bowl.patches) == first_yolk + (spare_yolks - @yolks_left) * one_yolk
-  claim total_of(:water, @bowl.patches)
+  claim total_of(:water, @bowl.patches) + @steam
     == first_water
       + (spare_spoonfuls - @spoonfuls_left) * spoonful
       + (spare_squeezes - @squeezes_left) * water_in_squeeze
@@ -58,6 +65,12 @@ pub type Kitchen {
   // Each unit of lemon and of salt is on the counter or in a patch.
   claim @squeezes_left * dose + total_of(:lemon, @bowl.patches) == spare_squeezes * dose
   claim @pinches_left * dose + total_of(:salt, @bowl.patches) == spare_pinches * dose
+  // Nothing steams before the first peaks.
+  claim @has_peaked or (@steam == 0 and @ticks_to_steam == ticks_between_steam)
+  claim 1 <= @ticks_to_steam <= ticks_between_steam
+  claim every method except [advance, tick, run_steam] {
+    @steam == old @steam and @ticks_to_steam == old @ticks_to_steam
+  }
   claim @bowl.melted == jugful or @bowl.melted == 2 * jugful
   // An empty jug is never set to pour.
   claim if @bowl.jug == 0 { @pour == :stop }
@@ -256,8 +269,22 @@ fn Kitchen.tick(edit self) {
 
   if @is_pouring() { @bowl.pour(@pour.units_a_tick) }
   if @bowl.jug == 0 { @pour = :stop }
+
+  // The steam goes first, so that this tick judges the patches on the water that's left.
+  if @has_peaked { @run_steam() }
   @bowl.tick(@whisk, @flame, edit @rng)
   if @is_timing() { @run_clock() }
+}
+
+fn Kitchen.run_steam(edit self) {
+  proved require @has_peaked
+
+  if @ticks_to_steam > 1 {
+    @ticks_to_steam -= 1
+  } else {
+    @ticks_to_steam = ticks_between_steam
+    @steam += @bowl.steam()
+  }
 }
 
 fn Kitchen.run_clock(edit self) {

@@ -153,6 +153,56 @@ test "seasoning stays where it lands in a sauce that's still turning, until it's
   }
 }
 
+test "every patch steams on each 180th tick from the first peaks" {
+  var kitchen = cooked(:thread, 45.0)
+  while not kitchen.has_peaked { kitchen.advance(:circling, tick_seconds) }
+  for ticks in 1..=400 {
+    kitchen.tick()
+    expect kitchen.steam == ticks / 180 * 316
+  }
+}
+
+test "a finished sauce loses 3,160 units a minute, and splits in the fourth" {
+  var kitchen = cooked(:thread, 60.0, seed: each(0..3))
+  expect kitchen.add_salt()
+  before = kitchen.steam
+  kitchen.advance(:away, 60.0)
+  expect kitchen.steam == before + 3160
+  kitchen.advance(:away, 120.0)
+  expect stage_of(kitchen) == :peaks
+  kitchen.advance(:away, 60.0)
+  expect kitchen.bowl.patches.any(patch => patch.split == :too_little_water)
+
+  // Steam stops when the water has gone, and leaves the salt.
+  kitchen.advance(:away, 240.0)
+  expect kitchen.steam == 316 * 70 and total(kitchen, it => it.water) == 0
+  expect total(kitchen, it => it.salt) == 1000
+}
+
+test "a spoonful that's whisked in at two minutes keeps the peaks until five" {
+  var kitchen = cooked(:thread, 60.0)
+  kitchen.advance(:away, 120.0)
+  expect kitchen.add_water()
+  kitchen.advance(:circling, 10.0)
+  kitchen.advance(:away, 170.0)
+  expect stage_of(kitchen) == :peaks
+}
+
+test "off the flame, a finished sauce soon stops steaming, and keeps its peaks" {
+  var kitchen = cooked(:thread, 60.0)
+  kitchen.flame = :off
+  kitchen.advance(:away, 15.0)
+  before = kitchen.steam
+  kitchen.advance(:away, 600.0)
+  expect kitchen.steam == before and stage_of(kitchen) == :peaks
+}
+
+test "nothing steams from a bowl that has never had peaks" {
+  var kitchen = Kitchen(1)
+  kitchen.advance(:away, 600.0)
+  expect kitchen.steam == 0 and kitchen.bowl.patches.all(patch => patch.mixture.water == 70)
+}
+
 type Seconds = Int where 1 <= it <= 8
 
 type Step =

@@ -5,6 +5,9 @@ import ./portion { Count, Portion, most_units }
 // Yolk scrambles at this temperature, in degrees Celsius.
 pub const scrambling_point = 72.0
 
+// A finished sauce gives off steam from this temperature up.
+const steaming_point = 50.0
+
 // One unit of yolk coats this much surface, and one unit of water meets this much thirst.
 pub const yolk_reach = 5
 const water_reach = 16
@@ -146,6 +149,8 @@ pub fn Mixture.scramble(edit self, portion: Portion) {
   @yolk -= cooked
   @curds += cooked
 }
+
+pub fn Mixture.can_steam(self) -> Bool { @warmth >= steaming_point and @water > 0 }
 
 pub fn Mixture.add(edit self, ingredient: Ingredient, units: Count, warmth: F64) {
   claim every kind: Ingredient {
