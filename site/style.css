@@ -179,7 +179,14 @@ dialog.help {
 .help section:last-child { width: 12rem }
 .help p { margin-block: 0.8rem }
 
-/* On a narrow screen it's one column that scrolls, with the bowl and its buttons together at the top. */
+/* This lets the four groups of buttons share one row at 1280 pixels. */
+@media (min-width: 56rem) {
+  .pouring { min-width: 17.5rem }
+  .seasoning { min-width: 11.75rem }
+  .segmented button { padding-inline: 0.6rem }
+}
+
+/* On a narrow screen it's one column that scrolls, with the bowl, its buttons and its stage together at the top. */
 @media (max-width: 56rem) {
   main {
     grid-template: none / minmax(0, 1fr);
@@ -201,10 +208,12 @@ dialog.help {
   #stopwatch { flex: 1 0 calc(100% - 14rem); font-size: 0.75rem; text-align: right }
   .controls { gap: 0.5rem; padding: 0.5rem 0.6rem 0.7rem }
   .controls h2 { font-size: 1rem }
-  aside { flex-direction: column-reverse }
   .pouring { flex: 100% }
   .pouring .segmented { display: flex }
   .pouring .segmented button { flex: 1 }
+  .seasoning { flex: 100%; display: flex; align-items: center; justify-content: space-between }
+  .seasoning h2 { margin: 0 }
+  .seasoning .row { flex: none }
 }
 
 /* A short, wide window has room to put the magnifier's figures beside its lens. */

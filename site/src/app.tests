@@ -1,4 +1,4 @@
-import test_tabs { BrowserTab, css, wait }
+import test_tabs { BrowserTab, css, open_blank_tab, wait }
 import ./helpers { color_at, open_kitchen, pour_for, text }
 
 with test_tabs
@@ -34,6 +34,38 @@ test "the water and the eggs run out" {
   expect text(tab, "#spares") == "1 spoonful, 0 eggs" and tab.is_disabled("Fresh yolk")
   tab.click("Water")
   expect tab.is_disabled("Water")
+}
+
+test "the lemon and the salt run out" {
+  set_time_limit(120s)
+  tab = open_kitchen()
+  expect text(tab, "#seasonings") == "6 squeezes, 6 pinches"
+  for _ in 0..6 { tab.click("Lemon") }
+  for _ in 0..5 { tab.click("Salt") }
+  expect text(tab, "#seasonings") == "0 squeezes, 1 pinch"
+  expect tab.is_disabled("Lemon") and not tab.is_disabled("Salt")
+  tab.click("Salt")
+  expect tab.is_disabled("Salt")
+
+  at_last = tab.screen()
+  for key in ["l", "s"] { tab.press(key) }
+  expect tab.screen() == at_last
+}
+
+test "the page says how the lemon and the salt stand as the butter goes in" {
+  set_time_limit(120s)
+  tab = open_kitchen()
+  tab.click("Salt")
+  expect text(tab, ".tasted dt") == "Lemon | Salt"
+  expect text(tab, ".tasted dd") == "Not yet judged | Not yet judged"
+  tab.click("Thread")
+  wait(1s)
+  expect text(tab, ".tasted dd") == "Too little | Too much, uneven"
+  tab.click("Whisk for me")
+  wait(18s)
+  expect text(tab, ".tasted dd") == "Too little | Right"
+  tab.click("Lemon")
+  expect text(tab, ".tasted dd") == "Right, uneven | Right"
 }
 
 // The butter in the jug, in pools and in droplets, and then the total.
@@ -109,7 +141,10 @@ test "starting over in the middle of a pour gives a fresh, still kitchen" {
   tab = open_kitchen()
   at_first = tab.screen()
   whole_yolk = color_at(tab, 430.0, 312.0)
-  for button in ["Glug", "High", "Water", "Fresh yolk", "Whisk for me"] { tab.click(button) }
+  for button in ["Glug", "High", "Water", "Fresh yolk", "Lemon", "Salt", "Whisk for me"] {
+    tab.click(button)
+  }
+
   wait(3s)
   tab.click("Start over")
   wait(500ms)
@@ -123,6 +158,39 @@ test "on a phone, the bowl and its buttons fit the screen together" {
   rescue = tab.bounding_box("Fresh yolk")
   expect not tab.overflows_horizontally(css("html")) and rescue.y + rescue.height < 700.0
   expect tab.bounding_box(css("#worktop")).width > 330.0
+}
+
+fn bottom_of(tab: BrowserTab, selector: Str) -> F64 {
+  box = tab.bounding_box(css(selector))
+  box.y + box.height
+}
+
+test "at 390 by 800, the bowl, every control, the stage and the thickness are in view together" {
+  set_time_limit(120s)
+  tab = open_blank_tab()
+  if each(false, true) { tab.add_touch_screen() }
+  tab.resize(390, 800)
+  tab.visit("/")
+  tab.store(:local, "record", `{"best_seconds":125}`)
+  for selector in ["main > header", "#worktop", ".controls", "#stage", "#thickness", "#finish"] {
+    expect bottom_of(tab, selector) <= 800.0
+  }
+
+  expect not tab.overflows_horizontally(css("html"))
+  expect tab.bounding_box(css("#worktop")).width > 360.0
+}
+
+test "at 1280 by 800, everything fits without scrolling" {
+  set_time_limit(120s)
+  tab = open_kitchen()
+  for button in ["Thread", "Lemon", "Salt"] { tab.click(button) }
+  wait(1s)
+  for selector in ["main", ".controls", ".magnifier"] {
+    expect bottom_of(tab, selector) <= 800.0 and not tab.overflows_horizontally(css(selector))
+  }
+
+  expect bottom_of(tab, "#heat") < bottom_of(tab, "aside")
+  expect not tab.overflows_horizontally(css("aside"))
 }
 
 test "nothing pours while the tab is hidden" {

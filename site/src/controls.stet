@@ -10,6 +10,7 @@ pub view Controls() {
     <PourControl/>
     <FlameControl/>
     <RescueControl/>
+    <SeasonControl/>
   </div>
 }
 
@@ -66,6 +67,28 @@ view RescueControl() {
       </button>
       <button disabled={@yolks == 0} on.click={cook.add_yolk()}>
         <Icon name={icons.egg}/>"Fresh yolk"
+      </button>
+    </div>
+  </section>
+}
+
+view SeasonControl() {
+  live squeezes = cook.attempt.squeezes_left
+  live pinches = cook.attempt.pinches_left
+
+  <section class="seasoning">
+    <h2>
+      "Season "
+      <small id="seasonings">
+        "{@squeezes.with_noun("squeeze", "squeezes")}, {@pinches.with_noun("pinch", "pinches")}"
+      </small>
+    </h2>
+    <div class="row">
+      <button disabled={@squeezes == 0} on.click={cook.add_lemon()}>
+        <Icon name={icons.citrus}/>"Lemon"
+      </button>
+      <button disabled={@pinches == 0} on.click={cook.add_salt()}>
+        <Icon name={icons.sparkles}/>"Salt"
       </button>
     </div>
   </section>

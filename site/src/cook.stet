@@ -59,3 +59,5 @@ pub fn refill() { @attempt.refill() }
 pub fn set_flame(flame: Flame) { @attempt.flame = flame }
 pub fn add_water() { _ = @attempt.add_water() }
 pub fn add_yolk() { _ = @attempt.add_yolk() }
+pub fn add_lemon() { _ = @attempt.add_lemon() }
+pub fn add_salt() { _ = @attempt.add_salt() }

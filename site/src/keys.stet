@@ -6,7 +6,7 @@ import ./rules/grid
 import ./rules/kitchen { Pour }
 import ./rules/vector { Vector }
 
-pub type Action = pour(Pour) | water | yolk | flame | whisk | look(Vector)
+pub type Action = pour(Pour) | water | yolk | lemon | salt | flame | whisk | look(Vector)
 
 pub const commands: List<Command<Action>> = [
   Command { id: :pour(:stop), label: "Stop pouring", keys: "1" },
@@ -16,6 +16,8 @@ pub const commands: List<Command<Action>> = [
   Command { id: :pour(:glug), label: "Pour a glug", keys: "5" },
   Command { id: :water, label: "Add water", keys: "w" },
   Command { id: :yolk, label: "Add an egg's yolk", keys: "e" },
+  Command { id: :lemon, label: "Squeeze the lemon", keys: "l" },
+  Command { id: :salt, label: "Add a pinch of salt", keys: "s" },
   Command { id: :flame, label: "Change the flame", keys: "f" },
   Command { id: :whisk, label: "Whisk for me", keys: "a" },
   Command { id: :look(Vector(-1.0, 0.0)), label: "Magnifier left", keys: "left" },
@@ -34,6 +36,8 @@ pub fn press(event: KeyEvent) {
     :pour(pour) => cook.set_pour(pour)
     :water => cook.add_water()
     :yolk => cook.add_yolk()
+    :lemon => cook.add_lemon()
+    :salt => cook.add_salt()
     :flame => cook.set_flame(next_flame(cook.attempt.flame))
     :whisk => cook.toggle_whisking()
   }

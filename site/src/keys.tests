@@ -14,6 +14,18 @@ test "the keys pour, heat, whisk and rescue, and a held key counts once" {
   expect tab.is_checked("Whisk for me")
 }
 
+test "L and S season the sauce, and a held key adds one" {
+  set_time_limit(120s)
+  tab = open_kitchen()
+  for key in ["l", "s", "s"] {
+    tab.key_down(key)
+    tab.key_repeat(key)
+    tab.key_up(key)
+  }
+
+  expect text(tab, "#seasonings") == "5 squeezes, 4 pinches"
+}
+
 test "the arrows walk the magnifier over to the butter" {
   set_time_limit(120s)
   tab = open_kitchen()

@@ -152,7 +152,7 @@ small {
   font-weight: 700;
 }
 
-#lost {
+#lost, #flavor {
   margin: 0.25rem 0 0;
   color: var(--faint);
   font-size: 0.75rem;
@@ -180,5 +180,5 @@ small {
   .caption { grid-row: 5 }
   .legend { grid-row: 6 }
   .tally { grid-row: 7 }
-  .gauge, .all-yolk { align-self: center }
+  .gauge, .all-yolk, .all-water { align-self: center }
 }

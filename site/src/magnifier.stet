@@ -58,7 +58,15 @@ pub view Magnifier() {
       <Supply name="yolk" label="Yolk" has={@contents.yolk} needs={cook.magnified.yolk_needed()}/>
       <p id="lost">"{@contents.spent_yolk} lost to grease, {@contents.curds} to curds"</p>
     </div>
-    <Supply name="water" label="Water" has={@contents.water} needs={cook.magnified.water_needed()}/>
+    <div class="all-water">
+      <Supply
+        name="water"
+        label="Water"
+        has={@contents.water}
+        needs={cook.magnified.water_needed()}
+      />
+      <p id="flavor">"with {@contents.lemon} of lemon, {@contents.salt} of salt"</p>
+    </div>
     <Gauge
       name="heat"
       label="Warmth"

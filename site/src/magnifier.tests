@@ -34,6 +34,17 @@ test "at first the magnifier finds only yolk and water" {
   expect lens_points(tab, is_water) >= 13
 }
 
+test "the magnifier gives its own patch's lemon and salt" {
+  set_time_limit(120s)
+  tab = open_kitchen()
+  for button in ["Lemon", "Salt", "Salt"] { tab.click(button) }
+  expect text(tab, "#flavor") == "with 0 of lemon, 0 of salt"
+
+  // Each 1,000 units lands on 16 patches.
+  click_at(tab, 517.0, 310.0)
+  expect numbers_in(tab, "#flavor") is [62, 124] | [63, 126]
+}
+
 test "the legend explains bare droplets and curds, and the help says what strips the coats" {
   set_time_limit(120s)
   tab = open_kitchen()

@@ -27,3 +27,17 @@ dd {
   margin: 0;
   font-weight: 700;
 }
+
+/* These keep their places as their words change. */
+.tasted {
+  flex: 1;
+  text-align: left;
+}
+
+#finish dd {
+  font-size: 0.8rem;
+  font-weight: 500;
+  white-space: nowrap;
+}
+
+.right dd { color: #a6e8c0 }
