@@ -44,6 +44,8 @@ pub fn press(event: PointerEvent) {
     :prop(:jug) => cook.toggle_pouring()
     :prop(:water) => cook.add_water()
     :prop(:eggs) => cook.add_yolk()
+    :prop(:lemon) => cook.add_lemon()
+    :prop(:salt) => cook.add_salt()
     :lens => @lens_holder = event.id
     :sauce | :counter => {}
   }

@@ -45,3 +45,17 @@ test "the jug, the glass and the eggs can be clicked" {
   click_at(tab, 285.0, 110.0)
   expect tab.attribute("Stop", "aria-pressed") == "true"
 }
+
+test "the lemon and the salt can be clicked, and are seen to be used up" {
+  set_time_limit(120s)
+  tab = open_kitchen()
+
+  // These are on the lemon's last segment, and at the edge of the heap of salt.
+  (juice, salt) = (color_at(tab, 96.0, 345.0), color_at(tab, 44.0, 206.0))
+  expect juice.b < 80 and salt.b > 200
+  click_at(tab, 74.0, 366.0)
+  for _ in 0..7 { click_at(tab, 70.0, 216.0) }
+  wait(250ms)
+  expect text(tab, "#seasonings, #spares") == "6 spoonfuls, 4 eggs | 5 squeezes, 0 pinches"
+  expect color_at(tab, 96.0, 345.0).b > 120 and color_at(tab, 44.0, 206.0).b < 40
+}

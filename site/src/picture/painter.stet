@@ -40,6 +40,8 @@ pub fn Painter.draw(self, pen: Pen, now: Kitchen, lens_place: Place) {
   cookware.draw_flame(pen, now.flame, now.seconds)
   pantry.draw_water(pen, now.spoonfuls_left)
   pantry.draw_eggs(pen, now.yolks_left)
+  pantry.draw_lemon(pen, now.squeezes_left)
+  pantry.draw_salt(pen, now.pinches_left)
   cookware.within_bowl(pen, () => @draw_sauce(pen, level))
   @splashes.draw(pen, level)
   tools.draw_magnifier(pen, level.to_picture(grid.center_of(lens_place)))

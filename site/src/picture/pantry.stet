@@ -1,7 +1,7 @@
-// The glass of water and the dish of eggs, which show how much of each is left.
+// The water, the eggs, the lemon and the salt, which show how much of each is left.
 import browser
-import math { pi }
-import ../rules/kitchen { spare_spoonfuls }
+import math { pi, tau }
+import ../rules/kitchen { spare_pinches, spare_spoonfuls, spare_squeezes }
 import ../rules/vector { Vector }
 import ./drawing { Pen, fill, fill_along, fill_around, oval, placed, shadow, stroke }
 import ./scene { Prop }
@@ -64,4 +64,48 @@ fn tumbler(pen: Pen, top: F64) {
   pen.ellipse(0, top, glass_radius(top), glass_radius(top) * scene.squash, 0, pi, 0)
   pen.ellipse(0, 40, glass_radius(40.0), glass_radius(40.0) * scene.squash, 0, 0, pi)
   pen.close_path()
+}
+
+// Half a lemon, cut side up, with a juicy segment for each squeeze that's left.
+pub fn draw_lemon(pen: Pen, squeezes: Size) {
+  placed(pen, Prop.lemon.center + Vector(0.0, -14.0), 0.0, () => {
+    shadow(pen, Vector(10.0, 42.0), 56.0)
+    pen.begin_path()
+    pen.ellipse(0, 0, 48, 52, 0, 0, pi)
+    fill_around(pen, Vector(-22.0, 14.0), 76.0, ["#ffe95c", "#f2c91c", "#a87c08"])
+    oval(pen, Vector {}, 46.0)
+    fill(pen, "#fffbe2")
+    stroke(pen, "#f7d62e", 5.0)
+
+    arc = tau / F64(spare_squeezes)
+    for segment in 0..spare_squeezes {
+      pen.begin_path()
+      pen.move_to(0, 0)
+      pen.ellipse(0, 0, 39, 39.0 * scene.squash, 0, arc * F64(segment), arc * F64(segment + 1))
+      pen.close_path()
+      fill(pen, if segment < squeezes { "#f5dc3c" } else { "#b9b08a" })
+      stroke(pen, "#fffbe2", 3.0)
+    }
+  })
+}
+
+// A pot, whose heap of salt shrinks with each pinch.
+pub fn draw_salt(pen: Pen, pinches: Size) {
+  placed(pen, Prop.salt.center + Vector(0.0, -12.0), 0.0, () => {
+    shadow(pen, Vector(10.0, 38.0), 52.0)
+    pen.begin_path()
+    pen.ellipse(0, 0, 40, 40.0 * scene.squash, 0, pi, 0)
+    pen.ellipse(0, 30, 35, 35.0 * scene.squash, 0, 0, pi)
+    fill_along(pen, Vector(-40.0, 0.0), Vector(40.0, 0.0), ["#a8662f", "#dba368", "#5e3516"])
+    oval(pen, Vector {}, 38.0)
+    fill(pen, "#40220c")
+    stroke(pen, "#e6b882", 4.0)
+    if pinches == 0 { return }
+
+    radius = 10.0 + 24.0 * F64(pinches) / F64(spare_pinches)
+    pen.begin_path()
+    pen.ellipse(0, 1, radius, radius * scene.squash, 0, 0, pi)
+    pen.quadratic_curve_to(0, -1.9 * radius, radius, 1)
+    fill_around(pen, Vector(-8.0, -14.0), 50.0, ["#ffffff", "#eef2f4", "#b4c0c6"])
+  })
 }

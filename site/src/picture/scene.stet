@@ -16,6 +16,8 @@ pub table Prop | center: Vector {
   jug          | Vector { x: 104.0, y: 530.0 }
   water        | Vector { x: 884.0, y: 400.0 }
   eggs         | Vector { x: 850.0, y: 572.0 }
+  lemon        | Vector { x: 74.0, y: 366.0 }
+  salt         | Vector { x: 70.0, y: 216.0 }
 }
 
 pub fn prop_at(pixel: Vector, is_jug_lifted: Bool) -> Prop? {

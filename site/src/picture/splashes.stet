@@ -1,8 +1,9 @@
-// Whole yolks and splashes of water. The patches already hold these, so this is only their picture.
+// Whole yolks, splashes of water and falling seasoning. The patches already hold these, so this is
+// only their picture.
 import browser
 import math { pi }
 import ../rules/bowl { spooning_spot }
-import ../rules/kitchen { Kitchen, spare_spoonfuls, spare_yolks }
+import ../rules/kitchen { Kitchen, spare_pinches, spare_spoonfuls, spare_squeezes, spare_yolks }
 import ../rules/vector { Vector }
 import ./field { ramp }
 import ./drawing { Pen, circle, fill, fill_around, glow, oval, placed, stroke }
@@ -12,8 +13,13 @@ const falling_seconds = 0.3
 
 type Yolk { at: Vector, age: F64 = 0.0, wholeness: F64 = 1.0 }
 
-// There's an entry for each yolk and each spoonful that has gone in.
-pub type Splashes { yolks: List<Yolk>, water_ages: List<F64> = [] }
+// There's an entry for each yolk, spoonful, squeeze and pinch that has gone in.
+pub type Splashes {
+  yolks: List<Yolk>,
+  water_ages: List<F64> = [],
+  lemon_ages: List<F64> = [],
+  salt_ages: List<F64> = [],
+}
 
 const first_yolks = [
   Yolk { at: Vector(-0.2, 0.0), age: 9.0 },
@@ -27,9 +33,10 @@ pub fn Splashes.advance(edit self, now: Kitchen, seconds: F64) {
     @yolks.push(Yolk { at: spooning_spot + Vector.at_angle(F64(@yolks.size) * 2.0) * 0.12 })
   }
 
-  if @water_ages.size < spare_spoonfuls - now.spoonfuls_left { @water_ages.push(0.0) }
+  keep_up(edit @water_ages, spare_spoonfuls - now.spoonfuls_left, seconds)
+  keep_up(edit @lemon_ages, spare_squeezes - now.squeezes_left, seconds)
+  keep_up(edit @salt_ages, spare_pinches - now.pinches_left, seconds)
 
-  for edit age in @water_ages { age += seconds }
   for edit yolk in @yolks {
     yolk.age += seconds
     if yolk.age < 2.0 * falling_seconds { continue }
@@ -40,6 +47,11 @@ pub fn Splashes.advance(edit self, now: Kitchen, seconds: F64) {
     yolk.wholeness =
       max(yolk.wholeness - (running + 3.0 * now.whisk.agitation(yolk.at)) * seconds, 0.0)
   }
+}
+
+fn keep_up(edit ages: List<F64>, added: Int, seconds: F64) {
+  if ages.size < added { ages.push(0.0) }
+  for edit age in ages { age += seconds }
 }
 
 pub fn Splashes.draw(self, pen: Pen, level: Level) {
@@ -54,6 +66,24 @@ pub fn Splashes.draw(self, pen: Pen, level: Level) {
       placed(pen, level.to_picture(yolk.at), 0.0, () => yolk.draw(pen))
     }
   }
+
+  for age in @lemon_ages { draw_sprinkle(pen, level, age, 6.0, "#f4ff8a") }
+  for age in @salt_ages { draw_sprinkle(pen, level, age, 2.5, "#ffffff") }
+}
+
+// Drops or grains fall one after another, in a sunflower's spiral, and then sink in.
+fn draw_sprinkle(pen: Pen, level: Level, age: F64, size: F64, color: Str) {
+  if age >= 1.5 { return }
+  pen.begin_path()
+  for drop in 0..16 {
+    offset = Vector.at_angle(F64(drop) * 2.4) * (0.055 * F64(drop).sqrt())
+    height = height_at(max(age - 0.015 * F64(drop), 0.0))
+    circle(pen, level.to_picture(spooning_spot + offset) - Vector(0.0, height), size)
+  }
+
+  pen.global_alpha = ramp(age, 1.5, 0.7)
+  fill(pen, color)
+  pen.global_alpha = 1
 }
 
 fn height_at(age: F64) -> F64 { 340.0 * max(1.0 - (age / falling_seconds).powi(2), 0.0) }
