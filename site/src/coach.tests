@@ -34,3 +34,21 @@ test "while butter is pooling, the cook is told to stop the jug only until they 
   tab.click("Stop")
   expect text(tab, ".coach strong, .coach span") == "Butter is pooling on top. | {whisk_in}"
 }
+
+test "at peaks, the advice names one thing at a time, and answers each squeeze and pinch at once" {
+  set_time_limit(240s)
+  tab = finished_sauce()
+  for (words, button) in [
+    ("Now it needs lemon, so add a squeeze.", "Lemon"),
+    ("Now it needs lemon, so add a squeeze.", "Lemon"),
+    ("Now it needs salt, so add a pinch.", "Salt"),
+    ("Now it needs salt, so add a pinch.", "Salt"),
+    ("Whisk the seasoning in, right out to the edges.", "Whisk for me"),
+  ] {
+    expect text(tab, ".coach strong, .coach span") == "Quivering peaks! | {words}"
+    tab.click(button)
+  }
+
+  wait(6s)
+  expect text(tab, ".coach span").starts_with("That's hollandaise.")
+}

@@ -1,6 +1,9 @@
 // What a friend at the cook's elbow would say.
-import ./kitchen { Kitchen }
-import ./mixture { scrambling_point, yolk_reach }
+import ./bowl { jugful }
+import ./grid { patch_count }
+import ./kitchen { Kitchen, spare_pinches, spare_squeezes }
+import ./mixture { scrambling_point, water_reach, yolk_reach }
+import ./seasoning { Standing, least_butter_a_dose }
 import ./summary { Summary, mean }
 import ./tasting { Serving }
 import ./texture
@@ -21,34 +24,80 @@ pub table Advice | tone: Tone | headline: Str {
   whisk_back     | :wary      | "It has all that it needs to come back."
   scrambling     | :alarmed   | "The yolks are scrambling!"
   cool_down      | :alarmed   | "It's still too hot to hold."
+  cool_slowly    | :alarmed   | "It's still too hot to hold."
   stop_pouring   | :alarmed   | "It's splitting!"
   add_water      | :alarmed   | "It has split, and it's short of water."
   add_yolk       | :alarmed   | "It has split, and it's short of yolk."
   add_both       | :alarmed   | "It has split, but you can save it."
   start_over     | :alarmed   | "This one may be past saving."
+  warm_it        | :wary      | "Quivering peaks, but it's gone cold."
+  warming        | :wary      | "Quivering peaks, but it's still cold."
+  yolk_for_cure  | :delighted | "Quivering peaks!"
+  water_for_cure | :delighted | "Quivering peaks!"
+  melt_for_cure  | :delighted | "Quivering peaks!"
+  pour_for_cure  | :delighted | "Quivering peaks!"
+  curing         | :delighted | "Quivering peaks!"
+  no_cure        | :delighted | "Quivering peaks!"
+  enough_butter  | :delighted | "Quivering peaks!"
+  add_lemon      | :delighted | "Quivering peaks!"
+  add_salt       | :delighted | "Quivering peaks!"
+  whisk_in       | :delighted | "Quivering peaks!"
   done           | :delighted | "Quivering peaks!"
 }
 
 pub table detail(advice: Advice) -> Str {
-  :begin         => "Click the jug to pour a thread, then circle the pointer in the bowl to whisk."
-  :keep_pouring  => "Each stroke breaks droplets smaller, so the sauce turns paler and thicker."
-  :keep_whisking => "Go right out to the edges, until every droplet is fine."
-  :pour_more     => "It needs more butter before it will stand. Pour it in a thread."
-  :melt_more     => "Melt another jug, and whisk in a little more butter."
-  :too_coarse    => "The droplets can't get any smaller without a fresh yolk to coat them."
-  :pooling       => "Stop the jug, and whisk in what's there a little at a time."
-  :pools_left    => "Whisk the pools in, a little at a time."
-  :too_cool      => "Cool butter is slow to break up, so light the flame."
-  :getting_hot   => "Warm butter breaks up faster, but yolk scrambles at 72 °C."
-  :whisk_back    => "Whisk all over the bowl, and watch the grease go back in."
-  :scrambling    => "Turn the flame off, and keep whisking."
-  :cool_down     => "Keep it off the flame, or whisk in a spoonful of cold water."
-  :stop_pouring  => "The droplets are running together. Stop pouring, and whisk hard."
-  :add_water     => "Add a spoonful to keep the droplets apart, and whisk."
-  :add_yolk      => "Add a fresh yolk to coat the droplets, and whisk."
-  :add_both      => "Add a spoonful of water and a fresh yolk, and whisk."
-  :start_over    => "You've run out of what it needs. Every cook has been here, so start over."
-  :done          => "That's hollandaise. Take the whisk away to watch it stand, and then serve it."
+  :begin          => "Click the jug to pour a thread, then circle the pointer in the bowl to whisk."
+  :keep_pouring   => "Each stroke breaks droplets smaller, so the sauce turns paler and thicker."
+  :keep_whisking  => "Go right out to the edges, until every droplet is fine."
+  :pour_more      => "It needs more butter before it will stand. Pour it in a thread."
+  :melt_more      => "Melt another jug, and whisk in a little more butter."
+  :too_coarse     => "The droplets can't get any smaller without a fresh yolk to coat them."
+  :pooling        => "Stop the jug, and whisk in what's there a little at a time."
+  :pools_left     => "Whisk the pools in, a little at a time."
+  :too_cool       => "Cool butter is slow to break up, so light the flame."
+  :getting_hot    => "Warm butter breaks up faster, but yolk scrambles at 72 °C."
+  :whisk_back     => "Whisk all over the bowl, and watch the grease go back in."
+  :scrambling     => "Turn the flame off, and keep whisking."
+  :cool_down      => "Keep it off the flame, or whisk in a spoonful of cold water."
+  :cool_slowly    => "Keep it off the flame until it has cooled."
+  :stop_pouring   => "The droplets are running together. Stop pouring, and whisk hard."
+  :add_water      => "Add a spoonful to keep the droplets apart, and whisk."
+  :add_yolk       => "Add a fresh yolk to coat the droplets, and whisk."
+  :add_both       => "Add a spoonful of water and a fresh yolk, and whisk."
+  :start_over     => "You've run out of what it needs. Every cook has been here, so start over."
+  :warm_it        => "Light a low flame to warm it."
+  :warming        => "Leave it on the flame to warm it through."
+  :yolk_for_cure  => "More butter will cure that, but first add a fresh yolk."
+  :water_for_cure => "More butter will cure that, but first add a spoonful of water."
+  :melt_for_cure  => "More butter will cure that, so melt another jug."
+  :pour_for_cure  => "More butter will cure that, so pour a thread as you whisk."
+  :curing         => "Keep whisking while more butter goes in."
+  :no_cure        => "There isn't enough left to make it take more butter, so start over."
+  :enough_butter  => "That's all the butter that it needs. Stop the jug."
+  :add_lemon      => "Now it needs lemon, so add a squeeze."
+  :add_salt       => "Now it needs salt, so add a pinch."
+  :whisk_in       => "Whisk the seasoning in, right out to the edges."
+  :done           => "That's hollandaise. Take the whisk away to watch it stand, and then serve it."
+}
+
+// The detail, with whatever else has to be said about this sauce.
+pub fn words_for(advice: Advice, now: Kitchen) -> Text {
+  claim never panics
+
+  if not is_about_excess(advice) { return detail(advice) }
+  is_sharp = Standing.of(:lemon, now.bowl).amount == :too_much
+  is_salty = Standing.of(:salt, now.bowl).amount == :too_much
+  "It's too {excess(is_sharp, is_salty)}. {detail(advice)}"
+}
+
+fn is_about_excess(advice: Advice) -> Bool {
+  advice is :yolk_for_cure | :water_for_cure | :melt_for_cure | :pour_for_cure | :curing | :no_cure
+}
+
+table excess(is_sharp: Bool, is_salty: Bool) -> Str {
+  true  | true  => "sharp and too salty"
+  true  | false => "sharp"
+  false | _     => "salty"
 }
 
 pub fn advice_for(now: Kitchen) -> Advice {
@@ -61,11 +110,29 @@ pub fn advice_for(now: Kitchen) -> Advice {
   // The cook is only told to stop a jug that's set to pour, and has butter in it.
   claim if says_to_stop(result) { now.pour != :stop and now.bowl.jug > 0 }
 
+  // Nothing is asked for once it has run out.
+  claim if says(result, "spoonful") { now.spoonfuls_left > 0 }
+  claim if says(result, "fresh yolk") { now.yolks_left > 0 }
+  claim if says(result, "squeeze") { now.squeezes_left > 0 }
+  claim if says(result, "pinch") { now.pinches_left > 0 }
+  claim if says(result, "another jug") { now.can_refill() }
+  claim if says(result, "thread") { now.bowl.jug > 0 }
+
+  // Seasoning only comes up at peaks, and never ahead of heat or pools.
+  claim if is_about_seasoning(result) {
+    Summary.of(now.bowl).stage() == :peaks and result.headline == "Quivering peaks!"
+  }
+
+  claim if is_about_seasoning(result) {
+    Summary.of(now.bowl).in_pools <= 10_000 and not has_reached(now, 72.0)
+  }
+
   sauce = Summary.of(now.bowl)
 
   // Heat comes first, since curds can't be undone. The edge can be far hotter than the whole.
   if has_reached(now, scrambling_point) {
-    return if now.flame == :high { :scrambling } else { :cool_down }
+    if now.flame == :high { return :scrambling }
+    return if now.spoonfuls_left > 0 { :cool_down } else { :cool_slowly }
   }
 
   if now.flame == :high and has_reached(now, 62.0) { return :getting_hot }
@@ -77,15 +144,18 @@ pub fn advice_for(now: Kitchen) -> Advice {
     return if now.pour == :stop { :pools_left } else { :pooling }
   }
 
-  if sauce.stage() == :peaks { return :done }
-  if now.flame == :off and sauce.warmth < 40.0 { return :too_cool }
+  if sauce.stage() == :peaks { return finishing_step(now, sauce) }
+  if now.flame == :off and sauce.is_cold() { return :too_cool }
   if now.pour != :stop { return :keep_pouring }
   if sauce.butter() == 0 { :begin } else { next_step(now) }
 }
 
-// This goes by the words, so it covers any advice that's added later.
-spec fn says_to_stop(advice: Advice) -> Bool {
-  detail(advice).contains("Stop") or detail(advice).contains("stop")
+// These go by the words, so they cover any advice that's added later.
+spec fn says(advice: Advice, words: Str) -> Bool { detail(advice).contains(words) }
+spec fn says_to_stop(advice: Advice) -> Bool { says(advice, "Stop") or says(advice, "stop") }
+
+spec fn is_about_seasoning(advice: Advice) -> Bool {
+  says(advice, "lemon") or says(advice, "salt") or says(advice, "season") or is_about_excess(advice)
 }
 
 fn has_reached(now: Kitchen, warmth: F64) -> Bool {
@@ -117,5 +187,49 @@ fn next_step(now: Kitchen) -> Advice {
     return if now.yolks_left > 0 { :too_coarse } else { :start_over }
   }
 
-  if now.can_refill() { :melt_more } else { :pour_more }
+  if now.can_refill() { return :melt_more }
+  if now.bowl.jug > 0 { :pour_more } else { :start_over }
+}
+
+// More butter changes how much seasoning is right, so the butter is settled first.
+fn finishing_step(now: Kitchen, sauce: Summary) -> Advice {
+  if sauce.is_cold() {
+    return if now.flame == :off { :warm_it } else { :warming }
+  }
+
+  (lemon, salt) = (Standing.of(:lemon, now.bowl), Standing.of(:salt, now.bowl))
+  if lemon.amount == :too_much or salt.amount == :too_much { return cure(now) }
+
+  // The first jug can run dry, but the rest of a second could be more than the yolk can coat.
+  if now.pour != :stop and now.bowl.melted > jugful { return :enough_butter }
+  if lemon.amount == :too_little { return :add_lemon }
+  if salt.amount == :too_little { return :add_salt }
+  if lemon.is_uneven or salt.is_uneven { :whisk_in } else { :done }
+}
+
+// This looks ahead to a patch that has enough butter for all the seasoning.
+fn cure(now: Kitchen) -> Advice {
+  doses = max(spare_squeezes - now.squeezes_left, spare_pinches - now.pinches_left)
+  butter = doses * least_butter_a_dose / patch_count
+  yolk = mean(now.bowl, it => it.yolk)
+  if yolk * yolk_reach < butter {
+    return if now.yolks_left > 0 { :yolk_for_cure } else { :no_cure }
+  }
+
+  if mean(now.bowl, it => it.water) < water_to_take(butter, yolk, now.pour != :stop) {
+    return if now.spoonfuls_left > 0 { :water_for_cure } else { :no_cure }
+  }
+
+  if now.pour != :stop { return :curing }
+  if now.can_refill() { :melt_for_cure } else { :pour_for_cure }
+}
+
+// The water that a patch needs in order to take in a thread until it has this much butter.
+fn water_to_take(butter: Int, yolk: Size, is_pouring: Bool) -> Int {
+  // Each droplet that there's no yolk to make fine stays small, and has three more thirst.
+  left_small = max(butter - yolk * yolk_reach * 9 / 10, 0)
+
+  // These were found by trial. The large droplets under a thread take about 25 more, and up to 10
+  // steam off while it's poured.
+  (butter + 3 * left_small) / water_reach + 25 + if is_pouring { 0 } else { 10 }
 }

@@ -1,29 +1,43 @@
 import ./bowl { Flame }
+import ./helpers { finished, season, seasoned }
 import ./kitchen { Hand, Pour }
 
-// Does just what the advice says, whisking all the while, and returns the last thing that it said.
-fn obey(edit now: Kitchen) -> Advice {
-  for _ in 0..100 {
-    match advice_for(now) {
-      :begin | :pour_more => now.set_pour(:thread)
-      :pooling | :stop_pouring => now.set_pour(:stop)
-      :melt_more => now.refill()
-      :too_cool | :getting_hot => now.flame = :low
-      :scrambling | :cool_down => now.flame = :off
-      :add_water => _ = now.add_water()
-      :add_yolk | :too_coarse => _ = now.add_yolk()
-      :add_both => _ = now.add_water() and now.add_yolk()
-      :keep_pouring | :keep_whisking | :pools_left | :whisk_back => {}
-      :start_over | :done => break
-    }
-
-    now.advance(:circling, 2.0)
+// Does just what the advice says, and then whisks for two seconds.
+fn follow(edit now: Kitchen, advice: Advice) {
+  match advice {
+    :begin | :pour_more | :pour_for_cure => now.set_pour(:thread)
+    :pooling | :stop_pouring | :enough_butter => now.set_pour(:stop)
+    :melt_more | :melt_for_cure => now.refill()
+    :too_cool | :getting_hot | :warm_it => now.flame = :low
+    :scrambling | :cool_down | :cool_slowly => now.flame = :off
+    :add_water | :water_for_cure => expect now.add_water()
+    :add_yolk | :too_coarse | :yolk_for_cure => expect now.add_yolk()
+    :add_both => expect now.add_water() and now.add_yolk()
+    :add_lemon => expect now.add_lemon()
+    :add_salt => expect now.add_salt()
+    :keep_pouring | :keep_whisking | :pools_left | :whisk_back | :whisk_in => {}
+    :warming | :curing | :start_over | :no_cure | :done => {}
   }
 
-  advice_for(now)
+  now.advance(:circling, 2.0)
 }
 
-test "after any bad start, following the advice leads to peaks" {
+// Follows the advice to its end, and returns each new thing that it said.
+fn advice_followed(edit now: Kitchen) -> List<Advice> {
+  var said = List<Advice>()
+  for _ in 0..100 {
+    advice = advice_for(now)
+    if said.last() != advice { said.push(advice) }
+    if advice is :start_over | :no_cure | :done { break }
+    follow(edit now, advice)
+  }
+
+  said
+}
+
+fn obey(edit now: Kitchen) -> Advice? { advice_followed(edit now).last() }
+
+test "after any bad start, following the advice leads to a sauce that's ready" {
   set_time_limit(120s)
   var now = Kitchen(1)
   now.set_pour(each(Pour.stop, Pour.thread, Pour.glug))
@@ -61,6 +75,9 @@ test "a thick sauce under an oil slick isn't called ready to serve" {
   now.refill()
   now.set_pour(:thread)
   now.advance(:circling, 27.0)
+  now.set_pour(:stop)
+  season(edit now, 3, 3)
+  now.advance(:circling, 10.0)
   expect advice_for(now) == :done
 
   now.set_pour(:glug)
@@ -95,4 +112,76 @@ test "whatever else is going on, a high flame is warned of for 3 seconds before 
   }
 
   expect tenths_warned >= 30
+}
+
+test "from a new bowl, the advice seasons the sauce once it has peaks" {
+  var now = Kitchen(each(0..3))
+  said = advice_followed(edit now)
+  expect said == [:begin, :keep_pouring, :add_lemon, :add_salt, :done]
+  expect Serving.of(now.bowl).taste() == :perfect
+}
+
+test "the right seasoning isn't called ready until both are whisked in" {
+  (squeezes, pinches) = each((1, 0), (0, 1))
+  var now = seasoned()
+  season(edit now, squeezes, pinches)
+  expect advice_followed(edit now) == [:whisk_in, :done]
+}
+
+test "five pinches are cured with more butter, after the yolk and water for it" {
+  var now = finished(seed: each(0..3))
+  season(edit now, 0, 5)
+  expect words_for(advice_for(now), now)
+    == "It's too salty. More butter will cure that, but first add a fresh yolk."
+  expect advice_followed(edit now) == [
+    :yolk_for_cure, :water_for_cure, :melt_for_cure, :pour_for_cure, :curing, :enough_butter,
+    :add_lemon, :done,
+  ]
+  expect Serving.of(now.bowl).taste() == :perfect
+}
+
+test "however it's seasoned, at the start or at peaks, the advice gets it done right" {
+  set_time_limit(120s)
+  var now = if each(false, true) { finished() } else { Kitchen(1) }
+  season(edit now, each(0, 3, 4, 6), each(0, 4, 6))
+  said = advice_followed(edit now)
+  expect said.last() == :done and Serving.of(now.bowl).taste() == :perfect
+  expect said.all(advice => advice.tone != :alarmed)
+}
+
+test "the advice names what there's too much of, and asks for no water that lemon has given" {
+  (squeezes, pinches, words) = each((4, 2, "sharp"), (2, 4, "salty"), (4, 4, "sharp and too salty"))
+  var now = seasoned(squeezes: squeezes, pinches: pinches)
+  expect now.add_yolk()
+  expect words_for(advice_for(now), now)
+    == "It's too {words}. More butter will cure that, so melt another jug."
+}
+
+test "a cure that needs a yolk isn't offered once the eggs have gone" {
+  var now = Kitchen(1)
+  while now.add_yolk() {}
+  now.flame = :high
+  while mean(now.bowl, it => it.yolk) > 200 { now.advance(:circling, 1.0) }
+  now.flame = :off
+  now.advance(:circling, 15.0)
+  season(edit now, 0, 6)
+  expect obey(edit now) == :no_cure and Summary.of(now.bowl).stage() == :peaks
+}
+
+test "a sauce that's too hot isn't offered a spoonful once the water has gone" {
+  var now = Kitchen(1)
+  for _ in 0..5 { _ = now.add_water() }
+  now.flame = :high
+  now.advance(:away, 30.0)
+  now.flame = :off
+  expect advice_for(now) == :cool_down
+  expect now.add_water() and advice_for(now) == :cool_slowly
+}
+
+test "a cold sauce is warmed before it's seasoned or called ready" {
+  var now = seasoned(squeezes: each(0, 2))
+  now.flame = :off
+  now.advance(:away, 60.0)
+  expect advice_followed(edit now)[..2] == [:warm_it, :warming]
+  expect advice_for(now) == :done
 }

@@ -10,7 +10,7 @@ const steaming_point = 50.0
 
 // One unit of yolk coats this much surface, and one unit of water meets this much thirst.
 pub const yolk_reach = 5
-const water_reach = 16
+pub const water_reach = 16
 
 // Everything but the warmth is counted in whole units. Only `yolk` can coat droplets. Spent yolk
 // has been swallowed by grease, and curds have been cooked.

@@ -41,6 +41,7 @@ pub fn Summary.of(sauce: Bowl) -> Summary {
 
 pub fn Summary.butter(self) -> Int { @in_droplets + @in_pools }
 pub fn Summary.is_pooling(self) -> Bool { @in_pools > 10 * units_per_gram }
+pub fn Summary.is_cold(self) -> Bool { @warmth < 40.0 }
 pub fn Summary.stage(self) -> Stage { texture.stage(@thickness, @split) }
 
 // What each patch would have if the whole bowl were stirred together.

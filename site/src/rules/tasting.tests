@@ -1,11 +1,4 @@
-import ./kitchen { Kitchen }
-
-fn finished() -> Kitchen {
-  var now = Kitchen(1)
-  now.set_pour(:thread)
-  now.advance(:circling, 60.0)
-  now
-}
+import ./helpers { finished }
 
 test "a finished sauce is done right under 10 g of butter, and not under a unit more" {
   var sauce = finished().bowl

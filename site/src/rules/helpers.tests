@@ -1,0 +1,22 @@
+import ./kitchen { Kitchen }
+
+// A thread with "Whisk for me" for a minute.
+pub fn finished(seed: Int = 1) -> Kitchen {
+  var now = Kitchen(seed)
+  now.set_pour(:thread)
+  now.advance(:circling, 60.0)
+  now
+}
+
+pub fn season(edit now: Kitchen, squeezes: Int, pinches: Int) {
+  for _ in 0..squeezes { _ = now.add_lemon() }
+  for _ in 0..pinches { _ = now.add_salt() }
+}
+
+// A finished sauce with these whisked in for 10 seconds.
+pub fn seasoned(squeezes: Int = 2, pinches: Int = 2, seed: Int = 1) -> Kitchen {
+  var now = finished(seed: seed)
+  season(edit now, squeezes, pinches)
+  now.advance(:circling, 10.0)
+  now
+}
