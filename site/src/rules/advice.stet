@@ -2,11 +2,14 @@
 import ./bowl { jugful }
 import ./grid { patch_count }
 import ./kitchen { Kitchen, spare_pinches, spare_squeezes }
-import ./mixture { scrambling_point, water_reach, yolk_reach }
+import ./mixture { Mixture, scrambling_point, water_reach, yolk_reach }
 import ./seasoning { Standing, least_butter_a_dose }
 import ./summary { Summary, mean }
 import ./tasting { Serving }
 import ./texture
+
+// With this little water to spare, a patch is 36 to 42 seconds of steam from splitting.
+const scant_water = 6
 
 pub type Tone = calm | wary | alarmed | delighted
 
@@ -22,6 +25,9 @@ pub table Advice | tone: Tone | headline: Str {
   too_cool       | :wary      | "It's going cold."
   getting_hot    | :wary      | "Careful, it's getting hot."
   whisk_back     | :wary      | "It has all that it needs to come back."
+  drying         | :wary      | "It's drying out."
+  dry_in_places  | :wary      | "It's drying out."
+  dry_for_good   | :wary      | "It's drying out."
   scrambling     | :alarmed   | "The yolks are scrambling!"
   cool_down      | :alarmed   | "It's still too hot to hold."
   cool_slowly    | :alarmed   | "It's still too hot to hold."
@@ -57,6 +63,9 @@ pub table detail(advice: Advice) -> Str {
   :too_cool       => "Cool butter is slow to break up, so light the flame."
   :getting_hot    => "Warm butter breaks up faster, but yolk scrambles at 72 °C."
   :whisk_back     => "Whisk all over the bowl, and watch the grease go back in."
+  :drying         => "Steam is taking its water. Whisk in a spoonful before it splits."
+  :dry_in_places  => "Whisk right out to the edges, so that every patch gets its share of water."
+  :dry_for_good   => "The glass is empty, so keep it off the flame to end the steam."
   :scrambling     => "Turn the flame off, and keep whisking."
   :cool_down      => "Keep it off the flame, or whisk in a spoonful of cold water."
   :cool_slowly    => "Keep it off the flame until it has cooled."
@@ -83,6 +92,11 @@ pub table detail(advice: Advice) -> Str {
 // The detail, with whatever else has to be said about this sauce.
 pub fn words_for(advice: Advice, now: Kitchen) -> Text {
   claim never panics
+
+  // Heat and pools come first, but they can last long enough to hide this warning.
+  if advice is :getting_hot | :whisk_back | :pooling | :pools_left and is_drying_out(now) {
+    return "{detail(advice)} It's drying out, too."
+  }
 
   if not is_about_excess(advice) { return detail(advice) }
   is_sharp = Standing.of(:lemon, now.bowl).amount == :too_much
@@ -127,6 +141,14 @@ pub fn advice_for(now: Kitchen) -> Advice {
     Summary.of(now.bowl).in_pools <= 10_000 and not has_reached(now, 72.0)
   }
 
+  // A finished sauce that five more puffs of steam would split gets a warning, and no other advice
+  // but that on heat, splitting or pools.
+  claim if now.has_peaked and now.pour == :stop and is_about_to_dry(now) {
+    result.headline == "It's drying out."
+      or result.tone == :alarmed
+      or result is :getting_hot | :whisk_back | :pools_left
+  }
+
   sauce = Summary.of(now.bowl)
 
   // Heat comes first, since curds can't be undone. The edge can be far hotter than the whole.
@@ -144,6 +166,7 @@ pub fn advice_for(now: Kitchen) -> Advice {
     return if now.pour == :stop { :pools_left } else { :pooling }
   }
 
+  if is_drying_out(now) { return drying_step(now) }
   if sauce.stage() == :peaks { return finishing_step(now, sauce) }
   if now.flame == :off and sauce.is_cold() { return :too_cool }
   if now.pour != :stop { return :keep_pouring }
@@ -156,6 +179,13 @@ spec fn says_to_stop(advice: Advice) -> Bool { says(advice, "Stop") or says(advi
 
 spec fn is_about_seasoning(advice: Advice) -> Bool {
   says(advice, "lemon") or says(advice, "salt") or says(advice, "season") or is_about_excess(advice)
+}
+
+spec fn is_about_to_dry(now: Kitchen) -> Bool {
+  any patch in now.bowl.patches {
+    Mixture { droplets, water, warmth, .. } = patch.mixture
+    warmth >= 50.0 and water > 0 and 16 * (water - 5) < droplets.thirst()
+  }
 }
 
 fn has_reached(now: Kitchen, warmth: F64) -> Bool {
@@ -175,6 +205,30 @@ fn remedy(now: Kitchen) -> Advice {
     (false, true) => :add_yolk
     (false, false) => :whisk_back
   }
+}
+
+fn is_drying_out(now: Kitchen) -> Bool {
+  patches = now.bowl.patches
+  if not now.has_peaked { return false }
+
+  // The patches under a running jug are always short of water for a moment.
+  if now.pour != :stop and has_water_to_share(now) { return false }
+
+  // With no water to add, a sauce that has stopped steaming is as safe as it can be made.
+  if now.spoonfuls_left == 0 and not patches.any(patch => patch.mixture.can_steam()) {
+    return false
+  }
+
+  patches.any(patch => patch.mixture.water - patch.mixture.water_needed() <= scant_water)
+}
+
+fn has_water_to_share(now: Kitchen) -> Bool {
+  mean(now.bowl, it => it.water) - mean(now.bowl, it => it.water_needed()) > 2 * scant_water
+}
+
+fn drying_step(now: Kitchen) -> Advice {
+  if has_water_to_share(now) { return :dry_in_places }
+  if now.spoonfuls_left > 0 { :drying } else { :dry_for_good }
 }
 
 // This asks whether whisking alone could bring the sauce to peaks, with a little to spare.

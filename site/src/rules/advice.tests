@@ -9,14 +9,14 @@ fn follow(edit now: Kitchen, advice: Advice) {
     :pooling | :stop_pouring | :enough_butter => now.set_pour(:stop)
     :melt_more | :melt_for_cure => now.refill()
     :too_cool | :getting_hot | :warm_it => now.flame = :low
-    :scrambling | :cool_down | :cool_slowly => now.flame = :off
-    :add_water | :water_for_cure => expect now.add_water()
+    :scrambling | :cool_down | :cool_slowly | :dry_for_good => now.flame = :off
+    :add_water | :water_for_cure | :drying => expect now.add_water()
     :add_yolk | :too_coarse | :yolk_for_cure => expect now.add_yolk()
     :add_both => expect now.add_water() and now.add_yolk()
     :add_lemon => expect now.add_lemon()
     :add_salt => expect now.add_salt()
     :keep_pouring | :keep_whisking | :pools_left | :whisk_back | :whisk_in => {}
-    :warming | :curing | :start_over | :no_cure | :done => {}
+    :dry_in_places | :warming | :curing | :start_over | :no_cure | :done => {}
   }
 
   now.advance(:circling, 2.0)
@@ -184,4 +184,72 @@ test "a cold sauce is warmed before it's seasoned or called ready" {
   now.advance(:away, 60.0)
   expect advice_followed(edit now)[..2] == [:warm_it, :warming]
   expect advice_for(now) == :done
+}
+
+fn warns_of_drying(now: Kitchen) -> Bool {
+  advice = advice_for(now)
+  "{advice.headline} {words_for(advice, now)}".contains("drying out")
+}
+
+// Leaves the sauce until a patch splits. Returns how many seconds that took, and for how many of
+// the last of them there was a warning.
+fn forget(edit now: Kitchen, hand: Hand) -> (Int, Int) {
+  var seconds = 0, warned = 0
+  while Summary.of(now.bowl).split == 0 {
+    warned = if warns_of_drying(now) { warned + 1 } else { 0 }
+    now.advance(hand, 1.0)
+    seconds += 1
+  }
+
+  expect now.bowl.patches.any(patch => patch.split == :too_little_water)
+  (seconds, warned)
+}
+
+test "a forgotten sauce splits in its fourth minute, after a warning that isn't too early" {
+  set_time_limit(120s)
+  var now = finished(seed: each(0..3))
+  (seconds, warned) = forget(edit now, each(Hand.away, Hand.circling))
+  expect 180 < seconds < 240 and 25 <= warned <= 60
+}
+
+type Muddle = pools | unwhisked_water | unwhisked_lemon | too_salty | rewarmed
+
+test "whatever else is wrong with a finished sauce, it's warned of drying in time" {
+  set_time_limit(120s)
+  var now = finished()
+  match each(Muddle.all) {
+    :pools => {
+      now.refill()
+      now.set_pour(:thread)
+      now.advance(:away, 5.0)
+      now.set_pour(:stop)
+    }
+    :unwhisked_water => expect now.add_water()
+    :unwhisked_lemon => season(edit now, 2, 2)
+    :too_salty => season(edit now, 0, 6)
+    :rewarmed => {
+      now.advance(:away, 190.0)
+      now.flame = :off
+      now.advance(:away, 60.0)
+      now.flame = :low
+    }
+  }
+
+  expect forget(edit now, :away).1 >= 25
+}
+
+test "a drying sauce is asked for one spoonful, which then only has to be whisked in" {
+  var now = seasoned()
+  while not warns_of_drying(now) { now.advance(:away, 1.0) }
+  expect advice_for(now) == :drying and now.add_water()
+  expect advice_followed(edit now) == [:dry_in_places, :done]
+}
+
+test "once the glass is empty, a drying sauce is taken off the flame, and can still be done right" {
+  set_time_limit(120s)
+  var now = seasoned()
+  while now.add_water() {}
+  now.advance(:circling, 10.0)
+  while not warns_of_drying(now) { now.advance(:away, 10.0) }
+  expect advice_followed(edit now).last() == :done and now.flame == :off
 }
