@@ -164,6 +164,16 @@ dialog h2 { font: 500 1.6rem var(--font-heading) }
 
 dialog.served { text-align: center }
 .served p { margin-top: 0.4rem }
+.faults {
+  display: flex;
+  flex-wrap: wrap;
+  justify-content: center;
+  gap: 0.4rem;
+  padding: 0;
+}
+
+.faults li { margin: 0; font-size: 0.9rem }
+
 .served .row { justify-content: center }
 
 dialog.help {

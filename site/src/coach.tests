@@ -21,6 +21,8 @@ test "at no frame of a rescue is the cook told to stop an empty jug" {
 
   for words in said { expect not words.lower_ascii().contains("stop") }
   expect said.has(whisk_in) and text(tab, "#stage") == "Quivering peaks"
+  for button in ["Lemon", "Lemon", "Salt", "Salt"] { tab.click(button) }
+  wait(10s)
   tab.click("Serve")
   expect text(tab, "dialog h2") == "Eggs Benedict, done right"
 }

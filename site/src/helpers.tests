@@ -18,6 +18,28 @@ pub fn finished_sauce() -> BrowserTab {
   tab
 }
 
+// A finished sauce with two squeezes and two pinches, whisked for 10 seconds.
+pub fn seasoned_sauce() -> BrowserTab {
+  tab = finished_sauce()
+  for button in ["Lemon", "Lemon", "Salt", "Salt"] { tab.click(button) }
+  whisk_for(tab, 10s)
+  tab
+}
+
+pub fn whisk_for(tab: BrowserTab, time: Duration) {
+  tab.click("Whisk for me")
+  wait(time)
+  tab.click("Whisk for me")
+}
+
+// Serves the sauce and goes back to it. Returns the plate's title, and then what it listed.
+pub fn verdict(tab: BrowserTab) -> Text {
+  tab.click("Serve")
+  words = text(tab, "dialog h2, dialog li")
+  tab.click("Back to the bowl")
+  words
+}
+
 pub fn text(tab: BrowserTab, selector: Str) -> Text { tab.texts(css(selector)).join(" | ") }
 
 // Converts a point of the picture, which is 960 wide, to pixels of the canvas on the screen.

@@ -20,6 +20,11 @@ pub view Served() {
     </svg>
     <h2>{@serving.taste().title}</h2>
     <p>{@serving.taste().remark}</p>
+    if not @serving.faults().is_empty() {
+      <ul class="faults" aria-label="What to put right">
+        for fault in @serving.faults() { <li class="badge warning">{fault.label}</li> }
+      </ul>
+    }
     <div class="row">
       <button on.click={cook.resume()}>"Back to the bowl"</button>
       <button class="primary" on.click={cook.start_over()}>"Make another"</button>

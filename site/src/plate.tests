@@ -1,5 +1,7 @@
 import test_tabs { css, wait }
-import ./helpers { finished_sauce, open_kitchen, pour_for, text }
+import ./helpers {
+  click_at, finished_sauce, open_kitchen, pour_for, seasoned_sauce, text, verdict, whisk_for,
+}
 
 with test_tabs
 
@@ -9,7 +11,7 @@ test "the plate shows the sauce that was served" {
     ("Low", 1s, "More of a soup", "0.35"),
     ("Glug", 2s, "An oil slick", "0.35"),
     ("High", 20s, "Scrambled eggs, on eggs", "0.35"),
-    ("Water,Stream,Whisk for me", 30s, "Eggs Benedict, done right", "1"),
+    ("Water,Lemon,Lemon,Salt,Salt,Stream,Whisk for me", 30s, "Eggs Benedict, done right", "1"),
   )
   tab = open_kitchen()
   for button in buttons.split(',') { tab.click(button) }
@@ -34,7 +36,9 @@ test "a finished sauce isn't done right under 14 g of butter, but is under 5 g" 
     (5s, "So nearly there", "It's thick and rich, but there's butter lying on top."),
     (2s, "Eggs Benedict, done right", "Pale, glossy and thick enough to stay where it's put."),
   )
-  tab = finished_sauce()
+
+  // With the lemon's water too, 14 g of pools would cost the sauce its peaks.
+  tab = if time == 5s { finished_sauce() } else { seasoned_sauce() }
   tab.click("Melt another jug")
   pour_for(tab, "Thread", time)
   tab.click("Serve")
@@ -60,4 +64,41 @@ test "nothing cooks, and no key adds anything, while the plate is shown" {
   expect text(tab, "#jug, #warmth, #spares") == "150 g in the jug | 55 °C | 6 spoonfuls, 4 eggs"
   wait(1s)
   expect text(tab, "#jug") != "150 g in the jug"
+}
+
+test "the plate lists what a finished sauce lacks, until it's seasoned and whisked" {
+  set_time_limit(240s)
+  tab = finished_sauce()
+  time = text(tab, "#stopwatch")
+  expect verdict(tab) == "So nearly there | Needs lemon | Needs salt"
+
+  for button in ["Lemon", "Lemon", "Salt", "Salt"] { tab.click(button) }
+  wait(5s)
+  click_at(tab, 220.0, 305.0)
+  expect text(tab, "#flavor") == "with 0 of lemon, 0 of salt"
+  expect verdict(tab) == "So nearly there | Seasoning not whisked in"
+
+  whisk_for(tab, 10s)
+  expect verdict(tab) == "Eggs Benedict, done right" and text(tab, "#stopwatch") == time
+
+  for button in ["Lemon", "Lemon", "Salt", "Salt"] { tab.click(button) }
+  expect verdict(tab) == "So nearly there | Too sharp | Too salty | Seasoning not whisked in"
+}
+
+test "a seasoned sauce that has gone cold is nearly there, until it's warmed as the page says" {
+  set_time_limit(480s)
+  tab = seasoned_sauce()
+
+  // Each of 316 patches has steamed three times since the peaks at about 47 seconds.
+  expect text(tab, "#steam") == "948 units"
+  tab.click("Off")
+  wait(15s)
+  steam = text(tab, "#steam")
+  wait(45s)
+  expect text(tab, "#stage, #steam") == "Quivering peaks | {steam}"
+  expect text(tab, ".coach span") == "Light a low flame to warm it."
+  expect verdict(tab) == "So nearly there | Cold"
+  tab.click("Low")
+  wait(30s)
+  expect verdict(tab) == "Eggs Benedict, done right"
 }

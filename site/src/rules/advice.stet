@@ -120,6 +120,7 @@ pub fn advice_for(now: Kitchen) -> Advice {
   // A sauce that's called ready has peaks, and the table finds no fault in it but curds.
   claim if result == :done { Summary.of(now.bowl).stage() == :peaks }
   claim if result == :done { Serving.of(now.bowl).taste() is :perfect | :lumpy }
+  claim if result == :done { Serving.of(now.bowl).faults().is_empty() }
 
   // The cook is only told to stop a jug that's set to pour, and has butter in it.
   claim if says_to_stop(result) { now.pour != :stop and now.bowl.jug > 0 }
