@@ -180,7 +180,7 @@ dialog.help {
   display: flex;
   flex-wrap: wrap;
   gap: 1.5rem 2.5rem;
-  width: min(46rem, 100vw - 2rem);
+  width: min(56rem, 100vw - 2rem);
   max-width: none;
 }
 

@@ -28,6 +28,23 @@ pub view Help(on.close) {
         <b>"To rescue it,"</b>
         " add a spoonful of water and a fresh yolk, and whisk. Mending puts the coats back."
       </p>
+      <p>
+        <b>"Season it"</b>
+        " with one squeeze of lemon and one pinch of salt for every 50 to 100 g of butter in the "
+        "bowl, and whisk until no patch has under half or over twice its share. More butter cures "
+        "too much. A squeeze also brings 5 g of water, which can thin a sauce or rescue it."
+      </p>
+      <p>
+        <b>"Serve it warm."</b>
+        " From the first peaks on, each patch at 50 °C or more loses water as steam, about 3 g a "
+        "minute in all, so a forgotten sauce splits. Off the flame it goes cold instead, under "
+        "40 °C, and warming cures that."
+      </p>
+      <p>
+        <b>"Done right"</b>
+        " takes peaks without curds or pools, a sauce that isn't cold, and lemon and salt that "
+        "are both right and even."
+      </p>
       <button class="primary" on.click={on.close()}>"Back to the bowl"</button>
     </section>
     <section>

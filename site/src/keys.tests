@@ -67,3 +67,18 @@ test "in a window of any size, the help lists every key, and none is cut off" {
     expect not tab.overflows_horizontally(css("dialog"))
   }
 }
+
+test "the help gives the rules for seasoning, steam and cold, and all of it fits at 1280 by 800" {
+  set_time_limit(120s)
+  tab = open_kitchen()
+  tab.click("How it works")
+  for words in ["every 50 to 100 g", "50 °C or more", "under 40 °C", "Squeeze the lemon"] {
+    expect tab.has_text(css("dialog"), words)
+  }
+
+  dialog = tab.bounding_box(css("dialog"))
+  for selector in ["dialog section:first-child", "dialog section:last-child"] {
+    part = tab.bounding_box(css(selector))
+    expect dialog.y < part.y and part.y + part.height < min(dialog.y + dialog.height, 800.0)
+  }
+}
