@@ -191,6 +191,7 @@ dialog.help {
 
 /* This lets the four groups of buttons share one row at 1280 pixels. */
 @media (min-width: 56rem) {
+  .controls { column-gap: 0.5rem }
   .pouring { min-width: 17.5rem }
   .seasoning { min-width: 12rem }
   .segmented button { padding-inline: 0.6rem }

@@ -189,6 +189,7 @@ test "at 1280 by 800, everything fits without scrolling" {
     expect bottom_of(tab, selector) <= 800.0 and not tab.overflows_horizontally(css(selector))
   }
 
+  expect bottom_of(tab, ".seasoning") == bottom_of(tab, ".pouring")
   expect bottom_of(tab, "#heat") < bottom_of(tab, "aside")
   expect not tab.overflows_horizontally(css("aside"))
 }
