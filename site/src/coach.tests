@@ -1,5 +1,5 @@
 import test_tabs { wait }
-import ./helpers { finished_sauce, open_kitchen, text }
+import ./helpers { finished_sauce, open_kitchen, seasoned_sauce, text, verdict }
 
 with test_tabs
 
@@ -53,4 +53,65 @@ test "at peaks, the advice names one thing at a time, and answers each squeeze a
 
   wait(6s)
   expect text(tab, ".coach span").starts_with("That's hollandaise.")
+}
+
+test "a sauce that goes cold just after it's called ready isn't called ready for a frame more" {
+  set_time_limit(240s)
+  tab = seasoned_sauce()
+  for button in ["Off", "Whisk for me"] { tab.click(button) }
+  while text(tab, "#warmth") != "41 °C" { wait(250ms) }
+  tab.click("Salt")
+
+  var frames_ready = 0
+  for _ in 0..20 {
+    wait(250ms)
+    if text(tab, ".coach span").starts_with("That's hollandaise.") {
+      frames_ready += 1
+      expect verdict(tab) == "Eggs Benedict, done right"
+    }
+  }
+
+  // Other advice would have stayed up for six frames.
+  expect 1 <= frames_ready < 6
+}
+
+test "the page warns that a forgotten sauce is drying out, long before a patch splits" {
+  set_time_limit(600s)
+  tab = finished_sauce()
+  wait(60s)
+  expect text(tab, ".coach strong, #steam") == "Quivering peaks! | 3,792 units"
+  wait(2m)
+  for _ in 0..4 {
+    wait(5s)
+    expect text(tab, ".coach strong, #stage") == "It's drying out. | Quivering peaks"
+  }
+
+  wait(40s)
+  expect text(tab, "#verdict") == "Split for lack of water"
+}
+
+// Each of these is a few of the advice's words, and the button that they ask for.
+const requests = [
+  ("add a fresh yolk", "Fresh yolk"), ("add a spoonful", "Water"),
+  ("melt another jug", "Melt another jug"), ("pour a thread", "Thread"), ("Stop the jug", "Stop"),
+  ("add a squeeze", "Lemon"), ("add a pinch", "Salt"),
+]
+
+test "doing just what the page says gets a new bowl done right, and a sauce with five pinches" {
+  set_time_limit(480s)
+  pinches = each(0, 5)
+  tab = if pinches == 0 { open_kitchen() } else { finished_sauce() }
+  for _ in 0..pinches { tab.click("Salt") }
+  tab.click("Whisk for me")
+  for _ in 0..90 {
+    words = text(tab, ".coach span")
+    if words.starts_with("That's hollandaise.") { break }
+    for (request, button) in requests {
+      if words.contains(request) { tab.click(button) }
+    }
+
+    wait(1s)
+  }
+
+  expect verdict(tab) == "Eggs Benedict, done right"
 }
