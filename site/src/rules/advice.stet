@@ -63,7 +63,7 @@ pub table detail(advice: Advice) -> Str {
   :too_cool       => "Cool butter is slow to break up, so light the flame."
   :getting_hot    => "Warm butter breaks up faster, but yolk scrambles at 72 °C."
   :whisk_back     => "Whisk all over the bowl, and watch the grease go back in."
-  :drying         => "Steam is taking its water. Whisk in a spoonful before it splits."
+  :drying         => "Steam has left it little water. Whisk in a spoonful before it splits."
   :dry_in_places  => "Whisk right out to the edges, so that every patch gets its share of water."
   :dry_for_good   => "The glass is empty, so keep it off the flame to end the steam."
   :scrambling     => "Turn the flame off, and keep whisking."
@@ -81,7 +81,7 @@ pub table detail(advice: Advice) -> Str {
   :melt_for_cure  => "More butter will cure that, so melt another jug."
   :pour_for_cure  => "More butter will cure that, so pour a thread as you whisk."
   :curing         => "Keep whisking while more butter goes in."
-  :no_cure        => "There isn't enough left to make it take more butter, so start over."
+  :no_cure        => "You've run out of what it takes to cure that, so start over."
   :enough_butter  => "That's all the butter that it needs. Stop the jug."
   :add_lemon      => "Now it needs lemon, so add a squeeze."
   :add_salt       => "Now it needs salt, so add a pinch."
@@ -109,7 +109,7 @@ fn is_about_excess(advice: Advice) -> Bool {
 }
 
 table excess(is_sharp: Bool, is_salty: Bool) -> Str {
-  true  | true  => "sharp and too salty"
+  true  | true  => "sharp and salty"
   true  | false => "sharp"
   false | _     => "salty"
 }

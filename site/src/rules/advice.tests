@@ -150,7 +150,7 @@ test "however it's seasoned, at the start or at peaks, the advice gets it done r
 }
 
 test "the advice names what there's too much of, and asks for no water that lemon has given" {
-  (squeezes, pinches, words) = each((4, 2, "sharp"), (2, 4, "salty"), (4, 4, "sharp and too salty"))
+  (squeezes, pinches, words) = each((4, 2, "sharp"), (2, 4, "salty"), (4, 4, "sharp and salty"))
   var now = seasoned(squeezes: squeezes, pinches: pinches)
   expect now.add_yolk()
   expect words_for(advice_for(now), now)
