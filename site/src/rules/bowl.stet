@@ -3,7 +3,8 @@ import random { Rng }
 import ./droplets { Grade, have_not_rejoined }
 import ./grid { Place, patch_count }
 import ./mixture {
-  Ingredient, Mixture, amount_of, blend, blend_seasoning, has_same_amounts, is_countable, seep,
+  Ingredient, Mixture, amount_of, blend, blend_seasoning, has_same_amounts, is_countable,
+  is_only_poorer, seep,
 }
 import ./patch { Patch, is_fairly_judged }
 import ./portion { Count, Portion, most_units, units_per_gram }
@@ -38,6 +39,18 @@ pub table Flame | warmth: F64 | label: Str {
   high          | 98.0        | "High"
 }
 
+// What the cook can add from the counter, and take back.
+pub type Addition = pinch | squeeze | spoonful | yolk
+
+pub table units_in(addition: Addition, ingredient: Ingredient) -> Count {
+  :pinch    | :salt  => dose
+  :squeeze  | :lemon => dose
+  :squeeze  | :water => water_in_squeeze
+  :spoonful | :water => spoonful
+  :yolk     | :yolk  => one_yolk
+  _         | _      => 0
+}
+
 // `melted` is all the butter that has ever been put in the jug.
 pub type Bowl {
   pub readonly patches: List<Patch>,
@@ -47,14 +60,14 @@ pub type Bowl {
   claim @patches.size == patch_count
   // Every unit of butter is in the jug, a droplet or a pool.
   claim @jug + total_of(:butter, @patches) == @melted
-  // These are the only ways into the bowl, and only steam leaves it.
+  // These are the only ways into the bowl, and only steam and what's taken back leave it.
   claim every method except [pour] { gain_of(:butter, old @patches, @patches) == 0 }
-  claim every method except [add_yolk] { gain_of(:yolk, old @patches, @patches) == 0 }
-  claim every method except [add_water, add_lemon, steam] {
+  claim every method except [add_yolk, take_out] { gain_of(:yolk, old @patches, @patches) == 0 }
+  claim every method except [add_water, add_lemon, steam, take_out] {
     gain_of(:water, old @patches, @patches) == 0
   }
-  claim every method except [add_lemon] { gain_of(:lemon, old @patches, @patches) == 0 }
-  claim every method except [add_salt] { gain_of(:salt, old @patches, @patches) == 0 }
+  claim every method except [add_lemon, take_out] { gain_of(:lemon, old @patches, @patches) == 0 }
+  claim every method except [add_salt, take_out] { gain_of(:salt, old @patches, @patches) == 0 }
   claim every method except [melt] { @melted == old @melted }
   // Only a tick splits or mends a patch.
   claim every method except [tick] { have_same_splits(old @patches, @patches) }
@@ -137,6 +150,107 @@ fn spread(edit patches: [Patch], ingredient: Ingredient, units: Count, warmth: F
     share = left / (over.size - done)
     patches[place].mixture.add(ingredient, share, warmth)
     left -= share
+  }
+}
+
+pub fn Bowl.total(self, ingredient: Ingredient) -> Int {
+  claim result == total_of(ingredient, @patches)
+
+  @patches.sum(patch => patch.mixture.amount(ingredient))
+}
+
+// `before` is the bowl as it was just before the addition.
+pub fn Bowl.take_out(edit self, addition: Addition, before: Bowl) {
+  proved require every kind: Ingredient { units_in(addition, kind) <= total_of(kind, @patches) }
+  claim every kind: Ingredient {
+    gain_of(kind, old @patches, @patches) == -units_in(addition, kind)
+  }
+
+  claim @jug == old @jug and are_only_poorer(old @patches, @patches)
+  claim every kind: Ingredient { robs_no_patch(kind, before.patches, old @patches, @patches) }
+
+  match addition {
+    :pinch => gather(edit @patches, :salt, dose, under_yolk, before.patches)
+    :squeeze => {
+      gather(edit @patches, :water, water_in_squeeze, under_yolk, before.patches)
+      gather(edit @patches, :lemon, dose, under_yolk, before.patches)
+    }
+    :spoonful => gather(edit @patches, :water, spoonful, under_spoon, before.patches)
+    :yolk => gather(edit @patches, :yolk, one_yolk, under_yolk, before.patches)
+  }
+}
+
+// The reverse of `spread`. A patch gives back its share if it still has that on top of what it had
+// before. Whatever has moved on is skimmed off.
+fn gather(
+  edit patches: [Patch],
+  ingredient: Ingredient,
+  units: Count,
+  over: [Place],
+  before: [Patch],
+) {
+  proved require patches.size == patch_count and before.size == patch_count
+  proved require ingredient != :butter and units <= total_of(ingredient, patches)
+  claim has_lost(ingredient, units, old patches, patches)
+  claim robs_no_patch(ingredient, before, old patches, patches)
+
+  var unshared = units, left = units
+  for done, place in over {
+    share = unshared / (over.size - done)
+    unshared -= share
+    had = before[place].mixture.amount(ingredient)
+    if patches[place].mixture.amount(ingredient) >= had + share {
+      patches[place].mixture.remove(ingredient, share)
+      left -= share
+    }
+  }
+
+  skim(edit patches, ingredient, left)
+}
+
+// Takes a unit at a time from the patches that have the most, so that it leaves no bare spot.
+fn skim(edit patches: [Patch], ingredient: Ingredient, units: Count) {
+  proved require patches.size == patch_count
+  proved require ingredient != :butter and units <= total_of(ingredient, patches)
+  claim has_lost(ingredient, units, old patches, patches)
+  claim robs_no_patch(ingredient, old patches, old patches, patches)
+
+  var left = units
+  while left > 0 {
+    most = patches.map(patch => patch.mixture.amount(ingredient)).max()
+      else panic("the bowl has patches")
+    for place in 0..patch_count {
+      if left > 0 and patches[place].mixture.amount(ingredient) == most {
+        patches[place].mixture.remove(ingredient, 1)
+        left -= 1
+      }
+    }
+  }
+}
+
+spec fn has_lost(ingredient: Ingredient, units: Int, before: [Patch], after: [Patch]) -> Bool {
+  are_only_poorer(before, after) and every kind: Ingredient {
+    gain_of(kind, before, after) == (if kind == ingredient { -units } else { 0 })
+  }
+}
+
+pub spec fn are_only_poorer(before: [Patch], after: [Patch]) -> Bool {
+  have_same_splits(before, after)
+    and every i in 0..before.size { is_only_poorer(before[i].mixture, after[i].mixture) }
+}
+
+// A patch that gives any up keeps what it had `at_first`, or else the bowl's mean, rounded down.
+pub spec fn robs_no_patch(
+  ingredient: Ingredient,
+  at_first: [Patch],
+  before: [Patch],
+  after: [Patch],
+) -> Bool {
+  every place in 0..patch_count {
+    kept = amount_of(ingredient, after[place].mixture)
+    kept == amount_of(ingredient, before[place].mixture)
+      or kept >= amount_of(ingredient, at_first[place].mixture)
+      or (kept + 1) * patch_count > total_of(ingredient, after)
   }
 }
 

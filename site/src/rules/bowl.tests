@@ -101,3 +101,66 @@ test "only patches at 50 degrees or more steam, and only while they have water" 
   expect bowl.steam() == 314
   expect bowl.patches[..4].map(patch => Int(patch.mixture.water)) == [70, 69, 0, 69]
 }
+
+fn add(edit bowl: Bowl, addition: Addition) {
+  match addition {
+    :pinch => bowl.add_salt()
+    :squeeze => bowl.add_lemon()
+    :spoonful => bowl.add_water()
+    :yolk => bowl.add_yolk()
+  }
+}
+
+test "taking out what hasn't moved leaves each patch as it was, but for its warmth" {
+  var bowl = Bowl()
+  cook(edit bowl, 5, 1.0, grams: 3)
+  add(edit bowl, each(Addition.all))
+  before = bowl
+  addition = each(Addition.all)
+  add(edit bowl, addition)
+  cooled = bowl
+  bowl.take_out(addition, before)
+  for place, patch in bowl.patches {
+    warmth = cooled.patches[place].mixture.warmth
+    expect patch.mixture == Mixture { ..before.patches[place].mixture, warmth }
+  }
+}
+
+test "all of what has been whisked in comes out, and leaves an even sauce that still holds" {
+  set_time_limit(120s)
+  var bowl = Bowl()
+  cook(edit bowl, 55, 1.0, grams: 3)
+  bowl.add_lemon()
+  bowl.add_salt()
+  cook(edit bowl, 10, 1.0)
+  before = bowl
+  for addition in Addition.all {
+    for seconds in 1..=4 {
+      var slipped = copy before
+      add(edit slipped, addition)
+      cook(edit slipped, seconds, 1.0)
+      slipped.take_out(addition, before)
+      for ingredient in Ingredient.all {
+        total = before.total(ingredient)
+        expect slipped.total(ingredient) == total
+        for patch in slipped.patches {
+          expect total / 2 <= patch.mixture.amount(ingredient) * patch_count <= total * 2
+        }
+      }
+
+      cook(edit slipped, 1, 0.0)
+      expect split_count(slipped) == 0
+    }
+  }
+}
+
+test "a yolk that has partly scrambled comes out whole, from a bowl with no other fresh yolk" {
+  var bowl = Bowl()
+  cook(edit bowl, 150, 0.0, flame: :high)
+  before = bowl
+  bowl.add_yolk()
+  cook(edit bowl, 4, 1.0, flame: :high)
+  expect bowl.patches.sum(patch => Int(patch.mixture.yolk)) < one_yolk
+  bowl.take_out(:yolk, before)
+  expect bowl.total(:yolk) == 316 * 114
+}

@@ -58,6 +58,18 @@ pub fn Mixture.butter(self) -> Size {
   @droplets.butter() + @pool
 }
 
+pub fn Mixture.amount(self, ingredient: Ingredient) -> Size {
+  claim result == amount_of(ingredient, self)
+
+  match ingredient {
+    :butter => @butter()
+    :yolk => @yolk + @spent_yolk + @curds
+    :water => @water
+    :lemon => @lemon
+    :salt => @salt
+  }
+}
+
 // Lemon and salt are only flavor, and take up no room.
 pub fn Mixture.volume(self) -> Size { @butter() + @yolk + @spent_yolk + @curds + @water }
 
@@ -177,6 +189,46 @@ pub fn Mixture.add(edit self, ingredient: Ingredient, units: Count, warmth: F64)
 
   if ingredient is :lemon | :salt { return }
   @warmth += (warmth - @warmth) * F64(units) / F64(@volume())
+}
+
+pub fn Mixture.remove(edit self, ingredient: Ingredient, units: Size) {
+  proved require ingredient != :butter and units <= amount_of(ingredient, self)
+  claim every kind: Ingredient {
+    amount_of(kind, self)
+      == amount_of(kind, old self) - (if kind == ingredient { units } else { 0 })
+  }
+
+  claim is_only_poorer(old self, self)
+
+  // Spoiled yolk stays for as long as there's fresh yolk to take.
+  claim if @yolk > 0 { @curds == old @curds and @spent_yolk == old @spent_yolk }
+
+  match ingredient {
+    :butter => panic("butter can't be taken back")
+    :yolk => {
+      fresh = min(units, @yolk)
+      cooked = min(units - fresh, @curds)
+      @yolk -= fresh
+      @curds -= cooked
+      @spent_yolk -= units - fresh - cooked
+    }
+    :water => @water -= units
+    :lemon => @lemon -= units
+    :salt => @salt -= units
+  }
+}
+
+// It has gained nothing, and its butter and its warmth are just as they were.
+pub spec fn is_only_poorer(before: Mixture, after: Mixture) -> Bool {
+  after.droplets == before.droplets
+    and after.pool == before.pool
+    and identical(after.warmth, before.warmth)
+    and after.yolk <= before.yolk
+    and after.spent_yolk <= before.spent_yolk
+    and after.curds <= before.curds
+    and after.water <= before.water
+    and after.lemon <= before.lemon
+    and after.salt <= before.salt
 }
 
 // Makes two mixtures more alike, in all but their seasoning. A share of a half makes them the same.

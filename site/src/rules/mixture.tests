@@ -56,3 +56,11 @@ test "blending by a half makes two mixtures the same" {
     == Mixture { droplets, pool: 5, yolk: 6, spent_yolk: 2, curds: 1, water: 7, warmth: 45.0 }
   expect a == b
 }
+
+test "fresh yolk is removed before any that's spoiled" {
+  var contents = Mixture { yolk: 10, curds: 5, spent_yolk: 5 }
+  for (units, left) in [(8, (2, 5, 5)), (4, (0, 3, 5)), (7, (0, 0, 1))] {
+    contents.remove(:yolk, units)
+    expect (contents.yolk, contents.curds, contents.spent_yolk) == left
+  }
+}
