@@ -1,11 +1,12 @@
 // One attempt at the sauce: the bowl, the tools, the spare ingredients and the clock.
 import random { Rng }
 import ./bowl {
-  Bowl, Flame, are_fairly_judged, dose, first_water, first_yolk, gain_of, have_same_splits, jugful,
-  one_yolk, spoonful, tick_seconds, total_of, water_in_squeeze,
+  Addition, Bowl, Flame, are_fairly_judged, are_only_poorer, robs_no_patch, units_in, dose,
+  first_water, first_yolk, gain_of, have_same_splits, jugful, one_yolk, spoonful, tick_seconds,
+  total_of, water_in_squeeze,
 }
 import ./grid { Place, patch_count }
-import ./mixture { Trouble, is_fit_to_mend, suffers_from }
+import ./mixture { Ingredient, Trouble, is_fit_to_mend, suffers_from }
 import ./patch { is_untroubled }
 import ./portion { Count }
 import ./summary { Summary }
@@ -20,6 +21,9 @@ pub const spare_pinches = 6
 // A finished sauce gives off steam every six seconds.
 const ticks_between_steam = 6 * 30
 
+// The latest addition can be taken back for five seconds.
+const ticks_to_take_back = 5 * 30
+
 // There are 30 ticks in a second, so a thread is 3 grams a second.
 pub table Pour | units_a_tick: Count | label: Str {
   stop         | 0                   | "Stop"
@@ -32,6 +36,9 @@ pub table Pour | units_a_tick: Count | label: Str {
 // `circling` is for a cook who has asked the page to do the whisking.
 pub type Hand = away | at(Vector) | circling
 
+// The chance to take back an addition. `before` is the bowl that it went into.
+type Offer { addition: Addition, before: Bowl, ticks_left: Size = ticks_to_take_back }
+
 pub type Kitchen {
   pub flame: Flame = :low,
   pub readonly bowl: Bowl = Bowl(),
@@ -43,6 +50,7 @@ pub type Kitchen {
   pub readonly spoonfuls_left: Size = spare_spoonfuls,
   pub readonly squeezes_left: Size = spare_squeezes,
   pub readonly pinches_left: Size = spare_pinches,
+  offer: Offer? = none,
   // The clock runs from the first drop of butter to the first peaks.
   pub readonly ticks_taken: Int = 0,
   pub readonly has_peaked: Bool = false,
@@ -65,6 +73,19 @@ pub type Kitchen {
   // Each unit of lemon and of salt is on the counter or in a patch.
   claim @squeezes_left * dose + total_of(:lemon, @bowl.patches) == spare_squeezes * dose
   claim @pinches_left * dose + total_of(:salt, @bowl.patches) == spare_pinches * dose
+  // Only what has left the counter is on offer, and never for more than five seconds.
+  claim match @offer?.addition {
+    none => true
+    some(:pinch) => @pinches_left < spare_pinches
+    some(:squeeze) => @squeezes_left < spare_squeezes
+    some(:spoonful) => @spoonfuls_left < spare_spoonfuls
+    some(:yolk) => @yolks_left < spare_yolks
+  }
+  claim if @offer is some(offer) { 1 <= offer.ticks_left <= 150 }
+  // Only adding something makes an offer, or gives it more time. So nothing is taken back twice.
+  claim every method except [add_water, add_yolk, add_lemon, add_salt] {
+    is_not_renewed(old @offer, @offer)
+  }
   // Nothing steams before the first peaks.
   claim @has_peaked or (@steam == 0 and @ticks_to_steam == ticks_between_steam)
   claim 1 <= @ticks_to_steam <= ticks_between_steam
@@ -83,10 +104,10 @@ pub type Kitchen {
   claim every method except [refill] {
     @bowl.melted == old @bowl.melted and @bowl.jug <= old @bowl.jug
   }
-  claim every method except [add_yolk] { @yolks_left == old @yolks_left }
-  claim every method except [add_water] { @spoonfuls_left == old @spoonfuls_left }
-  claim every method except [add_lemon] { @squeezes_left == old @squeezes_left }
-  claim every method except [add_salt] { @pinches_left == old @pinches_left }
+  claim every method except [add_yolk, take_back] { @yolks_left == old @yolks_left }
+  claim every method except [add_water, take_back] { @spoonfuls_left == old @spoonfuls_left }
+  claim every method except [add_lemon, take_back] { @squeezes_left == old @squeezes_left }
+  claim every method except [add_salt, take_back] { @pinches_left == old @pinches_left }
   // The clock stops at the first peaks, and help is never forgotten.
   claim every method {
     if old @has_peaked { @has_peaked and @ticks_taken == old @ticks_taken }
@@ -123,8 +144,10 @@ pub fn Kitchen.add_water(edit self) -> Bool {
   claim never panics
   claim result == (old @spoonfuls_left > 0)
   claim if result { @spoonfuls_left == old @spoonfuls_left - 1 } else { identical(self, old self) }
+  claim if result { @offered() == :spoonful and ticks_left_of(@offer) == 150 }
 
   if @spoonfuls_left == 0 { return false }
+  @offer = Offer { addition: :spoonful, before: @bowl }
   @spoonfuls_left -= 1
   @bowl.add_water()
   true
@@ -134,8 +157,10 @@ pub fn Kitchen.add_yolk(edit self) -> Bool {
   claim never panics
   claim result == (old @yolks_left > 0)
   claim if result { @yolks_left == old @yolks_left - 1 } else { identical(self, old self) }
+  claim if result { @offered() == :yolk and ticks_left_of(@offer) == 150 }
 
   if @yolks_left == 0 { return false }
+  @offer = Offer { addition: :yolk, before: @bowl }
   @yolks_left -= 1
   @bowl.add_yolk()
   true
@@ -145,8 +170,10 @@ pub fn Kitchen.add_lemon(edit self) -> Bool {
   claim never panics
   claim result == (old @squeezes_left > 0)
   claim if result { @squeezes_left == old @squeezes_left - 1 } else { identical(self, old self) }
+  claim if result { @offered() == :squeeze and ticks_left_of(@offer) == 150 }
 
   if @squeezes_left == 0 { return false }
+  @offer = Offer { addition: :squeeze, before: @bowl }
   @squeezes_left -= 1
   @bowl.add_lemon()
   true
@@ -156,11 +183,91 @@ pub fn Kitchen.add_salt(edit self) -> Bool {
   claim never panics
   claim result == (old @pinches_left > 0)
   claim if result { @pinches_left == old @pinches_left - 1 } else { identical(self, old self) }
+  claim if result { @offered() == :pinch and ticks_left_of(@offer) == 150 }
 
   if @pinches_left == 0 { return false }
+  @offer = Offer { addition: :pinch, before: @bowl }
   @pinches_left -= 1
   @bowl.add_salt()
   true
+}
+
+// How many of these have left the counter.
+pub fn Kitchen.used(self, addition: Addition) -> Int {
+  match addition {
+    :pinch => spare_pinches - @pinches_left
+    :squeeze => spare_squeezes - @squeezes_left
+    :spoonful => spare_spoonfuls - @spoonfuls_left
+    :yolk => spare_yolks - @yolks_left
+  }
+}
+
+// What the cook can take back now.
+pub fn Kitchen.offered(self) -> Addition? {
+  claim never panics
+  claim match @offer {
+    none => result is none
+    some(offer) =>
+      result == offer.addition or (result is none and is_boiled_away(offer.addition, @bowl))
+  }
+
+  addition = try @offer?.addition
+
+  // In a sauce that had boiled dry, some of the new water may have gone for good.
+  if @bowl.total(:water) < units_in(addition, :water) { none } else { addition }
+}
+
+spec fn is_boiled_away(addition: Addition, sauce: Bowl) -> Bool {
+  water = total_of(:water, sauce.patches)
+  (addition == :spoonful and water < 15_000) or (addition == :squeeze and water < 5000)
+}
+
+pub fn Kitchen.take_back(edit self) {
+  claim never panics
+  claim if old @offered() is none { identical(self, old self) } else { @offer is none }
+
+  // Just what was on offer goes back on the counter.
+  claim every addition: Addition {
+    @used(addition) == old @used(addition) - (if old @offered() == addition { 1 } else { 0 })
+  }
+
+  // Nothing else is undone. That covers the clock, the steam, the jug, the flame and any help.
+  claim identical(self, Kitchen {
+    ..old self,
+    bowl: @bowl,
+    offer: @offer,
+    yolks_left: @yolks_left,
+    spoonfuls_left: @spoonfuls_left,
+    squeezes_left: @squeezes_left,
+    pinches_left: @pinches_left,
+  })
+
+  claim @bowl.jug == old @bowl.jug and are_only_poorer(old @bowl.patches, @bowl.patches)
+  claim if old @offer is some(offer) {
+    every kind: Ingredient {
+      robs_no_patch(kind, offer.before.patches, old @bowl.patches, @bowl.patches)
+    }
+  }
+
+  if @offered() is none { return }
+  offer = @offer.take() else panic("something is on offer")
+  @bowl.take_out(offer.addition, offer.before)
+  match offer.addition {
+    :pinch => @pinches_left += 1
+    :squeeze => @squeezes_left += 1
+    :spoonful => @spoonfuls_left += 1
+    :yolk => @yolks_left += 1
+  }
+}
+
+spec fn ticks_left_of(offer: Offer?) -> Int { offer?.ticks_left else 0 }
+
+spec fn is_not_renewed(before: Offer?, after: Offer?) -> Bool {
+  if after is some(offer) {
+    before is some(was)
+      and identical(offer, Offer { ..was, ticks_left: offer.ticks_left })
+      and offer.ticks_left <= was.ticks_left
+  }
 }
 
 // A hand may take the whisk up between frames, even before a frame has shown it lifted.
@@ -183,6 +290,7 @@ pub fn Kitchen.advance(edit self, hand: Hand, seconds: F64) {
   claim never panics except [Kitchen.run_clock]
   claim has_cause_for_each_change(old @bowl, @bowl)
   claim if Kitchen.tick called { hides_no_trouble(@bowl) } else { identical(@bowl, old @bowl) }
+  claim ticks_left_of(@offer) == max(ticks_left_of(old @offer) - Kitchen.tick.calls.size, 0)
 
   // A time isn't by hand if the page whisked for any of it.
   claim if hand == :circling and @ticks_taken != old @ticks_taken { @was_helped }
@@ -260,6 +368,8 @@ fn Kitchen.tick(edit self) {
   claim gain_of(:butter, old @bowl.patches, @bowl.patches)
     == if @jug_lift >= 1.0 { min(old @pour.units_a_tick, old @bowl.jug) } else { 0 }
 
+  claim ticks_left_of(@offer) == max(ticks_left_of(old @offer) - 1, 0)
+
   // Once butter has been poured, the clock counts each tick, and only peaks stop it.
   claim if @bowl.jug < @bowl.melted and not old @has_peaked {
     @ticks_taken == old @ticks_taken + 1 and @has_peaked == (Summary.of(@bowl).stage() == :peaks)
@@ -274,6 +384,15 @@ fn Kitchen.tick(edit self) {
   if @has_peaked { @run_steam() }
   @bowl.tick(@whisk, @flame, edit @rng)
   if @is_timing() { @run_clock() }
+  @run_offer_down()
+}
+
+fn Kitchen.run_offer_down(edit self) {
+  if edit @offer is some(offer) and offer.ticks_left > 1 {
+    offer.ticks_left -= 1
+  } else {
+    @offer = none
+  }
 }
 
 fn Kitchen.run_steam(edit self) {

@@ -203,6 +203,109 @@ test "nothing steams from a bowl that has never had peaks" {
   expect kitchen.steam == 0 and kitchen.bowl.patches.all(patch => patch.mixture.water == 70)
 }
 
+fn add(edit kitchen: Kitchen, addition: Addition) -> Bool {
+  match addition {
+    :pinch => kitchen.add_salt()
+    :squeeze => kitchen.add_lemon()
+    :spoonful => kitchen.add_water()
+    :yolk => kitchen.add_yolk()
+  }
+}
+
+test "only the latest addition is taken back, and only once" {
+  (first, latest) = (each(Addition.all), each(Addition.all))
+  var kitchen = Kitchen(1)
+  expect kitchen.offered() is none and add(edit kitchen, first)
+  kitchen.advance(:away, 3.0)
+  expect add(edit kitchen, latest)
+  kitchen.advance(:away, 3.0)
+  expect kitchen.offered() == latest
+  for _ in 0..2 {
+    kitchen.take_back()
+    expect kitchen.offered() is none
+    for addition in Addition.all {
+      expect kitchen.used(addition) == if addition == first { 1 } else { 0 }
+    }
+  }
+}
+
+test "an offer lasts five seconds at any frame rate, to within a tick" {
+  frames = each(4, 24, 60, 144)
+  var kitchen = Kitchen(1)
+  kitchen.advance(:away, each(0.0, 0.03))
+  expect kitchen.add_salt()
+  for _ in 0..4 * frames { kitchen.advance(:away, 1.0 / F64(frames)) }
+  kitchen.advance(:away, 0.96)
+  expect kitchen.offered() == :pinch
+  kitchen.advance(:away, 0.041)
+  expect kitchen.offered() is none
+  kitchen.take_back()
+  expect kitchen.pinches_left == 5
+}
+
+test "trying to add what has run out leaves the offer alone" {
+  var kitchen = Kitchen(1)
+  for _ in 0..spare_yolks { expect kitchen.add_yolk() }
+  expect kitchen.add_salt() and not kitchen.add_yolk() and kitchen.offered() == :pinch
+}
+
+test "what's taken back leaves each patch with what it began with, and no warmer" {
+  var kitchen = Kitchen(1)
+  for addition in [Addition.squeeze, :spoonful, :yolk] {
+    expect add(edit kitchen, addition)
+    kitchen.advance(:away, 2.0)
+    warmths = kitchen.bowl.patches.map(patch => patch.mixture.warmth)
+    kitchen.take_back()
+    for place, patch in kitchen.bowl.patches {
+      expect patch.mixture == Mixture { yolk: 114, water: 70, warmth: warmths[place] }
+    }
+  }
+
+  expect Summary.of(kitchen.bowl).warmth < 55.0
+}
+
+test "peaks that come while a pinch is on offer keep their time when it's taken back" {
+  var kitchen = cooked(:thread, 46.0)
+  expect kitchen.add_salt() and not kitchen.has_peaked
+  whisk_to_peaks(edit kitchen)
+  ticks = kitchen.ticks_taken
+  kitchen.take_back()
+  expect kitchen.pinches_left == 6 and kitchen.has_peaked and kitchen.ticks_taken == ticks
+}
+
+// Leaves a finished sauce on the flame for a while, until two seconds before it next steams.
+fn about_to_steam(seconds: F64) -> Kitchen {
+  var kitchen = cooked(:thread, 60.0)
+  kitchen.advance(:away, seconds)
+  while kitchen.ticks_to_steam != 60 { kitchen.tick() }
+  kitchen
+}
+
+test "a spoonful that's taken back after a puff of steam leaves that steam gone" {
+  var kitchen = about_to_steam(0.0)
+  (water, steam) = (total(kitchen, it => it.water), kitchen.steam)
+  expect kitchen.add_water()
+  kitchen.advance(each(Hand.away, :circling), 4.0)
+  kitchen.take_back()
+  expect kitchen.spoonfuls_left == 6 and kitchen.steam > steam
+  expect total(kitchen, it => it.water) == water - (kitchen.steam - steam)
+  kitchen.advance(:away, 1.0)
+  expect stage_of(kitchen) == :peaks
+}
+
+test "in a sauce that had boiled dry, water is only on offer until some of it steams off" {
+  set_time_limit(120s)
+  addition = each(Addition.spoonful, :squeeze)
+  var kitchen = about_to_steam(480.0)
+  expect total(kitchen, it => it.water) == 0 and add(edit kitchen, addition)
+  kitchen.advance(:circling, 1.5)
+  expect kitchen.offered() == addition
+  kitchen.advance(:circling, 1.0)
+  expect kitchen.offered() is none
+  kitchen.take_back()
+  expect kitchen.used(addition) == 1
+}
+
 type Seconds = Int where 1 <= it <= 8
 
 type Step =
@@ -212,6 +315,7 @@ type Step =
   | yolk
   | lemon
   | salt
+  | take_back
   | refill
   | rest(Seconds)
   | whisk(Seconds)
@@ -232,6 +336,7 @@ test "without a high flame, every patch stays between the cold water and the low
       :yolk => _ = kitchen.add_yolk()
       :lemon => _ = kitchen.add_lemon()
       :salt => _ = kitchen.add_salt()
+      :take_back => kitchen.take_back()
       :refill => kitchen.refill()
       :rest(seconds) => kitchen.advance(:away, F64(seconds))
       :whisk(seconds) => kitchen.advance(:circling, F64(seconds))
