@@ -88,6 +88,7 @@ h2 small {
 }
 
 .picture {
+  position: relative;
   flex: 1;
   display: grid;
   place-items: center;

@@ -12,6 +12,7 @@ import ./rules/bowl { Bowl }
 import ./rules/kitchen { Kitchen }
 import ./rules/patch { Patch }
 import ./stopwatch { Stopwatch }
+import ./take_back { TakeBack }
 import ./worktop { Worktop }
 
 const config = site.Config { wasm: ["site/src/picture/sauce_top"] }
@@ -25,7 +26,10 @@ view Page() {
     <TopBar/>
     <div class="stove">
       <Coach key={cook.attempt_number}/>
-      <div class="picture"><Worktop key={cook.attempt_number}/></div>
+      <div class="picture">
+        <Worktop key={cook.attempt_number}/>
+        <TakeBack/>
+      </div>
       <Controls/>
     </div>
     <aside>

@@ -61,3 +61,4 @@ pub fn add_water() { _ = @attempt.add_water() }
 pub fn add_yolk() { _ = @attempt.add_yolk() }
 pub fn add_lemon() { _ = @attempt.add_lemon() }
 pub fn add_salt() { _ = @attempt.add_salt() }
+pub fn take_back() { @attempt.take_back() }

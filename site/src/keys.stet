@@ -6,7 +6,16 @@ import ./rules/grid
 import ./rules/kitchen { Pour }
 import ./rules/vector { Vector }
 
-pub type Action = pour(Pour) | water | yolk | lemon | salt | flame | whisk | look(Vector)
+pub type Action =
+  | pour(Pour)
+  | water
+  | yolk
+  | lemon
+  | salt
+  | take_back
+  | flame
+  | whisk
+  | look(Vector)
 
 pub const commands: List<Command<Action>> = [
   Command { id: :pour(:stop), label: "Stop pouring", keys: "1" },
@@ -18,6 +27,7 @@ pub const commands: List<Command<Action>> = [
   Command { id: :yolk, label: "Add an egg's yolk", keys: "e" },
   Command { id: :lemon, label: "Squeeze the lemon", keys: "l" },
   Command { id: :salt, label: "Add a pinch of salt", keys: "s" },
+  Command { id: :take_back, label: "Take it back", keys: "z" },
   Command { id: :flame, label: "Change the flame", keys: "f" },
   Command { id: :whisk, label: "Whisk for me", keys: "a" },
   Command { id: :look(Vector(-1.0, 0.0)), label: "Magnifier left", keys: "left" },
@@ -38,6 +48,7 @@ pub fn press(event: KeyEvent) {
     :yolk => cook.add_yolk()
     :lemon => cook.add_lemon()
     :salt => cook.add_salt()
+    :take_back => cook.take_back()
     :flame => cook.set_flame(next_flame(cook.attempt.flame))
     :whisk => cook.toggle_whisking()
   }
