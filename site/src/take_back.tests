@@ -1,5 +1,10 @@
-import test_tabs { BrowserTab, css, wait }
+import test_tabs { BrowserTab, css, open_blank_tab, wait }
 import ./helpers { click_at, finished_sauce, open_kitchen, text, verdict, whisk_for }
+import ./picture/scene { Level }
+import ./picture/tools
+import ./rules/bowl { Bowl, jugful }
+import ./rules/grid { patch_count }
+import ./rules/vector { Vector }
 
 with test_tabs
 
@@ -137,4 +142,67 @@ test "starting over ends the offer" {
   expect offer(tab) == ""
   tab.press("z")
   expect text(tab, "#spares") == "6 spoonfuls, 4 eggs"
+}
+
+fn open_at(width: Int, height: Int, has_touch: Bool) -> BrowserTab {
+  tab = open_blank_tab()
+  if has_touch { tab.add_touch_screen() }
+  tab.resize(width, height)
+  tab.set_frame_rate(4)
+  tab.visit("/")
+  tab
+}
+
+const controls = "main > header > *, .controls button"
+
+test "the button is in view with the bowl, the controls and the stage, and moves nothing" {
+  set_time_limit(120s)
+  (width, has_touch) = each((1280, false), (390, false), (390, true))
+  tab = open_at(width, 800, has_touch)
+  parts = css("{controls}, .coach, #worktop, #stage, #thickness, #finish")
+  at_first = tab.bounding_boxes(parts)
+  for button in ["Fresh yolk", "Water"] {
+    tab.click(button)
+    expect tab.bounding_boxes(parts) == at_first
+    for box in at_first + [tab.bounding_box(css("#take-back"))] {
+      expect 0.0 <= box.x and box.x + box.width <= F64(width)
+      expect 0.0 <= box.y and box.y + box.height <= 800.0
+    }
+  }
+
+  tab.click("Take back the spoonful")
+  expect tab.bounding_boxes(parts) == at_first
+}
+
+fn fullest_level() -> Level {
+  var sauce = Bowl()
+  sauce.melt(jugful)
+  sauce.pour(2 * jugful)
+  Level.of(sauce)
+}
+
+test "in a window of any size, the button covers no sauce, advice or control" {
+  set_time_limit(120s)
+  tab = open_at(1280, 800, each(false, true))
+  tab.click("Water")
+  level = fullest_level()
+  for (width, height) in [
+    (1920, 1080), (1280, 800), (900, 576), (800, 360), (390, 800), (320, 568),
+  ] {
+    tab.resize(width, height)
+    button = tab.bounding_box("Take back the spoonful")
+    for box in tab.bounding_boxes(css("{controls}, .coach")) { expect not button.overlaps(box) }
+
+    // Everything in the picture is below the button, or beside it, so its lower edge is nearest.
+    canvas = tab.bounding_box(css("#worktop"))
+    for step in 0..=20 {
+      across = button.x + button.width * F64(step) / 20.0
+      pixel = Vector(across - canvas.x, button.y + button.height - canvas.y)
+        * (scene.width / canvas.width)
+      expect pixel.y < level.to_picture(Vector(0.0, -1.1)).y and scene.prop_at(pixel, true) is none
+      for place in 0..patch_count {
+        expect not tools.is_on_magnifier(pixel - level.to_picture(grid.center_of(place)))
+      }
+    }
+  }
 }
