@@ -1,5 +1,5 @@
 import test_tabs { BrowserTab, css, open_blank_tab, wait }
-import ./helpers { click_at, finished_sauce, open_kitchen, text, verdict, whisk_for }
+import ./helpers { click_at, color_at, finished_sauce, open_kitchen, text, verdict, whisk_for }
 import ./picture/scene { Level }
 import ./picture/tools
 import ./rules/bowl { Bowl, jugful }
@@ -44,6 +44,27 @@ test "Z takes back a squeeze, a spoonful and a yolk, and leaves the sauce cooler
   expect text(tab, "#yolk small, #water small, #flavor")
     == "has 114, needs 0 | has 70, needs 0 | with 0 of lemon, 0 of salt"
   expect text(tab, "#warmth") < "55 °C"
+}
+
+test "a yolk that's taken back leaves the picture, and the next is seen to fall in" {
+  set_time_limit(120s)
+  tab = open_kitchen()
+
+  // These are the two whole yolks, the place of a third, and the last egg.
+  spots = [(430.0, 312.0), (540.0, 280.0), (480.0, 285.0), (862.0, 590.0)]
+  at_first = spots.map(((x, y)) => color_at(tab, x, y))
+  tab.click("Fresh yolk")
+  wait(2s)
+  for i in 2..4 { expect color_at(tab, spots[i].0, spots[i].1) != at_first[i] }
+  tab.press("z")
+  wait(250ms)
+  expect spots.map(((x, y)) => color_at(tab, x, y)) == at_first
+
+  // This is in the air, over the back of the bowl.
+  expect color_at(tab, 498.0, 180.0).a == 0
+  tab.click("Fresh yolk")
+  wait(250ms)
+  expect color_at(tab, 498.0, 180.0).a == 255
 }
 
 test "the offer is there after four seconds, and gone after six" {

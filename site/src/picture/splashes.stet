@@ -2,8 +2,8 @@
 // only their picture.
 import browser
 import math { pi }
-import ../rules/bowl { spooning_spot }
-import ../rules/kitchen { Kitchen, spare_pinches, spare_spoonfuls, spare_squeezes, spare_yolks }
+import ../rules/bowl { Addition, spooning_spot }
+import ../rules/kitchen { Kitchen }
 import ../rules/vector { Vector }
 import ./field { ramp }
 import ./drawing { Pen, circle, fill, fill_around, glow, oval, placed, stroke }
@@ -13,12 +13,13 @@ const falling_seconds = 0.3
 
 type Yolk { at: Vector, age: F64 = 0.0, wholeness: F64 = 1.0 }
 
-// There's an entry for each yolk, spoonful, squeeze and pinch that has gone in.
+// There's an entry for each yolk, spoonful, squeeze and pinch that's in the bowl.
 pub type Splashes {
   yolks: List<Yolk>,
   water_ages: List<F64> = [],
   lemon_ages: List<F64> = [],
   salt_ages: List<F64> = [],
+  offered_at: F64? = none,
 }
 
 const first_yolks = [
@@ -29,13 +30,14 @@ const first_yolks = [
 pub fn Splashes.new() -> Splashes { Splashes { yolks: first_yolks[..] } }
 
 pub fn Splashes.advance(edit self, now: Kitchen, seconds: F64) {
-  if @yolks.size < first_yolks.size + spare_yolks - now.yolks_left {
+  @forget_taken_back(now)
+  if @yolks.size < first_yolks.size + now.used(:yolk) {
     @yolks.push(Yolk { at: spooning_spot + Vector.at_angle(F64(@yolks.size) * 2.0) * 0.12 })
   }
 
-  keep_up(edit @water_ages, spare_spoonfuls - now.spoonfuls_left, seconds)
-  keep_up(edit @lemon_ages, spare_squeezes - now.squeezes_left, seconds)
-  keep_up(edit @salt_ages, spare_pinches - now.pinches_left, seconds)
+  keep_up(edit @water_ages, now.used(:spoonful), seconds)
+  keep_up(edit @lemon_ages, now.used(:squeeze), seconds)
+  keep_up(edit @salt_ages, now.used(:pinch), seconds)
 
   for edit yolk in @yolks {
     yolk.age += seconds
@@ -46,6 +48,22 @@ pub fn Splashes.advance(edit self, now: Kitchen, seconds: F64) {
     running = if yolk.wholeness < 0.8 { 1.2 } else { 0.0 }
     yolk.wholeness =
       max(yolk.wholeness - (running + 3.0 * now.whisk.agitation(yolk.at)) * seconds, 0.0)
+  }
+}
+
+fn Splashes.forget_taken_back(edit self, now: Kitchen) {
+  // One that's new since the last frame has yet to fall, even if it replaces one that was taken
+  // back.
+  newcomer = if now.offered_at() == @offered_at { none } else { now.offered() }
+  @offered_at = now.offered_at()
+  for addition in Addition.all {
+    kept = now.used(addition) - if newcomer == addition { 1 } else { 0 }
+    match addition {
+      :pinch => @salt_ages.truncate(kept)
+      :squeeze => @lemon_ages.truncate(kept)
+      :spoonful => @water_ages.truncate(kept)
+      :yolk => @yolks.truncate(first_yolks.size + kept)
+    }
   }
 }
 

@@ -1,3 +1,4 @@
+import ./bowl { Addition }
 import ./kitchen { Kitchen }
 
 // A thread with "Whisk for me" for a minute.
@@ -19,4 +20,13 @@ pub fn seasoned(squeezes: Int = 2, pinches: Int = 2, seed: Int = 1) -> Kitchen {
   season(edit now, squeezes, pinches)
   now.advance(:circling, 10.0)
   now
+}
+
+pub fn add(edit now: Kitchen, addition: Addition) -> Bool {
+  match addition {
+    :pinch => now.add_salt()
+    :squeeze => now.add_lemon()
+    :spoonful => now.add_water()
+    :yolk => now.add_yolk()
+  }
 }

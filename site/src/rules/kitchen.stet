@@ -37,7 +37,7 @@ pub table Pour | units_a_tick: Count | label: Str {
 pub type Hand = away | at(Vector) | circling
 
 // The chance to take back an addition. `before` is the bowl that it went into.
-type Offer { addition: Addition, before: Bowl, ticks_left: Size = ticks_to_take_back }
+type Offer { addition: Addition, before: Bowl, made_at: F64, ticks_left: Size = ticks_to_take_back }
 
 pub type Kitchen {
   pub flame: Flame = :low,
@@ -147,7 +147,7 @@ pub fn Kitchen.add_water(edit self) -> Bool {
   claim if result { @offered() == :spoonful and ticks_left_of(@offer) == 150 }
 
   if @spoonfuls_left == 0 { return false }
-  @offer = Offer { addition: :spoonful, before: @bowl }
+  @offer = Offer { addition: :spoonful, before: @bowl, made_at: @seconds }
   @spoonfuls_left -= 1
   @bowl.add_water()
   true
@@ -160,7 +160,7 @@ pub fn Kitchen.add_yolk(edit self) -> Bool {
   claim if result { @offered() == :yolk and ticks_left_of(@offer) == 150 }
 
   if @yolks_left == 0 { return false }
-  @offer = Offer { addition: :yolk, before: @bowl }
+  @offer = Offer { addition: :yolk, before: @bowl, made_at: @seconds }
   @yolks_left -= 1
   @bowl.add_yolk()
   true
@@ -173,7 +173,7 @@ pub fn Kitchen.add_lemon(edit self) -> Bool {
   claim if result { @offered() == :squeeze and ticks_left_of(@offer) == 150 }
 
   if @squeezes_left == 0 { return false }
-  @offer = Offer { addition: :squeeze, before: @bowl }
+  @offer = Offer { addition: :squeeze, before: @bowl, made_at: @seconds }
   @squeezes_left -= 1
   @bowl.add_lemon()
   true
@@ -186,7 +186,7 @@ pub fn Kitchen.add_salt(edit self) -> Bool {
   claim if result { @offered() == :pinch and ticks_left_of(@offer) == 150 }
 
   if @pinches_left == 0 { return false }
-  @offer = Offer { addition: :pinch, before: @bowl }
+  @offer = Offer { addition: :pinch, before: @bowl, made_at: @seconds }
   @pinches_left -= 1
   @bowl.add_salt()
   true
@@ -216,6 +216,8 @@ pub fn Kitchen.offered(self) -> Addition? {
   // In a sauce that had boiled dry, some of the new water may have gone for good.
   if @bowl.total(:water) < units_in(addition, :water) { none } else { addition }
 }
+
+pub fn Kitchen.offered_at(self) -> F64? { @offer?.made_at }
 
 spec fn is_boiled_away(addition: Addition, sauce: Bowl) -> Bool {
   water = total_of(:water, sauce.patches)

@@ -1,3 +1,4 @@
+import ./helpers { add }
 import ./mixture { Mixture }
 import ./texture
 
@@ -201,15 +202,6 @@ test "nothing steams from a bowl that has never had peaks" {
   var kitchen = Kitchen(1)
   kitchen.advance(:away, 600.0)
   expect kitchen.steam == 0 and kitchen.bowl.patches.all(patch => patch.mixture.water == 70)
-}
-
-fn add(edit kitchen: Kitchen, addition: Addition) -> Bool {
-  match addition {
-    :pinch => kitchen.add_salt()
-    :squeeze => kitchen.add_lemon()
-    :spoonful => kitchen.add_water()
-    :yolk => kitchen.add_yolk()
-  }
 }
 
 test "only the latest addition is taken back, and only once" {
