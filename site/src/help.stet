@@ -35,6 +35,12 @@ pub view Help(on.close) {
         "too much. A squeeze also brings 5 g of water, which can thin a sauce or rescue it."
       </p>
       <p>
+        <b>"Take back a slip"</b>
+        " within five seconds, with the button above the bowl or with Z. Your latest pinch, "
+        "squeeze, spoonful or yolk goes back on the counter, though that doesn't warm the sauce "
+        "again. Butter can't be taken back."
+      </p>
+      <p>
         <b>"Serve it warm."</b>
         " From the first peaks on, each patch at 50 °C or more loses water as steam, about 3 g a "
         "minute in all, so a forgotten sauce splits. Off the flame it goes cold instead, under "
