@@ -217,9 +217,17 @@ fn skim(edit patches: [Patch], ingredient: Ingredient, units: Count) {
 
   var left = units
   while left > 0 {
+    invariant left >= 0 and has_lost(ingredient, units - left, old patches, patches)
+    invariant robs_no_patch(ingredient, old patches, old patches, patches)
+
     most = patches.map(patch => patch.mixture.amount(ingredient)).max()
       else panic("the bowl has patches")
+    proof the_bowl_has_no_more_than_its_patches(ingredient, patches, most)
     for place in 0..patch_count {
+      invariant left >= 0 and has_lost(ingredient, units - left, old patches, patches)
+      invariant robs_no_patch(ingredient, old patches, old patches, patches)
+      invariant most > 0 and total_of(ingredient, patches) <= most * patch_count
+
       if left > 0 and patches[place].mixture.amount(ingredient) == most {
         patches[place].mixture.remove(ingredient, 1)
         left -= 1
@@ -228,9 +236,26 @@ fn skim(edit patches: [Patch], ingredient: Ingredient, units: Count) {
   }
 }
 
+proof fn the_bowl_has_no_more_than_its_patches(
+  ingredient: Ingredient,
+  patches: [Patch],
+  most: Int,
+) {
+  require every patch in patches { amount_of(ingredient, patch.mixture) <= most }
+  claim total_of(ingredient, patches) <= most * patches.size
+
+  if patches.size > 0 {
+    the_bowl_has_no_more_than_its_patches(ingredient, patches[1..], most)
+  }
+}
+
 spec fn has_lost(ingredient: Ingredient, units: Int, before: [Patch], after: [Patch]) -> Bool {
   are_only_poorer(before, after) and every kind: Ingredient {
     gain_of(kind, before, after) == (if kind == ingredient { -units } else { 0 })
+      and every i in 0..before.size {
+        kind == ingredient
+          or amount_of(kind, after[i].mixture) == amount_of(kind, before[i].mixture)
+      }
   }
 }
 

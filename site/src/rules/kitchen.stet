@@ -69,7 +69,7 @@ pub type Kitchen {
     == first_water
       + (spare_spoonfuls - @spoonfuls_left) * spoonful
       + (spare_squeezes - @squeezes_left) * water_in_squeeze
-  claim @spoonfuls_left <= spare_spoonfuls
+  claim @spoonfuls_left <= spare_spoonfuls and @yolks_left <= spare_yolks
   // Each unit of lemon and of salt is on the counter or in a patch.
   claim @squeezes_left * dose + total_of(:lemon, @bowl.patches) == spare_squeezes * dose
   claim @pinches_left * dose + total_of(:salt, @bowl.patches) == spare_pinches * dose
