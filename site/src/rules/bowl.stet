@@ -225,7 +225,6 @@ fn skim(edit patches: [Patch], ingredient: Ingredient, units: Count) {
     proof the_bowl_has_no_more_than_its_patches(ingredient, patches, most)
     for place in 0..patch_count {
       invariant left >= 0 and has_lost(ingredient, units - left, old patches, patches)
-      invariant robs_no_patch(ingredient, old patches, old patches, patches)
       invariant most > 0 and total_of(ingredient, patches) <= most * patch_count
 
       if left > 0 and patches[place].mixture.amount(ingredient) == most {

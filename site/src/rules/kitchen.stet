@@ -301,7 +301,10 @@ pub fn Kitchen.advance(edit self, hand: Hand, seconds: F64) {
   ticks_before = @ticks_taken
   steps = (seconds / tick_seconds).ceil().to_int_clamped(0)
   for _ in 0..steps {
+    // Each tick judges every patch, and nothing between ticks touches the bowl.
     invariant has_cause_for_each_change(old @bowl, @bowl)
+
+    // So the latest tick, if there has been one, has left no trouble hidden.
     invariant if Kitchen.tick called {
       hides_no_trouble(@bowl)
     } else {
