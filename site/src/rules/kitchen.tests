@@ -298,6 +298,17 @@ test "in a sauce that had boiled dry, water is only on offer until some of it st
   expect kitchen.used(addition) == 1
 }
 
+test "a sauce that a spoonful has mended splits again when that's taken back" {
+  var kitchen = cooked(:thread, 60.0)
+  while Summary.of(kitchen.bowl).split < 50 { kitchen.advance(:away, tick_seconds) }
+  expect kitchen.add_water()
+  kitchen.advance(:circling, 4.5)
+  expect Summary.of(kitchen.bowl).split == 0
+  kitchen.take_back()
+  kitchen.tick()
+  expect kitchen.bowl.patches.any(patch => patch.split == :too_little_water)
+}
+
 type Seconds = Int where 1 <= it <= 8
 
 type Step =
