@@ -1,9 +1,9 @@
 // One attempt at the sauce: the bowl, the tools, the spare ingredients and the clock.
 import random { Rng }
 import ./bowl {
-  Addition, Bowl, Flame, are_fairly_judged, are_only_poorer, robs_no_patch, units_in, dose,
-  first_water, first_yolk, gain_of, have_same_splits, jugful, one_yolk, spoonful, tick_seconds,
-  total_of, water_in_squeeze,
+  Addition, Bowl, Flame, are_fairly_judged, are_only_poorer, dose, first_water, first_yolk, gain_of,
+  have_same_splits, jugful, one_yolk, robs_no_patch, spoonful, tick_seconds, total_of, units_in,
+  water_in_squeeze,
 }
 import ./grid { Place, patch_count }
 import ./mixture { Ingredient, Trouble, is_fit_to_mend, suffers_from }
@@ -86,6 +86,10 @@ pub type Kitchen {
   claim every method except [add_water, add_yolk, add_lemon, add_salt] {
     is_not_renewed(old @offer, @offer)
   }
+  // Only taking it back, or time, ends one.
+  claim every method except [take_back, advance, tick, run_offer_down] {
+    ticks_left_of(@offer) >= ticks_left_of(old @offer)
+  }
   // Nothing steams before the first peaks.
   claim @has_peaked or (@steam == 0 and @ticks_to_steam == ticks_between_steam)
   claim 1 <= @ticks_to_steam <= ticks_between_steam
@@ -144,7 +148,7 @@ pub fn Kitchen.add_water(edit self) -> Bool {
   claim never panics
   claim result == (old @spoonfuls_left > 0)
   claim if result { @spoonfuls_left == old @spoonfuls_left - 1 } else { identical(self, old self) }
-  claim if result { @offered() == :spoonful and ticks_left_of(@offer) == 150 }
+  claim if result { @offered() == :spoonful and is_new(@offer, old @bowl) }
 
   if @spoonfuls_left == 0 { return false }
   @offer = Offer { addition: :spoonful, before: @bowl, made_at: @seconds }
@@ -157,7 +161,7 @@ pub fn Kitchen.add_yolk(edit self) -> Bool {
   claim never panics
   claim result == (old @yolks_left > 0)
   claim if result { @yolks_left == old @yolks_left - 1 } else { identical(self, old self) }
-  claim if result { @offered() == :yolk and ticks_left_of(@offer) == 150 }
+  claim if result { @offered() == :yolk and is_new(@offer, old @bowl) }
 
   if @yolks_left == 0 { return false }
   @offer = Offer { addition: :yolk, before: @bowl, made_at: @seconds }
@@ -170,7 +174,7 @@ pub fn Kitchen.add_lemon(edit self) -> Bool {
   claim never panics
   claim result == (old @squeezes_left > 0)
   claim if result { @squeezes_left == old @squeezes_left - 1 } else { identical(self, old self) }
-  claim if result { @offered() == :squeeze and ticks_left_of(@offer) == 150 }
+  claim if result { @offered() == :squeeze and is_new(@offer, old @bowl) }
 
   if @squeezes_left == 0 { return false }
   @offer = Offer { addition: :squeeze, before: @bowl, made_at: @seconds }
@@ -183,7 +187,7 @@ pub fn Kitchen.add_salt(edit self) -> Bool {
   claim never panics
   claim result == (old @pinches_left > 0)
   claim if result { @pinches_left == old @pinches_left - 1 } else { identical(self, old self) }
-  claim if result { @offered() == :pinch and ticks_left_of(@offer) == 150 }
+  claim if result { @offered() == :pinch and is_new(@offer, old @bowl) }
 
   if @pinches_left == 0 { return false }
   @offer = Offer { addition: :pinch, before: @bowl, made_at: @seconds }
@@ -263,6 +267,10 @@ pub fn Kitchen.take_back(edit self) {
 }
 
 spec fn ticks_left_of(offer: Offer?) -> Int { offer?.ticks_left else 0 }
+
+spec fn is_new(offer: Offer?, before: Bowl) -> Bool {
+  offer is some(made) and made.ticks_left == 150 and identical(made.before, before)
+}
 
 spec fn is_not_renewed(before: Offer?, after: Offer?) -> Bool {
   if after is some(offer) {
