@@ -52,3 +52,69 @@
 3. **May the offer end early in a sauce that had boiled dry?** The ticket promises five seconds,
    but there a spoonful or a squeeze can be lost to the next puff of steam. README.md says so, and
    the project's own test shows it. Such a sauce has long since split, so I'd leave it.
+
+## 2027-01-08, a second look, at 98047be
+
+The code hasn't changed since the review above, so its bugs stand. These are new.
+
+### What I tried
+
+- **The built page in Chromium:** both dialogs in five sizes of window, clicks on the pouring jug,
+  a lost graphics context, and forced colors. I also did as the advice said once it called the sauce
+  ready.
+- **What held on the page:** Caps Lock, Ctrl and Alt with the keys; Enter held on a button; a tap
+  on a control behind a dialog; 90 fresh starts; and four yolks under the magnifier. A slower time
+  in a second tab left the best time alone, and full storage gave a notice. With each piece of
+  advice put in its place, in 20 sizes of window, the bowl moved only at 320 pixels wide.
+- **The rules, in tests that aren't committed.** I followed the advice with a hand in place of
+  "Whisk for me": three circles, three speeds, a thread or a glug, and no seasoning or all of it.
+  All 36 ended ready.
+
+### Bugs, worst first
+
+1. **The advice says to take the whisk away while the jug is still pouring, which loses the peaks.**
+   - Input: in a new bowl, add two squeezes and two pinches, and pour a drip with "Whisk for me".
+     After 117 seconds, with 10 g still to pour, the advice is "That's hollandaise. Take the whisk
+     away to watch it stand, and then serve it." Turn "Whisk for me" off, watch for 5 seconds, and
+     serve.
+   - Right: doing just as it says ends in "Eggs Benedict, done right". The ticket on seasoning asks
+     for that, allows seasoning at any stage, and says that a sauce called ready is done right.
+   - Seen: the butter goes on falling. Within 2 seconds the peaks have gone, and the advice is "Keep
+     the whisk moving". The plate is "A good pouring sauce", though more whisking puts that right.
+     A thread does the same, but only if the cook obeys within a second.
+2. **A click on the bottom of the pouring jug doesn't stop it.**
+   - Input: at 1280 by 800, click the jug. After 1.5 seconds, click the butter in it at (290, 286)
+     in the window, or at (305, 290) or (270, 280).
+   - Right: the jug stops, as it does for a click at (295, 240). It's all one jug.
+   - Seen: it goes on pouring. So does a stream, at 15 g a second, while the advice says "Stop the
+     jug". This is a nearly full jug, where bug 2 above is a click that misses a jug and stops it.
+3. **On a phone, the help opens at its end.**
+   - Input: at 390 by 800, with Chromium's emulated touch, tap the ? button.
+   - Right: it opens at "How it works", since that's what the button is for.
+   - Seen: it opens 808 pixels down, in the middle of a sentence on taking back, with the list of
+     keys below. The title, whisking, splitting, the rescue and seasoning are all above the window.
+     It also opens far down at 375 by 667 and at 844 by 390.
+4. **After the browser resets its graphics, the bowl is gone and clicks add the wrong things.**
+   - Input: at 1280 by 800, in a Chromium with accelerated canvases (I used SwiftShader), restart
+     its GPU process with the DevTools command `Browser.crashGpuProcess`. The canvases get
+     `contextlost` and then `contextrestored`. Click the lemon and the jug where they're now drawn.
+   - Right: the picture comes back as it was, the lemon is squeezed, and the jug pours.
+   - Seen: the bowl and the pan are missing, and the rest is drawn at two thirds of its size. The
+     lemon adds a pinch of salt, the jug adds a squeeze, and the eggs and the glass add nothing.
+     It stays so until "Start over", which loses the sauce. I forced the reset, and don't know how
+     often a cook would meet one.
+
+### For the owner to decide
+
+1. **Should the advice mention taking back, while that would cure the slip?** Add a fourth pinch to
+   a finished sauce that has three. Beside "Take back the pinch", the advice is "It's too salty.
+   More butter will cure that, but first add a fresh yolk." Doing so replaces the offer, and the
+   pinch is in for good. That's the egg and the butter that the ticket set out to save.
+2. **Should it say to start over when lemon would save the sauce?** README.md says that it never
+   offers lemon in place of water. Whisk all six spoonfuls into an unseasoned sauce at peaks, and
+   leave it for 32 minutes. The advice is "You've run out of what it needs". But two squeezes, two
+   pinches and 30 seconds of whisking make it "done right". I saw this in the rules alone.
+3. **May a sauce with a few curds be "done right"?** The help says that this takes "peaks without
+   curds". Whisk a seasoned sauce on the high flame until the magnified patch splits, turn it off
+   for 6 seconds, and whisk for 25 on low. The lens shows a curd, and says "3 to curds", but the
+   plate is "done right". It overlooks a mean of under 5 units a patch, and nothing says so.
