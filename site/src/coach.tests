@@ -1,4 +1,4 @@
-import test_tabs { wait }
+import test_tabs { becomes_true, wait }
 import ./helpers { finished_sauce, open_kitchen, seasoned_sauce, text, verdict }
 
 with test_tabs
@@ -114,4 +114,25 @@ test "doing just what the page says gets a new bowl done right, and a sauce with
   }
 
   expect verdict(tab) == "Eggs Benedict, done right"
+}
+
+test "a sauce that's seasoned early isn't called ready until its jug is stopped" {
+  set_time_limit(480s)
+  (pour, seconds) = each(("Drip", 110), ("Thread", 42))
+  tab = open_kitchen()
+  for button in ["Lemon", "Lemon", "Salt", "Salt", pour, "Whisk for me"] { tab.click(button) }
+  wait(1s * seconds)
+  expect text(tab, "#stage") == "Soft peaks"
+  expect becomes_true(10s, () => text(tab, ".coach strong") == "Quivering peaks!")
+  expect text(tab, ".coach span") == "That's all the butter that it needs. Stop the jug."
+
+  tab.click("Stop")
+  expect text(tab, ".coach span").starts_with("That's hollandaise.")
+  tab.click("Whisk for me")
+  wait(5s)
+  expect verdict(tab) == "Eggs Benedict, done right"
+
+  // The praise ends as soon as the jug starts again.
+  tab.click(pour)
+  expect text(tab, ".coach span") == "That's all the butter that it needs. Stop the jug."
 }

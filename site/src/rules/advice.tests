@@ -253,3 +253,13 @@ test "once the glass is empty, a drying sauce is taken off the flame, and can st
   while not warns_of_drying(now) { now.advance(:away, 10.0) }
   expect advice_followed(edit now).last() == :done and now.flame == :off
 }
+
+test "a jug that's still curing too much seasoning at the first peaks is left to pour" {
+  var now = Kitchen(each(0..3))
+  season(edit now, 3, 3)
+  now.set_pour(:drip)
+  while Summary.of(now.bowl).stage() != :peaks { now.advance(:circling, 0.1) }
+  expect 5000 < now.bowl.jug < 9000
+  expect words_for(advice_for(now), now)
+    == "It's too sharp and salty. Keep whisking while more butter goes in."
+}
