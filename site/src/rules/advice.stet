@@ -122,6 +122,9 @@ pub fn advice_for(now: Kitchen) -> Advice {
   claim if result == :done { Serving.of(now.bowl).taste() is :perfect | :lumpy }
   claim if result == :done { Serving.of(now.bowl).faults().is_empty() }
 
+  // No more butter is on its way to a sauce that's called ready, or whose whisk is sent away.
+  claim if result == :done or says(result, "whisk away") { now.pour == :stop }
+
   // The cook is only told to stop a jug that's set to pour, and has butter in it.
   claim if says_to_stop(result) { now.pour != :stop and now.bowl.jug > 0 }
 

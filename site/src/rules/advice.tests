@@ -263,3 +263,26 @@ test "a jug that's still curing too much seasoning at the first peaks is left to
   expect words_for(advice_for(now), now)
     == "It's too sharp and salty. Keep whisking while more butter goes in."
 }
+
+test "a sauce that's ready but for a pouring jug is told to stop it, whichever jug that is" {
+  set_time_limit(120s)
+  var now = if each(false, true) { finished() } else { Kitchen(1) }
+  now.refill()
+  season(edit now, 2, 2)
+  now.advance(:circling, 10.0)
+  now.set_pour(each(Pour.drip, Pour.thread))
+
+  var moments_ready = 0
+  while now.pour != :stop {
+    var stopped = copy now
+    stopped.set_pour(:stop)
+    if advice_for(stopped) == :done {
+      moments_ready += 1
+      expect advice_for(now) == :enough_butter
+    }
+
+    now.advance(:circling, 0.25)
+  }
+
+  expect moments_ready > 0
+}
