@@ -262,7 +262,8 @@ fn finishing_step(now: Kitchen, sauce: Summary) -> Advice {
   if now.pour != :stop and now.bowl.melted > jugful { return :enough_butter }
   if lemon.amount == :too_little { return :add_lemon }
   if salt.amount == :too_little { return :add_salt }
-  if lemon.is_uneven or salt.is_uneven { :whisk_in } else { :done }
+  if lemon.is_uneven or salt.is_uneven { return :whisk_in }
+  if now.pour == :stop { :done } else { :enough_butter }
 }
 
 // This looks ahead to a patch that has enough butter for all the seasoning.
