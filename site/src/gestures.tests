@@ -1,7 +1,7 @@
 import math { tau }
 import random { Rng }
 import test_tabs { BrowserTab, css, wait }
-import ./helpers { click_at, color_at, on_screen, open_kitchen, point_at, pour_for, text }
+import ./helpers { click_at, color_at, is_whisk_held, on_screen, open_kitchen, point_at, pour_for, slide, text, touch }
 import ./rules/vector { Vector }
 
 with test_tabs
@@ -116,19 +116,6 @@ test "a finger holds the whisk until it's lifted or its touch is canceled" {
     wait(1s)
     expect color_at(tab, 722.0, 130.0).a == 255
   }
-}
-
-// Its handle is only at this point while it leans on the bowl.
-fn is_whisk_held(tab: BrowserTab) -> Bool { color_at(tab, 722.0, 130.0).a == 0 }
-
-fn touch(tab: BrowserTab, finger: Int, x: F64, y: F64) {
-  (left, top) = on_screen(tab, x, y)
-  tab.finger_down(css("#worktop"), left, top, finger: finger)
-}
-
-fn slide(tab: BrowserTab, finger: Int, x: F64, y: F64) {
-  (left, top) = on_screen(tab, x, y)
-  tab.finger_move(css("#worktop"), left, top, finger: finger)
 }
 
 test "one hand can add water while the other holds the whisk" {

@@ -1,4 +1,4 @@
-import test_tabs { BrowserTab, TestColor, css, open_tab, wait }
+import test_tabs { BrowserTab, TestColor, css, open_blank_tab, open_tab, wait }
 
 // Every frame has to be painted, so these tests run at the lowest rate that the page keeps up with.
 pub fn open_kitchen() -> BrowserTab {
@@ -6,6 +6,15 @@ pub fn open_kitchen() -> BrowserTab {
   tab.resize(1280, 800)
   tab.set_frame_rate(4)
   wait(500ms)
+  tab
+}
+
+pub fn open_at(width: Int, height: Int, has_touch: Bool) -> BrowserTab {
+  tab = open_blank_tab()
+  if has_touch { tab.add_touch_screen() }
+  tab.resize(width, height)
+  tab.set_frame_rate(4)
+  tab.visit("/")
   tab
 }
 
@@ -79,4 +88,17 @@ pub fn click_at(tab: BrowserTab, x: F64, y: F64) {
   point_at(tab, x, y)
   tab.pointer_down()
   tab.pointer_up()
+}
+
+// The whisk's handle is only at this point while it leans on the bowl.
+pub fn is_whisk_held(tab: BrowserTab) -> Bool { color_at(tab, 722.0, 130.0).a == 0 }
+
+pub fn touch(tab: BrowserTab, finger: Int, x: F64, y: F64) {
+  (left, top) = on_screen(tab, x, y)
+  tab.finger_down(css("#worktop"), left, top, finger: finger)
+}
+
+pub fn slide(tab: BrowserTab, finger: Int, x: F64, y: F64) {
+  (left, top) = on_screen(tab, x, y)
+  tab.finger_move(css("#worktop"), left, top, finger: finger)
 }

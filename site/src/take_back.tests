@@ -1,5 +1,5 @@
-import test_tabs { BrowserTab, css, open_blank_tab, wait }
-import ./helpers { click_at, color_at, finished_sauce, open_kitchen, text, verdict, whisk_for }
+import test_tabs { BrowserTab, css, wait }
+import ./helpers { click_at, color_at, finished_sauce, open_at, open_kitchen, text, verdict, whisk_for }
 import ./picture/scene { Level }
 import ./picture/tools
 import ./rules/bowl { Bowl, jugful }
@@ -163,15 +163,6 @@ test "starting over ends the offer" {
   expect offer(tab) == ""
   tab.press("z")
   expect text(tab, "#spares") == "6 spoonfuls, 4 eggs"
-}
-
-fn open_at(width: Int, height: Int, has_touch: Bool) -> BrowserTab {
-  tab = open_blank_tab()
-  if has_touch { tab.add_touch_screen() }
-  tab.resize(width, height)
-  tab.set_frame_rate(4)
-  tab.visit("/")
-  tab
 }
 
 const controls = "main > header > *, .controls button"
