@@ -40,3 +40,123 @@ test "while one finger whisks, another can take back, add, pour and turn the fla
   tap(tab, "Water", 1)
   expect text(tab, "#spares") == "4 spoonfuls, 4 eggs"
 }
+
+const every_button = [
+  "Water", "Take back the spoonful", "Fresh yolk", "Take back the yolk", "Lemon",
+  "Take back the squeeze", "Salt", "Take back the pinch", "Off", "High", "Low", "Drip", "Thread",
+  "Stream", "Stop", "Whisk for me", "Whisk for me", "How it works", "Back to the bowl", "Glug",
+  "Melt another jug", "Serve", "Make another", "Water", "Start over",
+]
+
+fn settings(tab: BrowserTab) -> Text {
+  text(tab, "#jug, #spares, #seasonings, #take-back, [aria-pressed=true], dialog h2")
+    + " | {tab.count(css("input:checked"))}"
+}
+
+// Presses each button in turn, and returns how the page stood after each.
+fn tour(tab: BrowserTab, push: fn(Str)) -> List<Text> {
+  every_button.map(button => {
+    push(button)
+    if button == "Glug" { wait(5500ms) }
+
+    // A button that's added to the page has to be added to the tour.
+    for label in tab.texts(css("button:not(.icon)")) { expect every_button.has(label) }
+    "{button}: {settings(tab)}"
+  })
+}
+
+// What another finger does during a tap.
+type Company = absent | whisks | rests | lifts_first | lands_later | comes_and_goes
+
+fn tap_in(company: Company, tab: BrowserTab, button: Str) {
+  if company is :rests | :lifts_first { rest_finger(tab) }
+  press(tab, button, 2)
+  if company is :lands_later | :comes_and_goes { rest_finger(tab) }
+  if company is :lifts_first | :comes_and_goes { tab.finger_up() }
+  if company == :whisks {
+    tab.finger_move(foremost(tab), 150.0 + F64(button.size), 330.0)
+  }
+
+  tab.finger_up(finger: 2)
+  if company is :rests | :lands_later { tab.finger_up() }
+}
+
+fn rest_finger(tab: BrowserTab) { tab.finger_down(foremost(tab), 4.0, 200.0) }
+
+fn foremost(tab: BrowserTab) -> Text {
+  css(if tab.count(css("dialog")) > 0 { "dialog" } else { "html" })
+}
+
+test "whatever another finger does, a tap on any button does just what one click does" {
+  set_time_limit(600s)
+  tab = open_at(390, 1400, true)
+  clicked = tour(tab, button => tab.click(button))
+  for company in Company.all {
+    if company == :whisks { take_up_whisk(tab) }
+    expect (company, tour(tab, button => tap_in(company, tab, button))) == (company, clicked)
+    if company == :whisks { tab.finger_up() }
+  }
+}
+
+test "two fingers can each tap a button at once" {
+  set_time_limit(120s)
+  tab = open_at(390, 800, true)
+  if each(false, true) { take_up_whisk(tab) }
+  press(tab, "Lemon", 2)
+  press(tab, "Salt", 3)
+  for finger in [2, 3] { tab.finger_up(finger: finger) }
+  expect text(tab, "#seasonings") == "5 squeezes, 5 pinches"
+}
+
+test "a finger may wobble on a button, but a swipe doesn't press it, even if it comes back" {
+  set_time_limit(120s)
+  (button, is_whisking) = (each("Water", "Whisk for me"), each(false, true))
+  tab = open_at(390, 800, true)
+  if is_whisking { take_up_whisk(tab) }
+  at_first = settings(tab)
+  for path in [[(50.0, 12.0), (50.0, 12.0)], [(20.0, -40.0), (20.0, 12.0)]] {
+    tab.finger_down(button, 20.0, 12.0, finger: 2)
+    for (x, y) in path { tab.finger_move(button, x, y, finger: 2) }
+    tab.finger_up(finger: 2)
+    expect settings(tab) == at_first
+  }
+
+  tab.finger_down(button, 20.0, 12.0, finger: 2)
+  tab.finger_move(button, 26.0, 18.0, finger: 2)
+  tab.finger_up(finger: 2)
+  wait(500ms)
+  expect settings(tab) != at_first and is_whisk_held(tab) == (is_whisking or button != "Water")
+}
+
+test "a button answers a tap while another finger is scrolling the page" {
+  set_time_limit(120s)
+  tab = open_at(390, 800, true)
+  tab.finger_down(css("html"), 4.0, 700.0)
+  tab.finger_move(css("html"), 4.0, 600.0)
+  expect tab.bounding_box(css("h1")).y < 0.0
+  tap(tab, "Water", 2)
+  tab.finger_up()
+  expect text(tab, "#spares") == "5 spoonfuls, 4 eggs"
+}
+
+type Interruption = by_a_call | by_a_pinch | by_a_dialog
+
+test "a finger on a button doesn't press it once its touch has been interrupted" {
+  set_time_limit(120s)
+  tab = open_at(390, 800, true)
+  press(tab, "Water", 2)
+  tab.finger_down(css("html"), 4.0, 500.0)
+  match each(Interruption.all) {
+    :by_a_call => tab.cancel_touch()
+    :by_a_pinch => {
+      tab.finger_move(css("html"), 4.0, 200.0)
+      tab.finger_up(finger: 2)
+    }
+    :by_a_dialog => {
+      tab.press_in("How it works", "enter")
+      tab.finger_up(finger: 2)
+    }
+  }
+
+  expect text(tab, "#spares") == "6 spoonfuls, 4 eggs"
+}
