@@ -3,6 +3,7 @@ import site
 import ./coach { Coach }
 import ./controls { Controls }
 import ./cook
+import ./fingers
 import ./help { Help }
 import ./keys
 import ./magnifier { Magnifier }
@@ -22,7 +23,7 @@ claim never uses Bowl.pour except [Kitchen.advance]
 claim never uses Patch.advance except [Kitchen.advance]
 
 view Page() {
-  <main class="dark" on.keydown={keys.press(event)}>
+  <main class="dark" on.keydown={keys.press(event)} on.mount={fingers.listen()}>
     <TopBar/>
     <div class="stove">
       <Coach key={cook.attempt_number}/>

@@ -6,7 +6,7 @@ import ./rules/grid
 import ./rules/vector { Vector }
 
 // A press is a tap until it has moved this many pixels of the screen, whatever the picture's size.
-const tap_slack = 10.0
+pub const tap_slack = 10.0
 
 type Target = prop(Prop) | lens | sauce | counter
 
