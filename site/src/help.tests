@@ -1,0 +1,24 @@
+import test_tabs { BrowserTab, css }
+import ./helpers { open_at }
+
+with test_tabs
+
+// Whether all of it is inside the dialog's frame, and inside a window of this height.
+fn is_in_view(tab: BrowserTab, target: Str, height: Int) -> Bool {
+  (box, frame) = (tab.bounding_box(target), tab.bounding_box(css("dialog")))
+  max(frame.y, 0.0) <= box.y and box.y + box.height <= min(frame.y + frame.height, F64(height))
+}
+
+test "on a phone, the help opens at its title, even after it's been read to the end" {
+  set_time_limit(120s)
+  (width, height) = each((390, 800), (375, 667), (844, 390))
+  tab = open_at(width, height, true)
+  title = css("h2", text: "How it works")
+  for _ in 0..2 {
+    tab.tap(css("button.icon"))
+    expect is_in_view(tab, title, height)
+    tab.scroll_by(css("dialog"), 0.0, 5000.0)
+    expect not is_in_view(tab, title, height)
+    tab.tap("Back to the bowl")
+  }
+}
