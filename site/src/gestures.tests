@@ -1,7 +1,10 @@
 import math { tau }
 import random { Rng }
 import test_tabs { BrowserTab, css, wait }
-import ./helpers { click_at, color_at, is_whisk_held, on_screen, open_kitchen, point_at, pour_for, slide, text, touch }
+import ./helpers {
+  click_at, color_at, is_whisk_held, on_screen, open_kitchen, point_at, pour_for, slide, text,
+  touch,
+}
 import ./rules/vector { Vector }
 
 with test_tabs

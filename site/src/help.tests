@@ -22,3 +22,18 @@ test "on a phone, the help opens at its title, even after it's been read to the 
     tab.tap("Back to the bowl")
   }
 }
+
+test "in a window of any size, either dialog opens with its title in view, and Enter closes it" {
+  set_time_limit(240s)
+  button = each("How it works", "Serve")
+  tab = open_at(1280, 800, each(false, true))
+  for width in [320, 640, 900, 1920] {
+    for height in [320, 480, 667, 1080] {
+      tab.resize(width, height)
+      tab.press_in(button, "enter")
+      expect is_in_view(tab, css("dialog > h2, dialog > :first-child > h2"), height)
+      tab.press("enter")
+      expect tab.count(css("dialog")) == 0 and tab.is_focused(button)
+    }
+  }
+}

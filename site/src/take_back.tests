@@ -1,5 +1,7 @@
 import test_tabs { BrowserTab, css, wait }
-import ./helpers { click_at, color_at, finished_sauce, open_at, open_kitchen, text, verdict, whisk_for }
+import ./helpers {
+  click_at, color_at, finished_sauce, open_at, open_kitchen, text, verdict, whisk_for,
+}
 import ./picture/scene { Level }
 import ./picture/tools
 import ./rules/bowl { Bowl, jugful }
