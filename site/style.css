@@ -188,6 +188,7 @@ dialog.help {
 .help section { margin: 0 }
 .help section:first-child { flex: 1 24rem }
 .help section:last-child { width: 12rem }
+.help h2 { outline: none }
 .help p { margin-block: 0.8rem }
 
 /* This lets the four groups of buttons share one row at 1280 pixels. */

@@ -5,7 +5,8 @@ import ./keys
 pub view Help(on.close) {
   <Dialog class="help" aria-label="How it works" on.close={on.close()}>
     <section>
-      <h2>"How it works"</h2>
+      // A dialog opens scrolled to its focus, which would otherwise be the button at the end.
+      <h2 tabindex="-1" autofocus on.keydown.enter.prevent={on.close()}>"How it works"</h2>
       <p>
         "Hollandaise is melted butter, broken into droplets so many and so small that they jam "
         "together. Each droplet needs a coat of yolk, and a film of water to keep it off the next."
