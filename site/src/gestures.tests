@@ -343,3 +343,50 @@ test "however the whisk was lifted, and however lately, it goes straight back in
   wait(500ms)
   expect in_droplets(tab) > 0
 }
+
+fn click_in_window(tab: BrowserTab, x: F64, y: F64) {
+  canvas = tab.bounding_box(css("#worktop"))
+  tab.point_at(css("#worktop"), x - canvas.x, y - canvas.y)
+  tab.pointer_down()
+  tab.pointer_up()
+}
+
+fn pour_of(tab: BrowserTab) -> Text { text(tab, ".pouring [aria-pressed=true]") }
+
+test "a click on the bottom of the pouring jug stops it, and leaves the magnifier" {
+  set_time_limit(120s)
+  (x, y) = each((290.0, 286.0), (305.0, 290.0), (270.0, 280.0), (295.0, 240.0))
+  tab = open_kitchen()
+  tab.click("Thread")
+  wait(1500ms)
+  click_in_window(tab, x, y)
+  wait(250ms)
+  expect pour_of(tab) == "Stop" and is_magnified(tab, 368.0, 387.0)
+}
+
+// The first jug, and then a glug from the second for this long.
+fn filled(time: Duration) -> BrowserTab {
+  tab = open_kitchen()
+  tab.click("Glug")
+  wait(5500ms)
+  for button in ["Melt another jug", "Glug"] { tab.click(button) }
+  wait(time)
+  tab
+}
+
+test "in a full bowl, a click on the sauce below the jug doesn't stop it" {
+  set_time_limit(120s)
+  tab = filled(4s)
+  tab.click("Drip")
+  click_in_window(tab, 315.0, 270.0)
+  wait(250ms)
+  expect pour_of(tab) == "Drip" and is_magnified(tab, 316.0, 174.0)
+}
+
+test "in a full bowl, the tip of the magnifier's handle doesn't squeeze the lemon" {
+  set_time_limit(120s)
+  tab = filled(6s)
+  click_in_window(tab, 210.0, 417.0)
+  click_in_window(tab, 165.0, 437.0)
+  expect text(tab, "#seasonings") == "6 squeezes, 6 pinches"
+}
