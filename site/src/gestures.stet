@@ -1,5 +1,7 @@
 // What the pointer does on the big canvas.
 import ./cook
+import ./picture/jug
+import ./picture/pantry
 import ./picture/scene { Level, Prop }
 import ./picture/tools
 import ./rules/grid
@@ -109,9 +111,19 @@ fn pixel_of(event: PointerEvent) -> Vector {
   Vector(event.x, event.y) * (scene.width / max(event.width, 1.0))
 }
 
+// What's drawn at a pixel comes first, from front to back, and only then what's near it.
 fn target_at(pixel: Vector) -> Target {
-  if scene.prop_at(pixel, cook.attempt.is_pouring()) is some(prop) { return :prop(prop) }
-  lens = level().to_picture(grid.center_of(cook.lens_place))
-  if tools.is_on_magnifier(pixel - lens) { return :lens }
-  if level().to_sauce(pixel).length() < 1.0 { :sauce } else { :counter }
+  from_lens = pixel - level().to_picture(grid.center_of(cook.lens_place))
+  if jug.is_drawn_at(pixel, cook.attempt, level()) { return :prop(:jug) }
+  if tools.is_on_magnifier(from_lens) { return :lens }
+
+  // A tap on the sauce brings the magnifier there, whichever of the two it's taken for.
+  is_near_lens = tools.is_near_magnifier(from_lens)
+  if level().to_sauce(pixel).length() < 1.0 {
+    return if is_near_lens { :lens } else { :sauce }
+  }
+
+  prop = pantry.far_part_at(pixel) else scene.prop_near(pixel, cook.attempt.is_pouring())
+  if prop is some(found) { return :prop(found) }
+  if is_near_lens { :lens } else { :counter }
 }

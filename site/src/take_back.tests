@@ -213,9 +213,10 @@ test "in a window of any size, the button covers no sauce, advice or control" {
       across = button.x + button.width * F64(step) / 20.0
       pixel = Vector(across - canvas.x, button.y + button.height - canvas.y)
         * (scene.width / canvas.width)
-      expect pixel.y < level.to_picture(Vector(0.0, -1.1)).y and scene.prop_at(pixel, true) is none
+      expect pixel.y < level.to_picture(Vector(0.0, -1.1)).y
+        and scene.prop_near(pixel, true) is none
       for place in 0..patch_count {
-        expect not tools.is_on_magnifier(pixel - level.to_picture(grid.center_of(place)))
+        expect not tools.is_near_magnifier(pixel - level.to_picture(grid.center_of(place)))
       }
     }
   }

@@ -12,6 +12,12 @@ pub fn oval(pen: Pen, center: Vector, radius: F64) {
   pen.ellipse(center.x, center.y, radius, radius * squash, 0, 0, tau)
 }
 
+// Begins a path that runs through these points.
+pub fn trace_line(pen: Pen, line: [Vector]) {
+  pen.begin_path()
+  for point in line { pen.line_to(point.x, point.y) }
+}
+
 // Adds a circle to the path.
 pub fn circle(pen: Pen, center: Vector, radius: F64) {
   pen.move_to(center.x + radius, center.y)

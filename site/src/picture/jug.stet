@@ -4,24 +4,51 @@ import ../rules/bowl { jugful, pouring_spot }
 import ../rules/kitchen { Kitchen, Pour }
 import ../rules/vector { Vector }
 import ./field { ramp }
-import ./drawing { Pen, circle, fill, fill_along, oval, placed, shadow, stroke }
+import ./drawing { Pen, circle, fill, fill_along, oval, placed, shadow, stroke, trace_line }
+import ./outline { curve }
 import ./scene { Level, Prop }
 
 // The jug is drawn about its spout, so that it tips from there.
 const resting_spout = Prop.jug.center + Vector { x: 62.0, y: -66.0 }
 const pouring_height = 96.0
 
-pub fn draw(pen: Pen, now: Kitchen, level: Level) {
-  landing = level.to_picture(pouring_spot)
-  lift = ramp(now.jug_lift, 0.0, 1.0)
-  spout = resting_spout + (Vector(landing.x - 12.0, pouring_height) - resting_spout) * lift
-  fullness = F64(now.bowl.jug) / F64(jugful)
-  tilt = lift * lift * (1.2 - 0.85 * fullness)
+const body = curve([Vector {}, Vector(-16.0, 14.0), Vector(-15.0, 36.0)])
+  + curve([Vector(-13.0, 112.0), Vector(-13.0, 137.0), Vector(-105.0, 137.0), Vector(-105.0, 112.0)])
+  + curve([Vector(-102.0, 2.0), Vector(-56.0, -10.0), Vector {}])
+const handle = curve([Vector(-106.0, 20.0), Vector(-146.0, 12.0), Vector(-142.0, 86.0), Vector(-109.0, 94.0)])
+const wall_width = 3.0
+const handle_width = 8.0
 
+type Pose { spout: Vector, tilt: F64, lift: F64, fullness: F64 }
+
+fn Pose.of(now: Kitchen, level: Level) -> Pose {
+  pouring_spout = Vector(level.to_picture(pouring_spot).x - 12.0, pouring_height)
+  lift = ramp(now.jug_lift, 0.0, 1.0)
+  fullness = F64(now.bowl.jug) / F64(jugful)
+  Pose {
+    spout: resting_spout + (pouring_spout - resting_spout) * lift,
+    tilt: lift * lift * (1.2 - 0.85 * fullness),
+    lift,
+    fullness,
+  }
+}
+
+pub fn is_drawn_at(pixel: Vector, now: Kitchen, level: Level) -> Bool {
+  Pose { spout, tilt, .. } = Pose.of(now, level)
+  offset = pixel - spout
+  upright = offset * tilt.cos() - offset.quarter_turn() * tilt.sin()
+  outline.is_inside(body, upright)
+    or outline.is_on(body, wall_width, upright)
+    or outline.is_on(handle, handle_width, upright)
+}
+
+pub fn draw(pen: Pen, now: Kitchen, level: Level) {
+  Pose { spout, tilt, lift, fullness } = Pose.of(now, level)
+  landing = level.to_picture(pouring_spot)
   shadow(pen, Prop.jug.center + Vector(14.0, 60.0), 76.0 * (1.0 - lift))
   if now.is_pouring() { draw_stream(pen, spout, landing, now.pour, now.seconds) }
   placed(pen, spout, tilt, () => {
-    outline(pen)
+    trace_line(pen, body)
     fill(pen, "#dff6ff2c")
     if fullness > 0.0 {
       draw_butter(pen, tilt, (126.0 - 100.0 * fullness) * (1.0 - lift * lift) - 3.0)
@@ -29,16 +56,6 @@ pub fn draw(pen: Pen, now: Kitchen, level: Level) {
 
     draw_glass(pen)
   })
-}
-
-fn outline(pen: Pen) {
-  pen.begin_path()
-  pen.move_to(0, 0)
-  pen.quadratic_curve_to(-16, 14, -15, 36)
-  pen.line_to(-13, 112)
-  pen.bezier_curve_to(-13, 137, -105, 137, -105, 112)
-  pen.line_to(-102, 2)
-  pen.quadratic_curve_to(-56, -10, 0, 0)
 }
 
 // The butter stays level, at `depth` below the spout, however the jug is tipped.
@@ -55,12 +72,10 @@ fn draw_butter(pen: Pen, tilt: F64, depth: F64) {
 }
 
 fn draw_glass(pen: Pen) {
-  outline(pen)
-  stroke(pen, "#cfe9efd0", 3.0)
-  pen.begin_path()
-  pen.move_to(-106, 20)
-  pen.bezier_curve_to(-146, 12, -142, 86, -109, 94)
-  stroke(pen, "#cfe9efa0", 8.0)
+  trace_line(pen, body)
+  stroke(pen, "#cfe9efd0", wall_width)
+  trace_line(pen, handle)
+  stroke(pen, "#cfe9efa0", handle_width)
   pen.begin_path()
   pen.move_to(-91, 16)
   pen.line_to(-93, 106)

@@ -3,19 +3,34 @@ import browser
 import math { pi, tau }
 import ../rules/kitchen { spare_pinches, spare_spoonfuls, spare_squeezes }
 import ../rules/vector { Vector }
-import ./drawing { Pen, fill, fill_along, fill_around, oval, placed, shadow, stroke }
+import ./drawing { Pen, fill, fill_along, fill_around, oval, placed, shadow, stroke, trace_line }
+import ./outline
 import ./scene { Prop }
 
 const egg_places = [
   Vector(-16.0, -22.0), Vector(30.0, -16.0), Vector(-36.0, 0.0), Vector(12.0, 6.0),
 ]
 
+const dish_center = Vector { y: 12.0 }
+const dish_foot = Vector { y: 20.0 }
+const dish_radius = 78.0
+const spoon = [Vector(-12.0, 34.0), Vector(42.0, -84.0)]
+
+// The dish and the spoon are the only parts that `scene.prop_near` doesn't reach.
+pub fn far_part_at(pixel: Vector) -> Prop? {
+  for center in [dish_center, dish_foot] {
+    if scene.is_on_oval(pixel - Prop.eggs.center - center, dish_radius, 5.0) { return :eggs }
+  }
+
+  if outline.is_on(spoon, 5.0, pixel - Prop.water.center) { :water } else { none }
+}
+
 pub fn draw_eggs(pen: Pen, count: Size) {
   placed(pen, Prop.eggs.center, 0.0, () => {
     shadow(pen, Vector(10.0, 28.0), 96.0)
-    oval(pen, Vector(0.0, 20.0), 76.0)
+    oval(pen, dish_foot, dish_radius - 2.0)
     fill(pen, "#1a3a70")
-    oval(pen, Vector(0.0, 12.0), 78.0)
+    oval(pen, dish_center, dish_radius)
     fill_along(pen, Vector(-78.0, 0.0), Vector(78.0, 0.0), ["#bfc6c8", "#f7f5ec"])
     stroke(pen, "#27539c", 5.0)
     for place in egg_places[..count] { placed(pen, place, place.x / 80.0, () => draw_egg(pen)) }
@@ -33,9 +48,7 @@ fn draw_egg(pen: Pen) {
 pub fn draw_water(pen: Pen, spoonfuls: Size) {
   placed(pen, Prop.water.center, 0.0, () => {
     shadow(pen, Vector(10.0, 46.0), 52.0)
-    pen.begin_path()
-    pen.move_to(-12, 34)
-    pen.line_to(42, -84)
+    trace_line(pen, spoon)
     stroke(pen, "#c9d3d8", 5.0)
     oval(pen, Vector(-10.0, 36.0), 14.0)
     fill(pen, "#c9d3d8")

@@ -20,7 +20,14 @@ pub table Prop | center: Vector {
   salt         | Vector { x: 70.0, y: 216.0 }
 }
 
-pub fn prop_at(pixel: Vector, is_jug_lifted: Bool) -> Prop? {
+// Whether a point this far from the middle of a level circle is inside it, or on a stroke round it.
+pub fn is_on_oval(offset: Vector, radius: F64, stroke_width: F64) -> Bool {
+  beyond = stroke_width / 2.0 + 1.0
+  Vector(offset.x / (radius + beyond), offset.y / (radius * squash + beyond)).length() <= 1.0
+}
+
+// The prop that a press is near enough to, if it's on nothing else.
+pub fn prop_near(pixel: Vector, is_jug_lifted: Bool) -> Prop? {
   if is_jug_lifted and (pixel - Vector(285.0, 110.0)).length() < 72.0 { return :jug }
   Prop.all.first_where(prop => (prop.center - pixel).length() < 72.0)
 }

@@ -1,7 +1,9 @@
 // The whisk and the magnifier.
 import browser
 import ../rules/vector { Vector }
-import ./drawing { Pen, circle, fill, fill_along, glow, oval, placed, stroke }
+import ./drawing { Pen, circle, fill, fill_along, glow, oval, placed, stroke, trace_line }
+import ./outline
+import ./scene
 
 // `lift` is 0 when the wires are in the sauce at `at`, and 1 when they're held clear above it.
 pub fn draw_whisk(pen: Pen, at: Vector, lift: F64) {
@@ -55,8 +57,19 @@ fn draw_handle(pen: Pen) {
   stroke(pen, "#b9c4c9", 2.5)
 }
 
-// Whether a point this far from the middle of the magnifier's glass is on that or on its handle.
+// These, and each `offset` below, are measured from the middle of the magnifier's glass.
+const magnifier_handle = [Vector(-25.0, 11.0), Vector(-54.0, 24.0)]
+const handle_width = 9.0
+const glass_radius = 28.0
+const frame_width = 6.0
+
 pub fn is_on_magnifier(offset: Vector) -> Bool {
+  scene.is_on_oval(offset, glass_radius, frame_width)
+    or outline.is_on(magnifier_handle, handle_width, offset)
+}
+
+// It's small, so a press that just misses it still picks it up.
+pub fn is_near_magnifier(offset: Vector) -> Bool {
   offset.length() < 34.0 or (offset - Vector(-42.0, 19.0)).length() < 20.0
 }
 
@@ -68,10 +81,8 @@ pub fn draw_magnifier(pen: Pen, at: Vector) {
 }
 
 fn trace_magnifier(pen: Pen, at: Vector, color: Str) {
-  pen.begin_path()
-  pen.move_to(at.x - 25.0, at.y + 11.0)
-  pen.line_to(at.x - 54.0, at.y + 24.0)
-  stroke(pen, color, 9.0)
-  oval(pen, at, 28.0)
-  stroke(pen, color, 6.0)
+  trace_line(pen, magnifier_handle.map(point => at + point))
+  stroke(pen, color, handle_width)
+  oval(pen, at, glass_radius)
+  stroke(pen, color, frame_width)
 }
