@@ -1,5 +1,6 @@
 // What the pointer does on the big canvas.
 import ./cook
+import ./picture/image { Image }
 import ./picture/jug
 import ./picture/pantry
 import ./picture/scene { Level, Prop }
@@ -33,10 +34,10 @@ task let_go {
   @taps.clear()
 }
 
-pub fn press(event: PointerEvent) {
+pub fn press(event: PointerEvent, sauce: Image) {
   if event.button != 0 { return }
   pixel = pixel_of(event)
-  target = target_at(pixel)
+  target = target_at(pixel, sauce)
   @taps[event.id] = Tap {
     from: in_window(event),
     looks_at: if target == :sauce { pixel } else { none },
@@ -52,10 +53,10 @@ pub fn press(event: PointerEvent) {
     :sauce | :counter => {}
   }
 
-  move(event)
+  move(event, sauce)
 }
 
-pub fn move(event: PointerEvent) {
+pub fn move(event: PointerEvent, sauce: Image) {
   pixel = pixel_of(event)
   point = level().to_sauce(pixel)
   if @lens_holder == event.id {
@@ -64,7 +65,7 @@ pub fn move(event: PointerEvent) {
     return
   }
 
-  @is_over_prop = target_at(pixel) is :prop(_)
+  @is_over_prop = target_at(pixel, sauce) is :prop(_)
 
   // A tap leaves the whisk alone, and a drag that began on the sauce takes it from whoever has it.
   if @taps.get(event.id) is some(tap) {
@@ -112,14 +113,15 @@ fn pixel_of(event: PointerEvent) -> Vector {
 }
 
 // What's drawn at a pixel comes first, from front to back, and only then what's near it.
-fn target_at(pixel: Vector) -> Target {
+fn target_at(pixel: Vector, sauce: Image) -> Target {
   from_lens = pixel - level().to_picture(grid.center_of(cook.lens_place))
   if jug.is_drawn_at(pixel, cook.attempt, level()) { return :prop(:jug) }
   if tools.is_on_magnifier(from_lens) { return :lens }
 
   // A tap on the sauce brings the magnifier there, whichever of the two it's taken for.
   is_near_lens = tools.is_near_magnifier(from_lens)
-  if level().to_sauce(pixel).length() < 1.0 {
+  point = level().to_sauce(pixel)
+  if point.length() < 1.0 or sauce.is_painted_at(point) {
     return if is_near_lens { :lens } else { :sauce }
   }
 

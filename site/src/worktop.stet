@@ -4,11 +4,15 @@ import ./cook
 import ./frames { each_frame }
 import ./gestures
 import ./picture/cookware
+import ./picture/image { Image }
 import ./picture/painter { Painter }
 import ./picture/scene
 
 // The canvas has this many pixels to each unit of the picture.
 const sharpness = 1.5
+
+// The sauce as it was last painted. Its peaks can stand above its edge, and a press has to find them.
+var sauce = Image()
 
 pub view Worktop() {
   <canvas
@@ -24,8 +28,8 @@ pub view Worktop() {
     class.pointing={gestures.is_over_prop}
     role="img"
     aria-label="The bowl of sauce: {cook.sauce.stage().label}"
-    on.pointerdown={gestures.press(event)}
-    on.pointermove={gestures.move(event)}
+    on.pointerdown={gestures.press(event, @sauce)}
+    on.pointermove={gestures.move(event, @sauce)}
     on.pointerup={gestures.release(event)}
     on.pointercancel={gestures.cancel(event.id)}
     on.pointerleave={gestures.drop_whisk(event.id)}
@@ -46,6 +50,7 @@ fn animate(canvas: HTMLCanvasElement) {
     if cook.interlude is not none { return }
     cook.advance(seconds)
     painter.advance(cook.attempt, seconds, Window.matches_media("(prefers-reduced-motion: reduce)"))
-    painter.draw(pen, cook.attempt, cook.lens_place)
+    @sauce = painter.paint_sauce()
+    painter.draw(pen, cook.attempt, @sauce, cook.lens_place)
   })
 }

@@ -1,4 +1,5 @@
 // The pixels that the sauce is painted into.
+import ../rules/vector { Vector }
 import ./color { Color }
 import ./field { within }
 import ./relief { side }
@@ -30,6 +31,13 @@ pub fn Image.cover(edit self, column: Int, row: Int, shade: Color, opacity: F64)
   under = Color(F64(@bytes[at]), F64(@bytes[at + 1]), F64(@bytes[at + 2]))
   together = opacity + (1.0 - opacity) * F64(@bytes[at + 3]) / 255.0
   @put(column, row, under.toward(shade, opacity / together), together)
+}
+
+// The point is in radii of the sauce, from its middle.
+pub fn Image.is_painted_at(self, point: Vector) -> Bool {
+  column = ((point.x + 1.0) * F64(side / 2)).floor().to_int_clamped()
+  row = ((point.y + 1.0) * F64(side / 2)).floor().to_int_clamped() + margin
+  0 <= column < side and 0 <= row < rows and @bytes[(row * side + column) * 4 + 3] > 0
 }
 
 fn byte(value: F64) -> u8 { u8(within(value + 0.5, 255.0).to_int_clamped()) }

@@ -6,7 +6,7 @@ import ../rules/summary { Summary }
 import ../rules/vector { Vector }
 import ./cookware
 import ./field { ramp, within }
-import ./image
+import ./image { Image }
 import ./jug
 import ./pantry
 import ./drawing { Pen }
@@ -34,7 +34,9 @@ pub fn Painter.advance(edit self, now: Kitchen, seconds: F64, is_calm: Bool) {
     within(@whisk_resting + seconds * (if now.whisk.is_dipped { -8.0 } else { 1.6 }), 1.0)
 }
 
-pub fn Painter.draw(self, pen: Pen, now: Kitchen, lens_place: Place) {
+pub fn Painter.paint_sauce(self) -> Image { Image { bytes: @top.paint() } }
+
+pub fn Painter.draw(self, pen: Pen, now: Kitchen, sauce: Image, lens_place: Place) {
   level = Level.of(now.bowl)
   pen.clear_rect(0, 0, scene.width, scene.height)
   cookware.draw_flame(pen, now.flame, now.seconds)
@@ -42,7 +44,7 @@ pub fn Painter.draw(self, pen: Pen, now: Kitchen, lens_place: Place) {
   pantry.draw_eggs(pen, now.yolks_left)
   pantry.draw_lemon(pen, now.squeezes_left)
   pantry.draw_salt(pen, now.pinches_left)
-  cookware.within_bowl(pen, () => @draw_sauce(pen, level))
+  cookware.within_bowl(pen, () => @draw_sauce(pen, level, sauce))
   @splashes.draw(pen, level)
   tools.draw_magnifier(pen, level.to_picture(grid.center_of(lens_place)))
   cookware.draw_steam(pen, level, Summary.of(now.bowl).warmth, now.seconds)
@@ -56,10 +58,10 @@ fn Painter.draw_whisk(self, pen: Pen, level: Level, held_at: Vector) {
   tools.draw_whisk(pen, level.to_picture(at), 4.0 * @whisk_resting * (1.0 - @whisk_resting))
 }
 
-fn Painter.draw_sauce(self, pen: Pen, level: Level) {
+fn Painter.draw_sauce(self, pen: Pen, level: Level, sauce: Image) {
   cookware.draw_tide_mark(pen, level)
   sheet_pen = @sheet.get_context("2d") else return
-  sheet_pen.put_image_data(ImageData(Uint8ClampedArray(@top.paint()), side), 0, 0)
+  sheet_pen.put_image_data(ImageData(Uint8ClampedArray(sauce.bytes), side), 0, 0)
   half_height = level.radius * squash * F64(image.rows) / F64(side)
   (left, top) = (level.center.x - level.radius, level.center.y - half_height)
   pen.draw_image(@sheet, left, top, 2.0 * level.radius, 2.0 * half_height)
