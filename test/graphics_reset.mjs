@@ -124,6 +124,20 @@ async function cook() {
 
   await frames(1);
   assert.equal(await text("#seasonings"), "5 squeezes, 6 pinches");
+
+  // Nothing cooks behind a dialog, but the picture can still be seen there.
+  await click("[aria-label='How it works']");
+  await frames(20);
+  await expectToSurviveReset("behind the help");
+  await click("dialog button");
+  await frames(1);
+  await expectToSurviveReset("after the help");
+
+  // Starting over makes new canvases.
+  await click("header button:nth-of-type(2)");
+  await frames(20);
+  assert.equal(await text("#jug"), "150 g in the jug");
+  await expectToSurviveReset("in a new bowl");
 }
 
 const tooLong = new Promise((_, reject) => setTimeout(reject, 300_000, new Error("timed out")).unref());
