@@ -56,10 +56,15 @@ async function inPage(code, ...values) {
   return reply.result.value;
 }
 
-// Waits are counted in frames, so that a slow machine doesn't fail.
 const frames = (count) => inPage(async (count) => {
   while (count-- > 0) await new Promise(requestAnimationFrame);
 }, count);
+
+// A second, and then enough frames that a slow machine doesn't fail.
+async function settle() {
+  await new Promise((resolve) => setTimeout(resolve, 1000));
+  await frames(10);
+}
 
 const text = (selector) => inPage((it) => document.querySelector(it)?.textContent, selector);
 const click = (selector) => inPage((it) => document.querySelector(it).click(), selector);
@@ -85,10 +90,18 @@ async function resetGraphics() {
   });
   await send("Browser.crashGpuProcess");
   await inPage(async () => void (await window.restored));
-  await frames(10);
+  await settle();
 }
 
-// The sauce trembles and the flame flickers, which come to well under this.
+const mean = (numbers) => numbers.reduce((sum, it) => sum + it) / numbers.length;
+
+// The magnifier's droplets drift, so only opacity is compared place by place, and color as a whole.
+function difference(before, after) {
+  const changes = (channel) => after.map((byte, at) => byte - before[at]).filter((_, at) => at % 4 === channel);
+  return Math.max(mean(changes(3).map(Math.abs)), ...[0, 1, 2].map((it) => Math.abs(mean(changes(it)))));
+}
+
+// Of 255. The flame, the whisk and the droplets move by well under this.
 const mostDifference = 8;
 
 async function expectToSurviveReset(when) {
@@ -96,8 +109,8 @@ async function expectToSurviveReset(when) {
   assert(before.length > 0 && before.every((bytes) => bytes.some((byte) => byte > 0)));
   await resetGraphics();
   for (const [i, after] of (await thumbnails()).entries()) {
-    const difference = after.reduce((sum, byte, at) => sum + Math.abs(byte - before[i][at]), 0) / after.length;
-    assert(difference < mostDifference, `${when}, canvas ${i} differs by ${difference.toFixed(1)}`);
+    const change = difference(before[i], after);
+    assert(change < mostDifference, `${when}, canvas ${i} differs by ${change.toFixed(1)}`);
   }
 
   assert.equal(await text("#jug"), butter);
@@ -115,19 +128,19 @@ async function cook() {
   await press("4", "a");
   while (parseInt(await text("#jug")) > 90) await frames(1);
   await press("1", "a");
-  await frames(20);
+  for (let i = 0; i < 3; i++) await settle();
   await expectToSurviveReset("while cooking");
 
   for (const type of ["mousePressed", "mouseReleased"]) {
     await send("Input.dispatchMouseEvent", { type, x: 106, y: 438, button: "left", clickCount: 1 });
   }
 
-  await frames(1);
+  await settle();
   assert.equal(await text("#seasonings"), "5 squeezes, 6 pinches");
 
   // Nothing cooks behind a dialog, but the picture can still be seen there.
   await click("[aria-label='How it works']");
-  await frames(20);
+  await settle();
   await expectToSurviveReset("behind the help");
   await click("dialog button");
   await frames(1);
@@ -135,7 +148,7 @@ async function cook() {
 
   // Starting over makes new canvases.
   await click("header button:nth-of-type(2)");
-  await frames(20);
+  await settle();
   assert.equal(await text("#jug"), "150 g in the jug");
   await expectToSurviveReset("in a new bowl");
 }

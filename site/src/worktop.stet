@@ -11,15 +11,19 @@ import ./picture/scene
 // The canvas has this many pixels to each unit of the picture.
 const sharpness = 1.5
 
-// The sauce as it was last painted. Its peaks can stand above its edge, and a press has to find them.
+// The sauce as it was last painted. Its peaks can stand above its edge, and a press has to find
+// them.
 var sauce = Image()
+
+// Whether the browser has reset its graphics since the cooking last moved on. That wipes a canvas.
+var is_wiped = false
 
 pub view Worktop() {
   <canvas
     width={scene.width * sharpness}
     height={scene.height * sharpness}
     aria-hidden="true"
-    on.mount={cookware.draw_backdrop(pen_for(element) else return)}
+    on.mount={keep_backdrop(element)}
   ></canvas>
   <canvas
     id="worktop"
@@ -37,20 +41,32 @@ pub view Worktop() {
   ></canvas>
 }
 
+// A reset also loses the pen's scale, so a pen isn't kept from one drawing to the next.
 fn pen_for(canvas: HTMLCanvasElement) -> CanvasRenderingContext2D? {
   pen = try canvas.get_context("2d")
   pen.set_transform(sharpness, 0, 0, sharpness, 0, 0)
   pen
 }
 
+fn keep_backdrop(canvas: HTMLCanvasElement) {
+  canvas.on_contextrestored(_ => cookware.draw_backdrop(pen_for(canvas) else return))
+  cookware.draw_backdrop(pen_for(canvas) else return)
+}
+
 fn animate(canvas: HTMLCanvasElement) {
-  pen = pen_for(canvas) else return
+  canvas.on_contextrestored(_ => @is_wiped = true)
   var painter = Painter()
   await each_frame(seconds => {
-    if cook.interlude is not none { return }
-    cook.advance(seconds)
-    painter.advance(cook.attempt, seconds, Window.matches_media("(prefers-reduced-motion: reduce)"))
-    @sauce = painter.paint_sauce()
-    painter.draw(pen, cook.attempt, @sauce, cook.lens_place)
+    if cook.interlude is none {
+      cook.advance(seconds)
+      is_calm = Window.matches_media("(prefers-reduced-motion: reduce)")
+      painter.advance(cook.attempt, seconds, is_calm)
+      @sauce = painter.paint_sauce()
+      @is_wiped = false
+    } else if not @is_wiped {
+      return
+    }
+
+    painter.draw(pen_for(canvas) else return, cook.attempt, @sauce, cook.lens_place)
   })
 }

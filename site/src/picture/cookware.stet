@@ -12,7 +12,7 @@ const pan_radius = 268.0
 const pan_depth = 58.0
 const burner_center = pan_center + Vector { y: pan_depth + 30.0 }
 
-// None of this ever changes, so it's drawn once, on a canvas of its own.
+// None of this ever changes, so it has a canvas of its own, which isn't drawn for each frame.
 pub fn draw_backdrop(pen: Pen) {
   shadow(pen, burner_center + Vector(24.0, -22.0), 350.0)
   oval(pen, burner_center + Vector(0.0, 6.0), 262.0)

@@ -13,9 +13,14 @@ const resting_spout = Prop.jug.center + Vector { x: 62.0, y: -66.0 }
 const pouring_height = 96.0
 
 const body = curve([Vector {}, Vector(-16.0, 14.0), Vector(-15.0, 36.0)])
-  + curve([Vector(-13.0, 112.0), Vector(-13.0, 137.0), Vector(-105.0, 137.0), Vector(-105.0, 112.0)])
+  + curve([
+    Vector(-13.0, 112.0), Vector(-13.0, 137.0), Vector(-105.0, 137.0), Vector(-105.0, 112.0),
+  ])
   + curve([Vector(-102.0, 2.0), Vector(-56.0, -10.0), Vector {}])
-const handle = curve([Vector(-106.0, 20.0), Vector(-146.0, 12.0), Vector(-142.0, 86.0), Vector(-109.0, 94.0)])
+
+const handle =
+  curve([Vector(-106.0, 20.0), Vector(-146.0, 12.0), Vector(-142.0, 86.0), Vector(-109.0, 94.0)])
+
 const wall_width = 3.0
 const handle_width = 8.0
 
