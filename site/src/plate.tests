@@ -102,3 +102,16 @@ test "a seasoned sauce that has gone cold is nearly there, until it's warmed as 
   wait(30s)
   expect verdict(tab) == "Eggs Benedict, done right"
 }
+
+test "the plate shows butter on a finished sauce once it says that there's some on top" {
+  set_time_limit(240s)
+  butter = css("dialog ellipse[fill='#dfa812']")
+  tab = finished_sauce()
+  tab.click("Serve")
+  expect tab.count(butter) == 0
+  for button in ["Back to the bowl", "Melt another jug"] { tab.click(button) }
+  pour_for(tab, "Thread", 4s)
+  tab.click("Serve")
+  expect text(tab, "dialog p") == "It's thick and rich, but there's butter lying on top."
+  expect tab.count(butter) > 0
+}
