@@ -47,7 +47,7 @@ view Breakfast(serving: Serving) {
   <ellipse cx="200" cy="172" rx={@puddle} ry={@puddle * 0.28} fill="url(#sauce)"/>
   <MuffinAndEgg/>
   <Blanket thickness={@thickness}/>
-  if serving.is_greasy {
+  if serving.shows_butter() {
     <Flecks count={9} size={9.0} fill="#dfa812" turn={0.0}/>
   }
   if serving.has_curds {

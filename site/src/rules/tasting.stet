@@ -57,6 +57,16 @@ pub fn Serving.of(sauce: Bowl) -> Serving {
   // The plate lists each fault that applies, and no other.
   claim every fault: Fault { result.faults().has(fault) == applies_to(fault, sauce) }
 
+  // The picture shows butter whenever over 10 grams are in pools, or the words speak of it. It
+  // shows none on a sauce that's done right, or that has no pools.
+  claim if Summary.of(sauce).in_pools > 10_000 or result.taste() is :buttery | :greasy {
+    result.shows_butter()
+  }
+
+  claim if result.shows_butter() {
+    result.taste() != :perfect and Summary.of(sauce).in_pools > 0
+  }
+
   whole = Summary.of(sauce)
   Serving {
     stage: if whole.split > 0 { :split } else { whole.stage() },
@@ -79,6 +89,8 @@ spec fn applies_to(fault: Fault, sauce: Bowl) -> Bool {
     :not_whisked_in => is_unevenly_spread(:lemon, sauce) or is_unevenly_spread(:salt, sauce)
   }
 }
+
+pub fn Serving.shows_butter(self) -> Bool { @is_greasy }
 
 pub fn Serving.faults(self) -> List<Fault> { Fault.all.filter(fault => @has(fault)) }
 
