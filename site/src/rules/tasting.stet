@@ -90,7 +90,7 @@ spec fn applies_to(fault: Fault, sauce: Bowl) -> Bool {
   }
 }
 
-pub fn Serving.shows_butter(self) -> Bool { @is_greasy }
+pub fn Serving.shows_butter(self) -> Bool { @is_greasy or @is_pooling }
 
 pub fn Serving.faults(self) -> List<Fault> { Fault.all.filter(fault => @has(fault)) }
 
