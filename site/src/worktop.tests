@@ -1,4 +1,4 @@
-import test_tabs { wait }
+import test_tabs { BrowserTab, TestColor, wait }
 import ./helpers { click_at, color_at, open_kitchen, point_at, pour_for, text, whisk_by_hand }
 
 with test_tabs
@@ -58,4 +58,34 @@ test "the lemon and the salt can be clicked, and are seen to be used up" {
   wait(250ms)
   expect text(tab, "#seasonings, #spares") == "6 spoonfuls, 4 eggs | 5 squeezes, 0 pinches"
   expect color_at(tab, 96.0, 345.0).b > 120 and color_at(tab, 44.0, 206.0).b < 40
+}
+
+// The middle of each whole yolk, and then its glint.
+const on_yolks = [(431.0, 322.0), (529.0, 292.0), (408.0, 305.0), (506.0, 275.0)]
+
+fn yolk_colors(tab: BrowserTab) -> List<TestColor> { on_yolks.map(((x, y)) => color_at(tab, x, y)) }
+
+test "the whole yolks turn pale and dull on a high flame and stay so, but not on a low one" {
+  set_time_limit(480s)
+  flame = each("High", "Low")
+  tab = open_kitchen()
+  raw = yolk_colors(tab)
+  expect raw[..2].all(color => color.b < 60) and raw[2..].all(color => color.b > 190)
+  tab.click(flame)
+  wait(25s)
+  heated = yolk_colors(tab)
+  if flame == "Low" {
+    expect heated == raw
+  } else {
+    for yolk in 0..2 {
+      (middle, glint) = (heated[yolk], heated[yolk + 2])
+      expect middle.g > 210 and middle.b > 120 and (glint.b - middle.b).abs() < 30
+    }
+  }
+
+  tab.click("Off")
+  wait(60s)
+  for i, color in yolk_colors(tab) {
+    expect if flame == "Low" { color == raw[i] } else { color.b >= heated[i].b - 5 }
+  }
 }
