@@ -11,7 +11,8 @@ import ./scene { Level }
 
 const falling_seconds = 0.3
 
-type Yolk { at: Vector, age: F64 = 0.0, wholeness: F64 = 1.0 }
+// `doneness` is 0 while it looks raw, and 1 once it looks cooked through.
+type Yolk { at: Vector, age: F64 = 0.0, wholeness: F64 = 1.0, doneness: F64 = 0.0 }
 
 // There's an entry for each yolk, spoonful, squeeze and pinch that's in the bowl.
 pub type Splashes {
