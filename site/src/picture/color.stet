@@ -19,6 +19,8 @@ const mirroring_lean = Vector { x: -0.32, y: -0.12 }
 
 pub fn Color.toward(self, other: Color, share: F64) -> Color { self + (other - self) * share }
 
+pub fn Color.css(self) -> Text { "rgb({@red.round()} {@green.round()} {@blue.round()})" }
+
 // The first few droplets make the most difference to the eye.
 pub fn of_sauce(paleness: F64) -> Color {
   raw_yolk.toward(custard, within(paleness * 2.2, 1.0)).toward(finished_sauce, paleness * paleness)

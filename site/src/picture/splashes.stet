@@ -3,8 +3,11 @@
 import browser
 import math { pi }
 import ../rules/bowl { Addition, spooning_spot }
+import ../rules/grid
 import ../rules/kitchen { Kitchen }
+import ../rules/mixture { Mixture, scrambling_point }
 import ../rules/vector { Vector }
+import ./color { Color }
 import ./field { ramp }
 import ./drawing { Pen, circle, fill, fill_around, glow, oval, placed, stroke }
 import ./scene { Level }
@@ -44,12 +47,20 @@ pub fn Splashes.advance(edit self, now: Kitchen, seconds: F64) {
     yolk.age += seconds
     if yolk.age < 2.0 * falling_seconds { continue }
     yolk.at = (yolk.at + now.whisk.current(yolk.at) * (0.5 * seconds)).limited_to(0.7)
+    yolk.cook_with(now.bowl.patches[grid.place_at(yolk.at)].mixture)
 
     // A yolk that has been nicked goes on running by itself.
     running = if yolk.wholeness < 0.8 { 1.2 } else { 0.0 }
     yolk.wholeness =
       max(yolk.wholeness - (running + 3.0 * now.whisk.agitation(yolk.at)) * seconds, 0.0)
   }
+}
+
+// It looks cooked through once 30% of the yolk under it has cooked. Drifting over curds that have
+// cooled does nothing.
+fn Yolk.cook_with(edit self, under: Mixture) {
+  if under.warmth < scrambling_point or under.curds == 0 { return }
+  @doneness = max(@doneness, ramp(F64(under.curds) / F64(under.curds + under.yolk), 0.0, 0.3))
 }
 
 fn Splashes.forget_taken_back(edit self, now: Kitchen) {
@@ -107,6 +118,13 @@ fn draw_sprinkle(pen: Pen, level: Level, age: F64, size: F64, color: Str) {
 
 fn height_at(age: F64) -> F64 { 340.0 * max(1.0 - (age / falling_seconds).powi(2), 0.0) }
 
+// A yolk's colors from its lit side to its shaded one, each when it's raw and when it's cooked.
+const yolk_shades = [
+  (Color(255.0, 201.0, 58.0), Color(255.0, 240.0, 184.0)),
+  (Color(255.0, 163.0, 19.0), Color(248.0, 226.0, 156.0)),
+  (Color(224.0, 109.0, 0.0), Color(216.0, 184.0, 108.0)),
+]
+
 fn Yolk.draw(self, pen: Pen) {
   jiggle = 0.2 * (@age * 22.0).sin() * (-3.0 * @age).exp()
   pen.global_alpha = ramp(@wholeness, 0.0, 0.8)
@@ -116,7 +134,9 @@ fn Yolk.draw(self, pen: Pen) {
   pen.begin_path()
   pen.ellipse(0, 0, 45, 40, 0, pi, 0)
   pen.ellipse(0, 0, 45, 25, 0, 0, pi)
-  fill_around(pen, Vector(-10.0, -18.0), 60.0, ["#ffc93a", "#ffa313", "#e06d00"])
+  shades = yolk_shades.map(((raw, cooked)) => raw.toward(cooked, @doneness).css())
+  fill_around(pen, Vector(-10.0, -18.0), 60.0, shades.map(shade => shade[..]))
+  pen.global_alpha *= 1.0 - @doneness
   pen.begin_path()
   pen.ellipse(0, -2, 33, 28, 0, 3.6, 4.3)
   stroke(pen, "#fffaf0d8", 6.0)
