@@ -39,7 +39,8 @@ pub view Help(on.close) {
         <b>"Take back a slip"</b>
         " within five seconds, with the button above the bowl or with Z. Your latest pinch, "
         "squeeze, spoonful or yolk goes back on the counter, though that doesn't warm the sauce "
-        "again. Butter can't be taken back."
+        "again. Taking back a yolk may split a sauce that has come to rely on it. Butter can't be "
+        "taken back."
       </p>
       <p>
         <b>"Serve it warm."</b>
@@ -50,7 +51,7 @@ pub view Help(on.close) {
       <p>
         <b>"Done right"</b>
         " takes peaks without curds or pools, a sauce that isn't cold, and lemon and salt that "
-        "are both right and even."
+        "are both right and even. The plate overlooks curds under a mean of 5 units a patch."
       </p>
       <button class="primary" on.click={on.close()}>"Back to the bowl"</button>
     </section>

@@ -37,3 +37,12 @@ test "in a window of any size, either dialog opens with its title in view, and E
     }
   }
 }
+
+test "the help warns of taking back a yolk, and says how few curds the plate overlooks" {
+  set_time_limit(120s)
+  tab = open_at(1280, 800, false)
+  tab.click("How it works")
+  for words in ["Taking back a yolk may split a sauce", "curds under a mean of 5 units a patch"] {
+    expect tab.has_text(css("dialog"), words)
+  }
+}

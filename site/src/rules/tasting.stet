@@ -57,6 +57,9 @@ pub fn Serving.of(sauce: Bowl) -> Serving {
   // The plate lists each fault that applies, and no other.
   claim every fault: Fault { result.faults().has(fault) == applies_to(fault, sauce) }
 
+  // Curds count from a mean of 5 units a patch, as the help says.
+  claim result.has_curds == (sauce.patches.sum(patch => Int(patch.mixture.curds)) >= 5 * 316)
+
   // The picture shows butter whenever over 10 grams are in pools, or the words speak of it. It
   // shows none on a sauce that's done right, or that has no pools.
   claim if Summary.of(sauce).in_pools > 10_000 or result.taste() is :buttery | :greasy {
