@@ -18,7 +18,7 @@ const server = createServer((request, response) => {
   } catch {
     response.writeHead(404).end();
   }
-}).listen(process.env.PORT, "127.0.0.1");
+}).listen(0, "127.0.0.1");
 
 // Only a canvas on the GPU can be lost, so SwiftShader stands in for one.
 const profile = mkdtempSync(join(tmpdir(), "hollandaise-"));
@@ -52,8 +52,8 @@ async function send(method, params = {}) {
 
 async function inPage(code, ...values) {
   const expression = `(${code})(...${JSON.stringify(values)})`;
-  const reply = await send("Runtime.evaluate", { expression, awaitPromise: true, returnByValue: true });
-  return reply.result.value;
+  const params = { expression, awaitPromise: true, returnByValue: true };
+  return (await send("Runtime.evaluate", params)).result.value;
 }
 
 const frames = (count) => inPage(async (count) => {
@@ -97,8 +97,10 @@ const mean = (numbers) => numbers.reduce((sum, it) => sum + it) / numbers.length
 
 // The magnifier's droplets drift, so only opacity is compared place by place, and color as a whole.
 function difference(before, after) {
-  const changes = (channel) => after.map((byte, at) => byte - before[at]).filter((_, at) => at % 4 === channel);
-  return Math.max(mean(changes(3).map(Math.abs)), ...[0, 1, 2].map((it) => Math.abs(mean(changes(it)))));
+  const changes = after.map((byte, at) => byte - before[at]);
+  const channel = (index) => changes.filter((_, at) => at % 4 === index);
+  const colors = [0, 1, 2].map((index) => Math.abs(mean(channel(index))));
+  return Math.max(mean(channel(3).map(Math.abs)), ...colors);
 }
 
 // Of 255. The flame, the whisk and the droplets move by well under this.
@@ -121,7 +123,7 @@ async function cook() {
   session = (await send("Target.attachToTarget", { targetId, flatten: true })).sessionId;
   const window = { width: 1280, height: 800, deviceScaleFactor: 1, mobile: false };
   await send("Emulation.setDeviceMetricsOverride", window);
-  await send("Page.navigate", { url: `http://127.0.0.1:${process.env.PORT}/` });
+  await send("Page.navigate", { url: `http://127.0.0.1:${server.address().port}/` });
   while (!(await text("#jug"))) await frames(1);
 
   // This is the butter of a thread that's poured for 20 seconds, in less time.
@@ -153,7 +155,9 @@ async function cook() {
   await expectToSurviveReset("in a new bowl");
 }
 
-const tooLong = new Promise((_, reject) => setTimeout(reject, 300_000, new Error("timed out")).unref());
+const tooLong = new Promise((_, reject) => {
+  setTimeout(reject, 300_000, new Error("timed out")).unref();
+});
 try {
   await Promise.race([cook(), tooLong]);
 } finally {
