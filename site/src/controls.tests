@@ -160,3 +160,13 @@ test "a finger on a button doesn't press it once its touch has been interrupted"
 
   expect text(tab, "#spares") == "6 spoonfuls, 4 eggs"
 }
+
+test "a tap counts once on a switch or on its words, even if the whisking began after it" {
+  set_time_limit(120s)
+  part = each(css("header input"), css("header label"))
+  tab = open_at(390, 800, true)
+  tab.finger_down(part, tab.bounding_box(part).width - 8.0, 10.0, finger: 2)
+  take_up_whisk(tab)
+  tab.finger_up(finger: 2)
+  expect tab.is_checked("Whisk for me")
+}
