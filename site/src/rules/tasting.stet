@@ -59,6 +59,7 @@ pub fn Serving.of(sauce: Bowl) -> Serving {
 
   // Curds count from a mean of 5 units a patch, as the help says.
   claim result.has_curds == (sauce.patches.sum(patch => Int(patch.mixture.curds)) >= 5 * 316)
+  claim result.has_curds == (result.taste() is :lumpy | :scrambled)
 
   // The picture shows butter whenever over 10 grams are in pools, or the words speak of it. It
   // shows none on a sauce that's done right, or that has no pools.
