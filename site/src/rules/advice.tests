@@ -1,5 +1,5 @@
 import ./bowl { Flame }
-import ./helpers { finished, season, seasoned }
+import ./helpers { cooked, finished, season, seasoned }
 import ./kitchen { Hand, Pour }
 
 // Does just what the advice says, and then whisks for two seconds.
@@ -48,9 +48,7 @@ test "after any bad start, following the advice leads to a sauce that's ready" {
 }
 
 test "a sauce that's poured too fast is given each remedy that it still needs" {
-  var now = Kitchen(1)
-  now.set_pour(:glug)
-  now.advance(:circling, 3.0)
+  var now = cooked(:glug, 3.0)
   expect advice_for(now) == :stop_pouring
   now.advance(:circling, 15.0)
   expect advice_for(now) == :add_both
@@ -87,9 +85,7 @@ test "a thick sauce under an oil slick isn't called ready to serve" {
 }
 
 test "a split sauce on a high flame isn't just told to whisk while it nears scrambling" {
-  var now = Kitchen(1)
-  now.set_pour(:glug)
-  now.advance(:circling, 18.0)
+  var now = cooked(:glug, 18.0)
   now.flame = :high
   now.advance(:circling, 8.0)
   expect 68.0 < Summary.of(now.bowl).warmth < 71.0

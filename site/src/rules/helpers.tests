@@ -1,13 +1,15 @@
 import ./bowl { Addition }
-import ./kitchen { Kitchen }
+import ./kitchen { Kitchen, Pour }
 
-// A thread with "Whisk for me" for a minute.
-pub fn finished(seed: Int = 1) -> Kitchen {
+// A new bowl, into which the jug pours for this long with "Whisk for me".
+pub fn cooked(pour: Pour, seconds: F64, seed: Int = 1) -> Kitchen {
   var now = Kitchen(seed)
-  now.set_pour(:thread)
-  now.advance(:circling, 60.0)
+  now.set_pour(pour)
+  now.advance(:circling, seconds)
   now
 }
+
+pub fn finished(seed: Int = 1) -> Kitchen { cooked(:thread, 60.0, seed: seed) }
 
 pub fn season(edit now: Kitchen, squeezes: Int, pinches: Int) {
   for _ in 0..squeezes { _ = now.add_lemon() }

@@ -1,13 +1,6 @@
-import ./helpers { add }
+import ./helpers { add, cooked, finished }
 import ./mixture { Mixture }
 import ./texture
-
-fn cooked(pour: Pour, seconds: F64, seed: Int = 1) -> Kitchen {
-  var kitchen = Kitchen(seed)
-  kitchen.set_pour(pour)
-  kitchen.advance(:circling, seconds)
-  kitchen
-}
 
 fn stage_of(kitchen: Kitchen) -> texture.Stage { Summary.of(kitchen.bowl).stage() }
 
@@ -164,7 +157,7 @@ test "every patch steams on each 180th tick from the first peaks" {
 }
 
 test "a finished sauce loses 3,160 units a minute, and splits in the fourth" {
-  var kitchen = cooked(:thread, 60.0, seed: each(0..3))
+  var kitchen = finished(seed: each(0..3))
   expect kitchen.add_salt()
   before = kitchen.steam
   kitchen.advance(:away, 60.0)
@@ -181,7 +174,7 @@ test "a finished sauce loses 3,160 units a minute, and splits in the fourth" {
 }
 
 test "a spoonful that's whisked in at two minutes keeps the peaks until five" {
-  var kitchen = cooked(:thread, 60.0)
+  var kitchen = finished()
   kitchen.advance(:away, 120.0)
   expect kitchen.add_water()
   kitchen.advance(:circling, 10.0)
@@ -190,7 +183,7 @@ test "a spoonful that's whisked in at two minutes keeps the peaks until five" {
 }
 
 test "off the flame, a finished sauce soon stops steaming, and keeps its peaks" {
-  var kitchen = cooked(:thread, 60.0)
+  var kitchen = finished()
   kitchen.flame = :off
   kitchen.advance(:away, 15.0)
   before = kitchen.steam
@@ -267,7 +260,7 @@ test "peaks that come while a pinch is on offer keep their time when it's taken 
 
 // Leaves a finished sauce on the flame for a while, until two seconds before it next steams.
 fn about_to_steam(seconds: F64) -> Kitchen {
-  var kitchen = cooked(:thread, 60.0)
+  var kitchen = finished()
   kitchen.advance(:away, seconds)
   while kitchen.ticks_to_steam != 60 { kitchen.tick() }
   kitchen
@@ -299,7 +292,7 @@ test "in a sauce that had boiled dry, water is only on offer until some of it st
 }
 
 test "a sauce that a spoonful has mended splits again when that's taken back" {
-  var kitchen = cooked(:thread, 60.0)
+  var kitchen = finished()
   while Summary.of(kitchen.bowl).split < 50 { kitchen.advance(:away, tick_seconds) }
   expect kitchen.add_water()
   kitchen.advance(:circling, 4.5)

@@ -1,4 +1,4 @@
-import ./kitchen { Kitchen }
+import ./helpers { cooked }
 import ./mixture { Mixture, Trouble }
 
 test "whatever split a patch, its droplets are all bare and its fresh yolk is all grains" (
@@ -23,9 +23,7 @@ test "yolk that isn't needed shows as grains" {
 }
 
 test "four seconds into a glug, just the split patches are bare, with a grain for all their yolk" {
-  var now = Kitchen(1)
-  now.set_pour(:glug)
-  now.advance(:circling, 4.0)
+  now = cooked(:glug, 4.0)
   expect 50 < now.bowl.patches.count(patch => patch.split == :too_little_water) < 150
   for patch in now.bowl.patches {
     pieces = pieces_in(patch)
@@ -36,9 +34,7 @@ test "four seconds into a glug, just the split patches are bare, with a grain fo
 }
 
 test "after a rescue, every droplet has its coat back" {
-  var now = Kitchen(each(0..3))
-  now.set_pour(:glug)
-  now.advance(:circling, 7.0)
+  var now = cooked(:glug, 7.0, seed: each(0..3))
   expect now.bowl.patches.any(patch => pieces_in(patch).any(piece => piece.is_bare))
   now.advance(:circling, 9.0)
   expect now.add_water() and now.add_yolk()

@@ -1,4 +1,4 @@
-import ./helpers { finished, season, seasoned }
+import ./helpers { cooked, finished, season, seasoned }
 import ./kitchen { Kitchen }
 
 fn served(now: Kitchen) -> (Taste, List<Fault>) {
@@ -114,9 +114,7 @@ test "with no butter, seasoning isn't judged, but cold is" {
 }
 
 test "the water in three squeezes rescues a split sauce in place of a spoonful" {
-  var now = Kitchen(each(0..3))
-  now.set_pour(:glug)
-  now.advance(:circling, 16.0)
+  var now = cooked(:glug, 16.0, seed: each(0..3))
   expect served(now) == (:greasy, [:needs_lemon, :needs_salt]) and now.add_yolk()
   season(edit now, 3, 2)
   now.advance(:circling, 30.0)
