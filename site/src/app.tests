@@ -1,5 +1,5 @@
-import test_tabs { BrowserTab, css, open_blank_tab, wait }
-import ./helpers { color_at, open_kitchen, pour_for, text }
+import test_tabs { BrowserTab, css, wait }
+import ./helpers { Ledger, color_at, ledger, open_kitchen, pour_for, text }
 
 with test_tabs
 
@@ -68,26 +68,23 @@ test "the page says how the lemon and the salt stand as the butter goes in" {
   expect text(tab, ".tasted dd") == "Right, uneven | Right"
 }
 
-// The butter in the jug, in pools and in droplets, and then the total.
-fn ledger(tab: BrowserTab) -> List<Int> {
-  tab.texts(css("#ledger dd")).filter_map(units => units.replace(",", "").to_int())
-}
-
 test "whisking moves butter from pools to droplets, and the figures always add up" {
   set_time_limit(120s)
   tab = open_kitchen()
-  expect ledger(tab) == [150_000, 0, 0, 150_000]
+  expect ledger(tab) == Ledger { in_jug: 150_000, in_pools: 0, in_droplets: 0, melted: 150_000 }
   pour_for(tab, "Thread", 2s)
-  poured = 150_000 - ledger(tab)[0]
-  expect poured > 4000 and ledger(tab) == [150_000 - poured, poured, 0, 150_000]
+  poured = 150_000 - ledger(tab).in_jug
+  expect poured > 4000
+  expect ledger(tab)
+    == Ledger { in_jug: 150_000 - poured, in_pools: poured, in_droplets: 0, melted: 150_000 }
 
   tab.click("Whisk for me")
   for _ in 0..5 {
     wait(1s)
-    expect ledger(tab)[1..3].sum() == poured
+    expect ledger(tab).in_pools + ledger(tab).in_droplets == poured
   }
 
-  expect ledger(tab)[2] > poured * 9 / 10
+  expect ledger(tab).in_droplets > poured * 9 / 10
 }
 
 test "a patient cook gets through each stage to quivering peaks" {
@@ -167,10 +164,7 @@ fn bottom_of(tab: BrowserTab, selector: Str) -> F64 {
 
 test "at 390 by 800, the bowl, every control, the stage and the thickness are in view together" {
   set_time_limit(120s)
-  tab = open_blank_tab()
-  if each(false, true) { tab.add_touch_screen() }
-  tab.resize(390, 800)
-  tab.visit("/")
+  tab = open_kitchen(width: 390, has_touch: each(false, true))
   tab.store(:local, "record", `{"best_seconds":125}`)
   for selector in ["main > header", "#worktop", ".controls", "#stage", "#thickness", "#finish"] {
     expect bottom_of(tab, selector) <= 800.0
@@ -202,7 +196,7 @@ test "nothing pours while the tab is hidden" {
   wait(1m)
   tab.show()
   wait(250ms)
-  expect ledger(tab)[0] > 140_000
+  expect ledger(tab).in_jug > 140_000
 }
 
 test "clicking at random never breaks the page" {

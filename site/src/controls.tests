@@ -1,5 +1,5 @@
 import test_tabs { BrowserTab, css, wait }
-import ./helpers { is_whisk_held, open_at, slide, text, touch }
+import ./helpers { is_whisk_held, ledger, open_kitchen, slide, text, touch }
 
 with test_tabs
 
@@ -20,7 +20,7 @@ fn take_up_whisk(tab: BrowserTab) {
 
 test "while one finger whisks, another can take back, add, pour and turn the flame off" {
   set_time_limit(120s)
-  tab = open_at(390, 800, true)
+  tab = open_kitchen(width: 390, has_touch: true)
   take_up_whisk(tab)
   touch(tab, 2, 70.0, 216.0)
   tab.finger_up(finger: 2)
@@ -31,10 +31,10 @@ test "while one finger whisks, another can take back, add, pour and turn the fla
   for button in ["Water", "Thread", "Off"] { tap(tab, button, 2) }
   wait(2s)
   expect text(tab, "[aria-pressed=true], #spares") == "Thread | Off | 5 spoonfuls, 4 eggs"
-  expect is_whisk_held(tab) and tab.texts(css("#ledger dd"))[2] == "0"
+  expect is_whisk_held(tab) and ledger(tab).in_droplets == 0
   slide(tab, 1, 420.0, 300.0)
   wait(500ms)
-  expect tab.texts(css("#ledger dd"))[2] != "0"
+  expect ledger(tab).in_droplets > 0
 
   tab.finger_up()
   tap(tab, "Water", 1)
@@ -89,7 +89,7 @@ fn foremost(tab: BrowserTab) -> Text {
 
 test "whatever another finger does, a tap on any button does just what one click does" {
   set_time_limit(600s)
-  tab = open_at(390, 1400, true)
+  tab = open_kitchen(width: 390, height: 1400, has_touch: true)
   clicked = tour(tab, button => tab.click(button))
   for company in Company.all {
     if company == :whisks { take_up_whisk(tab) }
@@ -100,7 +100,7 @@ test "whatever another finger does, a tap on any button does just what one click
 
 test "two fingers can each tap a button at once" {
   set_time_limit(120s)
-  tab = open_at(390, 800, true)
+  tab = open_kitchen(width: 390, has_touch: true)
   if each(false, true) { take_up_whisk(tab) }
   press(tab, "Lemon", 2)
   press(tab, "Salt", 3)
@@ -111,7 +111,7 @@ test "two fingers can each tap a button at once" {
 test "a finger may wobble on a button, but a swipe doesn't press it, even if it comes back" {
   set_time_limit(120s)
   (button, is_whisking) = (each("Water", "Whisk for me"), each(false, true))
-  tab = open_at(390, 800, true)
+  tab = open_kitchen(width: 390, has_touch: true)
   if is_whisking { take_up_whisk(tab) }
   at_first = settings(tab)
   for path in [[(50.0, 12.0), (50.0, 12.0)], [(20.0, -40.0), (20.0, 12.0)]] {
@@ -130,7 +130,7 @@ test "a finger may wobble on a button, but a swipe doesn't press it, even if it 
 
 test "a button answers a tap while another finger is scrolling the page" {
   set_time_limit(120s)
-  tab = open_at(390, 800, true)
+  tab = open_kitchen(width: 390, has_touch: true)
   tab.finger_down(css("html"), 4.0, 700.0)
   tab.finger_move(css("html"), 4.0, 600.0)
   expect tab.bounding_box(css("h1")).y < 0.0
@@ -143,7 +143,7 @@ type Interruption = by_a_call | by_a_pinch | by_a_dialog
 
 test "a finger on a button doesn't press it once its touch has been interrupted" {
   set_time_limit(120s)
-  tab = open_at(390, 800, true)
+  tab = open_kitchen(width: 390, has_touch: true)
   press(tab, "Water", 2)
   tab.finger_down(css("html"), 4.0, 500.0)
   match each(Interruption.all) {
@@ -164,7 +164,7 @@ test "a finger on a button doesn't press it once its touch has been interrupted"
 test "a tap counts once on a switch or on its words, even if the whisking began after it" {
   set_time_limit(120s)
   part = each(css("header input"), css("header label"))
-  tab = open_at(390, 800, true)
+  tab = open_kitchen(width: 390, has_touch: true)
   tab.finger_down(part, tab.bounding_box(part).width - 8.0, 10.0, finger: 2)
   take_up_whisk(tab)
   tab.finger_up(finger: 2)

@@ -2,8 +2,8 @@ import math { tau }
 import random { Rng }
 import test_tabs { BrowserTab, TestColor, css, wait }
 import ./helpers {
-  click_at, color_at, finished_sauce, is_whisk_held, on_screen, open_kitchen, point_at, pour_for,
-  slide, text, touch,
+  click_at, color_at, finished_sauce, is_whisk_held, ledger, on_screen, open_kitchen, point_at,
+  pour_for, slide, tally, text, touch,
 }
 import ./rules/vector { Vector }
 
@@ -16,10 +16,6 @@ fn with_a_pool() -> BrowserTab {
   tab
 }
 
-fn pooled(tab: BrowserTab) -> Int {
-  text(tab, "#pool b").replace(",", "").to_int() else panic("the pool isn't a number")
-}
-
 // Whether the magnifier, which is drawn round the middle of its patch, is centered here. It goes by
 // the handle, which a step to any other patch would move off this point.
 fn is_magnified(tab: BrowserTab, x: F64, y: F64) -> Bool {
@@ -30,16 +26,16 @@ test "a click moves the magnifier to the patch under it, and a whisking drag doe
   set_time_limit(120s)
   tab = with_a_pool()
   click_at(tab, 374.0, 302.0)
-  expect pooled(tab) > 300
+  expect tally(tab).pool > 300
   click_at(tab, 680.0, 330.0)
-  expect pooled(tab) == 0
+  expect tally(tab).pool == 0
 
   point_at(tab, 374.0, 302.0)
   tab.pointer_down()
   point_at(tab, 420.0, 302.0)
   point_at(tab, 374.0, 302.0)
   tab.pointer_up()
-  expect pooled(tab) == 0
+  expect tally(tab).pool == 0
 }
 
 test "a click picks just the patch that's under it, however full the bowl and small the window" {
@@ -67,10 +63,10 @@ test "the magnifier can be dragged, and stays where it's let go" {
   click_at(tab, 680.0, 330.0)
   tab.pointer_down()
   point_at(tab, 374.0, 302.0)
-  expect pooled(tab) > 300
+  expect tally(tab).pool > 300
   tab.pointer_up()
   point_at(tab, 680.0, 330.0)
-  expect pooled(tab) > 300
+  expect tally(tab).pool > 300
 }
 
 test "the magnifier can be dragged by its handle" {
@@ -80,7 +76,7 @@ test "the magnifier can be dragged by its handle" {
   point_at(tab, 645.0, 349.0)
   tab.pointer_down()
   point_at(tab, 374.0, 302.0)
-  expect pooled(tab) > 300
+  expect tally(tab).pool > 300
 }
 
 test "the magnifier can be picked up wherever it's painted" {
@@ -155,7 +151,7 @@ test "whatever another finger does beside the whisk, it neither lifts it nor mov
   wait(1s)
 
   // Any stroke would have torn droplets from the butter that's been poured beside the whisk.
-  expect is_whisk_held(tab) and tab.texts(css("#ledger dd"))[2] == "0"
+  expect is_whisk_held(tab) and ledger(tab).in_droplets == 0
 }
 
 test "a finger keeps the magnifier while another takes up the whisk" {
@@ -166,7 +162,7 @@ test "a finger keeps the magnifier while another takes up the whisk" {
   touch(tab, 2, 560.0, 380.0)
   slide(tab, 2, 600.0, 380.0)
   slide(tab, 1, 374.0, 302.0)
-  expect pooled(tab) > 300
+  expect tally(tab).pool > 300
   wait(1s)
   expect is_whisk_held(tab)
 }
@@ -181,11 +177,7 @@ test "starting over takes the magnifier out of the hand that was carrying it" {
   tab.pointer_up()
   pour_for(tab, "Stream", 2s)
   point_at(tab, 374.0, 302.0)
-  expect pooled(tab) == 0
-}
-
-fn in_droplets(tab: BrowserTab) -> Int {
-  tab.texts(css("#ledger dd"))[2].replace(",", "").to_int() else panic("that isn't a number")
+  expect tally(tab).pool == 0
 }
 
 // The finger stays down for two frames, and `wobble` is in pixels of the screen.
@@ -205,9 +197,9 @@ test "a finger's tap only moves the magnifier, and its drag only whisks" {
   pour_for(tab, "Stream", 4s)
   for wobble in [0.0, 3.0, 0.0] {
     tap(tab, 374.0, 302.0, wobble: wobble)
-    expect pooled(tab) > 300 and in_droplets(tab) == 0
+    expect tally(tab).pool > 300 and ledger(tab).in_droplets == 0
     tap(tab, 600.0, 413.0)
-    expect is_magnified(tab, 600.0, 413.0) and in_droplets(tab) == 0
+    expect is_magnified(tab, 600.0, 413.0) and ledger(tab).in_droplets == 0
   }
 
   expect text(tab, "#thickness") == "0% thick"
@@ -220,7 +212,7 @@ test "a finger's tap only moves the magnifier, and its drag only whisks" {
 
   tab.finger_up()
   wait(1s)
-  expect in_droplets(tab) > 0 and is_magnified(tab, 600.0, 413.0)
+  expect ledger(tab).in_droplets > 0 and is_magnified(tab, 600.0, 413.0)
 }
 
 test "a mouse that jumps from the counter to a pool puts the whisk there, and stirs nothing" {
@@ -232,7 +224,7 @@ test "a mouse that jumps from the counter to a pool puts the whisk there, and st
   expect not has_wires_over(tab, 374.0, 302.0)
   point_at(tab, 374.0, 302.0)
   wait(1s)
-  expect has_wires_over(tab, 374.0, 302.0) and in_droplets(tab) == 0
+  expect has_wires_over(tab, 374.0, 302.0) and ledger(tab).in_droplets == 0
 }
 
 // The wires are gray, and neither the sauce nor its pools have much blue in them.
@@ -293,7 +285,7 @@ test "no taps stir the sauce, in a window of any size, or move a whisk that a fi
   var rng = random.new(width)
   for _ in 0..6 {
     tap_at_random(tab, edit rng)
-    expect in_droplets(tab) == 0
+    expect ledger(tab).in_droplets == 0
   }
 
   // The held whisk has risen with the sauce.
@@ -301,7 +293,7 @@ test "no taps stir the sauce, in a window of any size, or move a whisk that a fi
   if is_held {
     slide(tab, 1, 374.0, 302.0)
     wait(500ms)
-    expect in_droplets(tab) > 0
+    expect ledger(tab).in_droplets > 0
   }
 }
 
@@ -335,13 +327,13 @@ test "however the whisk was lifted, and however lately, it goes straight back in
       wait(pause)
       point_at(tab, x, 302.0)
       wait(1s)
-      expect has_wires_over(tab, x, 302.0) and in_droplets(tab) == 0
+      expect has_wires_over(tab, x, 302.0) and ledger(tab).in_droplets == 0
     }
   }
 
   point_at(tab, 330.0, 302.0)
   wait(500ms)
-  expect in_droplets(tab) > 0
+  expect ledger(tab).in_droplets > 0
 }
 
 fn click_in_window(tab: BrowserTab, x: F64, y: F64) {

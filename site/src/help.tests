@@ -1,5 +1,5 @@
 import test_tabs { BrowserTab, css }
-import ./helpers { open_at }
+import ./helpers { open_kitchen }
 
 with test_tabs
 
@@ -12,7 +12,7 @@ fn is_in_view(tab: BrowserTab, target: Str, height: Int) -> Bool {
 test "on a phone, the help opens at its title, even after it's been read to the end" {
   set_time_limit(120s)
   (width, height) = each((390, 800), (375, 667), (844, 390))
-  tab = open_at(width, height, true)
+  tab = open_kitchen(width: width, height: height, has_touch: true)
   title = css("h2", text: "How it works")
   for _ in 0..2 {
     tab.tap(css("button.icon"))
@@ -26,7 +26,7 @@ test "on a phone, the help opens at its title, even after it's been read to the 
 test "in a window of any size, either dialog opens with its title in view, and Enter closes it" {
   set_time_limit(240s)
   button = each("How it works", "Serve")
-  tab = open_at(1280, 800, each(false, true))
+  tab = open_kitchen(has_touch: each(false, true))
   for width in [320, 640, 900, 1920] {
     for height in [320, 480, 667, 1080] {
       tab.resize(width, height)
@@ -40,7 +40,7 @@ test "in a window of any size, either dialog opens with its title in view, and E
 
 test "the help warns of taking back a yolk, and says how few curds the plate overlooks" {
   set_time_limit(120s)
-  tab = open_at(1280, 800, false)
+  tab = open_kitchen()
   tab.click("How it works")
   for words in ["Taking back a yolk may split a sauce", "curds under a mean of 5 units a patch"] {
     expect tab.has_text(css("dialog"), words)

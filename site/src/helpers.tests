@@ -1,20 +1,13 @@
-import test_tabs { BrowserTab, TestColor, css, open_blank_tab, open_tab, wait }
+import test_tabs { BrowserTab, TestColor, css, open_blank_tab, wait }
 
 // Every frame has to be painted, so these tests run at the lowest rate that the page keeps up with.
-pub fn open_kitchen() -> BrowserTab {
-  tab = open_tab("/")
-  tab.resize(1280, 800)
-  tab.set_frame_rate(4)
-  wait(500ms)
-  tab
-}
-
-pub fn open_at(width: Int, height: Int, has_touch: Bool) -> BrowserTab {
+pub fn open_kitchen(width: Int = 1280, height: Int = 800, has_touch: Bool = false) -> BrowserTab {
   tab = open_blank_tab()
   if has_touch { tab.add_touch_screen() }
+  tab.visit("/")
   tab.resize(width, height)
   tab.set_frame_rate(4)
-  tab.visit("/")
+  wait(500ms)
   tab
 }
 
@@ -50,6 +43,28 @@ pub fn verdict(tab: BrowserTab) -> Text {
 }
 
 pub fn text(tab: BrowserTab, selector: Str) -> Text { tab.texts(css(selector)).join(" | ") }
+
+pub fn numbers_in(tab: BrowserTab, selector: Str) -> List<Int> {
+  text(tab, selector).replace(",", "").words().list().filter_map(word => word.to_int())
+}
+
+// The units of butter in the whole kitchen.
+pub data Ledger { in_jug: Int, in_pools: Int, in_droplets: Int, melted: Int }
+
+pub fn ledger(tab: BrowserTab) -> Ledger {
+  [in_jug, in_pools, in_droplets, melted] =
+    numbers_in(tab, "#ledger dd") else panic("there should be four figures")
+  Ledger { in_jug, in_pools, in_droplets, melted }
+}
+
+// The magnified patch's pooled units of butter, and how many droplets it has of each size.
+pub data PatchTally { pool: Int, large: Int, medium: Int, small: Int, fine: Int }
+
+pub fn tally(tab: BrowserTab) -> PatchTally {
+  [pool, large, medium, small, fine] =
+    numbers_in(tab, ".tally b") else panic("there should be five counts")
+  PatchTally { pool, large, medium, small, fine }
+}
 
 // Converts a point of the picture, which is 960 wide, to pixels of the canvas on the screen.
 pub fn on_screen(tab: BrowserTab, x: F64, y: F64) -> (F64, F64) {

@@ -1,5 +1,5 @@
 import test_tabs { css, wait }
-import ./helpers { open_kitchen, text }
+import ./helpers { open_kitchen, tally, text }
 
 with test_tabs
 
@@ -31,9 +31,9 @@ test "the arrows walk the magnifier over to the butter" {
   tab = open_kitchen()
   tab.press("3")
   wait(1s)
-  expect text(tab, "#pool b") == "0"
+  expect tally(tab).pool == 0
   for _ in 0..6 { tab.press("up") }
-  expect (text(tab, "#pool b").to_int() else 0) > 50
+  expect tally(tab).pool > 50
 }
 
 test "nothing cooks, and no key adds anything, while the help is open" {

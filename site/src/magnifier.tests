@@ -1,5 +1,7 @@
 import test_tabs { BrowserTab, TestColor, css, wait }
-import ./helpers { click_at, finished_sauce, open_kitchen, pour_for, text }
+import ./helpers {
+  PatchTally, click_at, finished_sauce, numbers_in, open_kitchen, pour_for, tally, text,
+}
 import ./rules/vector { Vector }
 
 with test_tabs
@@ -18,18 +20,11 @@ fn is_water(color: TestColor) -> Bool { color.b > color.r }
 fn is_droplet(color: TestColor) -> Bool { color.g > 215 and color.r > color.b }
 fn is_grease(color: TestColor) -> Bool { 160 < color.g < 195 and color.b < 60 }
 
-fn tally(tab: BrowserTab) -> List<Int> {
-  tab.texts(css(".tally b")).filter_map(count => count.replace(",", "").to_int())
-}
-
-fn numbers_in(tab: BrowserTab, selector: Str) -> List<Int> {
-  text(tab, selector).replace(",", "").words().list().filter_map(word => word.to_int())
-}
-
 test "at first the magnifier finds only yolk and water" {
   set_time_limit(120s)
   tab = open_kitchen()
-  expect tally(tab) == [0, 0, 0, 0, 0] and text(tab, "#verdict") == "Holding"
+  expect tally(tab) == PatchTally { pool: 0, large: 0, medium: 0, small: 0, fine: 0 }
+  expect text(tab, "#verdict") == "Holding"
   expect text(tab, ".gauge small") == "has 114, needs 0 | has 70, needs 0 | 55 °C, scrambles at 72"
   expect lens_points(tab, is_water) >= 13
 }
@@ -63,7 +58,7 @@ test "what a patch needs follows from the droplets that it's shown to have" {
   tab = open_kitchen()
   tab.click("Whisk for me")
   pour_for(tab, "Thread", 8s)
-  [_, large, medium, small, fine] = tally(tab) else panic("there should be five counts")
+  PatchTally { large, medium, small, fine, .. } = tally(tab)
   expect fine > small > 0
   expect text(tab, "#yolk small")
     .ends_with("needs {(8 * large + 4 * medium + 2 * small + fine + 4) / 5}")
@@ -81,7 +76,7 @@ test "a gauge asks for what the droplets in view need, or says that it's asking 
   tab = open_kitchen()
   for button in buttons.split(',') { tab.click(button) }
   wait(time)
-  [pool, large, medium, small, fine] = tally(tab) else panic("there should be five counts")
+  PatchTally { pool, large, medium, small, fine } = tally(tab)
   expect text(tab, "#verdict") == verdict and pool > 5
 
   (extra, purpose) = if verdict == "Holding" { (0, "") } else { (pool, " to mend") }
@@ -97,7 +92,7 @@ test "a split patch shows its grease, and says why it split" {
   tab.click("Whisk for me")
   tab.click("Glug")
   wait(14s)
-  expect text(tab, "#verdict") == "Split for lack of water" and tally(tab)[0] > 400
+  expect text(tab, "#verdict") == "Split for lack of water" and tally(tab).pool > 400
   expect tab.count(css("#water.wrong")) == 1 and tab.count(css("#heat.wrong")) == 0
   expect lens_points(tab, is_grease) >= 9
 }
@@ -157,7 +152,7 @@ test "a finished sauce fills the lens with its share of the jug, as fine droplet
   wait(35s)
 
   // The jug's 150,000 units come to about 475 for each of the 316 patches.
-  expect tally(tab) is [0, 0, 0, 0, 470..=480]
+  expect tally(tab) is PatchTally { pool: 0, large: 0, medium: 0, small: 0, fine: 470..=480 }
 
   // With their coats they cover about 70% of the lens, and their pale middles about 45%.
   expect lens_points(tab, is_water) <= 8 and lens_points(tab, is_droplet) >= 2
@@ -177,8 +172,8 @@ fn is_curd(color: TestColor) -> Bool { (color.r, color.g, color.b) == (0xf1, 0xe
 fn is_bare(color: TestColor) -> Bool { (color.r, color.g, color.b) == (0x96, 0x44, 0x0e) }
 fn is_coated(color: TestColor) -> Bool { (color.r, color.g, color.b) == (0xff, 0xec, 0xa0) }
 
-fn in_droplets(tab: BrowserTab) -> Int {
-  [_, large, medium, small, fine] = tally(tab) else panic("there should be five counts")
+fn in_magnified_droplets(tab: BrowserTab) -> Int {
+  PatchTally { large, medium, small, fine, .. } = tally(tab)
   27 * large + 9 * medium + 3 * small + fine
 }
 
@@ -220,7 +215,8 @@ test "the lens shows droplets bare when there's no yolk to coat them" {
   expect text(tab, "#verdict") == "Split for lack of yolk" and tab.count(css("#yolk.wrong")) == 1
 
   // With this much butter, it covers three quarters of the lens.
-  expected = 150 * in_droplets(tab) / (in_droplets(tab) + tally(tab)[0])
+  butter = in_magnified_droplets(tab)
+  expected = 150 * butter / (butter + tally(tab).pool)
   expect expected >= 6 and expected / 2 <= lens_colors(tab).count(is_bare) <= expected * 3 / 2
 }
 
@@ -240,7 +236,7 @@ test "four seconds into a glug, the lens shows a split patch bare and a holding 
   wait(4s)
 
   split = magnify(tab, 360.0, 290.0)
-  expect text(tab, "#verdict") == "Split for lack of water" and in_droplets(tab) > 100
+  expect text(tab, "#verdict") == "Split for lack of water" and in_magnified_droplets(tab) > 100
   expect split.count(is_bare) > 20 and split.count(is_coated) == 0
 
   holding = magnify(tab, 650.0, 330.0)

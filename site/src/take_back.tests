@@ -1,7 +1,5 @@
 import test_tabs { BrowserTab, css, wait }
-import ./helpers {
-  click_at, color_at, finished_sauce, open_at, open_kitchen, text, verdict, whisk_for,
-}
+import ./helpers { click_at, color_at, finished_sauce, open_kitchen, text, verdict, whisk_for }
 import ./picture/scene { Level }
 import ./picture/tools
 import ./rules/bowl { Bowl, jugful }
@@ -172,7 +170,7 @@ const controls = "main > header > *, .controls button"
 test "the button is in view with the bowl, the controls and the stage, and moves nothing" {
   set_time_limit(120s)
   (width, has_touch) = each((1280, false), (390, false), (390, true))
-  tab = open_at(width, 800, has_touch)
+  tab = open_kitchen(width: width, has_touch: has_touch)
   parts = css("{controls}, .coach, #worktop, #stage, #thickness, #finish")
   at_first = tab.bounding_boxes(parts)
   for button in ["Fresh yolk", "Water"] {
@@ -197,7 +195,7 @@ fn fullest_level() -> Level {
 
 test "in a window of any size, the button covers no sauce, advice or control" {
   set_time_limit(120s)
-  tab = open_at(1280, 800, each(false, true))
+  tab = open_kitchen(has_touch: each(false, true))
   tab.click("Water")
   level = fullest_level()
   for (width, height) in [
