@@ -1,5 +1,5 @@
-import test_tabs { BrowserTab, css }
-import ./helpers { open_kitchen }
+import test_tabs { BrowserTab, css, wait }
+import ./helpers { open_kitchen, text }
 
 with test_tabs
 
@@ -45,4 +45,67 @@ test "the help warns of taking back a yolk, and says how few curds the plate ove
   for words in ["Taking back a yolk may split a sauce", "curds under a mean of 5 units a patch"] {
     expect tab.has_text(css("dialog"), words)
   }
+}
+
+test "nothing cooks, and no key adds anything, while the help is open" {
+  set_time_limit(120s)
+  tab = open_kitchen()
+  tab.click("Glug")
+  tab.click("How it works")
+  tab.press("e")
+  wait(2s)
+  tab.press("escape")
+  expect text(tab, "#jug, #spares") == "150 g in the jug | 6 spoonfuls, 4 eggs"
+  wait(1s)
+  expect text(tab, "#jug") != "150 g in the jug"
+}
+
+test "the help says how to move the magnifier, in a window that's zoomed to 200%" {
+  set_time_limit(120s)
+  tab = open_kitchen()
+  tab.resize(640, 400)
+  tab.press_in("How it works", "enter")
+  expect tab.has_text(css("dialog"), "Magnifier left")
+}
+
+test "in a window of any size, the help lists every key, and none is cut off" {
+  set_time_limit(120s)
+  tab = open_kitchen()
+  tab.click("How it works")
+  for (width, height) in [(1280, 800), (800, 600), (640, 400), (320, 568)] {
+    tab.resize(width, height)
+    for command in keys.commands { expect tab.has_text(css("dialog"), command.label) }
+    expect not tab.overflows_horizontally(css("dialog"))
+  }
+}
+
+test "the help gives the rules for seasoning, steam and cold, and all of it fits at 1280 by 800" {
+  set_time_limit(120s)
+  tab = open_kitchen()
+  tab.click("How it works")
+  for words in ["every 50 to 100 g", "50 °C or more", "under 40 °C", "Squeeze the lemon"] {
+    expect tab.has_text(css("dialog"), words)
+  }
+
+  dialog = tab.bounding_box(css("dialog"))
+  for selector in ["dialog section:first-child", "dialog section:last-child"] {
+    part = tab.bounding_box(css(selector))
+    expect dialog.y < part.y and part.y + part.height < min(dialog.y + dialog.height, 800.0)
+  }
+}
+
+test "the help describes taking back" {
+  set_time_limit(120s)
+  tab = open_kitchen()
+  tab.click("How it works")
+  for words in ["within five seconds", "with Z", "Butter can't be taken back", "Take it back"] {
+    expect tab.has_text(css("dialog"), words)
+  }
+}
+
+test "the help says what strips the droplets' coats" {
+  set_time_limit(120s)
+  tab = open_kitchen(width: 320, height: 568)
+  tab.click("How it works")
+  expect tab.has_text(css("dialog"), "Splitting strips their coats")
 }

@@ -40,7 +40,7 @@ test "the magnifier gives its own patch's lemon and salt" {
   expect numbers_in(tab, "#flavor") is [62, 124] | [63, 126]
 }
 
-test "the legend explains bare droplets and curds, and the help says what strips the coats" {
+test "the legend explains bare droplets and curds" {
   set_time_limit(120s)
   tab = open_kitchen()
   for (width, height) in [(1280, 800), (1280, 640), (320, 568)] {
@@ -48,9 +48,6 @@ test "the legend explains bare droplets and curds, and the help says what strips
     expect text(tab, ".legend li") == "Bare: no coat, so it rejoins | Curds: cooked yolk"
     expect not tab.overflows_horizontally(css(".magnifier"))
   }
-
-  tab.click("How it works")
-  expect tab.has_text(css("dialog"), "Splitting strips their coats")
 }
 
 test "what a patch needs follows from the droplets that it's shown to have" {

@@ -219,12 +219,3 @@ test "in a window of any size, the button covers no sauce, advice or control" {
     }
   }
 }
-
-test "the help describes taking back" {
-  set_time_limit(120s)
-  tab = open_kitchen()
-  tab.click("How it works")
-  for words in ["within five seconds", "with Z", "Butter can't be taken back", "Take it back"] {
-    expect tab.has_text(css("dialog"), words)
-  }
-}
