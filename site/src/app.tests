@@ -1,5 +1,6 @@
 import test_tabs { BrowserTab, css, wait }
 import ./helpers { Ledger, color_at, ledger, open_kitchen, pour_for, text }
+import ./places
 
 with test_tabs
 
@@ -137,7 +138,7 @@ test "starting over in the middle of a pour gives a fresh, still kitchen" {
   set_time_limit(120s)
   tab = open_kitchen()
   at_first = tab.screen()
-  whole_yolk = color_at(tab, 430.0, 312.0)
+  whole_yolk = color_at(tab, places.first_yolk)
   for button in ["Glug", "High", "Water", "Fresh yolk", "Lemon", "Salt", "Whisk for me"] {
     tab.click(button)
   }
@@ -145,7 +146,7 @@ test "starting over in the middle of a pour gives a fresh, still kitchen" {
   wait(3s)
   tab.click("Start over")
   wait(500ms)
-  expect tab.screen() == at_first and color_at(tab, 430.0, 312.0) == whole_yolk
+  expect tab.screen() == at_first and color_at(tab, places.first_yolk) == whole_yolk
 }
 
 test "on a phone, the bowl and its buttons fit the screen together" {

@@ -1,43 +1,39 @@
 import test_tabs { BrowserTab, css, wait }
-import ./helpers { is_whisk_held, ledger, open_kitchen, slide, text, touch }
+import ./helpers { is_whisk_held, ledger, open_kitchen, slide, take_up_whisk, tap_at, text, touch }
+import ./places
+import ./rules/vector { Vector }
 
 with test_tabs
 
-fn press(tab: BrowserTab, button: Str, finger: Int) {
+fn touch_button(tab: BrowserTab, button: Str, finger: Int) {
   box = tab.bounding_box(button)
   tab.finger_down(button, box.width / 2.0, box.height / 2.0, finger: finger)
 }
 
-fn tap(tab: BrowserTab, button: Str, finger: Int) {
-  press(tab, button, finger)
+fn tap_button(tab: BrowserTab, button: Str, finger: Int) {
+  touch_button(tab, button, finger)
   tab.finger_up(finger: finger)
-}
-
-fn take_up_whisk(tab: BrowserTab) {
-  touch(tab, 1, 400.0, 300.0)
-  slide(tab, 1, 330.0, 300.0)
 }
 
 test "while one finger whisks, another can take back, add, pour and turn the flame off" {
   set_time_limit(120s)
   tab = open_kitchen(width: 390, has_touch: true)
   take_up_whisk(tab)
-  touch(tab, 2, 70.0, 216.0)
-  tab.finger_up(finger: 2)
+  tap_at(tab, places.salt, finger: 2)
   expect text(tab, "#seasonings") == "6 squeezes, 5 pinches"
-  tap(tab, "Take back the pinch", 2)
+  tap_button(tab, "Take back the pinch", 2)
   expect text(tab, "#seasonings, #take-back") == "6 squeezes, 6 pinches"
 
-  for button in ["Water", "Thread", "Off"] { tap(tab, button, 2) }
+  for button in ["Water", "Thread", "Off"] { tap_button(tab, button, 2) }
   wait(2s)
   expect text(tab, "[aria-pressed=true], #spares") == "Thread | Off | 5 spoonfuls, 4 eggs"
   expect is_whisk_held(tab) and ledger(tab).in_droplets == 0
-  slide(tab, 1, 420.0, 300.0)
+  slide(tab, 1, Vector(420.0, 300.0))
   wait(500ms)
   expect ledger(tab).in_droplets > 0
 
   tab.finger_up()
-  tap(tab, "Water", 1)
+  tap_button(tab, "Water", 1)
   expect text(tab, "#spares") == "4 spoonfuls, 4 eggs"
 }
 
@@ -70,7 +66,7 @@ type Company = absent | whisks | rests | lifts_first | lands_later | comes_and_g
 
 fn tap_in(company: Company, tab: BrowserTab, button: Str) {
   if company is :rests | :lifts_first { rest_finger(tab) }
-  press(tab, button, 2)
+  touch_button(tab, button, 2)
   if company is :lands_later | :comes_and_goes { rest_finger(tab) }
   if company is :lifts_first | :comes_and_goes { tab.finger_up() }
   if company == :whisks {
@@ -102,8 +98,8 @@ test "two fingers can each tap a button at once" {
   set_time_limit(120s)
   tab = open_kitchen(width: 390, has_touch: true)
   if each(false, true) { take_up_whisk(tab) }
-  press(tab, "Lemon", 2)
-  press(tab, "Salt", 3)
+  touch_button(tab, "Lemon", 2)
+  touch_button(tab, "Salt", 3)
   for finger in [2, 3] { tab.finger_up(finger: finger) }
   expect text(tab, "#seasonings") == "5 squeezes, 5 pinches"
 }
@@ -134,7 +130,7 @@ test "a button answers a tap while another finger is scrolling the page" {
   tab.finger_down(css("html"), 4.0, 700.0)
   tab.finger_move(css("html"), 4.0, 600.0)
   expect tab.bounding_box(css("h1")).y < 0.0
-  tap(tab, "Water", 2)
+  tap_button(tab, "Water", 2)
   tab.finger_up()
   expect text(tab, "#spares") == "5 spoonfuls, 4 eggs"
 }
@@ -144,7 +140,7 @@ type Interruption = by_a_call | by_a_pinch | by_a_dialog
 test "a finger on a button doesn't press it once its touch has been interrupted" {
   set_time_limit(120s)
   tab = open_kitchen(width: 390, has_touch: true)
-  press(tab, "Water", 2)
+  touch_button(tab, "Water", 2)
   tab.finger_down(css("html"), 4.0, 500.0)
   match each(Interruption.all) {
     :by_a_call => tab.cancel_touch()

@@ -3,13 +3,14 @@ import random { Rng }
 import test_tabs { BrowserTab, TestColor, css, wait }
 import ./helpers {
   click_at, color_at, finished_sauce, is_whisk_held, ledger, on_screen, open_kitchen, point_at,
-  pour_for, slide, tally, text, touch,
+  pour_for, slide, take_up_whisk, tally, tap_at, text, touch,
 }
+import ./places
 import ./rules/vector { Vector }
 
 with test_tabs
 
-// Leaves a pool round (374, 302), where the butter lands, and none on the right of the bowl.
+// Leaves a pool under the jug, and none on the right side of the bowl.
 fn with_a_pool() -> BrowserTab {
   tab = open_kitchen()
   pour_for(tab, "Stream", 2s)
@@ -18,22 +19,22 @@ fn with_a_pool() -> BrowserTab {
 
 // Whether the magnifier, which is drawn round the middle of its patch, is centered here. It goes by
 // the handle, which a step to any other patch would move off this point.
-fn is_magnified(tab: BrowserTab, x: F64, y: F64) -> Bool {
-  color_at(tab, x - 46.0, y + 20.5).r == 0x10
+fn is_magnified(tab: BrowserTab, pixel: Vector) -> Bool {
+  color_at(tab, pixel + Vector(-46.0, 20.5)).r == 0x10
 }
 
 test "a click moves the magnifier to the patch under it, and a whisking drag doesn't" {
   set_time_limit(120s)
   tab = with_a_pool()
-  click_at(tab, 374.0, 302.0)
+  click_at(tab, places.under_jug)
   expect tally(tab).pool > 300
-  click_at(tab, 680.0, 330.0)
+  click_at(tab, places.right_side)
   expect tally(tab).pool == 0
 
-  point_at(tab, 374.0, 302.0)
+  point_at(tab, places.under_jug)
   tab.pointer_down()
-  point_at(tab, 420.0, 302.0)
-  point_at(tab, 374.0, 302.0)
+  point_at(tab, Vector(420.0, 302.0))
+  point_at(tab, places.under_jug)
   tab.pointer_up()
   expect tally(tab).pool == 0
 }
@@ -48,34 +49,34 @@ test "a click picks just the patch that's under it, however full the bowl and sm
   tab.click("Glug")
   wait(5500ms)
   for (x, y) in [(0.55, 0.75), (-0.85, -0.25), (-0.25, 0.85), (0.05, -0.85)] {
-    (across, down) = (480.0 + 287.0 * x, 305.0 + 161.0 * y)
-    expect not is_magnified(tab, across, down)
-    click_at(tab, across, down)
-    point_at(tab, 480.0, 650.0)
+    pixel = Vector(480.0 + 287.0 * x, 305.0 + 161.0 * y)
+    expect not is_magnified(tab, pixel)
+    click_at(tab, pixel)
+    point_at(tab, Vector(480.0, 650.0))
     wait(1500ms)
-    expect is_magnified(tab, across, down)
+    expect is_magnified(tab, pixel)
   }
 }
 
 test "the magnifier can be dragged, and stays where it's let go" {
   set_time_limit(120s)
   tab = with_a_pool()
-  click_at(tab, 680.0, 330.0)
+  click_at(tab, places.right_side)
   tab.pointer_down()
-  point_at(tab, 374.0, 302.0)
+  point_at(tab, places.under_jug)
   expect tally(tab).pool > 300
   tab.pointer_up()
-  point_at(tab, 680.0, 330.0)
+  point_at(tab, places.right_side)
   expect tally(tab).pool > 300
 }
 
 test "the magnifier can be dragged by its handle" {
   set_time_limit(120s)
   tab = with_a_pool()
-  click_at(tab, 680.0, 330.0)
-  point_at(tab, 645.0, 349.0)
+  click_at(tab, places.right_side)
+  point_at(tab, Vector(645.0, 349.0))
   tab.pointer_down()
-  point_at(tab, 374.0, 302.0)
+  point_at(tab, places.under_jug)
   expect tally(tab).pool > 300
 }
 
@@ -83,18 +84,19 @@ test "the magnifier can be picked up wherever it's painted" {
   set_time_limit(180s)
   tab = open_kitchen()
 
-  // It starts at (370, 389), and this looks all round there for the dark blue of its frame.
-  points = List.filled_by(20 * 10, i => (300.0 + 6.0 * F64(i % 20), 365.0 + 6.0 * F64(i / 20)))
-  painted = points.filter(((x, y)) => color_at(tab, x, y).r < 40)
+  // This looks all round where it starts, for the dark blue of its frame.
+  points =
+    List.filled_by(20 * 10, i => Vector(300.0 + 6.0 * F64(i % 20), 365.0 + 6.0 * F64(i / 20)))
+  painted = points.filter(pixel => color_at(tab, pixel).r < 40)
   expect painted.size >= 8
 
   tab.press("e")
-  for (x, y) in painted {
-    point_at(tab, x, y)
+  for pixel in painted {
+    point_at(tab, pixel)
     tab.pointer_down()
-    point_at(tab, 517.0, 310.0)
+    point_at(tab, places.under_spoon)
     expect text(tab, "#yolk small") == "has 1239, needs 0"
-    point_at(tab, 370.0, 389.0)
+    point_at(tab, places.first_lens)
     tab.pointer_up()
     expect text(tab, "#yolk small") == "has 114, needs 0"
   }
@@ -103,27 +105,24 @@ test "the magnifier can be picked up wherever it's painted" {
 test "a finger holds the whisk until it's lifted or its touch is canceled" {
   set_time_limit(120s)
   tab = open_kitchen()
-  (x, y) = on_screen(tab, 330.0, 300.0)
+  Vector { x, y } = on_screen(tab, places.left_side)
   for is_canceled in [false, true] {
     tab.finger_down(css("#worktop"), x, y)
     tab.finger_move(css("#worktop"), x + 40.0, y)
     wait(750ms)
-
-    // This is where the handle is while the whisk leans on the bowl.
-    expect color_at(tab, 722.0, 130.0).a == 0
+    expect is_whisk_held(tab)
     if is_canceled { tab.cancel_touch() } else { tab.finger_up() }
     wait(1s)
-    expect color_at(tab, 722.0, 130.0).a == 255
+    expect color_at(tab, places.resting_whisk).a == 255
   }
 }
 
 test "one hand can add water while the other holds the whisk" {
   set_time_limit(120s)
   tab = open_kitchen()
-  touch(tab, 1, 330.0, 300.0)
-  slide(tab, 1, 375.0, 300.0)
-  touch(tab, 2, 884.0, 400.0)
-  tab.finger_up(finger: 2)
+  touch(tab, 1, places.left_side)
+  slide(tab, 1, Vector(375.0, 300.0))
+  tap_at(tab, places.glass, finger: 2)
   wait(1s)
   expect text(tab, "#spares") == "5 spoonfuls, 4 eggs" and is_whisk_held(tab)
 }
@@ -131,20 +130,19 @@ test "one hand can add water while the other holds the whisk" {
 test "whatever another finger does beside the whisk, it neither lifts it nor moves it" {
   set_time_limit(120s)
   (from, to) = each(
-    ((104.0, 530.0), (480.0, 380.0)),  // From the jug
-    ((850.0, 572.0), (850.0, 560.0)),  // On the eggs
-    ((370.0, 389.0), (600.0, 300.0)),  // With the magnifier
-    ((480.0, 620.0), (600.0, 350.0)),  // From the counter
+    (places.jug, Vector(480.0, 380.0)),
+    (places.eggs, Vector(850.0, 560.0)),
+    (places.first_lens, Vector(600.0, 300.0)),
+    (Vector(480.0, 620.0), Vector(600.0, 350.0)),  // From the counter
   )
   tab = open_kitchen()
-  touch(tab, 1, 400.0, 300.0)
-  slide(tab, 1, 330.0, 300.0)
+  take_up_whisk(tab)
   wait(500ms)
   tab.press("3")
   wait(1s)
 
-  touch(tab, 2, from.0, from.1)
-  slide(tab, 2, to.0, to.1)
+  touch(tab, 2, from)
+  slide(tab, 2, to)
   wait(1s)
   expect is_whisk_held(tab)
   tab.finger_up(finger: 2)
@@ -157,11 +155,11 @@ test "whatever another finger does beside the whisk, it neither lifts it nor mov
 test "a finger keeps the magnifier while another takes up the whisk" {
   set_time_limit(120s)
   tab = with_a_pool()
-  touch(tab, 1, 370.0, 389.0)
-  slide(tab, 1, 680.0, 330.0)
-  touch(tab, 2, 560.0, 380.0)
-  slide(tab, 2, 600.0, 380.0)
-  slide(tab, 1, 374.0, 302.0)
+  touch(tab, 1, places.first_lens)
+  slide(tab, 1, places.right_side)
+  touch(tab, 2, Vector(560.0, 380.0))
+  slide(tab, 2, Vector(600.0, 380.0))
+  slide(tab, 1, places.under_jug)
   expect tally(tab).pool > 300
   wait(1s)
   expect is_whisk_held(tab)
@@ -170,69 +168,59 @@ test "a finger keeps the magnifier while another takes up the whisk" {
 test "starting over takes the magnifier out of the hand that was carrying it" {
   set_time_limit(120s)
   tab = open_kitchen()
-  click_at(tab, 680.0, 330.0)
+  click_at(tab, places.right_side)
   tab.pointer_down()
-  point_at(tab, 1100.0, 330.0)
+  point_at(tab, Vector(1100.0, 330.0))
   tab.press_in("Start over", "enter")
   tab.pointer_up()
   pour_for(tab, "Stream", 2s)
-  point_at(tab, 374.0, 302.0)
+  point_at(tab, places.under_jug)
   expect tally(tab).pool == 0
-}
-
-// The finger stays down for two frames, and `wobble` is in pixels of the screen.
-fn tap(tab: BrowserTab, x: F64, y: F64, wobble: F64 = 0.0) {
-  (left, top) = on_screen(tab, x, y)
-  tab.finger_down(css("#worktop"), left, top)
-  wait(250ms)
-  tab.finger_move(css("#worktop"), left + wobble, top)
-  wait(250ms)
-  tab.finger_up()
-  wait(250ms)
 }
 
 test "a finger's tap only moves the magnifier, and its drag only whisks" {
   set_time_limit(120s)
   tab = open_kitchen()
   pour_for(tab, "Stream", 4s)
+  in_front = Vector(600.0, 413.0)
   for wobble in [0.0, 3.0, 0.0] {
-    tap(tab, 374.0, 302.0, wobble: wobble)
+    tap_at(tab, places.under_jug, wobble: wobble)
+    wait(250ms)
     expect tally(tab).pool > 300 and ledger(tab).in_droplets == 0
-    tap(tab, 600.0, 413.0)
-    expect is_magnified(tab, 600.0, 413.0) and ledger(tab).in_droplets == 0
+    tap_at(tab, in_front, wobble: 0.0)
+    wait(250ms)
+    expect is_magnified(tab, in_front) and ledger(tab).in_droplets == 0
   }
 
   expect text(tab, "#thickness") == "0% thick"
 
-  touch(tab, 1, 374.0, 260.0)
+  touch(tab, 1, Vector(374.0, 260.0))
   for (x, y) in [(430.0, 302.0), (374.0, 345.0), (320.0, 302.0), (374.0, 260.0)] {
-    slide(tab, 1, x, y)
+    slide(tab, 1, Vector(x, y))
     wait(250ms)
   }
 
   tab.finger_up()
   wait(1s)
-  expect ledger(tab).in_droplets > 0 and is_magnified(tab, 600.0, 413.0)
+  expect ledger(tab).in_droplets > 0 and is_magnified(tab, in_front)
 }
 
 test "a mouse that jumps from the counter to a pool puts the whisk there, and stirs nothing" {
   set_time_limit(120s)
   tab = open_kitchen()
   pour_for(tab, "Stream", 4s)
-  point_at(tab, 160.0, 640.0)
+  point_at(tab, places.bare_counter)
   wait(1s)
-  expect not has_wires_over(tab, 374.0, 302.0)
-  point_at(tab, 374.0, 302.0)
+  expect not has_wires_over(tab, places.under_jug)
+  point_at(tab, places.under_jug)
   wait(1s)
-  expect has_wires_over(tab, 374.0, 302.0) and ledger(tab).in_droplets == 0
+  expect has_wires_over(tab, places.under_jug) and ledger(tab).in_droplets == 0
 }
 
 // The wires are gray, and neither the sauce nor its pools have much blue in them.
-fn has_wires_over(tab: BrowserTab, x: F64, y: F64) -> Bool {
-  List
-      .filled_by(30, i => color_at(tab, x - 20.0 + 2.0 * F64(i), y - 15.0))
-      .count(color => color.b >= color.r)
-    >= 3
+fn has_wires_over(tab: BrowserTab, pixel: Vector) -> Bool {
+  colors = List.filled_by(30, i => color_at(tab, pixel + Vector(2.0 * F64(i) - 20.0, -15.0)))
+  colors.count(color => color.b >= color.r) >= 3
 }
 
 // One to three fingers tap together, anywhere on the sauce, the magnifier or the bowl's wall. Each
@@ -241,21 +229,21 @@ fn tap_at_random(tab: BrowserTab, edit rng: Rng) {
   fingers = List.filled_by(1 + rng.below(3), i => {
     at = Vector.at_angle(rng.float() * tau) * rng.float()
     is_on_magnifier = rng.below(3) == 0
-    (x, y) = if is_on_magnifier {
-      (374.0, 302.0)
+    pixel = if is_on_magnifier {
+      places.under_jug
     } else {
-      (480.0 + 330.0 * at.x, 330.0 + 150.0 * at.y)
+      Vector(480.0 + 330.0 * at.x, 330.0 + 150.0 * at.y)
     }
 
-    (2 + i, on_screen(tab, x, y))
+    (2 + i, on_screen(tab, pixel))
   })
 
-  for (finger, (x, y)) in fingers {
+  for (finger, Vector { x, y }) in fingers {
     tab.finger_down(css("#worktop"), x, y, finger: finger)
     if rng.below(2) == 0 { wait(250ms) }
   }
 
-  for (finger, (x, y)) in fingers {
+  for (finger, Vector { x, y }) in fingers {
     wobble = Vector.at_angle(rng.float() * tau) * (9.0 * rng.float().sqrt())
     tab.finger_move(css("#worktop"), x + wobble.x, y + wobble.y, finger: finger)
     wait(250ms)
@@ -274,8 +262,8 @@ test "no taps stir the sauce, in a window of any size, or move a whisk that a fi
   tab = open_kitchen()
   tab.resize(width, height)
   if is_held {
-    touch(tab, 1, 580.0, 400.0)
-    slide(tab, 1, 480.0, 400.0)
+    touch(tab, 1, Vector(580.0, 400.0))
+    slide(tab, 1, Vector(480.0, 400.0))
     wait(1s)
   }
 
@@ -289,9 +277,9 @@ test "no taps stir the sauce, in a window of any size, or move a whisk that a fi
   }
 
   // The held whisk has risen with the sauce.
-  expect has_wires_over(tab, 480.0, 390.0) == is_held
+  expect has_wires_over(tab, Vector(480.0, 390.0)) == is_held
   if is_held {
-    slide(tab, 1, 374.0, 302.0)
+    slide(tab, 1, places.under_jug)
     wait(500ms)
     expect ledger(tab).in_droplets > 0
   }
@@ -302,7 +290,7 @@ type Lifting = by_leaving | by_the_magnifier | by_a_dialog
 test "however the whisk was lifted, and however lately, it goes straight back in" {
   set_time_limit(240s)
   tab = open_kitchen()
-  point_at(tab, 600.0, 330.0)
+  point_at(tab, Vector(600.0, 330.0))
   wait(1s)
   tab.press("5")
   wait(5500ms)
@@ -310,7 +298,7 @@ test "however the whisk was lifted, and however lately, it goes straight back in
   for lifting in Lifting.all {
     for (pause, x) in [(0s, 330.0), (1s, 600.0)] {
       match lifting {
-        :by_leaving => point_at(tab, 160.0, 640.0)
+        :by_leaving => point_at(tab, places.bare_counter)
         :by_the_magnifier => {
           // The first click brings it under the mouse, and the second picks it up.
           for _ in 0..2 {
@@ -325,13 +313,13 @@ test "however the whisk was lifted, and however lately, it goes straight back in
       }
 
       wait(pause)
-      point_at(tab, x, 302.0)
+      point_at(tab, Vector(x, 302.0))
       wait(1s)
-      expect has_wires_over(tab, x, 302.0) and ledger(tab).in_droplets == 0
+      expect has_wires_over(tab, Vector(x, 302.0)) and ledger(tab).in_droplets == 0
     }
   }
 
-  point_at(tab, 330.0, 302.0)
+  point_at(tab, Vector(330.0, 302.0))
   wait(500ms)
   expect ledger(tab).in_droplets > 0
 }
@@ -353,7 +341,7 @@ test "a click on the bottom of the pouring jug stops it, and leaves the magnifie
   wait(1500ms)
   click_in_window(tab, x, y)
   wait(250ms)
-  expect pour_of(tab) == "Stop" and is_magnified(tab, 368.0, 387.0)
+  expect pour_of(tab) == "Stop" and is_magnified(tab, Vector(368.0, 387.0))
 }
 
 // The first jug, and then a glug from the second for this long.
@@ -372,7 +360,7 @@ test "in a full bowl, a click on the sauce below the jug doesn't stop it" {
   tab.click("Drip")
   click_in_window(tab, 315.0, 270.0)
   wait(250ms)
-  expect pour_of(tab) == "Drip" and is_magnified(tab, 316.0, 174.0)
+  expect pour_of(tab) == "Drip" and is_magnified(tab, Vector(316.0, 174.0))
 }
 
 test "in a full bowl, the tip of the magnifier's handle doesn't squeeze the lemon" {
@@ -390,7 +378,7 @@ fn pixels_where(
   to: Vector,
   is_wanted: fn(TestColor) -> Bool,
 ) -> List<Vector> {
-  scale = on_screen(tab, 1.0, 1.0).0
+  scale = on_screen(tab, Vector(1.0, 1.0)).x
   var found = List<Vector>()
   for y in from.y.to_int_clamped()..to.y.to_int_clamped() by 4 {
     for x in from.x.to_int_clamped()..to.x.to_int_clamped() by 4 {
@@ -406,12 +394,6 @@ const headings = List.filled_by(8, i => Vector.at_angle(F64(i) * tau / 8.0))
 
 fn outermost(pixels: [Vector]) -> List<Vector> {
   headings.map(heading => pixels.max_by(it => heading.cross(it)) else panic("nothing is painted"))
-}
-
-// No frame passes, so the picture stays just as it was read.
-fn tap_at(tab: BrowserTab, pixel: Vector) {
-  touch(tab, 1, pixel.x, pixel.y)
-  tab.finger_up()
 }
 
 // The jug's edge and its handle are pale blue, whatever is behind them.
@@ -431,7 +413,7 @@ fn expect_jug_at(tab: BrowserTab, pixels: [Vector]) {
 test "the jug answers all round its edge, on the counter and on its way up" {
   set_time_limit(240s)
   tab = open_kitchen()
-  expect_jug_at(tab, headings.map(heading => Vector(104.0, 530.0) + heading * 71.0))
+  expect_jug_at(tab, headings.map(heading => places.jug + heading * 71.0))
   resting = pixels_where(tab, Vector(0.0, 430.0), Vector(200.0, 620.0), is_glass)
   expect_jug_at(tab, outermost(resting))
 
@@ -456,7 +438,8 @@ test "the pouring jug and the sauce by it each answer, however tipped the jug an
   for key in ["s", "2"] { tab.press(key) }
   for x in [270.0, 300.0, 330.0] {
     var y = 300.0
-    while color_at(tab, x, y - 5.0).a == 255 and not is_glass(color_at(tab, x, y - 5.0)) {
+    while color_at(tab, Vector(x, y - 5.0)).a == 255
+        and not is_glass(color_at(tab, Vector(x, y - 5.0))) {
       y -= 1.0
     }
 
@@ -470,10 +453,10 @@ test "the pouring jug and the sauce by it each answer, however tipped the jug an
 test "an ingredient answers wherever it's painted, and as far as 71 from its middle" {
   set_time_limit(480s)
   (middle, reach, left) = each(
-    (Vector(884.0, 400.0), Vector(56.0, 96.0), "5 spoonfuls, 4 eggs | 6 squeezes, 6 pinches"),
-    (Vector(850.0, 572.0), Vector(96.0, 80.0), "6 spoonfuls, 3 eggs | 6 squeezes, 6 pinches"),
-    (Vector(74.0, 366.0), Vector(56.0, 64.0), "6 spoonfuls, 4 eggs | 5 squeezes, 6 pinches"),
-    (Vector(70.0, 216.0), Vector(56.0, 64.0), "6 spoonfuls, 4 eggs | 6 squeezes, 5 pinches"),
+    (places.glass, Vector(56.0, 96.0), "5 spoonfuls, 4 eggs | 6 squeezes, 6 pinches"),
+    (places.eggs, Vector(96.0, 80.0), "6 spoonfuls, 3 eggs | 6 squeezes, 6 pinches"),
+    (places.lemon, Vector(56.0, 64.0), "6 spoonfuls, 4 eggs | 5 squeezes, 6 pinches"),
+    (places.salt, Vector(56.0, 64.0), "6 spoonfuls, 4 eggs | 6 squeezes, 5 pinches"),
   )
   tab = open_kitchen()
 
@@ -496,7 +479,7 @@ test "beside the lemon, the magnifier answers just where it's painted" {
     frame = pixels_where(tab, Vector(128.0, y), Vector(180.0, y + 40.0), color => color.r == 0x10)
     tip = frame.min_by(pixel => pixel.x) else panic("the handle isn't painted")
     tap_at(tab, tip + Vector(0.0, 14.0))
-    is_in_reach = (tip + Vector(0.0, 14.0) - Vector(74.0, 366.0)).length() < 72.0
+    is_in_reach = (tip + Vector(0.0, 14.0) - places.lemon).length() < 72.0
     expect tab.is_visible("Take back the squeeze") == is_in_reach
     tab.press("z")
 
@@ -510,11 +493,11 @@ test "a peak that stands above the back of the sauce answers as the sauce does" 
   set_time_limit(240s)
   tab = finished_sauce()
   for x in [560.0, 350.0] {
-    point_at(tab, x, 190.0)
+    point_at(tab, Vector(x, 190.0))
     wait(750ms)
   }
 
-  point_at(tab, 160.0, 640.0)
+  point_at(tab, places.bare_counter)
   for button in ["Melt another jug", "Drip"] { tab.click(button) }
   wait(1s)
 

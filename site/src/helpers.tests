@@ -1,4 +1,6 @@
 import test_tabs { BrowserTab, TestColor, css, open_blank_tab, wait }
+import ./places
+import ./rules/vector { Vector }
 
 // Every frame has to be painted, so these tests run at the lowest rate that the page keeps up with.
 pub fn open_kitchen(width: Int = 1280, height: Int = 800, has_touch: Bool = false) -> BrowserTab {
@@ -26,6 +28,12 @@ pub fn seasoned_sauce() -> BrowserTab {
   for button in ["Lemon", "Lemon", "Salt", "Salt"] { tab.click(button) }
   whisk_for(tab, 10s)
   tab
+}
+
+pub fn pour_for(tab: BrowserTab, pour: Str, time: Duration) {
+  tab.click(pour)
+  wait(time)
+  tab.click("Stop")
 }
 
 pub fn whisk_for(tab: BrowserTab, time: Duration) {
@@ -66,54 +74,66 @@ pub fn tally(tab: BrowserTab) -> PatchTally {
   PatchTally { pool, large, medium, small, fine }
 }
 
-// Converts a point of the picture, which is 960 wide, to pixels of the canvas on the screen.
-pub fn on_screen(tab: BrowserTab, x: F64, y: F64) -> (F64, F64) {
-  scale = tab.bounding_box(css("#worktop")).width / 960.0
-  (x * scale, y * scale)
+// Converts a pixel of the picture, which is 960 wide, to pixels of the canvas on the screen.
+pub fn on_screen(tab: BrowserTab, pixel: Vector) -> Vector {
+  pixel * (tab.bounding_box(css("#worktop")).width / 960.0)
 }
 
-pub fn point_at(tab: BrowserTab, x: F64, y: F64) {
-  (left, top) = on_screen(tab, x, y)
-  tab.point_at(css("#worktop"), left, top)
+pub fn color_at(tab: BrowserTab, pixel: Vector) -> TestColor {
+  Vector { x, y } = on_screen(tab, pixel)
+  tab.color_at(css("#worktop"), x, y)
 }
 
-pub fn color_at(tab: BrowserTab, x: F64, y: F64) -> TestColor {
-  (left, top) = on_screen(tab, x, y)
-  tab.color_at(css("#worktop"), left, top)
+pub fn is_whisk_held(tab: BrowserTab) -> Bool { color_at(tab, places.resting_whisk).a == 0 }
+
+pub fn point_at(tab: BrowserTab, pixel: Vector) {
+  Vector { x, y } = on_screen(tab, pixel)
+  tab.point_at(css("#worktop"), x, y)
 }
 
-// Takes the mouse round the bowl, in long strokes.
-pub fn whisk_by_hand(tab: BrowserTab, seconds: Int) {
-  (x, y) = on_screen(tab, 480.0, 315.0)
-  (wide, deep) = on_screen(tab, 190.0, 105.0)
-  for stroke in 0..seconds * 4 {
-    angle = F64(stroke) * 1.57
-    tab.point_at(css("#worktop"), x + wide * angle.cos(), y + deep * angle.sin())
-    wait(250ms)
-  }
-}
-
-pub fn pour_for(tab: BrowserTab, pour: Str, time: Duration) {
-  tab.click(pour)
-  wait(time)
-  tab.click("Stop")
-}
-
-pub fn click_at(tab: BrowserTab, x: F64, y: F64) {
-  point_at(tab, x, y)
+pub fn click_at(tab: BrowserTab, pixel: Vector) {
+  point_at(tab, pixel)
   tab.pointer_down()
   tab.pointer_up()
 }
 
-// The whisk's handle is only at this point while it leans on the bowl.
-pub fn is_whisk_held(tab: BrowserTab) -> Bool { color_at(tab, 722.0, 130.0).a == 0 }
-
-pub fn touch(tab: BrowserTab, finger: Int, x: F64, y: F64) {
-  (left, top) = on_screen(tab, x, y)
-  tab.finger_down(css("#worktop"), left, top, finger: finger)
+// Takes the mouse round the bowl, in long strokes.
+pub fn whisk_by_hand(tab: BrowserTab, seconds: Int) {
+  Vector { x, y } = on_screen(tab, Vector(480.0, 315.0))
+  reach = on_screen(tab, Vector(190.0, 105.0))
+  for stroke in 0..seconds * 4 {
+    angle = F64(stroke) * 1.57
+    tab.point_at(css("#worktop"), x + reach.x * angle.cos(), y + reach.y * angle.sin())
+    wait(250ms)
+  }
 }
 
-pub fn slide(tab: BrowserTab, finger: Int, x: F64, y: F64) {
-  (left, top) = on_screen(tab, x, y)
-  tab.finger_move(css("#worktop"), left, top, finger: finger)
+pub fn touch(tab: BrowserTab, finger: Int, pixel: Vector) {
+  Vector { x, y } = on_screen(tab, pixel)
+  tab.finger_down(css("#worktop"), x, y, finger: finger)
+}
+
+pub fn slide(tab: BrowserTab, finger: Int, pixel: Vector) {
+  Vector { x, y } = on_screen(tab, pixel)
+  tab.finger_move(css("#worktop"), x, y, finger: finger)
+}
+
+// A plain tap takes no time, so the picture stays just as it was. One with a `wobble` stays down
+// for two frames, and strays that many pixels of the screen between them.
+pub fn tap_at(tab: BrowserTab, pixel: Vector, finger: Int = 1, wobble: F64? = none) {
+  Vector { x, y } = on_screen(tab, pixel)
+  tab.finger_down(css("#worktop"), x, y, finger: finger)
+  if wobble is some(pixels) {
+    wait(250ms)
+    tab.finger_move(css("#worktop"), x + pixels, y, finger: finger)
+    wait(250ms)
+  }
+
+  tab.finger_up(finger: finger)
+}
+
+// The first finger drags on the sauce, and stays down.
+pub fn take_up_whisk(tab: BrowserTab) {
+  touch(tab, 1, Vector(400.0, 300.0))
+  slide(tab, 1, places.left_side)
 }

@@ -2,6 +2,7 @@ import test_tabs { BrowserTab, TestColor, css, wait }
 import ./helpers {
   PatchTally, click_at, finished_sauce, numbers_in, open_kitchen, pour_for, tally, text,
 }
+import ./places
 import ./rules/vector { Vector }
 
 with test_tabs
@@ -36,7 +37,7 @@ test "the magnifier gives its own patch's lemon and salt" {
   expect text(tab, "#flavor") == "with 0 of lemon, 0 of salt"
 
   // Each 1,000 units lands on 16 patches.
-  click_at(tab, 517.0, 310.0)
+  click_at(tab, places.under_spoon)
   expect numbers_in(tab, "#flavor") is [62, 124] | [63, 126]
 }
 
@@ -132,12 +133,12 @@ test "the lens shows the patch that was picked, and not its neighbors" {
   set_time_limit(120s)
   tab = open_kitchen()
   pour_for(tab, "Stream", 2s)
-  click_at(tab, 374.0, 302.0)
+  click_at(tab, places.under_jug)
   wait(750ms)
 
   // Most of the points are grease, leaving aside one that a speck of yolk lies over.
   expect 2 * lens_points(tab, is_grease) > 16 - min(lens_points(tab, is_speck), 1)
-  click_at(tab, 690.0, 330.0)
+  click_at(tab, Vector(690.0, 330.0))
   wait(250ms)
   expect lens_points(tab, is_water) >= 13
 }
@@ -192,7 +193,7 @@ test "the lens shows spare yolk as specks, and curds in their place once it has 
 test "the lens shows droplets bare when there's no yolk to coat them" {
   set_time_limit(240s)
   tab = open_kitchen()
-  click_at(tab, 468.0, 306.0)
+  click_at(tab, Vector(468.0, 306.0))
 
   // Cook nearly all the yolk, and then cool the bowl and whisk it until it holds again.
   tab.click("High")
@@ -218,8 +219,8 @@ test "the lens shows droplets bare when there's no yolk to coat them" {
 }
 
 // Moves the magnifier, and lets the lens settle behind the help, which stops the cooking.
-fn magnify(tab: BrowserTab, x: F64, y: F64) -> List<TestColor> {
-  click_at(tab, x, y)
+fn magnify(tab: BrowserTab, pixel: Vector) -> List<TestColor> {
+  click_at(tab, pixel)
   tab.click("How it works")
   wait(2s)
   tab.press("escape")
@@ -232,11 +233,11 @@ test "four seconds into a glug, the lens shows a split patch bare and a holding 
   for button in ["Glug", "Whisk for me"] { tab.click(button) }
   wait(4s)
 
-  split = magnify(tab, 360.0, 290.0)
+  split = magnify(tab, Vector(360.0, 290.0))
   expect text(tab, "#verdict") == "Split for lack of water" and in_magnified_droplets(tab) > 100
   expect split.count(is_bare) > 20 and split.count(is_coated) == 0
 
-  holding = magnify(tab, 650.0, 330.0)
+  holding = magnify(tab, Vector(650.0, 330.0))
   expect text(tab, "#verdict") == "Holding"
   expect holding.count(is_bare) == 0 and holding.count(is_coated) > 20
 }
@@ -246,7 +247,7 @@ test "a finished sauce that's split by heat is shown bare" {
   tab = finished_sauce()
   tab.click("High")
   wait(7s)
-  edge = magnify(tab, 750.0, 310.0)
+  edge = magnify(tab, Vector(750.0, 310.0))
   expect text(tab, "#verdict") == "Split by heat"
   expect edge.count(is_bare) > 20 and edge.count(is_coated) == 0
 }

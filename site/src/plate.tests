@@ -74,7 +74,7 @@ test "the plate lists what a finished sauce lacks, until it's seasoned and whisk
 
   for button in ["Lemon", "Lemon", "Salt", "Salt"] { tab.click(button) }
   wait(5s)
-  click_at(tab, 220.0, 305.0)
+  click_at(tab, Vector(220.0, 305.0))
   expect text(tab, "#flavor") == "with 0 of lemon, 0 of salt"
   expect verdict(tab) == "So nearly there | Seasoning not whisked in"
 

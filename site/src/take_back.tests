@@ -2,6 +2,7 @@ import test_tabs { BrowserTab, css, wait }
 import ./helpers { click_at, color_at, finished_sauce, open_kitchen, text, verdict, whisk_for }
 import ./picture/scene { Level }
 import ./picture/tools
+import ./places
 import ./rules/bowl { Bowl, jugful }
 import ./rules/grid { patch_count }
 import ./rules/vector { Vector }
@@ -10,10 +11,10 @@ with test_tabs
 
 fn offer(tab: BrowserTab) -> Text { text(tab, "#take-back") }
 
-// This puts the magnifier on one of the 16 patches that share a pinch, a squeeze or a yolk.
+// This puts the magnifier where a pinch, a squeeze or a yolk lands.
 fn watching_the_spot() -> BrowserTab {
   tab = open_kitchen()
-  click_at(tab, 517.0, 313.0)
+  click_at(tab, places.under_spoon)
   tab
 }
 
@@ -51,20 +52,20 @@ test "a yolk that's taken back leaves the picture, and the next is seen to fall 
   tab = open_kitchen()
 
   // These are the two whole yolks, the place of a third, and the last egg.
-  spots = [(430.0, 312.0), (540.0, 280.0), (480.0, 285.0), (862.0, 590.0)]
-  at_first = spots.map(((x, y)) => color_at(tab, x, y))
+  spots = [places.first_yolk, Vector(540.0, 280.0), Vector(480.0, 285.0), places.last_egg]
+  at_first = spots.map(spot => color_at(tab, spot))
   tab.click("Fresh yolk")
   wait(2s)
-  for i in 2..4 { expect color_at(tab, spots[i].0, spots[i].1) != at_first[i] }
+  for i in 2..4 { expect color_at(tab, spots[i]) != at_first[i] }
   tab.press("z")
   wait(250ms)
-  expect spots.map(((x, y)) => color_at(tab, x, y)) == at_first
+  expect spots.map(spot => color_at(tab, spot)) == at_first
 
-  // This is in the air, over the back of the bowl.
-  expect color_at(tab, 498.0, 180.0).a == 0
+  in_the_air = Vector(498.0, 180.0)
+  expect color_at(tab, in_the_air).a == 0
   tab.click("Fresh yolk")
   wait(250ms)
-  expect color_at(tab, 498.0, 180.0).a == 255
+  expect color_at(tab, in_the_air).a == 255
 }
 
 test "the offer is there after four seconds, and gone after six" {
