@@ -86,6 +86,12 @@ pub fn color_at(tab: BrowserTab, pixel: Vector) -> TestColor {
 
 pub fn is_whisk_held(tab: BrowserTab) -> Bool { color_at(tab, places.resting_whisk).a == 0 }
 
+// Whether the magnifier, which is drawn round the middle of its patch, is centered here. It goes by
+// the handle, which a step to any other patch would move off this point.
+pub fn is_magnified(tab: BrowserTab, pixel: Vector) -> Bool {
+  color_at(tab, pixel + Vector(-46.0, 20.5)).r == 0x10
+}
+
 pub fn point_at(tab: BrowserTab, pixel: Vector) {
   Vector { x, y } = on_screen(tab, pixel)
   tab.point_at(css("#worktop"), x, y)

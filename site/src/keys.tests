@@ -1,4 +1,4 @@
-import test_tabs { css, wait }
+import test_tabs { wait }
 import ./helpers { open_kitchen, tally, text }
 
 with test_tabs
