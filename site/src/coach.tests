@@ -1,5 +1,5 @@
 import test_tabs { becomes_true, wait }
-import ./helpers { finished_sauce, open_kitchen, seasoned_sauce, text, verdict }
+import ./helpers { finished_sauce, open_kitchen, pour_for, seasoned_sauce, text, verdict }
 
 with test_tabs
 
@@ -135,4 +135,50 @@ test "a sauce that's seasoned early isn't called ready until its jug is stopped"
   // The praise ends as soon as the jug starts again.
   tab.click(pour)
   expect text(tab, ".coach span") == "That's all the butter that it needs. Stop the jug."
+}
+
+test "a sauce that's stopped at ribbons is told to take more butter, and is served for pouring" {
+  set_time_limit(240s)
+  tab = open_kitchen()
+  tab.click("Whisk for me")
+  pour_for(tab, "Thread", 30s)
+  wait(5s)
+  expect text(tab, "#stage, #thickness") == "Ribbons | 66% thick"
+  expect text(tab, ".coach")
+    == "It's holding nicely. It needs more butter before it will stand. Pour it in a thread."
+  expect verdict(tab) == "A good pouring sauce | Needs lemon | Needs salt"
+}
+
+test "a sauce with all six spoonfuls is too watery to stand on one jug" {
+  set_time_limit(240s)
+  tab = open_kitchen()
+  for _ in 0..6 { tab.click("Water") }
+  for button in ["Thread", "Whisk for me"] { tab.click(button) }
+  wait(60s)
+  expect text(tab, "#stage, #thickness") == "Soft peaks | 84% thick"
+  expect text(tab, ".coach")
+    == "It's too watery to stand. Melt another jug, and whisk in a little more butter."
+}
+
+test "a new bowl that's off the flame is said to be going cold, until the flame is lit" {
+  set_time_limit(240s)
+  tab = open_kitchen()
+  tab.click("Off")
+  wait(30s)
+  expect text(tab, ".coach")
+    == "It's going cold. Cool butter is slow to break up, so light the flame."
+  tab.click("Low")
+  expect text(tab, ".coach strong") == "Two yolks, a jug of butter and your wrist."
+}
+
+test "the warning of a high flame doesn't hide that the sauce is drying out" {
+  set_time_limit(600s)
+  tab = finished_sauce()
+  wait(190s)
+  expect text(tab, ".coach").starts_with("It's drying out.")
+  tab.click("High")
+  wait(3s)
+  expect text(tab, ".coach strong") == "Careful, it's getting hot."
+  expect text(tab, ".coach span")
+    == "Warm butter breaks up faster, but yolk scrambles at 72 °C. It's drying out, too."
 }

@@ -37,6 +37,23 @@ test "while one finger whisks, another can take back, add, pour and turn the fla
   expect text(tab, "#spares") == "4 spoonfuls, 4 eggs"
 }
 
+test "a second finger adds nothing that has run out, and leaves the offer alone" {
+  set_time_limit(120s)
+  tab = open_kitchen(width: 390, has_touch: true)
+  for _ in 0..4 { tab.tap("Fresh yolk") }
+  tab.tap("Salt")
+  take_up_whisk(tab)
+  expect tab.is_disabled("Fresh yolk")
+
+  // A step can't name a disabled button, so this finger goes to the button's place.
+  (button, row) = (tab.bounding_box("Fresh yolk"), tab.bounding_box(css(".controls")))
+  tab.finger_down(css(".controls"), button.x - row.x + 20.0, button.y - row.y + 12.0, finger: 2)
+  tab.finger_up(finger: 2)
+  tap_at(tab, places.eggs, finger: 2)
+  expect text(tab, "#spares, #seasonings") == "6 spoonfuls, 0 eggs | 6 squeezes, 5 pinches"
+  expect text(tab, "#take-back") == "Take back the pinch"
+}
+
 const every_button = [
   "Water", "Take back the spoonful", "Fresh yolk", "Take back the yolk", "Lemon",
   "Take back the squeeze", "Salt", "Take back the pinch", "Off", "High", "Low", "Drip", "Thread",

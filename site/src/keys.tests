@@ -14,6 +14,18 @@ test "the keys pour, heat, whisk and rescue, and a held key counts once" {
   expect tab.is_checked("Whisk for me")
 }
 
+test "F goes round the flames, and each number sets the jug" {
+  set_time_limit(120s)
+  tab = open_kitchen()
+  for (key, chosen) in [
+    ("f", "Stop | High"), ("f", "Stop | Off"), ("f", "Stop | Low"), ("2", "Drip | Low"),
+    ("4", "Stream | Low"), ("5", "Glug | Low"), ("1", "Stop | Low"),
+  ] {
+    tab.press(key)
+    expect text(tab, "[aria-pressed=true]") == chosen
+  }
+}
+
 test "L and S season the sauce, and a held key adds one" {
   set_time_limit(120s)
   tab = open_kitchen()

@@ -31,3 +31,11 @@ test "the clock stops at peaks, which set no record if the page did the whisking
   wait(2s)
   expect text(tab, "#stopwatch, #stage") == "Time {time} | Quivering peaks"
 }
+
+test "after a spoonful of water, a glug comes to peaks in 11 seconds" {
+  set_time_limit(180s)
+  tab = open_kitchen()
+  for button in ["Water", "Glug", "Whisk for me"] { tab.click(button) }
+  wait(20s)
+  expect text(tab, "#stopwatch, #stage") == "Time 0:11 | Quivering peaks"
+}

@@ -9,9 +9,13 @@ import ../rules/vector { Vector }
 
 with test_tabs
 
-fn click_in_window(tab: BrowserTab, x: F64, y: F64) {
+fn point_in_window(tab: BrowserTab, x: F64, y: F64) {
   canvas = tab.bounding_box(css("#worktop"))
   tab.point_at(css("#worktop"), x - canvas.x, y - canvas.y)
+}
+
+fn click_in_window(tab: BrowserTab, x: F64, y: F64) {
+  point_in_window(tab, x, y)
   tab.pointer_down()
   tab.pointer_up()
 }
@@ -64,6 +68,28 @@ fn expect_jug_at(tab: BrowserTab, pixels: [Vector]) {
     tap_at(tab, pixel)
     expect (pixel, pour_of(tab) == "Stop") == (pixel, not was_stopped)
     expect text(tab, "#spares, #seasonings") == spares
+  }
+}
+
+test "the cursor is a pointing hand over the jug and each ingredient, and not over the sauce" {
+  set_time_limit(120s)
+  tab = open_kitchen()
+  for (x, y) in [(133.0, 585.0), (106.0, 438.0), (102.0, 305.0), (812.0, 470.0), (782.0, 620.0)] {
+    point_in_window(tab, x, y)
+    expect tab.count(css("#worktop.pointing")) == 1
+    point_in_window(tab, 560.0, 450.0)
+    expect tab.count(css("#worktop.pointing")) == 0
+  }
+}
+
+test "a click on the lifted jug's empty place stops it, and another there pours a thread" {
+  set_time_limit(120s)
+  tab = open_kitchen()
+  tab.click("Drip")
+  for pour in ["Stop", "Thread"] {
+    wait(2s)
+    click_in_window(tab, 133.0, 585.0)
+    expect pour_of(tab) == pour
   }
 }
 
