@@ -24,13 +24,7 @@ pub view Coach() {
   // Each piece of advice stays long enough to be read, even while the sauce is on a knife's edge.
   // But it's answered at once when the cook acts, or they might add a second yolk.
   task keep_up {
-    restart on cook.attempt.flame,
-      cook.attempt.pour,
-      cook.attempt.bowl.melted,
-      cook.attempt.spoonfuls_left,
-      cook.attempt.yolks_left,
-      cook.attempt.squeezes_left,
-      cook.attempt.pinches_left
+    restart on cook.attempt.flame, cook.attempt.pour, cook.attempt.bowl.melted, cook.attempt.counter
 
     loop {
       await until @latest != @shown

@@ -51,8 +51,8 @@ view FlameControl() {
 }
 
 view RescueControl() {
-  live spoonfuls = cook.attempt.spoonfuls_left
-  live yolks = cook.attempt.yolks_left
+  live spoonfuls = cook.attempt.counter.left(:spoonful)
+  live yolks = cook.attempt.counter.left(:yolk)
 
   <section>
     <h2>
@@ -62,10 +62,10 @@ view RescueControl() {
       </small>
     </h2>
     <div class="row">
-      <button disabled={@spoonfuls == 0} on.click={cook.add_water()}>
+      <button disabled={@spoonfuls == 0} on.click={cook.add(:spoonful)}>
         <Icon name={icons.droplet}/>"Water"
       </button>
-      <button disabled={@yolks == 0} on.click={cook.add_yolk()}>
+      <button disabled={@yolks == 0} on.click={cook.add(:yolk)}>
         <Icon name={icons.egg}/>"Fresh yolk"
       </button>
     </div>
@@ -73,8 +73,8 @@ view RescueControl() {
 }
 
 view SeasonControl() {
-  live squeezes = cook.attempt.squeezes_left
-  live pinches = cook.attempt.pinches_left
+  live squeezes = cook.attempt.counter.left(:squeeze)
+  live pinches = cook.attempt.counter.left(:pinch)
 
   <section class="seasoning">
     <h2>
@@ -84,10 +84,10 @@ view SeasonControl() {
       </small>
     </h2>
     <div class="row">
-      <button disabled={@squeezes == 0} on.click={cook.add_lemon()}>
+      <button disabled={@squeezes == 0} on.click={cook.add(:squeeze)}>
         <Icon name={icons.citrus}/>"Lemon"
       </button>
-      <button disabled={@pinches == 0} on.click={cook.add_salt()}>
+      <button disabled={@pinches == 0} on.click={cook.add(:pinch)}>
         <Icon name={icons.sparkles}/>"Salt"
       </button>
     </div>

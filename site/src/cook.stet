@@ -1,4 +1,5 @@
 // The state of the page, and the things that the cook can do.
+import ./rules/addition { Addition }
 import ./rules/bowl { Flame }
 import ./rules/grid { Place }
 import ./rules/kitchen { Hand, Kitchen, Pour }
@@ -57,8 +58,5 @@ pub fn toggle_pouring() {
 
 pub fn refill() { @attempt.refill() }
 pub fn set_flame(flame: Flame) { @attempt.flame = flame }
-pub fn add_water() { _ = @attempt.add_water() }
-pub fn add_yolk() { _ = @attempt.add_yolk() }
-pub fn add_lemon() { _ = @attempt.add_lemon() }
-pub fn add_salt() { _ = @attempt.add_salt() }
+pub fn add(addition: Addition) { _ = @attempt.add(addition) }
 pub fn take_back() { @attempt.take_back() }

@@ -45,10 +45,10 @@ pub fn press(event: PointerEvent, sauce: Image) {
 
   match target {
     :prop(:jug) => cook.toggle_pouring()
-    :prop(:water) => cook.add_water()
-    :prop(:eggs) => cook.add_yolk()
-    :prop(:lemon) => cook.add_lemon()
-    :prop(:salt) => cook.add_salt()
+    :prop(:water) => cook.add(:spoonful)
+    :prop(:eggs) => cook.add(:yolk)
+    :prop(:lemon) => cook.add(:squeeze)
+    :prop(:salt) => cook.add(:pinch)
     :lens => @lens_holder = event.id
     :sauce | :counter => {}
   }

@@ -1,21 +1,13 @@
 // The keyboard, which lets one hand pour while the other whisks.
 import widgets/shortcuts { Command }
 import ./cook
+import ./rules/addition { Addition }
 import ./rules/bowl { Flame }
 import ./rules/grid
 import ./rules/kitchen { Pour }
 import ./rules/vector { Vector }
 
-pub type Action =
-  | pour(Pour)
-  | water
-  | yolk
-  | lemon
-  | salt
-  | take_back
-  | flame
-  | whisk
-  | look(Vector)
+pub type Action = pour(Pour) | add(Addition) | take_back | flame | whisk | look(Vector)
 
 pub const commands: List<Command<Action>> = [
   Command { id: :pour(:stop), label: "Stop pouring", keys: "1" },
@@ -23,10 +15,10 @@ pub const commands: List<Command<Action>> = [
   Command { id: :pour(:thread), label: "Pour a thread", keys: "3" },
   Command { id: :pour(:stream), label: "Pour a stream", keys: "4" },
   Command { id: :pour(:glug), label: "Pour a glug", keys: "5" },
-  Command { id: :water, label: "Add water", keys: "w" },
-  Command { id: :yolk, label: "Add an egg's yolk", keys: "e" },
-  Command { id: :lemon, label: "Squeeze the lemon", keys: "l" },
-  Command { id: :salt, label: "Add a pinch of salt", keys: "s" },
+  Command { id: :add(:spoonful), label: "Add water", keys: "w" },
+  Command { id: :add(:yolk), label: "Add an egg's yolk", keys: "e" },
+  Command { id: :add(:squeeze), label: "Squeeze the lemon", keys: "l" },
+  Command { id: :add(:pinch), label: "Add a pinch of salt", keys: "s" },
   Command { id: :take_back, label: "Take it back", keys: "z" },
   Command { id: :flame, label: "Change the flame", keys: "f" },
   Command { id: :whisk, label: "Whisk for me", keys: "a" },
@@ -44,10 +36,7 @@ pub fn press(event: KeyEvent) {
     // A key that's held down mustn't use up every egg.
     _ if event.repeat => {}
     :pour(pour) => cook.set_pour(pour)
-    :water => cook.add_water()
-    :yolk => cook.add_yolk()
-    :lemon => cook.add_lemon()
-    :salt => cook.add_salt()
+    :add(addition) => cook.add(addition)
     :take_back => cook.take_back()
     :flame => cook.set_flame(next_flame(cook.attempt.flame))
     :whisk => cook.toggle_whisking()

@@ -40,10 +40,7 @@ pub fn Painter.draw(self, pen: Pen, now: Kitchen, sauce: Image, lens_place: Plac
   level = Level.of(now.bowl)
   pen.clear_rect(0, 0, scene.width, scene.height)
   cookware.draw_flame(pen, now.flame, now.seconds)
-  pantry.draw_water(pen, now.spoonfuls_left)
-  pantry.draw_eggs(pen, now.yolks_left)
-  pantry.draw_lemon(pen, now.squeezes_left)
-  pantry.draw_salt(pen, now.pinches_left)
+  pantry.draw(pen, now.counter)
   cookware.within_bowl(pen, () => @draw_sauce(pen, level, sauce))
   @splashes.draw(pen, level)
   tools.draw_magnifier(pen, level.to_picture(grid.center_of(lens_place)))

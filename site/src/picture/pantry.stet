@@ -1,7 +1,7 @@
 // The water, the eggs, the lemon and the salt, which show how much of each is left.
 import browser
 import math { pi, tau }
-import ../rules/kitchen { spare_pinches, spare_spoonfuls, spare_squeezes }
+import ../rules/addition { Addition, Counter }
 import ../rules/vector { Vector }
 import ./drawing { Pen, fill, fill_along, fill_around, oval, placed, shadow, stroke, trace_line }
 import ./outline
@@ -25,7 +25,14 @@ pub fn far_part_at(pixel: Vector) -> Prop? {
   if outline.is_on(spoon, 5.0, pixel - Prop.water.center) { :water } else { none }
 }
 
-pub fn draw_eggs(pen: Pen, count: Size) {
+pub fn draw(pen: Pen, counter: Counter) {
+  draw_water(pen, counter.left(:spoonful))
+  draw_eggs(pen, counter.left(:yolk))
+  draw_lemon(pen, counter.left(:squeeze))
+  draw_salt(pen, counter.left(:pinch))
+}
+
+fn draw_eggs(pen: Pen, count: Size) {
   placed(pen, Prop.eggs.center, 0.0, () => {
     shadow(pen, Vector(10.0, 28.0), 96.0)
     oval(pen, dish_foot, dish_radius - 2.0)
@@ -45,7 +52,7 @@ fn draw_egg(pen: Pen) {
   fill_around(pen, Vector(-9.0, -10.0), 44.0, ["#fbe3c4", "#e3b183", "#a56c40"])
 }
 
-pub fn draw_water(pen: Pen, spoonfuls: Size) {
+fn draw_water(pen: Pen, spoonfuls: Size) {
   placed(pen, Prop.water.center, 0.0, () => {
     shadow(pen, Vector(10.0, 46.0), 52.0)
     trace_line(pen, spoon)
@@ -54,7 +61,7 @@ pub fn draw_water(pen: Pen, spoonfuls: Size) {
     fill(pen, "#c9d3d8")
 
     if spoonfuls > 0 {
-      top = 40.0 - 62.0 * F64(spoonfuls) / F64(spare_spoonfuls)
+      top = 40.0 - 62.0 * F64(spoonfuls) / F64(Addition.spoonful.spare)
       tumbler(pen, top)
       fill(pen, "#8fd4f070")
       oval(pen, Vector(0.0, top), glass_radius(top))
@@ -80,7 +87,7 @@ fn tumbler(pen: Pen, top: F64) {
 }
 
 // Half a lemon, cut side up, with a juicy segment for each squeeze that's left.
-pub fn draw_lemon(pen: Pen, squeezes: Size) {
+fn draw_lemon(pen: Pen, squeezes: Size) {
   placed(pen, Prop.lemon.center + Vector(0.0, -14.0), 0.0, () => {
     shadow(pen, Vector(10.0, 42.0), 56.0)
     pen.begin_path()
@@ -90,8 +97,8 @@ pub fn draw_lemon(pen: Pen, squeezes: Size) {
     fill(pen, "#fffbe2")
     stroke(pen, "#f7d62e", 5.0)
 
-    arc = tau / F64(spare_squeezes)
-    for segment in 0..spare_squeezes {
+    arc = tau / F64(Addition.squeeze.spare)
+    for segment in 0..Addition.squeeze.spare {
       pen.begin_path()
       pen.move_to(0, 0)
       pen.ellipse(0, 0, 39, 39.0 * scene.squash, 0, arc * F64(segment), arc * F64(segment + 1))
@@ -103,7 +110,7 @@ pub fn draw_lemon(pen: Pen, squeezes: Size) {
 }
 
 // A pot, whose heap of salt shrinks with each pinch.
-pub fn draw_salt(pen: Pen, pinches: Size) {
+fn draw_salt(pen: Pen, pinches: Size) {
   placed(pen, Prop.salt.center + Vector(0.0, -12.0), 0.0, () => {
     shadow(pen, Vector(10.0, 38.0), 52.0)
     pen.begin_path()
@@ -115,7 +122,7 @@ pub fn draw_salt(pen: Pen, pinches: Size) {
     stroke(pen, "#e6b882", 4.0)
     if pinches == 0 { return }
 
-    radius = 10.0 + 24.0 * F64(pinches) / F64(spare_pinches)
+    radius = 10.0 + 24.0 * F64(pinches) / F64(Addition.pinch.spare)
     pen.begin_path()
     pen.ellipse(0, 1, radius, radius * scene.squash, 0, 0, pi)
     pen.quadratic_curve_to(0, -1.9 * radius, radius, 1)

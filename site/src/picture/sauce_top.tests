@@ -96,8 +96,8 @@ test "a reckless cook can't make the sauce, its picture or the slide panic" {
   var rng = random.new(each(0..4)), now = Kitchen(1), top = SauceTop(), seen = Slide()
   for _ in 0..100 {
     match rng.below(8) {
-      0 => _ = now.add_water()
-      1 => _ = now.add_yolk()
+      0 => _ = now.add(:spoonful)
+      1 => _ = now.add(:yolk)
       2 => now.refill()
       3 => now.flame = Flame.all[rng.below(3)]
       else => now.set_pour(Pour.all[rng.below(5)])

@@ -2,7 +2,7 @@
 // only their picture.
 import browser
 import math { pi }
-import ../rules/bowl { Addition, spooning_spot }
+import ../rules/addition { Addition, spooning_spot }
 import ../rules/grid
 import ../rules/kitchen { Kitchen }
 import ../rules/mixture { Mixture, scrambling_point }
@@ -14,91 +14,83 @@ import ./scene { Level }
 
 const falling_seconds = 0.3
 
-// `doneness` is 0 while it looks raw, and 1 once it looks cooked through.
-type Yolk { at: Vector, age: F64 = 0.0, wholeness: F64 = 1.0, doneness: F64 = 0.0 }
+// Most are drawn by their `age` alone, but a yolk drifts, breaks and cooks. Its `doneness` is 0
+// while it looks raw, and 1 once it looks cooked through.
+type Splash { age: F64 = 0.0, at: Vector, wholeness: F64 = 1.0, doneness: F64 = 0.0 }
 
-// There's an entry for each yolk, spoonful, squeeze and pinch that's in the bowl.
-pub type Splashes {
-  yolks: List<Yolk>,
-  water_ages: List<F64> = [],
-  lemon_ages: List<F64> = [],
-  salt_ages: List<F64> = [],
-  offered_at: F64? = none,
+// For each kind of addition, there's a splash for each one that's in the bowl.
+pub type Splashes { by_addition: List<List<Splash>>, offered_at: F64? = none }
+
+// These are there before the cook adds anything.
+table first_splashes(addition: Addition) -> [Splash] {
+  :yolk => first_yolks
+  else  => []
 }
 
 const first_yolks = [
-  Yolk { at: Vector(-0.2, 0.0), age: 9.0 },
-  Yolk { at: Vector(0.2, -0.22), age: 9.0 },
+  Splash { at: Vector(-0.2, 0.0), age: 9.0 },
+  Splash { at: Vector(0.2, -0.22), age: 9.0 },
 ]
 
-pub fn Splashes.new() -> Splashes { Splashes { yolks: first_yolks[..] } }
+pub fn Splashes.new() -> Splashes {
+  Splashes { by_addition: Addition.all.map(addition => first_splashes(addition).list()) }
+}
+
+fn Splashes.of(self, addition: Addition) -> edit List<Splash> { @by_addition[Int(addition)] }
 
 pub fn Splashes.advance(edit self, now: Kitchen, seconds: F64) {
-  @forget_taken_back(now)
-  if @yolks.size < first_yolks.size + now.used(:yolk) {
-    @yolks.push(Yolk { at: spooning_spot + Vector.at_angle(F64(@yolks.size) * 2.0) * 0.12 })
-  }
-
-  keep_up(edit @water_ages, now.used(:spoonful), seconds)
-  keep_up(edit @lemon_ages, now.used(:squeeze), seconds)
-  keep_up(edit @salt_ages, now.used(:pinch), seconds)
-
-  for edit yolk in @yolks {
-    yolk.age += seconds
-    if yolk.age < 2.0 * falling_seconds { continue }
-    yolk.at = (yolk.at + now.whisk.current(yolk.at) * (0.5 * seconds)).limited_to(0.7)
-    yolk.cook_with(now.bowl.patches[grid.place_at(yolk.at)].mixture)
-
-    // A yolk that has been nicked goes on running by itself.
-    running = if yolk.wholeness < 0.8 { 1.2 } else { 0.0 }
-    yolk.wholeness =
-      max(yolk.wholeness - (running + 3.0 * now.whisk.agitation(yolk.at)) * seconds, 0.0)
-  }
-}
-
-// It looks cooked through once 30% of the yolk under it has cooked. Drifting over curds that have
-// cooled does nothing.
-fn Yolk.cook_with(edit self, under: Mixture) {
-  if under.warmth < scrambling_point or under.curds == 0 { return }
-  @doneness = max(@doneness, ramp(F64(under.curds) / F64(under.curds + under.yolk), 0.0, 0.3))
-}
-
-fn Splashes.forget_taken_back(edit self, now: Kitchen) {
   // One that's new since the last frame has yet to fall, even if it replaces one that was taken
   // back.
   newcomer = if now.offered_at() == @offered_at { none } else { now.offered() }
   @offered_at = now.offered_at()
   for addition in Addition.all {
-    kept = now.used(addition) - if newcomer == addition { 1 } else { 0 }
-    match addition {
-      :pinch => @salt_ages.truncate(kept)
-      :squeeze => @lemon_ages.truncate(kept)
-      :spoonful => @water_ages.truncate(kept)
-      :yolk => @yolks.truncate(first_yolks.size + kept)
+    edit splashes = @of(addition)
+    in_bowl = first_splashes(addition).size + now.counter.used(addition)
+    splashes.truncate(if newcomer == addition { in_bowl - 1 } else { in_bowl })
+    if splashes.size < in_bowl {
+      splashes.push(Splash { at: spooning_spot + Vector.at_angle(F64(splashes.size) * 2.0) * 0.12 })
     }
+
+    for edit splash in splashes { splash.age += seconds }
   }
+
+  for edit yolk in @of(:yolk) { move_yolk(edit yolk, now, seconds) }
 }
 
-fn keep_up(edit ages: List<F64>, added: Int, seconds: F64) {
-  if ages.size < added { ages.push(0.0) }
-  for edit age in ages { age += seconds }
+fn move_yolk(edit yolk: Splash, now: Kitchen, seconds: F64) {
+  if yolk.age < 2.0 * falling_seconds { return }
+  yolk.at = (yolk.at + now.whisk.current(yolk.at) * (0.5 * seconds)).limited_to(0.7)
+  cook_yolk(edit yolk, now.bowl.patches[grid.place_at(yolk.at)].mixture)
+
+  // A yolk that has been nicked goes on running by itself.
+  running = if yolk.wholeness < 0.8 { 1.2 } else { 0.0 }
+  yolk.wholeness =
+    max(yolk.wholeness - (running + 3.0 * now.whisk.agitation(yolk.at)) * seconds, 0.0)
+}
+
+// It looks cooked through once 30% of the yolk under it has cooked. Drifting over curds that have
+// cooled does nothing.
+fn cook_yolk(edit yolk: Splash, under: Mixture) {
+  if under.warmth < scrambling_point or under.curds == 0 { return }
+  yolk.doneness =
+    max(yolk.doneness, ramp(F64(under.curds) / F64(under.curds + under.yolk), 0.0, 0.3))
 }
 
 pub fn Splashes.draw(self, pen: Pen, level: Level) {
-  for age in @water_ages {
-    if age < 2.0 {
-      placed(pen, level.to_picture(spooning_spot), 0.0, () => draw_water(pen, age))
+  for water in @of(:spoonful) {
+    if water.age < 2.0 {
+      placed(pen, level.to_picture(spooning_spot), 0.0, () => draw_water(pen, water.age))
     }
   }
 
-  for yolk in @yolks {
+  for yolk in @of(:yolk) {
     if yolk.wholeness > 0.0 {
-      placed(pen, level.to_picture(yolk.at), 0.0, () => yolk.draw(pen))
+      placed(pen, level.to_picture(yolk.at), 0.0, () => draw_yolk(pen, yolk))
     }
   }
 
-  for age in @lemon_ages { draw_sprinkle(pen, level, age, 6.0, "#f4ff8a") }
-  for age in @salt_ages { draw_sprinkle(pen, level, age, 2.5, "#ffffff") }
+  for juice in @of(:squeeze) { draw_sprinkle(pen, level, juice.age, 6.0, "#f4ff8a") }
+  for salt in @of(:pinch) { draw_sprinkle(pen, level, salt.age, 2.5, "#ffffff") }
 }
 
 // Drops or grains fall one after another, in a sunflower's spiral, and then sink in.
@@ -125,18 +117,18 @@ const yolk_shades = [
   (Color(224.0, 109.0, 0.0), Color(216.0, 184.0, 108.0)),
 ]
 
-fn Yolk.draw(self, pen: Pen) {
-  jiggle = 0.2 * (@age * 22.0).sin() * (-3.0 * @age).exp()
-  pen.global_alpha = ramp(@wholeness, 0.0, 0.8)
+fn draw_yolk(pen: Pen, yolk: Splash) {
+  jiggle = 0.2 * (yolk.age * 22.0).sin() * (-3.0 * yolk.age).exp()
+  pen.global_alpha = ramp(yolk.wholeness, 0.0, 0.8)
   glow(pen, Vector(9.0, 7.0), 62.0, ["#a84a00c0", "#a84a0090", "#a84a0000"])
-  pen.translate(0, -height_at(@age))
-  pen.scale(1.4 - 0.4 * @wholeness + jiggle, 0.5 + 0.5 * @wholeness - jiggle)
+  pen.translate(0, -height_at(yolk.age))
+  pen.scale(1.4 - 0.4 * yolk.wholeness + jiggle, 0.5 + 0.5 * yolk.wholeness - jiggle)
   pen.begin_path()
   pen.ellipse(0, 0, 45, 40, 0, pi, 0)
   pen.ellipse(0, 0, 45, 25, 0, 0, pi)
-  shades = yolk_shades.map(((raw, cooked)) => raw.toward(cooked, @doneness).css())
+  shades = yolk_shades.map(((raw, cooked)) => raw.toward(cooked, yolk.doneness).css())
   fill_around(pen, Vector(-10.0, -18.0), 60.0, shades.map(shade => shade[..]))
-  pen.global_alpha *= 1.0 - @doneness
+  pen.global_alpha *= 1.0 - yolk.doneness
   pen.begin_path()
   pen.ellipse(0, -2, 33, 28, 0, 3.6, 4.3)
   stroke(pen, "#fffaf0d8", 6.0)

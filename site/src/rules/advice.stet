@@ -1,7 +1,7 @@
 // What a friend at the cook's elbow would say.
 import ./bowl { jugful }
 import ./grid { patch_count }
-import ./kitchen { Kitchen, spare_pinches, spare_squeezes }
+import ./kitchen { Kitchen }
 import ./mixture { Mixture, scrambling_point, water_reach, yolk_reach }
 import ./seasoning { Standing, least_butter_a_dose }
 import ./summary { Summary, mean }
@@ -129,10 +129,10 @@ pub fn advice_for(now: Kitchen) -> Advice {
   claim if says_to_stop(result) { now.pour != :stop and now.bowl.jug > 0 }
 
   // Nothing is asked for once it has run out.
-  claim if says(result, "spoonful") { now.spoonfuls_left > 0 }
-  claim if says(result, "fresh yolk") { now.yolks_left > 0 }
-  claim if says(result, "squeeze") { now.squeezes_left > 0 }
-  claim if says(result, "pinch") { now.pinches_left > 0 }
+  claim if says(result, "spoonful") { now.counter.left(:spoonful) > 0 }
+  claim if says(result, "fresh yolk") { now.counter.left(:yolk) > 0 }
+  claim if says(result, "squeeze") { now.counter.left(:squeeze) > 0 }
+  claim if says(result, "pinch") { now.counter.left(:pinch) > 0 }
   claim if says(result, "another jug") { now.can_refill() }
   claim if says(result, "thread") { now.bowl.jug > 0 }
 
@@ -158,7 +158,7 @@ pub fn advice_for(now: Kitchen) -> Advice {
   // Heat comes first, since curds can't be undone. The edge can be far hotter than the whole.
   if has_reached(now, scrambling_point) {
     if now.flame == :high { return :scrambling }
-    return if now.spoonfuls_left > 0 { :cool_down } else { :cool_slowly }
+    return if now.counter.has(:spoonful) { :cool_down } else { :cool_slowly }
   }
 
   if now.flame == :high and has_reached(now, 62.0) { return :getting_hot }
@@ -199,7 +199,8 @@ fn has_reached(now: Kitchen, warmth: F64) -> Bool {
 fn remedy(now: Kitchen) -> Advice {
   lacks_water = mean(now.bowl, it => it.water) <= mean(now.bowl, it => it.water_to_mend())
   lacks_yolk = mean(now.bowl, it => it.yolk) <= mean(now.bowl, it => it.yolk_to_mend())
-  if (lacks_water and now.spoonfuls_left == 0) or (lacks_yolk and now.yolks_left == 0) {
+  if (lacks_water and not now.counter.has(:spoonful))
+      or (lacks_yolk and not now.counter.has(:yolk)) {
     return :start_over
   }
 
@@ -219,7 +220,7 @@ fn is_drying_out(now: Kitchen) -> Bool {
   if now.pour != :stop and has_water_to_share(now) { return false }
 
   // With no water to add, a sauce that has stopped steaming is as safe as it can be made.
-  if now.spoonfuls_left == 0 and not patches.any(patch => patch.mixture.can_steam()) {
+  if not now.counter.has(:spoonful) and not patches.any(patch => patch.mixture.can_steam()) {
     return false
   }
 
@@ -232,7 +233,7 @@ fn has_water_to_share(now: Kitchen) -> Bool {
 
 fn drying_step(now: Kitchen) -> Advice {
   if has_water_to_share(now) { return :dry_in_places }
-  if now.spoonfuls_left > 0 { :drying } else { :dry_for_good }
+  if now.counter.has(:spoonful) { :drying } else { :dry_for_good }
 }
 
 // This asks whether whisking alone could bring the sauce to peaks, with a little to spare.
@@ -242,7 +243,7 @@ fn next_step(now: Kitchen) -> Advice {
   at_best = texture.thickness_for(min(by_butter, by_yolk), mean(now.bowl, it => it.water), 0)
   if at_best == 100 { return :keep_whisking }
   if by_yolk < by_butter {
-    return if now.yolks_left > 0 { :too_coarse } else { :start_over }
+    return if now.counter.has(:yolk) { :too_coarse } else { :start_over }
   }
 
   if now.can_refill() { return :melt_more }
@@ -268,15 +269,15 @@ fn finishing_step(now: Kitchen, sauce: Summary) -> Advice {
 
 // This looks ahead to a patch that has enough butter for all the seasoning.
 fn cure(now: Kitchen) -> Advice {
-  doses = max(spare_squeezes - now.squeezes_left, spare_pinches - now.pinches_left)
+  doses = max(now.counter.used(:squeeze), now.counter.used(:pinch))
   butter = doses * least_butter_a_dose / patch_count
   yolk = mean(now.bowl, it => it.yolk)
   if yolk * yolk_reach < butter {
-    return if now.yolks_left > 0 { :yolk_for_cure } else { :no_cure }
+    return if now.counter.has(:yolk) { :yolk_for_cure } else { :no_cure }
   }
 
   if mean(now.bowl, it => it.water) < water_to_take(butter, yolk, now.pour != :stop) {
-    return if now.spoonfuls_left > 0 { :water_for_cure } else { :no_cure }
+    return if now.counter.has(:spoonful) { :water_for_cure } else { :no_cure }
   }
 
   if now.pour != :stop { return :curing }

@@ -10,11 +10,11 @@ fn follow(edit now: Kitchen, advice: Advice) {
     :melt_more | :melt_for_cure => now.refill()
     :too_cool | :getting_hot | :warm_it => now.flame = :low
     :scrambling | :cool_down | :cool_slowly | :dry_for_good => now.flame = :off
-    :add_water | :water_for_cure | :drying => expect now.add_water()
-    :add_yolk | :too_coarse | :yolk_for_cure => expect now.add_yolk()
-    :add_both => expect now.add_water() and now.add_yolk()
-    :add_lemon => expect now.add_lemon()
-    :add_salt => expect now.add_salt()
+    :add_water | :water_for_cure | :drying => expect now.add(:spoonful)
+    :add_yolk | :too_coarse | :yolk_for_cure => expect now.add(:yolk)
+    :add_both => expect now.add(:spoonful) and now.add(:yolk)
+    :add_lemon => expect now.add(:squeeze)
+    :add_salt => expect now.add(:pinch)
     :keep_pouring | :keep_whisking | :pools_left | :whisk_back | :whisk_in => {}
     :dry_in_places | :warming | :curing | :start_over | :no_cure | :done => {}
   }
@@ -42,7 +42,7 @@ test "after any bad start, following the advice leads to a sauce that's ready" {
   var now = Kitchen(1)
   now.set_pour(each(Pour.stop, Pour.thread, Pour.glug))
   now.flame = each(Flame.off, Flame.low, Flame.high)
-  for _ in 0..each(0, 5) { _ = now.add_water() }
+  for _ in 0..each(0, 5) { _ = now.add(:spoonful) }
   now.advance(if each(true, false) { :circling } else { :away }, 30.0)
   expect obey(edit now) == :done
 }
@@ -52,13 +52,13 @@ test "a sauce that's poured too fast is given each remedy that it still needs" {
   expect advice_for(now) == :stop_pouring
   now.advance(:circling, 15.0)
   expect advice_for(now) == :add_both
-  expect now.add_water() and advice_for(now) == :add_yolk
-  expect now.add_yolk() and advice_for(now) == :whisk_back
+  expect now.add(:spoonful) and advice_for(now) == :add_yolk
+  expect now.add(:yolk) and advice_for(now) == :whisk_back
 }
 
 test "once every egg is scrambled, it doesn't ask for another" {
   var now = Kitchen(1)
-  while now.add_yolk() {}
+  while now.add(:yolk) {}
   now.flame = :high
   now.advance(:circling, 90.0)
   expect obey(edit now) == :start_over
@@ -66,8 +66,8 @@ test "once every egg is scrambled, it doesn't ask for another" {
 
 test "a thick sauce under an oil slick isn't called ready to serve" {
   var now = Kitchen(1)
-  while now.add_yolk() {}
-  expect now.add_water() and now.add_water()
+  while now.add(:yolk) {}
+  expect now.add(:spoonful) and now.add(:spoonful)
   now.set_pour(:thread)
   now.advance(:circling, 52.0)
   now.refill()
@@ -99,7 +99,7 @@ test "whatever else is going on, a high flame is warned of for 3 seconds before 
   now.set_pour(each(Pour.stop, Pour.thread, Pour.stream, Pour.glug))
   now.advance(hand, 4.0)
   now.flame = :high
-  for _ in 0..each(0, 6) { _ = now.add_water() }
+  for _ in 0..each(0, 6) { _ = now.add(:spoonful) }
 
   var tenths_warned = 0
   while now.bowl.patches.all(patch => patch.mixture.warmth < 72.0) {
@@ -148,14 +148,14 @@ test "however it's seasoned, at the start or at peaks, the advice gets it done r
 test "the advice names what there's too much of, and asks for no water that lemon has given" {
   (squeezes, pinches, words) = each((4, 2, "sharp"), (2, 4, "salty"), (4, 4, "sharp and salty"))
   var now = seasoned(squeezes: squeezes, pinches: pinches)
-  expect now.add_yolk()
+  expect now.add(:yolk)
   expect words_for(advice_for(now), now)
     == "It's too {words}. More butter will cure that, so melt another jug."
 }
 
 test "a cure that needs a yolk isn't offered once the eggs have gone" {
   var now = Kitchen(1)
-  while now.add_yolk() {}
+  while now.add(:yolk) {}
   now.flame = :high
   while mean(now.bowl, it => it.yolk) > 200 { now.advance(:circling, 1.0) }
   now.flame = :off
@@ -166,12 +166,12 @@ test "a cure that needs a yolk isn't offered once the eggs have gone" {
 
 test "a sauce that's too hot isn't offered a spoonful once the water has gone" {
   var now = Kitchen(1)
-  for _ in 0..5 { _ = now.add_water() }
+  for _ in 0..5 { _ = now.add(:spoonful) }
   now.flame = :high
   now.advance(:away, 30.0)
   now.flame = :off
   expect advice_for(now) == :cool_down
-  expect now.add_water() and advice_for(now) == :cool_slowly
+  expect now.add(:spoonful) and advice_for(now) == :cool_slowly
 }
 
 test "a cold sauce is warmed before it's seasoned or called ready" {
@@ -220,7 +220,7 @@ test "whatever else is wrong with a finished sauce, it's warned of drying in tim
       now.advance(:away, 5.0)
       now.set_pour(:stop)
     }
-    :unwhisked_water => expect now.add_water()
+    :unwhisked_water => expect now.add(:spoonful)
     :unwhisked_lemon => season(edit now, 2, 2)
     :too_salty => season(edit now, 0, 6)
     :rewarmed => {
@@ -237,14 +237,14 @@ test "whatever else is wrong with a finished sauce, it's warned of drying in tim
 test "a drying sauce is asked for one spoonful, which then only has to be whisked in" {
   var now = seasoned()
   while not warns_of_drying(now) { now.advance(:away, 1.0) }
-  expect advice_for(now) == :drying and now.add_water()
+  expect advice_for(now) == :drying and now.add(:spoonful)
   expect advice_followed(edit now) == [:dry_in_places, :done]
 }
 
 test "once the glass is empty, a drying sauce is taken off the flame, and can still be done right" {
   set_time_limit(120s)
   var now = seasoned()
-  while now.add_water() {}
+  while now.add(:spoonful) {}
   now.advance(:circling, 10.0)
   while not warns_of_drying(now) { now.advance(:away, 10.0) }
   expect advice_followed(edit now).last() == :done and now.flame == :off

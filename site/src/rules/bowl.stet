@@ -1,5 +1,6 @@
 // The bowl of sauce, and the jug that its butter comes from.
 import random { Rng }
+import ./addition { Addition, units_in }
 import ./droplets { Grade, have_not_rejoined }
 import ./grid { Place, patch_count }
 import ./mixture {
@@ -14,41 +15,20 @@ import ./whisk { Whisk }
 pub const tick_seconds = 1.0 / 30.0
 
 pub const jugful = 150 * units_per_gram
-pub const spoonful = 15 * units_per_gram
-pub const one_yolk = 18 * units_per_gram
-
-// A squeeze has this many units of lemon, and a pinch as many of salt.
-pub const dose = 1000
-pub const water_in_squeeze = 5 * units_per_gram
 
 // A new bowl has two yolks, loosened with a little water.
 pub const first_yolk = 114 * patch_count
 pub const first_water = 70 * patch_count
 
-// Where the butter lands, and where everything else does.
+// Where the butter lands.
 pub const pouring_spot = Vector { x: -0.4, y: -0.15 }
-pub const spooning_spot = Vector { x: 0.15, y: -0.1 }
 const under_jug = grid.places_within(pouring_spot, 0.13)
-const under_spoon = grid.places_within(spooning_spot, 0.5)
-const under_yolk = grid.places_within(spooning_spot, 0.24)
 
 // The bowl sits over a pan of water, which each flame keeps at this temperature.
 pub table Flame | warmth: F64 | label: Str {
   off           | 22.0        | "Off"
   low           | 60.0        | "Low"
   high          | 98.0        | "High"
-}
-
-// What the cook can add from the counter, and take back.
-pub type Addition = pinch | squeeze | spoonful | yolk
-
-pub table units_in(addition: Addition, ingredient: Ingredient) -> Count {
-  :pinch    | :salt  => dose
-  :squeeze  | :lemon => dose
-  :squeeze  | :water => water_in_squeeze
-  :spoonful | :water => spoonful
-  :yolk     | :yolk  => one_yolk
-  _         | _      => 0
 }
 
 // `melted` is all the butter that has ever been put in the jug.
@@ -62,12 +42,12 @@ pub type Bowl {
   claim @jug + total_of(:butter, @patches) == @melted
   // These are the only ways into the bowl, and only steam and what's taken back leave it.
   claim every method except [pour] { gain_of(:butter, old @patches, @patches) == 0 }
-  claim every method except [add_yolk, take_out] { gain_of(:yolk, old @patches, @patches) == 0 }
-  claim every method except [add_water, add_lemon, steam, take_out] {
-    gain_of(:water, old @patches, @patches) == 0
+  claim every method except [add, steam, take_out] { gain_of(:water, old @patches, @patches) == 0 }
+  claim every method except [add, take_out] {
+    every kind: Ingredient {
+      kind is :butter | :water or gain_of(kind, old @patches, @patches) == 0
+    }
   }
-  claim every method except [add_lemon, take_out] { gain_of(:lemon, old @patches, @patches) == 0 }
-  claim every method except [add_salt, take_out] { gain_of(:salt, old @patches, @patches) == 0 }
   claim every method except [melt] { @melted == old @melted }
   // Only a tick splits or mends a patch.
   claim every method except [tick] { have_same_splits(old @patches, @patches) }
@@ -107,30 +87,17 @@ pub fn Bowl.pour(edit self, units: Count) {
   spread(edit @patches, :butter, poured, 58.0, under_jug)
 }
 
-pub fn Bowl.add_water(edit self) {
-  claim gain_of(:water, old @patches, @patches) == spoonful
+pub fn Bowl.add(edit self, addition: Addition) {
+  claim every kind: Ingredient {
+    gain_of(kind, old @patches, @patches) == units_in(addition, kind)
+  }
 
-  spread(edit @patches, :water, spoonful, 12.0, under_spoon)
-}
-
-pub fn Bowl.add_yolk(edit self) {
-  claim gain_of(:yolk, old @patches, @patches) == one_yolk
-
-  spread(edit @patches, :yolk, one_yolk, 20.0, under_yolk)
-}
-
-pub fn Bowl.add_lemon(edit self) {
-  claim gain_of(:lemon, old @patches, @patches) == dose
-  claim gain_of(:water, old @patches, @patches) == water_in_squeeze
-
-  spread(edit @patches, :water, water_in_squeeze, 20.0, under_yolk)
-  spread(edit @patches, :lemon, dose, 20.0, under_yolk)
-}
-
-pub fn Bowl.add_salt(edit self) {
-  claim gain_of(:salt, old @patches, @patches) == dose
-
-  spread(edit @patches, :salt, dose, 20.0, under_yolk)
+  for ingredient in Ingredient.all {
+    units = units_in(addition, ingredient)
+    if units > 0 {
+      spread(edit @patches, ingredient, units, addition.warmth, addition.landing)
+    }
+  }
 }
 
 fn spread(edit patches: [Patch], ingredient: Ingredient, units: Count, warmth: F64, over: [Place]) {
@@ -169,14 +136,11 @@ pub fn Bowl.take_out(edit self, addition: Addition, before: Bowl) {
   claim @jug == old @jug and are_only_poorer(old @patches, @patches)
   claim every kind: Ingredient { robs_no_patch(kind, before.patches, old @patches, @patches) }
 
-  match addition {
-    :pinch => gather(edit @patches, :salt, dose, under_yolk, before.patches)
-    :squeeze => {
-      gather(edit @patches, :water, water_in_squeeze, under_yolk, before.patches)
-      gather(edit @patches, :lemon, dose, under_yolk, before.patches)
+  for ingredient in Ingredient.all {
+    units = units_in(addition, ingredient)
+    if units > 0 {
+      gather(edit @patches, ingredient, units, addition.landing, before.patches)
     }
-    :spoonful => gather(edit @patches, :water, spoonful, under_spoon, before.patches)
-    :yolk => gather(edit @patches, :yolk, one_yolk, under_yolk, before.patches)
   }
 }
 

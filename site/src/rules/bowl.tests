@@ -1,3 +1,5 @@
+import ./addition { one_yolk }
+
 // Whisks in circles at `turns` a second, while pouring `grams` a second.
 fn cook(edit bowl: Bowl, seconds: Int, turns: F64, grams: Int = 0, flame: Flame = :low) {
   var rng = random.new(1), hand = Whisk {}
@@ -42,8 +44,8 @@ test "water and a fresh yolk rescue a sauce that whisking alone can't" {
   cook(edit bowl, 20, 1.0)
   expect split_count(bowl) > 280
 
-  bowl.add_water()
-  bowl.add_yolk()
+  bowl.add(:spoonful)
+  bowl.add(:yolk)
   cook(edit bowl, 20, 1.0)
   expect split_count(bowl) == 0 and percent(bowl, it => it.droplets.fine) >= 95
 }
@@ -87,8 +89,8 @@ test "a high flame scrambles the edge first, and a low one never does" {
 
 test "all of a spoonful and all of a yolk reach the bowl" {
   var bowl = Bowl()
-  bowl.add_water()
-  bowl.add_yolk()
+  bowl.add(:spoonful)
+  bowl.add(:yolk)
   expect bowl.patches.sum(patch => Int(patch.mixture.water)) == 316 * 70 + 15_000
   expect bowl.patches.sum(patch => Int(patch.mixture.yolk)) == 316 * 114 + 18_000
 }
@@ -102,22 +104,13 @@ test "only patches at 50 degrees or more steam, and only while they have water" 
   expect bowl.patches[..4].map(patch => Int(patch.mixture.water)) == [70, 69, 0, 69]
 }
 
-fn add(edit bowl: Bowl, addition: Addition) {
-  match addition {
-    :pinch => bowl.add_salt()
-    :squeeze => bowl.add_lemon()
-    :spoonful => bowl.add_water()
-    :yolk => bowl.add_yolk()
-  }
-}
-
 test "taking out what hasn't moved leaves each patch as it was, but for its warmth" {
   var bowl = Bowl()
   cook(edit bowl, 5, 1.0, grams: 3)
-  add(edit bowl, each(Addition.all))
+  bowl.add(each(Addition.all))
   before = bowl
   addition = each(Addition.all)
-  add(edit bowl, addition)
+  bowl.add(addition)
   cooled = bowl
   bowl.take_out(addition, before)
   for place, patch in bowl.patches {
@@ -130,14 +123,14 @@ test "all of what has been whisked in comes out, and leaves an even sauce that s
   set_time_limit(120s)
   var bowl = Bowl()
   cook(edit bowl, 55, 1.0, grams: 3)
-  bowl.add_lemon()
-  bowl.add_salt()
+  bowl.add(:squeeze)
+  bowl.add(:pinch)
   cook(edit bowl, 10, 1.0)
   before = bowl
   for addition in Addition.all {
     for seconds in 1..=4 {
       var slipped = copy before
-      add(edit slipped, addition)
+      slipped.add(addition)
       cook(edit slipped, seconds, 1.0)
       slipped.take_out(addition, before)
       for ingredient in Ingredient.all {
@@ -158,7 +151,7 @@ test "a yolk that has partly scrambled comes out whole, from a bowl with no othe
   var bowl = Bowl()
   cook(edit bowl, 150, 0.0, flame: :high)
   before = bowl
-  bowl.add_yolk()
+  bowl.add(:yolk)
   cook(edit bowl, 4, 1.0, flame: :high)
   expect bowl.patches.sum(patch => Int(patch.mixture.yolk)) < one_yolk
   bowl.take_out(:yolk, before)

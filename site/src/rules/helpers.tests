@@ -1,4 +1,3 @@
-import ./bowl { Addition }
 import ./kitchen { Kitchen, Pour }
 
 // A new bowl, into which the jug pours for this long with "Whisk for me".
@@ -12,8 +11,8 @@ pub fn cooked(pour: Pour, seconds: F64, seed: Int = 1) -> Kitchen {
 pub fn finished(seed: Int = 1) -> Kitchen { cooked(:thread, 60.0, seed: seed) }
 
 pub fn season(edit now: Kitchen, squeezes: Int, pinches: Int) {
-  for _ in 0..squeezes { _ = now.add_lemon() }
-  for _ in 0..pinches { _ = now.add_salt() }
+  for _ in 0..squeezes { _ = now.add(:squeeze) }
+  for _ in 0..pinches { _ = now.add(:pinch) }
 }
 
 // A finished sauce with these whisked in for 10 seconds.
@@ -22,13 +21,4 @@ pub fn seasoned(squeezes: Int = 2, pinches: Int = 2, seed: Int = 1) -> Kitchen {
   season(edit now, squeezes, pinches)
   now.advance(:circling, 10.0)
   now
-}
-
-pub fn add(edit now: Kitchen, addition: Addition) -> Bool {
-  match addition {
-    :pinch => now.add_salt()
-    :squeeze => now.add_lemon()
-    :spoonful => now.add_water()
-    :yolk => now.add_yolk()
-  }
 }

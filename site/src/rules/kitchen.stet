@@ -1,9 +1,9 @@
 // One attempt at the sauce: the bowl, the tools, the spare ingredients and the clock.
 import random { Rng }
+import ./addition { Addition, Counter, dose, one_yolk, spoonful, units_in, water_in_squeeze }
 import ./bowl {
-  Addition, Bowl, Flame, are_fairly_judged, are_only_poorer, dose, first_water, first_yolk, gain_of,
-  have_same_splits, jugful, one_yolk, robs_no_patch, spoonful, tick_seconds, total_of, units_in,
-  water_in_squeeze,
+  Bowl, Flame, are_fairly_judged, are_only_poorer, first_water, first_yolk, gain_of,
+  have_same_splits, jugful, robs_no_patch, tick_seconds, total_of,
 }
 import ./grid { Place, patch_count }
 import ./mixture { Ingredient, Trouble, is_fit_to_mend, suffers_from }
@@ -12,11 +12,6 @@ import ./portion { Count }
 import ./summary { Summary }
 import ./vector { Vector }
 import ./whisk { Whisk }
-
-pub const spare_yolks = 4
-pub const spare_spoonfuls = 6
-pub const spare_squeezes = 6
-pub const spare_pinches = 6
 
 // A finished sauce gives off steam every six seconds.
 const ticks_between_steam = 6 * 30
@@ -46,10 +41,7 @@ pub type Kitchen {
   pub readonly pour: Pour = :stop,
   // The jug is on the counter at 0, and over the bowl at 1.
   pub readonly jug_lift: F64 = 0.0,
-  pub readonly yolks_left: Size = spare_yolks,
-  pub readonly spoonfuls_left: Size = spare_spoonfuls,
-  pub readonly squeezes_left: Size = spare_squeezes,
-  pub readonly pinches_left: Size = spare_pinches,
+  pub readonly counter: Counter = Counter(),
   offer: Offer? = none,
   // The clock runs from the first drop of butter to the first peaks.
   pub readonly ticks_taken: Int = 0,
@@ -64,28 +56,20 @@ pub type Kitchen {
 }
   // The bowl has the yolk and water that it began with, and just what the cook has added since,
   // less the steam.
-  claim total_of(:yolk, @bowl.patches) == first_yolk + (spare_yolks - @yolks_left) * one_yolk
+  claim total_of(:yolk, @bowl.patches) == first_yolk + @counter.used(:yolk) * one_yolk
   claim total_of(:water, @bowl.patches) + @steam
     == first_water
-      + (spare_spoonfuls - @spoonfuls_left) * spoonful
-      + (spare_squeezes - @squeezes_left) * water_in_squeeze
-  claim @spoonfuls_left <= spare_spoonfuls and @yolks_left <= spare_yolks
+      + @counter.used(:spoonful) * spoonful
+      + @counter.used(:squeeze) * water_in_squeeze
   // Each unit of lemon and of salt is on the counter or in a patch.
-  claim @squeezes_left * dose + total_of(:lemon, @bowl.patches) == spare_squeezes * dose
-  claim @pinches_left * dose + total_of(:salt, @bowl.patches) == spare_pinches * dose
+  claim @counter.left(:squeeze) * dose + total_of(:lemon, @bowl.patches)
+    == Addition.squeeze.spare * dose
+  claim @counter.left(:pinch) * dose + total_of(:salt, @bowl.patches) == Addition.pinch.spare * dose
   // Only what has left the counter is on offer, and never for more than five seconds.
-  claim match @offer?.addition {
-    none => true
-    some(:pinch) => @pinches_left < spare_pinches
-    some(:squeeze) => @squeezes_left < spare_squeezes
-    some(:spoonful) => @spoonfuls_left < spare_spoonfuls
-    some(:yolk) => @yolks_left < spare_yolks
-  }
+  claim if @offer is some(offer) { @counter.used(offer.addition) > 0 }
   claim if @offer is some(offer) { 1 <= offer.ticks_left <= 150 }
   // Only adding something makes an offer, or gives it more time. So nothing is taken back twice.
-  claim every method except [add_water, add_yolk, add_lemon, add_salt] {
-    is_not_renewed(old @offer, @offer)
-  }
+  claim every method except [add] { is_not_renewed(old @offer, @offer) }
   // Only taking it back, or time, ends one.
   claim every method except [take_back, advance, tick, run_offer_down] {
     ticks_left_of(@offer) >= ticks_left_of(old @offer)
@@ -108,10 +92,7 @@ pub type Kitchen {
   claim every method except [refill] {
     @bowl.melted == old @bowl.melted and @bowl.jug <= old @bowl.jug
   }
-  claim every method except [add_yolk, take_back] { @yolks_left == old @yolks_left }
-  claim every method except [add_water, take_back] { @spoonfuls_left == old @spoonfuls_left }
-  claim every method except [add_lemon, take_back] { @squeezes_left == old @squeezes_left }
-  claim every method except [add_salt, take_back] { @pinches_left == old @pinches_left }
+  claim every method except [add, take_back] { @counter == old @counter }
   // The clock stops at the first peaks, and help is never forgotten.
   claim every method {
     if old @has_peaked { @has_peaked and @ticks_taken == old @ticks_taken }
@@ -144,66 +125,27 @@ pub fn Kitchen.refill(edit self) {
   if @can_refill() { @bowl.melt(jugful) }
 }
 
-pub fn Kitchen.add_water(edit self) -> Bool {
+// Returns false if there's none left.
+pub fn Kitchen.add(edit self, addition: Addition) -> Bool {
   claim never panics
-  claim result == (old @spoonfuls_left > 0)
-  claim if result { @spoonfuls_left == old @spoonfuls_left - 1 } else { identical(self, old self) }
-  claim if result { @offered() == :spoonful and is_new(@offer, old @bowl) }
-
-  if @spoonfuls_left == 0 { return false }
-  @offer = Offer { addition: :spoonful, before: @bowl, made_at: @seconds }
-  @spoonfuls_left -= 1
-  @bowl.add_water()
-  true
-}
-
-pub fn Kitchen.add_yolk(edit self) -> Bool {
-  claim never panics
-  claim result == (old @yolks_left > 0)
-  claim if result { @yolks_left == old @yolks_left - 1 } else { identical(self, old self) }
-  claim if result { @offered() == :yolk and is_new(@offer, old @bowl) }
-
-  if @yolks_left == 0 { return false }
-  @offer = Offer { addition: :yolk, before: @bowl, made_at: @seconds }
-  @yolks_left -= 1
-  @bowl.add_yolk()
-  true
-}
-
-pub fn Kitchen.add_lemon(edit self) -> Bool {
-  claim never panics
-  claim result == (old @squeezes_left > 0)
-  claim if result { @squeezes_left == old @squeezes_left - 1 } else { identical(self, old self) }
-  claim if result { @offered() == :squeeze and is_new(@offer, old @bowl) }
-
-  if @squeezes_left == 0 { return false }
-  @offer = Offer { addition: :squeeze, before: @bowl, made_at: @seconds }
-  @squeezes_left -= 1
-  @bowl.add_lemon()
-  true
-}
-
-pub fn Kitchen.add_salt(edit self) -> Bool {
-  claim never panics
-  claim result == (old @pinches_left > 0)
-  claim if result { @pinches_left == old @pinches_left - 1 } else { identical(self, old self) }
-  claim if result { @offered() == :pinch and is_new(@offer, old @bowl) }
-
-  if @pinches_left == 0 { return false }
-  @offer = Offer { addition: :pinch, before: @bowl, made_at: @seconds }
-  @pinches_left -= 1
-  @bowl.add_salt()
-  true
-}
-
-// How many of these have left the counter.
-pub fn Kitchen.used(self, addition: Addition) -> Int {
-  match addition {
-    :pinch => spare_pinches - @pinches_left
-    :squeeze => spare_squeezes - @squeezes_left
-    :spoonful => spare_spoonfuls - @spoonfuls_left
-    :yolk => spare_yolks - @yolks_left
+  claim result == (old @counter.left(addition) > 0)
+  claim if result {
+    @offered() == addition and is_new(@offer, old @bowl)
+  } else {
+    identical(self, old self)
   }
+
+  // Just one leaves the counter, and nothing else does.
+  claim every kind: Addition {
+    @counter.left(kind)
+      == old @counter.left(kind) - (if result and kind == addition { 1 } else { 0 })
+  }
+
+  if not @counter.has(addition) { return false }
+  @offer = Offer { addition, before: @bowl, made_at: @seconds }
+  @counter.use_one(addition)
+  @bowl.add(addition)
+  true
 }
 
 // What the cook can take back now.
@@ -234,19 +176,12 @@ pub fn Kitchen.take_back(edit self) {
 
   // Just what was on offer goes back on the counter.
   claim every addition: Addition {
-    @used(addition) == old @used(addition) - (if old @offered() == addition { 1 } else { 0 })
+    @counter.used(addition)
+      == old @counter.used(addition) - (if old @offered() == addition { 1 } else { 0 })
   }
 
   // Nothing else is undone. That covers the clock, the steam, the jug, the flame and any help.
-  claim identical(self, Kitchen {
-    ..old self,
-    bowl: @bowl,
-    offer: @offer,
-    yolks_left: @yolks_left,
-    spoonfuls_left: @spoonfuls_left,
-    squeezes_left: @squeezes_left,
-    pinches_left: @pinches_left,
-  })
+  claim identical(self, Kitchen { ..old self, bowl: @bowl, offer: @offer, counter: @counter })
 
   claim @bowl.jug == old @bowl.jug and are_only_poorer(old @bowl.patches, @bowl.patches)
   claim if old @offer is some(offer) {
@@ -258,12 +193,7 @@ pub fn Kitchen.take_back(edit self) {
   if @offered() is none { return }
   offer = @offer.take() else panic("something is on offer")
   @bowl.take_out(offer.addition, offer.before)
-  match offer.addition {
-    :pinch => @pinches_left += 1
-    :squeeze => @squeezes_left += 1
-    :spoonful => @spoonfuls_left += 1
-    :yolk => @yolks_left += 1
-  }
+  @counter.put_back(offer.addition)
 }
 
 spec fn ticks_left_of(offer: Offer?) -> Int { offer?.ticks_left else 0 }

@@ -1,4 +1,4 @@
-import ./helpers { add, cooked, finished }
+import ./helpers { cooked, finished }
 import ./mixture { Mixture }
 import ./texture
 
@@ -17,14 +17,14 @@ test "a thread comes to peaks in under a minute, and that stops the clock" {
 test "a faster pour splits it, and one spoonful and one yolk bring it to peaks" {
   var kitchen = cooked(each(Pour.stream, Pour.glug), 30.0, seed: each(0..3))
   expect stage_of(kitchen) == :split and not kitchen.has_peaked
-  expect kitchen.add_water() and kitchen.add_yolk()
+  expect kitchen.add(:spoonful) and kitchen.add(:yolk)
   kitchen.advance(:circling, 30.0)
   expect stage_of(kitchen) == :peaks
 }
 
 test "a second jug is more than two yolks can coat" {
   var kitchen = cooked(:thread, 55.0)
-  for _ in 0..spare_spoonfuls { _ = kitchen.add_water() }
+  for _ in 0..Addition.spoonful.spare { _ = kitchen.add(:spoonful) }
   kitchen.refill()
   kitchen.set_pour(:thread)
   kitchen.advance(:circling, 50.0)
@@ -44,8 +44,8 @@ test "as much butter is poured at any frame rate" {
 test "the spare ingredients run out" {
   var kitchen = Kitchen(1)
   for used in 0..8 {
-    expect (kitchen.add_yolk(), kitchen.add_water()) == (used < 4, used < 6)
-    expect (kitchen.add_lemon(), kitchen.add_salt()) == (used < 6, used < 6)
+    expect (kitchen.add(:yolk), kitchen.add(:spoonful)) == (used < 4, used < 6)
+    expect (kitchen.add(:squeeze), kitchen.add(:pinch)) == (used < 6, used < 6)
   }
 
   expect total(kitchen, it => it.lemon) == 6000 and total(kitchen, it => it.salt) == 6000
@@ -104,13 +104,13 @@ fn whisk_to_peaks(edit kitchen: Kitchen) {
 // These figures come from the kitchen as it was before it had any seasoning or steam.
 test "salt makes no difference on the way to peaks" {
   var patient = Kitchen(1), hasty = cooked(:glug, 16.0, seed: 2)
-  for _ in 0..each(0, 6) { expect patient.add_salt() and hasty.add_salt() }
+  for _ in 0..each(0, 6) { expect patient.add(:pinch) and hasty.add(:pinch) }
   patient.set_pour(:thread)
   whisk_to_peaks(edit patient)
   expect (patient.ticks_taken, Summary.of(patient.bowl).in_pools) == (1416, 2950)
   expect Summary.of(patient.bowl).warmth.is_near(59.279433734, 0.000001)
 
-  expect hasty.add_water() and hasty.add_yolk()
+  expect hasty.add(:spoonful) and hasty.add(:yolk)
   whisk_to_peaks(edit hasty)
   expect (hasty.ticks_taken, Summary.of(hasty.bowl).in_pools) == (716, 242)
   expect Summary.of(hasty.bowl).warmth.is_near(56.206175108, 0.000001)
@@ -118,7 +118,7 @@ test "salt makes no difference on the way to peaks" {
 
 test "lemon, its water and salt land just where a yolk does" {
   var kitchen = Kitchen(1)
-  expect kitchen.add_yolk() and kitchen.add_lemon() and kitchen.add_salt()
+  expect kitchen.add(:yolk) and kitchen.add(:squeeze) and kitchen.add(:pinch)
   for patch in kitchen.bowl.patches {
     Mixture { yolk, water, lemon, salt, .. } = patch.mixture
     expect (water > 70, lemon > 0, salt > 0) == (yolk > 114, yolk > 114, yolk > 114)
@@ -129,15 +129,15 @@ test "lemon, its water and salt land just where a yolk does" {
 
 test "a squeeze cools a patch as its water would at 20 degrees" {
   var kitchen = Kitchen(1)
-  expect kitchen.add_lemon()
-  landed = kitchen.bowl.patches[grid.place_at(bowl.spooning_spot)].mixture
+  expect kitchen.add(:squeeze)
+  landed = kitchen.bowl.patches[grid.place_at(addition.spooning_spot)].mixture
   water = F64(landed.water - 70)
   expect landed.warmth.is_near((184.0 * 55.0 + water * 20.0) / (184.0 + water), 0.001)
 }
 
 test "seasoning stays where it lands in a sauce that's still turning, until it's whisked" {
   var kitchen = cooked(:thread, 10.0)
-  expect kitchen.add_lemon() and kitchen.add_salt()
+  expect kitchen.add(:squeeze) and kitchen.add(:pinch)
   landed = kitchen.bowl.patches.map(patch => (patch.mixture.lemon, patch.mixture.salt))
   kitchen.advance(:away, 5.0)
   expect kitchen.bowl.patches.map(patch => (patch.mixture.lemon, patch.mixture.salt)) == landed
@@ -158,7 +158,7 @@ test "every patch steams on each 180th tick from the first peaks" {
 
 test "a finished sauce loses 3,160 units a minute, and splits in the fourth" {
   var kitchen = finished(seed: each(0..3))
-  expect kitchen.add_salt()
+  expect kitchen.add(:pinch)
   before = kitchen.steam
   kitchen.advance(:away, 60.0)
   expect kitchen.steam == before + 3160
@@ -176,7 +176,7 @@ test "a finished sauce loses 3,160 units a minute, and splits in the fourth" {
 test "a spoonful that's whisked in at two minutes keeps the peaks until five" {
   var kitchen = finished()
   kitchen.advance(:away, 120.0)
-  expect kitchen.add_water()
+  expect kitchen.add(:spoonful)
   kitchen.advance(:circling, 10.0)
   kitchen.advance(:away, 170.0)
   expect stage_of(kitchen) == :peaks
@@ -200,16 +200,16 @@ test "nothing steams from a bowl that has never had peaks" {
 test "only the latest addition is taken back, and only once" {
   (first, latest) = (each(Addition.all), each(Addition.all))
   var kitchen = Kitchen(1)
-  expect kitchen.offered() is none and add(edit kitchen, first)
+  expect kitchen.offered() is none and kitchen.add(first)
   kitchen.advance(:away, 3.0)
-  expect add(edit kitchen, latest)
+  expect kitchen.add(latest)
   kitchen.advance(:away, 3.0)
   expect kitchen.offered() == latest
   for _ in 0..2 {
     kitchen.take_back()
     expect kitchen.offered() is none
     for addition in Addition.all {
-      expect kitchen.used(addition) == if addition == first { 1 } else { 0 }
+      expect kitchen.counter.used(addition) == if addition == first { 1 } else { 0 }
     }
   }
 }
@@ -218,26 +218,26 @@ test "an offer lasts five seconds at any frame rate, to within a tick" {
   frames = each(4, 24, 60, 144)
   var kitchen = Kitchen(1)
   kitchen.advance(:away, each(0.0, 0.03))
-  expect kitchen.add_salt()
+  expect kitchen.add(:pinch)
   for _ in 0..4 * frames { kitchen.advance(:away, 1.0 / F64(frames)) }
   kitchen.advance(:away, 0.96)
   expect kitchen.offered() == :pinch
   kitchen.advance(:away, 0.041)
   expect kitchen.offered() is none
   kitchen.take_back()
-  expect kitchen.pinches_left == 5
+  expect kitchen.counter.left(:pinch) == 5
 }
 
 test "trying to add what has run out leaves the offer alone" {
   var kitchen = Kitchen(1)
-  for _ in 0..spare_yolks { expect kitchen.add_yolk() }
-  expect kitchen.add_salt() and not kitchen.add_yolk() and kitchen.offered() == :pinch
+  for _ in 0..Addition.yolk.spare { expect kitchen.add(:yolk) }
+  expect kitchen.add(:pinch) and not kitchen.add(:yolk) and kitchen.offered() == :pinch
 }
 
 test "what's taken back leaves each patch with what it began with, and no warmer" {
   var kitchen = Kitchen(1)
   for addition in [Addition.squeeze, :spoonful, :yolk] {
-    expect add(edit kitchen, addition)
+    expect kitchen.add(addition)
     kitchen.advance(:away, 2.0)
     warmths = kitchen.bowl.patches.map(patch => patch.mixture.warmth)
     kitchen.take_back()
@@ -251,11 +251,11 @@ test "what's taken back leaves each patch with what it began with, and no warmer
 
 test "peaks that come while a pinch is on offer keep their time when it's taken back" {
   var kitchen = cooked(:thread, 46.0)
-  expect kitchen.add_salt() and not kitchen.has_peaked
+  expect kitchen.add(:pinch) and not kitchen.has_peaked
   whisk_to_peaks(edit kitchen)
   ticks = kitchen.ticks_taken
   kitchen.take_back()
-  expect kitchen.pinches_left == 6 and kitchen.has_peaked and kitchen.ticks_taken == ticks
+  expect kitchen.counter.left(:pinch) == 6 and kitchen.has_peaked and kitchen.ticks_taken == ticks
 }
 
 // Leaves a finished sauce on the flame for a while, until two seconds before it next steams.
@@ -269,10 +269,10 @@ fn about_to_steam(seconds: F64) -> Kitchen {
 test "a spoonful that's taken back after a puff of steam leaves that steam gone" {
   var kitchen = about_to_steam(0.0)
   (water, steam) = (total(kitchen, it => it.water), kitchen.steam)
-  expect kitchen.add_water()
+  expect kitchen.add(:spoonful)
   kitchen.advance(each(Hand.away, :circling), 4.0)
   kitchen.take_back()
-  expect kitchen.spoonfuls_left == 6 and kitchen.steam > steam
+  expect kitchen.counter.left(:spoonful) == 6 and kitchen.steam > steam
   expect total(kitchen, it => it.water) == water - (kitchen.steam - steam)
   kitchen.advance(:away, 1.0)
   expect stage_of(kitchen) == :peaks
@@ -282,19 +282,19 @@ test "in a sauce that had boiled dry, water is only on offer until some of it st
   set_time_limit(120s)
   addition = each(Addition.spoonful, :squeeze)
   var kitchen = about_to_steam(480.0)
-  expect total(kitchen, it => it.water) == 0 and add(edit kitchen, addition)
+  expect total(kitchen, it => it.water) == 0 and kitchen.add(addition)
   kitchen.advance(:circling, 1.5)
   expect kitchen.offered() == addition
   kitchen.advance(:circling, 1.0)
   expect kitchen.offered() is none
   kitchen.take_back()
-  expect kitchen.used(addition) == 1
+  expect kitchen.counter.used(addition) == 1
 }
 
 test "a sauce that a spoonful has mended splits again when that's taken back" {
   var kitchen = finished()
   while Summary.of(kitchen.bowl).split < 50 { kitchen.advance(:away, tick_seconds) }
-  expect kitchen.add_water()
+  expect kitchen.add(:spoonful)
   kitchen.advance(:circling, 4.5)
   expect Summary.of(kitchen.bowl).split == 0
   kitchen.take_back()
@@ -328,10 +328,10 @@ test "without a high flame, every patch stays between the cold water and the low
     match step {
       :pour(pour) => kitchen.set_pour(pour)
       :light(is_lit) => kitchen.flame = if is_lit { :low } else { :off }
-      :water => _ = kitchen.add_water()
-      :yolk => _ = kitchen.add_yolk()
-      :lemon => _ = kitchen.add_lemon()
-      :salt => _ = kitchen.add_salt()
+      :water => _ = kitchen.add(:spoonful)
+      :yolk => _ = kitchen.add(:yolk)
+      :lemon => _ = kitchen.add(:squeeze)
+      :salt => _ = kitchen.add(:pinch)
       :take_back => kitchen.take_back()
       :refill => kitchen.refill()
       :rest(seconds) => kitchen.advance(:away, F64(seconds))

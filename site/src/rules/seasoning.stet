@@ -1,5 +1,6 @@
 // How the lemon and the salt stand, against the butter in the bowl.
-import ./bowl { Bowl, dose, total_of }
+import ./addition { dose }
+import ./bowl { Bowl, total_of }
 import ./grid { patch_count }
 import ./mixture { Mixture }
 import ./portion { units_per_gram }

@@ -24,7 +24,7 @@ test is_far_from_mean {
 
 test "each is judged by itself, from the first unit of butter, and pools count" {
   var sauce = Bowl()
-  sauce.add_salt()
+  sauce.add(:pinch)
   expect Standing.of(:lemon, sauce) == Standing { amount: :unjudged }
   expect Standing.of(:salt, sauce) == Standing { amount: :unjudged }
   sauce.pour(1)

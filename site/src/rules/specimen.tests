@@ -37,7 +37,7 @@ test "after a rescue, every droplet has its coat back" {
   var now = cooked(:glug, 7.0, seed: each(0..3))
   expect now.bowl.patches.any(patch => pieces_in(patch).any(piece => piece.is_bare))
   now.advance(:circling, 9.0)
-  expect now.add_water() and now.add_yolk()
+  expect now.add(:spoonful) and now.add(:yolk)
   now.advance(:circling, 20.0)
   expect not now.bowl.patches.any(patch => pieces_in(patch).any(piece => piece.is_bare))
 }

@@ -70,7 +70,7 @@ test "150 g of butter takes two or three of each" {
 
 test "more butter cures too much salt, and then the sauce needs more lemon" {
   var now = seasoned(pinches: 4, seed: each(0..3))
-  expect served(now) == (:unfinished, [:too_salty]) and now.add_yolk()
+  expect served(now) == (:unfinished, [:too_salty]) and now.add(:yolk)
   now.advance(:circling, 10.0)
   now.refill()
   now.set_pour(:thread)
@@ -78,7 +78,7 @@ test "more butter cures too much salt, and then the sauce needs more lemon" {
   now.set_pour(:stop)
   now.advance(:circling, 10.0)
   expect (Summary.of(now.bowl).butter() - 209_000).abs() < 500
-  expect served(now) == (:unfinished, [:needs_lemon]) and now.add_lemon()
+  expect served(now) == (:unfinished, [:needs_lemon]) and now.add(:squeeze)
   now.advance(:circling, 10.0)
   expect served(now) == (:perfect, [])
 }
@@ -107,7 +107,7 @@ test "a sauce is cold just under 40 degrees" {
 test "with no butter, seasoning isn't judged, but cold is" {
   var now = Kitchen(1)
   now.advance(:away, 600.0)
-  expect now.add_salt() and served(now) == (:thin, [])
+  expect now.add(:pinch) and served(now) == (:thin, [])
   now.flame = :off
   now.advance(:away, 60.0)
   expect served(now) == (:thin, [:cold])
@@ -115,7 +115,7 @@ test "with no butter, seasoning isn't judged, but cold is" {
 
 test "the water in three squeezes rescues a split sauce in place of a spoonful" {
   var now = cooked(:glug, 16.0, seed: each(0..3))
-  expect served(now) == (:greasy, [:needs_lemon, :needs_salt]) and now.add_yolk()
+  expect served(now) == (:greasy, [:needs_lemon, :needs_salt]) and now.add(:yolk)
   season(edit now, 3, 2)
   now.advance(:circling, 30.0)
   expect served(now) == (:perfect, [])
