@@ -1,9 +1,9 @@
 // The buttons under the bowl.
 import icons { Icon }
 import ./cook
-import ./rules/bowl { Flame }
-import ./rules/kitchen { Pour }
+import ./rules/heat { Flame }
 import ./rules/portion { units_per_gram }
+import ./rules/pouring { Pour }
 
 pub view Controls() {
   <div class="controls">

@@ -1,8 +1,9 @@
 // The state of the page, and the things that the cook can do.
 import ./rules/addition { Addition }
-import ./rules/bowl { Flame }
 import ./rules/grid { Place }
-import ./rules/kitchen { Hand, Kitchen, Pour }
+import ./rules/heat { Flame }
+import ./rules/kitchen { Hand, Kitchen }
+import ./rules/pouring { Pour }
 import ./rules/summary { Summary }
 import ./rules/vector { Vector }
 

@@ -2,9 +2,9 @@
 import widgets/shortcuts { Command }
 import ./cook
 import ./rules/addition { Addition }
-import ./rules/bowl { Flame }
 import ./rules/grid
-import ./rules/kitchen { Pour }
+import ./rules/heat { Flame }
+import ./rules/pouring { Pour }
 import ./rules/vector { Vector }
 
 pub type Action = pour(Pour) | add(Addition) | take_back | flame | whisk | look(Vector)

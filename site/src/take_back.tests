@@ -3,8 +3,9 @@ import ./helpers { click_at, color_at, finished_sauce, open_kitchen, text, verdi
 import ./picture/scene { Level }
 import ./picture/tools
 import ./places
-import ./rules/bowl { Bowl, jugful }
+import ./rules/bowl { Bowl }
 import ./rules/grid { patch_count }
+import ./rules/pouring { jugful }
 import ./rules/vector { Vector }
 
 with test_tabs

@@ -1,7 +1,7 @@
 // The enamel bowl, and the copper pan and the burner that it sits on.
 import browser
 import math { pi }
-import ../rules/bowl { Flame }
+import ../rules/heat { Flame }
 import ../rules/vector { Vector }
 import ./drawing { Pen, fill, fill_along, fill_gradient, glow, oval, placed, shadow, stroke }
 import ./field { ramp }

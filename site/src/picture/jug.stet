@@ -1,10 +1,10 @@
 // The jug of melted butter, and what falls from it.
 import browser
-import ../rules/bowl { jugful, pouring_spot }
-import ../rules/kitchen { Kitchen, Pour }
+import ../rules/kitchen { Kitchen }
+import ../rules/pouring { Pour, jugful, pouring_spot }
 import ../rules/vector { Vector }
-import ./field { ramp }
 import ./drawing { Pen, circle, fill, fill_along, oval, placed, shadow, stroke, trace_line }
+import ./field { ramp }
 import ./outline { curve }
 import ./scene { Level, Prop }
 

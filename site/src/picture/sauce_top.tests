@@ -1,8 +1,9 @@
 import random
-import ../rules/bowl { Flame, pouring_spot }
 import ../rules/droplets { Droplets }
-import ../rules/kitchen { Kitchen, Pour }
+import ../rules/heat { Flame }
+import ../rules/kitchen { Kitchen }
 import ../rules/mixture { Mixture }
+import ../rules/pouring { Pour, pouring_spot }
 import ../rules/slide { Slide }
 import ./image
 import ./relief { side }

@@ -1,5 +1,6 @@
 // Where things are in the picture, which looks down into the bowl at a slant.
 import ../rules/bowl { Bowl }
+import ../rules/pouring { jugful }
 import ../rules/vector { Vector }
 
 pub const width = 960.0
@@ -36,8 +37,8 @@ pub fn prop_near(pixel: Vector, is_jug_lifted: Bool) -> Prop? {
 pub data Level { center: Vector, radius: F64 }
 
 pub fn Level.of(sauce: Bowl) -> Level {
-  poured = F64(sauce.melted - sauce.jug)
-  fullness = poured / (poured + F64(bowl.jugful))
+  poured = F64(sauce.butter())
+  fullness = poured / (poured + F64(jugful))
   Level {
     center: rim_center + Vector(0.0, 52.0 - 44.0 * fullness),
     radius: 245.0 + 84.0 * fullness,

@@ -1,8 +1,8 @@
 // What a friend at the cook's elbow would say.
-import ./bowl { jugful }
 import ./grid { patch_count }
 import ./kitchen { Kitchen }
 import ./mixture { Mixture, scrambling_point, water_reach, yolk_reach }
+import ./pouring { jugful }
 import ./seasoning { Standing, least_butter_a_dose }
 import ./summary { Summary, mean }
 import ./tasting { Serving }

@@ -1,6 +1,7 @@
-import ./bowl { Flame }
+import ./heat { Flame }
 import ./helpers { cooked, finished, season, seasoned }
-import ./kitchen { Hand, Pour }
+import ./kitchen { Hand }
+import ./pouring { Pour }
 
 // Does just what the advice says, and then whisks for two seconds.
 fn follow(edit now: Kitchen, advice: Advice) {

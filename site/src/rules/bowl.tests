@@ -1,4 +1,5 @@
 import ./addition { one_yolk }
+import ./portion { tick_seconds, units_per_gram }
 
 // Whisks in circles at `turns` a second, while pouring `grams` a second.
 fn cook(edit bowl: Bowl, seconds: Int, turns: F64, grams: Int = 0, flame: Flame = :low) {

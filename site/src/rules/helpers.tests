@@ -1,4 +1,5 @@
-import ./kitchen { Kitchen, Pour }
+import ./kitchen { Kitchen }
+import ./pouring { Pour }
 
 // A new bowl, into which the jug pours for this long with "Whisk for me".
 pub fn cooked(pour: Pour, seconds: F64, seed: Int = 1) -> Kitchen {

@@ -1,14 +1,16 @@
 // One attempt at the sauce: the bowl, the tools, the spare ingredients and the clock.
 import random { Rng }
 import ./addition { Addition, Counter, dose, one_yolk, spoonful, units_in, water_in_squeeze }
-import ./bowl {
-  Bowl, Flame, are_fairly_judged, are_only_poorer, first_water, first_yolk, gain_of,
-  have_same_splits, jugful, robs_no_patch, tick_seconds, total_of,
+import ./bowl { Bowl, first_water, first_yolk }
+import ./bowl_specs {
+  are_fairly_judged, are_only_poorer, gain_of, have_same_splits, robs_no_patch, total_of,
 }
 import ./grid { Place, patch_count }
+import ./heat { Flame }
 import ./mixture { Ingredient, Trouble, is_fit_to_mend, suffers_from }
 import ./patch { is_untroubled }
-import ./portion { Count }
+import ./portion { tick_seconds }
+import ./pouring { Pour, jugful }
 import ./summary { Summary }
 import ./vector { Vector }
 import ./whisk { Whisk }
@@ -18,15 +20,6 @@ const ticks_between_steam = 6 * 30
 
 // The latest addition can be taken back for five seconds.
 const ticks_to_take_back = 5 * 30
-
-// There are 30 ticks in a second, so a thread is 3 grams a second.
-pub table Pour | units_a_tick: Count | label: Str {
-  stop         | 0                   | "Stop"
-  drip         | 40                  | "Drip"
-  thread       | 100                 | "Thread"
-  stream       | 500                 | "Stream"
-  glug         | 1000                | "Glug"
-}
 
 // `circling` is for a cook who has asked the page to do the whisking.
 pub type Hand = away | at(Vector) | circling
@@ -109,7 +102,7 @@ pub type Kitchen {
 pub fn Kitchen.new(seed: Int) -> Kitchen { Kitchen { rng: random.new(seed) } }
 
 pub fn Kitchen.seconds_taken(self) -> Int { @ticks_taken / 30 }
-fn Kitchen.is_timing(self) -> Bool { @bowl.jug < @bowl.melted and not @has_peaked }
+fn Kitchen.is_timing(self) -> Bool { @bowl.butter() > 0 and not @has_peaked }
 pub fn Kitchen.is_pouring(self) -> Bool { @pour != :stop and @jug_lift >= 1.0 }
 
 pub fn Kitchen.set_pour(edit self, pour: Pour) {
@@ -307,7 +300,7 @@ fn circling_at(seconds: F64) -> Vector {
 }
 
 fn Kitchen.tick(edit self) {
-  claim are_fairly_judged(old @bowl, @bowl, @whisk)
+  claim are_fairly_judged(old @bowl.patches, @bowl.patches, @whisk)
   claim gain_of(:butter, old @bowl.patches, @bowl.patches)
     == if @jug_lift >= 1.0 { min(old @pour.units_a_tick, old @bowl.jug) } else { 0 }
 

@@ -5,11 +5,19 @@ pub const units_per_gram = 1000
 pub const most_units = 1000 * units_per_gram
 pub type Count = Int where 0 <= it <= most_units
 
+// The cooking moves on in ticks.
+pub const tick_seconds = 1.0 / 30.0
+
 // A share of a count.
 //
 // A tenth of three droplets would always round to none, and they'd never break. So `luck`, a random
 // number from 0 up to 1, decides which way to round, and the share comes out right on average.
 pub data Portion { share: F64, luck: F64 = 0.0 }
+
+// One tick's part of a share that's taken each second.
+pub fn each_second(share: F64, luck: F64) -> Portion {
+  Portion { share: share * tick_seconds, luck }
+}
 
 pub fn Portion.of(self, count: Count) -> Count {
   claim result <= count

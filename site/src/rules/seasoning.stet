@@ -1,6 +1,7 @@
 // How the lemon and the salt stand, against the butter in the bowl.
 import ./addition { dose }
-import ./bowl { Bowl, total_of }
+import ./bowl { Bowl }
+import ./bowl_specs { total_of }
 import ./grid { patch_count }
 import ./mixture { Mixture }
 import ./portion { units_per_gram }
@@ -37,7 +38,7 @@ pub fn Standing.of(seasoning: Seasoning, sauce: Bowl) -> Standing {
   claim (result.amount == :too_much) == has_too_much(seasoning, sauce)
   claim result.is_uneven == is_unevenly_spread(seasoning, sauce)
 
-  butter = sauce.melted - sauce.jug
+  butter = sauce.butter()
   if butter == 0 { return Standing { amount: :unjudged } }
 
   units = sauce.patches.sum(patch => seasoning.units_in(patch.mixture))
