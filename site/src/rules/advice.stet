@@ -1,7 +1,7 @@
 // What a friend at the cook's elbow would say.
 import ./grid { patch_count }
 import ./kitchen { Kitchen }
-import ./mixture { Mixture, scrambling_point, water_reach, yolk_reach }
+import ./mixture { Mixture, most_surface_for, scrambling_point, water_reach, yolk_reach }
 import ./pouring { jugful }
 import ./seasoning { Standing, least_butter_a_dose }
 import ./summary { Summary, mean }
@@ -11,101 +11,87 @@ import ./texture
 // With this little water to spare, a patch is 36 to 42 seconds of steam from splitting.
 const scant_water = 6
 
+// A high flame is warned of once a patch is this warm, which a low flame never makes it.
+const warning_point = 62.0
+
+// This percentage of the patches may split under the jug, and mend with the next stroke.
+const passing_split = 3
+
+// The advice counts on whisking to make this percentage of the butter fine, and to put this
+// percentage of the yolk into coats. Each is a little under the most that whisking can do.
+const fine_butter_percent = 99
+const coating_yolk_percent = 88
+
 pub type Tone = calm | wary | alarmed | delighted
 
-pub table Advice | tone: Tone | headline: Str {
-  begin          | :calm      | "Two yolks, a jug of butter and your wrist."
-  keep_pouring   | :calm      | "That's it. Keep the whisk moving."
-  keep_whisking  | :calm      | "All it needs now is whisking."
-  pour_more      | :calm      | "It's holding nicely."
-  melt_more      | :wary      | "It's too watery to stand."
-  too_coarse     | :wary      | "The yolk is stretched thin."
-  pooling        | :wary      | "Butter is pooling on top."
-  pools_left     | :wary      | "Butter is pooling on top."
-  too_cool       | :wary      | "It's going cold."
-  getting_hot    | :wary      | "Careful, it's getting hot."
-  whisk_back     | :wary      | "It has all that it needs to come back."
-  drying         | :wary      | "It's drying out."
-  dry_in_places  | :wary      | "It's drying out."
-  dry_for_good   | :wary      | "It's drying out."
-  scrambling     | :alarmed   | "The yolks are scrambling!"
-  cool_down      | :alarmed   | "It's still too hot to hold."
-  cool_slowly    | :alarmed   | "It's still too hot to hold."
-  stop_pouring   | :alarmed   | "It's splitting!"
-  add_water      | :alarmed   | "It has split, and it's short of water."
-  add_yolk       | :alarmed   | "It has split, and it's short of yolk."
-  add_both       | :alarmed   | "It has split, but you can save it."
-  start_over     | :alarmed   | "This one may be past saving."
-  warm_it        | :wary      | "Quivering peaks, but it's gone cold."
-  warming        | :wary      | "Quivering peaks, but it's still cold."
-  yolk_for_cure  | :delighted | "Quivering peaks!"
-  water_for_cure | :delighted | "Quivering peaks!"
-  melt_for_cure  | :delighted | "Quivering peaks!"
-  pour_for_cure  | :delighted | "Quivering peaks!"
-  curing         | :delighted | "Quivering peaks!"
-  no_cure        | :delighted | "Quivering peaks!"
-  enough_butter  | :delighted | "Quivering peaks!"
-  add_lemon      | :delighted | "Quivering peaks!"
-  add_salt       | :delighted | "Quivering peaks!"
-  whisk_in       | :delighted | "Quivering peaks!"
-  done           | :delighted | "Quivering peaks!"
+// What may have to be said beside a piece of advice, depending on the sauce.
+// - `drying` warns that it's drying out. Heat and pools come first, but they can last long enough
+//   to hide that.
+// - `excess` names the seasoning that there's too much of.
+type Aside = nothing | drying | excess
+
+pub table Advice | tone: Tone | headline: Str                                | detail: Str                                        | aside: Aside = :nothing {
+  // On the way to peaks
+  begin          | :calm      | "Two yolks, a jug of butter and your wrist." | "Click the jug to pour a thread, then circle the pointer in the bowl to whisk."
+  keep_pouring   | :calm      | "That's it. Keep the whisk moving."          | "Each stroke breaks droplets smaller, so the sauce turns paler and thicker."
+  keep_whisking  | :calm      | "All it needs now is whisking."              | "Go right out to the edges, until every droplet is fine."
+  pour_more      | :calm      | "It's holding nicely."                       | "It needs more butter before it will stand. Pour it in a thread."
+  melt_more      | :wary      | "It's too watery to stand."                  | "Melt another jug, and whisk in a little more butter."
+  too_coarse     | :wary      | "The yolk is stretched thin."                | "The droplets can't get any smaller without a fresh yolk to coat them."
+  too_cool       | :wary      | "It's going cold."                           | "Cool butter is slow to break up, so light the flame."
+  pooling        | :wary      | "Butter is pooling on top."                  | "Stop the jug, and whisk in what's there a little at a time." | :drying
+  pools_left     | :wary      | "Butter is pooling on top."                  | "Whisk the pools in, a little at a time."          | :drying
+
+  // Too much heat
+  getting_hot    | :wary      | "Careful, it's getting hot."                 | "Warm butter breaks up faster, but yolk scrambles at 72 °C." | :drying
+  scrambling     | :alarmed   | "The yolks are scrambling!"                  | "Turn the flame off, and keep whisking."
+  cool_down      | :alarmed   | "It's still too hot to hold."                | "Keep it off the flame, or whisk in a spoonful of cold water."
+  cool_slowly    | :alarmed   | "It's still too hot to hold."                | "Keep it off the flame until it has cooled."
+
+  // Splitting
+  stop_pouring   | :alarmed   | "It's splitting!"                            | "The droplets are running together. Stop pouring, and whisk hard."
+  add_water      | :alarmed   | "It has split, and it's short of water."     | "Add a spoonful to keep the droplets apart, and whisk."
+  add_yolk       | :alarmed   | "It has split, and it's short of yolk."      | "Add a fresh yolk to coat the droplets, and whisk."
+  add_both       | :alarmed   | "It has split, but you can save it."         | "Add a spoonful of water and a fresh yolk, and whisk."
+  whisk_back     | :wary      | "It has all that it needs to come back."     | "Whisk all over the bowl, and watch the grease go back in." | :drying
+  start_over     | :alarmed   | "This one may be past saving."               | "You've run out of what it needs. Every cook has been here, so start over."
+
+  // Drying out
+  drying         | :wary      | "It's drying out."                           | "Steam has left it little water. Whisk in a spoonful before it splits."
+  dry_in_places  | :wary      | "It's drying out."                           | "Whisk right out to the edges, so that every patch gets its share of water."
+  dry_for_good   | :wary      | "It's drying out."                           | "The glass is empty, so keep it off the flame to end the steam."
+
+  // Too much seasoning
+  yolk_for_cure  | :delighted | "Quivering peaks!"                           | "More butter will cure that, but first add a fresh yolk." | :excess
+  water_for_cure | :delighted | "Quivering peaks!"                           | "More butter will cure that, but first add a spoonful of water." | :excess
+  melt_for_cure  | :delighted | "Quivering peaks!"                           | "More butter will cure that, so melt another jug." | :excess
+  pour_for_cure  | :delighted | "Quivering peaks!"                           | "More butter will cure that, so pour a thread as you whisk." | :excess
+  curing         | :delighted | "Quivering peaks!"                           | "Keep whisking while more butter goes in."         | :excess
+  no_cure        | :delighted | "Quivering peaks!"                           | "You've run out of what it takes to cure that, so start over." | :excess
+
+  // Finishing
+  warm_it        | :wary      | "Quivering peaks, but it's gone cold."       | "Light a low flame to warm it."
+  warming        | :wary      | "Quivering peaks, but it's still cold."      | "Leave it on the flame to warm it through."
+  enough_butter  | :delighted | "Quivering peaks!"                           | "That's all the butter that it needs. Stop the jug."
+  add_lemon      | :delighted | "Quivering peaks!"                           | "Now it needs lemon, so add a squeeze."
+  add_salt       | :delighted | "Quivering peaks!"                           | "Now it needs salt, so add a pinch."
+  whisk_in       | :delighted | "Quivering peaks!"                           | "Whisk the seasoning in, right out to the edges."
+  done           | :delighted | "Quivering peaks!"                           | "That's hollandaise. Take the whisk away to watch it stand, and then serve it."
 }
 
-pub table detail(advice: Advice) -> Str {
-  :begin          => "Click the jug to pour a thread, then circle the pointer in the bowl to whisk."
-  :keep_pouring   => "Each stroke breaks droplets smaller, so the sauce turns paler and thicker."
-  :keep_whisking  => "Go right out to the edges, until every droplet is fine."
-  :pour_more      => "It needs more butter before it will stand. Pour it in a thread."
-  :melt_more      => "Melt another jug, and whisk in a little more butter."
-  :too_coarse     => "The droplets can't get any smaller without a fresh yolk to coat them."
-  :pooling        => "Stop the jug, and whisk in what's there a little at a time."
-  :pools_left     => "Whisk the pools in, a little at a time."
-  :too_cool       => "Cool butter is slow to break up, so light the flame."
-  :getting_hot    => "Warm butter breaks up faster, but yolk scrambles at 72 °C."
-  :whisk_back     => "Whisk all over the bowl, and watch the grease go back in."
-  :drying         => "Steam has left it little water. Whisk in a spoonful before it splits."
-  :dry_in_places  => "Whisk right out to the edges, so that every patch gets its share of water."
-  :dry_for_good   => "The glass is empty, so keep it off the flame to end the steam."
-  :scrambling     => "Turn the flame off, and keep whisking."
-  :cool_down      => "Keep it off the flame, or whisk in a spoonful of cold water."
-  :cool_slowly    => "Keep it off the flame until it has cooled."
-  :stop_pouring   => "The droplets are running together. Stop pouring, and whisk hard."
-  :add_water      => "Add a spoonful to keep the droplets apart, and whisk."
-  :add_yolk       => "Add a fresh yolk to coat the droplets, and whisk."
-  :add_both       => "Add a spoonful of water and a fresh yolk, and whisk."
-  :start_over     => "You've run out of what it needs. Every cook has been here, so start over."
-  :warm_it        => "Light a low flame to warm it."
-  :warming        => "Leave it on the flame to warm it through."
-  :yolk_for_cure  => "More butter will cure that, but first add a fresh yolk."
-  :water_for_cure => "More butter will cure that, but first add a spoonful of water."
-  :melt_for_cure  => "More butter will cure that, so melt another jug."
-  :pour_for_cure  => "More butter will cure that, so pour a thread as you whisk."
-  :curing         => "Keep whisking while more butter goes in."
-  :no_cure        => "You've run out of what it takes to cure that, so start over."
-  :enough_butter  => "That's all the butter that it needs. Stop the jug."
-  :add_lemon      => "Now it needs lemon, so add a squeeze."
-  :add_salt       => "Now it needs salt, so add a pinch."
-  :whisk_in       => "Whisk the seasoning in, right out to the edges."
-  :done           => "That's hollandaise. Take the whisk away to watch it stand, and then serve it."
-}
-
-// The detail, with whatever else has to be said about this sauce.
+// The detail, with its aside if that applies to this sauce.
 pub fn words_for(advice: Advice, now: Kitchen) -> Text {
   claim never panics
 
-  // Heat and pools come first, but they can last long enough to hide this warning.
-  if advice is :getting_hot | :whisk_back | :pooling | :pools_left and is_drying_out(now) {
-    return "{detail(advice)} It's drying out, too."
+  match advice.aside {
+    :drying if is_drying_out(now) => "{advice.detail} It's drying out, too."
+    :excess => {
+      is_sharp = Standing.of(:lemon, now.bowl).amount == :too_much
+      is_salty = Standing.of(:salt, now.bowl).amount == :too_much
+      "It's too {excess(is_sharp, is_salty)}. {advice.detail}"
+    }
+    :drying | :nothing => advice.detail
   }
-
-  if not is_about_excess(advice) { return detail(advice) }
-  is_sharp = Standing.of(:lemon, now.bowl).amount == :too_much
-  is_salty = Standing.of(:salt, now.bowl).amount == :too_much
-  "It's too {excess(is_sharp, is_salty)}. {detail(advice)}"
-}
-
-fn is_about_excess(advice: Advice) -> Bool {
-  advice is :yolk_for_cure | :water_for_cure | :melt_for_cure | :pour_for_cure | :curing | :no_cure
 }
 
 table excess(is_sharp: Bool, is_salty: Bool) -> Str {
@@ -161,10 +147,8 @@ pub fn advice_for(now: Kitchen) -> Advice {
     return if now.counter.has(:spoonful) { :cool_down } else { :cool_slowly }
   }
 
-  if now.flame == :high and has_reached(now, 62.0) { return :getting_hot }
-
-  // A patch or two may split under the jug, and mend with the next stroke.
-  if now.pour != :stop and sauce.split > 3 { return :stop_pouring }
+  if now.flame == :high and has_reached(now, warning_point) { return :getting_hot }
+  if now.pour != :stop and sauce.split > passing_split { return :stop_pouring }
   if now.pour == :stop and sauce.split > 0 { return remedy(now) }
   if sauce.is_pooling() {
     return if now.pour == :stop { :pools_left } else { :pooling }
@@ -178,11 +162,11 @@ pub fn advice_for(now: Kitchen) -> Advice {
 }
 
 // These go by the words, so they cover any advice that's added later.
-spec fn says(advice: Advice, words: Str) -> Bool { detail(advice).contains(words) }
+spec fn says(advice: Advice, words: Str) -> Bool { advice.detail.contains(words) }
 spec fn says_to_stop(advice: Advice) -> Bool { says(advice, "Stop") or says(advice, "stop") }
 
 spec fn is_about_seasoning(advice: Advice) -> Bool {
-  says(advice, "lemon") or says(advice, "salt") or says(advice, "season") or is_about_excess(advice)
+  says(advice, "lemon") or says(advice, "salt") or says(advice, "season") or advice.aside == :excess
 }
 
 spec fn is_about_to_dry(now: Kitchen) -> Bool {
@@ -238,8 +222,8 @@ fn drying_step(now: Kitchen) -> Advice {
 
 // This asks whether whisking alone could bring the sauce to peaks, with a little to spare.
 fn next_step(now: Kitchen) -> Advice {
-  by_butter = mean(now.bowl, it => it.butter()) * 99 / 100
-  by_yolk = mean(now.bowl, it => it.yolk) * yolk_reach * 88 / 100
+  by_butter = mean(now.bowl, it => it.butter()) * fine_butter_percent / 100
+  by_yolk = mean(now.bowl, it => it.yolk) * yolk_reach * coating_yolk_percent / 100
   at_best = texture.thickness_for(min(by_butter, by_yolk), mean(now.bowl, it => it.water), 0)
   if at_best == 100 { return :keep_whisking }
   if by_yolk < by_butter {
@@ -259,12 +243,17 @@ fn finishing_step(now: Kitchen, sauce: Summary) -> Advice {
   (lemon, salt) = (Standing.of(:lemon, now.bowl), Standing.of(:salt, now.bowl))
   if lemon.amount == :too_much or salt.amount == :too_much { return cure(now) }
 
-  // The first jug can run dry, but the rest of a second could be more than the yolk can coat.
-  if now.pour != :stop and now.bowl.melted > jugful { return :enough_butter }
+  // A pouring jug is stopped before the sauce is called ready. The first may run on while the cook
+  // seasons, but the rest of a second could be more than the yolk can coat.
+  step = seasoning_step(lemon, salt)
+  is_second_jug = now.bowl.melted > jugful
+  if now.pour != :stop and (step == :done or is_second_jug) { :enough_butter } else { step }
+}
+
+fn seasoning_step(lemon: Standing, salt: Standing) -> Advice {
   if lemon.amount == :too_little { return :add_lemon }
   if salt.amount == :too_little { return :add_salt }
-  if lemon.is_uneven or salt.is_uneven { return :whisk_in }
-  if now.pour == :stop { :done } else { :enough_butter }
+  if lemon.is_uneven or salt.is_uneven { :whisk_in } else { :done }
 }
 
 // This looks ahead to a patch that has enough butter for all the seasoning.
@@ -287,7 +276,7 @@ fn cure(now: Kitchen) -> Advice {
 // The water that a patch needs in order to take in a thread until it has this much butter.
 fn water_to_take(butter: Int, yolk: Size, is_pouring: Bool) -> Int {
   // Each droplet that there's no yolk to make fine stays small, and has three more thirst.
-  left_small = max(butter - yolk * yolk_reach * 9 / 10, 0)
+  left_small = max(butter - most_surface_for(yolk), 0)
 
   // These were found by trial. The large droplets under a thread take about 25 more, and up to 10
   // steam off while it's poured.

@@ -111,15 +111,19 @@ pub fn Mixture.water_to_mend(self) -> Size {
   (@droplets.thirst() + 3 * @pool).ceil_div(water_reach)
 }
 
+// The most surface that whisking makes with this much yolk. Pieces that find no yolk would join
+// again at once, so breaking stops while a tenth is still free.
+pub fn most_surface_for(yolk: Size) -> Int { yolk * yolk_reach * 9 / 10 }
+
 // Breaks droplets up, and tears new ones from the pool.
 pub fn Mixture.whisk(edit self, portion: Portion) {
   claim @butter() == old @butter()
   claim @pool <= old @pool and @droplets.surface() >= old @droplets.surface()
   claim identical(self, Mixture { ..old self, droplets: @droplets, pool: @pool })
 
-  // Pieces that find no yolk would join again at once, so breaking stops while a tenth is still
-  // free. The pool is torn whether or not the sauce can take it, which is how haste splits it.
-  @droplets.break_up(portion, @yolk * yolk_reach * 9 / 10)
+  @droplets.break_up(portion, most_surface_for(@yolk))
+
+  // The pool is torn whether or not the sauce can take it, which is how haste splits it.
   @tear_pool(portion.times(2.0))
 }
 
