@@ -1,17 +1,12 @@
 // What the pointer does on the big canvas.
 import ./cook
 import ./picture/image { Image }
-import ./picture/jug
-import ./picture/pantry
-import ./picture/scene { Level, Prop }
-import ./picture/tools
-import ./rules/grid
+import ./picture/scene { Level }
+import ./picture/target { Target, target_at }
 import ./rules/vector { Vector }
 
 // A press is a tap until it has moved this many pixels of the screen, whatever the picture's size.
 pub const tap_slack = 10.0
-
-type Target = prop(Prop) | lens | sauce | counter
 
 // A press, by a finger or a mouse, that may yet turn out to be a tap. `from` is in the window,
 // since longer advice can move the canvas under it. Only one on the sauce `looks_at` a pixel.
@@ -37,18 +32,15 @@ task let_go {
 pub fn press(event: PointerEvent, sauce: Image) {
   if event.button != 0 { return }
   pixel = pixel_of(event)
-  target = target_at(pixel, sauce)
+  target = target_under(pixel, sauce)
   @taps[event.id] = Tap {
     from: in_window(event),
     looks_at: if target == :sauce { pixel } else { none },
   }
 
   match target {
-    :prop(:jug) => cook.toggle_pouring()
-    :prop(:water) => cook.add(:spoonful)
-    :prop(:eggs) => cook.add(:yolk)
-    :prop(:lemon) => cook.add(:squeeze)
-    :prop(:salt) => cook.add(:pinch)
+    :jug => cook.toggle_pouring()
+    :ingredient(addition) => cook.add(addition)
     :lens => @lens_holder = event.id
     :sauce | :counter => {}
   }
@@ -65,7 +57,7 @@ pub fn move(event: PointerEvent, sauce: Image) {
     return
   }
 
-  @is_over_prop = target_at(pixel, sauce) is :prop(_)
+  @is_over_prop = target_under(pixel, sauce) is :jug | :ingredient(_)
 
   // A tap leaves the whisk alone, and a drag that began on the sauce takes it from whoever has it.
   if @taps.get(event.id) is some(tap) {
@@ -112,20 +104,6 @@ fn pixel_of(event: PointerEvent) -> Vector {
   Vector(event.x, event.y) * (scene.width / max(event.width, 1.0))
 }
 
-// What's drawn at a pixel comes first, from front to back, and only then what's near it.
-fn target_at(pixel: Vector, sauce: Image) -> Target {
-  from_lens = pixel - level().to_picture(grid.center_of(cook.lens_place))
-  if jug.is_drawn_at(pixel, cook.attempt, level()) { return :prop(:jug) }
-  if tools.is_on_magnifier(from_lens) { return :lens }
-
-  // A tap on the sauce brings the magnifier there, whichever of the two it's taken for.
-  is_near_lens = tools.is_near_magnifier(from_lens)
-  point = level().to_sauce(pixel)
-  if point.length() < 1.0 or sauce.is_painted_at(point) {
-    return if is_near_lens { :lens } else { :sauce }
-  }
-
-  prop = pantry.far_part_at(pixel) else scene.prop_near(pixel, cook.attempt.is_pouring())
-  if prop is some(found) { return :prop(found) }
-  if is_near_lens { :lens } else { :counter }
+fn target_under(pixel: Vector, sauce: Image) -> Target {
+  target_at(pixel, cook.attempt, sauce, cook.lens_place)
 }

@@ -1,8 +1,11 @@
 import test_tabs { BrowserTab, css, wait }
 import ./helpers { click_at, color_at, finished_sauce, open_kitchen, text, verdict, whisk_for }
+import ./picture/jug
+import ./picture/magnifier
+import ./picture/pantry
 import ./picture/scene { Level }
-import ./picture/tools
 import ./places
+import ./rules/addition { Addition }
 import ./rules/bowl { Bowl }
 import ./rules/grid { patch_count }
 import ./rules/pouring { jugful }
@@ -214,9 +217,9 @@ test "in a window of any size, the button covers no sauce, advice or control" {
       pixel = Vector(across - canvas.x, button.y + button.height - canvas.y)
         * (scene.width / canvas.width)
       expect pixel.y < level.to_picture(Vector(0.0, -1.1)).y
-        and scene.prop_near(pixel, true) is none
+      expect not jug.is_near(pixel, true) and not Addition.all.any(it => pantry.is_near(pixel, it))
       for place in 0..patch_count {
-        expect not tools.is_near_magnifier(pixel - level.to_picture(grid.center_of(place)))
+        expect not magnifier.is_near(pixel, level.to_picture(grid.center_of(place)))
       }
     }
   }

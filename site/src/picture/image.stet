@@ -33,8 +33,9 @@ pub fn Image.cover(edit self, column: Int, row: Int, shade: Color, opacity: F64)
   @put(column, row, under.toward(shade, opacity / together), together)
 }
 
-// The point is in radii of the sauce, from its middle.
-pub fn Image.is_painted_at(self, point: Vector) -> Bool {
+// Whether a point is on the sauce's disc, or on a peak above it. It's in radii, from the middle.
+pub fn Image.is_drawn_at(self, point: Vector) -> Bool {
+  if point.length() < 1.0 { return true }
   column = ((point.x + 1.0) * F64(side / 2)).floor().to_int_clamped()
   row = ((point.y + 1.0) * F64(side / 2)).floor().to_int_clamped() + margin
   0 <= column < side and 0 <= row < rows and @bytes[(row * side + column) * 4 + 3] > 0

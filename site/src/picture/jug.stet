@@ -6,10 +6,14 @@ import ../rules/vector { Vector }
 import ./drawing { Pen, circle, fill, fill_along, oval, placed, shadow, stroke, trace_line }
 import ./field { ramp }
 import ./outline { curve }
-import ./scene { Level, Prop }
+import ./scene { Level, prop_reach }
+
+// Its middle on the counter, and roughly where that is while it pours.
+const resting_middle = Vector { x: 104.0, y: 530.0 }
+const pouring_middle = Vector { x: 285.0, y: 110.0 }
 
 // The jug is drawn about its spout, so that it tips from there.
-const resting_spout = Prop.jug.center + Vector { x: 62.0, y: -66.0 }
+const resting_spout = resting_middle + Vector { x: 62.0, y: -66.0 }
 const pouring_height = 96.0
 
 const body = curve([Vector {}, Vector(-16.0, 14.0), Vector(-15.0, 36.0)])
@@ -47,10 +51,16 @@ pub fn is_drawn_at(pixel: Vector, now: Kitchen, level: Level) -> Bool {
     or outline.is_on(handle, handle_width, upright)
 }
 
+// Its place on the counter counts even while it's lifted.
+pub fn is_near(pixel: Vector, is_pouring: Bool) -> Bool {
+  (pixel - resting_middle).length() < prop_reach
+    or (is_pouring and (pixel - pouring_middle).length() < prop_reach)
+}
+
 pub fn draw(pen: Pen, now: Kitchen, level: Level) {
   Pose { spout, tilt, lift, fullness } = Pose.of(now, level)
   landing = level.to_picture(pouring_spot)
-  shadow(pen, Prop.jug.center + Vector(14.0, 60.0), 76.0 * (1.0 - lift))
+  shadow(pen, resting_middle + Vector(14.0, 60.0), 76.0 * (1.0 - lift))
   if now.is_pouring() { draw_stream(pen, spout, landing, now.pour, now.seconds) }
   placed(pen, spout, tilt, () => {
     trace_line(pen, body)

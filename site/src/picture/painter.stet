@@ -8,13 +8,14 @@ import ./cookware
 import ./field { ramp, within }
 import ./image { Image }
 import ./jug
+import ./magnifier
 import ./pantry
 import ./drawing { Pen }
 import ./relief { side }
 import ./sauce_top { SauceTop }
 import ./scene { Level, squash }
 import ./splashes { Splashes }
-import ./tools
+import ./whisk
 
 pub unique type Painter {
   top: SauceTop,
@@ -43,7 +44,7 @@ pub fn Painter.draw(self, pen: Pen, now: Kitchen, sauce: Image, lens_place: Plac
   pantry.draw(pen, now.counter)
   cookware.within_bowl(pen, () => @draw_sauce(pen, level, sauce))
   @splashes.draw(pen, level)
-  tools.draw_magnifier(pen, level.to_picture(grid.center_of(lens_place)))
+  magnifier.draw(pen, level.to_picture(grid.center_of(lens_place)))
   cookware.draw_steam(pen, level, Summary.of(now.bowl).warmth, now.seconds)
   jug.draw(pen, now, level)
   @draw_whisk(pen, level, now.whisk.position)
@@ -52,7 +53,7 @@ pub fn Painter.draw(self, pen: Pen, now: Kitchen, sauce: Image, lens_place: Plac
 // When the cook lets go, the whisk lifts out, and comes down to lean on the side of the bowl.
 fn Painter.draw_whisk(self, pen: Pen, level: Level, held_at: Vector) {
   at = held_at + (Vector(0.76, 0.12) - held_at) * ramp(@whisk_resting, 0.15, 0.9)
-  tools.draw_whisk(pen, level.to_picture(at), 4.0 * @whisk_resting * (1.0 - @whisk_resting))
+  whisk.draw(pen, level.to_picture(at), 4.0 * @whisk_resting * (1.0 - @whisk_resting))
 }
 
 fn Painter.draw_sauce(self, pen: Pen, level: Level, sauce: Image) {

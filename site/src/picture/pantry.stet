@@ -5,7 +5,15 @@ import ../rules/addition { Addition, Counter }
 import ../rules/vector { Vector }
 import ./drawing { Pen, fill, fill_along, fill_around, oval, placed, shadow, stroke, trace_line }
 import ./outline
-import ./scene { Prop }
+import ./scene { prop_reach }
+
+// Where the thing that each addition comes from stands on the counter.
+table middle_of(addition: Addition) -> Vector {
+  :pinch    => Vector(70.0, 216.0)
+  :squeeze  => Vector(74.0, 366.0)
+  :spoonful => Vector(884.0, 400.0)
+  :yolk     => Vector(850.0, 572.0)
+}
 
 const egg_places = [
   Vector(-16.0, -22.0), Vector(30.0, -16.0), Vector(-36.0, 0.0), Vector(12.0, 6.0),
@@ -14,15 +22,20 @@ const egg_places = [
 const dish_center = Vector { y: 12.0 }
 const dish_foot = Vector { y: 20.0 }
 const dish_radius = 78.0
+const dish_rim = 5.0
 const spoon = [Vector(-12.0, 34.0), Vector(42.0, -84.0)]
+const spoon_width = 5.0
 
-// The dish and the spoon are the only parts that `scene.prop_near` doesn't reach.
-pub fn far_part_at(pixel: Vector) -> Prop? {
-  for center in [dish_center, dish_foot] {
-    if scene.is_on_oval(pixel - Prop.eggs.center - center, dish_radius, 5.0) { return :eggs }
-  }
+// Whether a pixel is by an ingredient, or on the dish or the spoon that goes with it.
+pub fn is_near(pixel: Vector, addition: Addition) -> Bool {
+  offset = pixel - middle_of(addition)
+  offset.length() < prop_reach
+    or (addition == :yolk and is_on_dish(offset))
+    or (addition == :spoonful and outline.is_on(spoon, spoon_width, offset))
+}
 
-  if outline.is_on(spoon, 5.0, pixel - Prop.water.center) { :water } else { none }
+fn is_on_dish(offset: Vector) -> Bool {
+  [dish_center, dish_foot].any(center => scene.is_on_oval(offset - center, dish_radius, dish_rim))
 }
 
 pub fn draw(pen: Pen, counter: Counter) {
@@ -33,13 +46,13 @@ pub fn draw(pen: Pen, counter: Counter) {
 }
 
 fn draw_eggs(pen: Pen, count: Size) {
-  placed(pen, Prop.eggs.center, 0.0, () => {
+  placed(pen, middle_of(:yolk), 0.0, () => {
     shadow(pen, Vector(10.0, 28.0), 96.0)
     oval(pen, dish_foot, dish_radius - 2.0)
     fill(pen, "#1a3a70")
     oval(pen, dish_center, dish_radius)
     fill_along(pen, Vector(-78.0, 0.0), Vector(78.0, 0.0), ["#bfc6c8", "#f7f5ec"])
-    stroke(pen, "#27539c", 5.0)
+    stroke(pen, "#27539c", dish_rim)
     for place in egg_places[..count] { placed(pen, place, place.x / 80.0, () => draw_egg(pen)) }
   })
 }
@@ -53,10 +66,10 @@ fn draw_egg(pen: Pen) {
 }
 
 fn draw_water(pen: Pen, spoonfuls: Size) {
-  placed(pen, Prop.water.center, 0.0, () => {
+  placed(pen, middle_of(:spoonful), 0.0, () => {
     shadow(pen, Vector(10.0, 46.0), 52.0)
     trace_line(pen, spoon)
-    stroke(pen, "#c9d3d8", 5.0)
+    stroke(pen, "#c9d3d8", spoon_width)
     oval(pen, Vector(-10.0, 36.0), 14.0)
     fill(pen, "#c9d3d8")
 
@@ -88,7 +101,7 @@ fn tumbler(pen: Pen, top: F64) {
 
 // Half a lemon, cut side up, with a juicy segment for each squeeze that's left.
 fn draw_lemon(pen: Pen, squeezes: Size) {
-  placed(pen, Prop.lemon.center + Vector(0.0, -14.0), 0.0, () => {
+  placed(pen, middle_of(:squeeze) + Vector(0.0, -14.0), 0.0, () => {
     shadow(pen, Vector(10.0, 42.0), 56.0)
     pen.begin_path()
     pen.ellipse(0, 0, 48, 52, 0, 0, pi)
@@ -111,7 +124,7 @@ fn draw_lemon(pen: Pen, squeezes: Size) {
 
 // A pot, whose heap of salt shrinks with each pinch.
 fn draw_salt(pen: Pen, pinches: Size) {
-  placed(pen, Prop.salt.center + Vector(0.0, -12.0), 0.0, () => {
+  placed(pen, middle_of(:pinch) + Vector(0.0, -12.0), 0.0, () => {
     shadow(pen, Vector(10.0, 38.0), 52.0)
     pen.begin_path()
     pen.ellipse(0, 0, 40, 40.0 * scene.squash, 0, pi, 0)

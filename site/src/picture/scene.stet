@@ -12,25 +12,14 @@ pub const squash = 0.56
 pub const rim_center = Vector { x: 480.0, y: 275.0 }
 pub const rim_radius = 335.0
 
-// The things that stand on the counter, each of which can be clicked.
-pub table Prop | center: Vector {
-  jug          | Vector { x: 104.0, y: 530.0 }
-  water        | Vector { x: 884.0, y: 400.0 }
-  eggs         | Vector { x: 850.0, y: 572.0 }
-  lemon        | Vector { x: 74.0, y: 366.0 }
-  salt         | Vector { x: 70.0, y: 216.0 }
-}
+// A press this close to the middle of the jug or an ingredient is near it. That takes in a
+// fingertip at the edge, and no two of them are close enough to share a pixel.
+pub const prop_reach = 72.0
 
 // Whether a point this far from the middle of a level circle is inside it, or on a stroke round it.
 pub fn is_on_oval(offset: Vector, radius: F64, stroke_width: F64) -> Bool {
   beyond = stroke_width / 2.0 + 1.0
   Vector(offset.x / (radius + beyond), offset.y / (radius * squash + beyond)).length() <= 1.0
-}
-
-// The prop that a press is near enough to, if it's on nothing else.
-pub fn prop_near(pixel: Vector, is_jug_lifted: Bool) -> Prop? {
-  if is_jug_lifted and (pixel - Vector(285.0, 110.0)).length() < 72.0 { return :jug }
-  Prop.all.first_where(prop => (prop.center - pixel).length() < 72.0)
 }
 
 // The top of the sauce, which rises and widens as the bowl fills.

@@ -1,4 +1,3 @@
-// What a press lands on, tried on the page.
 import math { tau }
 import test_tabs { BrowserTab, TestColor, css, wait }
 import ../helpers {

@@ -1,12 +1,10 @@
-// The whisk and the magnifier.
+// The whisk, with its wires in the sauce or above it.
 import browser
 import ../rules/vector { Vector }
-import ./drawing { Pen, circle, fill, fill_along, glow, oval, placed, stroke, trace_line }
-import ./outline
-import ./scene
+import ./drawing { Pen, circle, fill_along, glow, placed, stroke }
 
 // `lift` is 0 when the wires are in the sauce at `at`, and 1 when they're held clear above it.
-pub fn draw_whisk(pen: Pen, at: Vector, lift: F64) {
+pub fn draw(pen: Pen, at: Vector, lift: F64) {
   glow(pen, at + Vector(22.0 + 40.0 * lift, 4.0), 70.0, ["#8a4a0048", "#8a4a0028", "#8a4a0000"])
 
   // The handle points to a wrist that's up on the right, and leans further to stay in the picture.
@@ -55,34 +53,4 @@ fn draw_handle(pen: Pen) {
   pen.begin_path()
   circle(pen, Vector(0.0, -332.0), 8.0)
   stroke(pen, "#b9c4c9", 2.5)
-}
-
-// These, and each `offset` below, are measured from the middle of the magnifier's glass.
-const magnifier_handle = [Vector(-25.0, 11.0), Vector(-54.0, 24.0)]
-const handle_width = 9.0
-const glass_radius = 28.0
-const frame_width = 6.0
-
-pub fn is_on_magnifier(offset: Vector) -> Bool {
-  scene.is_on_oval(offset, glass_radius, frame_width)
-    or outline.is_on(magnifier_handle, handle_width, offset)
-}
-
-// It's small, so a press that just misses it still picks it up.
-pub fn is_near_magnifier(offset: Vector) -> Bool {
-  offset.length() < 34.0 or (offset - Vector(-42.0, 19.0)).length() < 20.0
-}
-
-pub fn draw_magnifier(pen: Pen, at: Vector) {
-  trace_magnifier(pen, at + Vector(4.0, 5.0), "#6b3a0040")
-  trace_magnifier(pen, at, "#10323a")
-  fill(pen, "#ffffff30")
-  stroke(pen, "#dfe9ea", 2.0)
-}
-
-fn trace_magnifier(pen: Pen, at: Vector, color: Str) {
-  trace_line(pen, magnifier_handle.map(point => at + point))
-  stroke(pen, color, handle_width)
-  oval(pen, at, glass_radius)
-  stroke(pen, color, frame_width)
 }
