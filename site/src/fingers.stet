@@ -2,13 +2,10 @@
 // other finger's tap, so every button on the page needs only its `on.click`.
 import browser
 import ./cook
-import ./gestures { tap_slack }
 import ./rules/vector { Vector }
+import ./taps { Taps }
 
-// `from` is on the screen, since a page that scrolls or zooms moves with the finger.
-type Tap { control: HTMLElement, from: Vector }
-
-var taps = Map<Int, Tap>()
+var control_taps = Taps<HTMLElement>()
 
 // Whether two fingers have been down at once, since the screen was last clear.
 var is_crowded = false
@@ -20,39 +17,40 @@ pub fn listen() {
   document.on_touchend(event => release(event))
 
   // The browser has taken the fingers over, as it does for a pinch.
-  document.on_pointercancel(_ => @taps.clear())
+  document.on_pointercancel(_ => @control_taps.clear())
 }
 
 fn press(event: TouchEvent) {
   @is_crowded = event.touches.size > 1
   for finger in event.changed_touches {
-    _ = @taps.swap_remove(finger.identifier)
+    _ = @control_taps.end(finger.identifier)
     control = control_under(finger) else continue
-    @taps[finger.identifier] = Tap { control, from: on_screen(finger) }
+    @control_taps.begin(finger.identifier, on_screen(finger), control)
   }
 }
 
 fn move(event: TouchEvent) {
   for finger in event.changed_touches {
-    tap = @taps.get(finger.identifier) else continue
-    if (on_screen(finger) - tap.from).length() > tap_slack {
-      _ = @taps.swap_remove(finger.identifier)
-    }
+    _ = @control_taps.end_if_dragged(finger.identifier, on_screen(finger))
   }
 }
 
 fn release(event: TouchEvent) {
   move(event)
   for finger in event.changed_touches {
-    tap = @taps.swap_remove(finger.identifier) else continue
-    if not @is_crowded or is_behind_dialog(tap.control) { continue }
+    control = @control_taps.end(finger.identifier) else continue
+    if not @is_crowded or is_behind_dialog(control) { continue }
 
     // A browser that would have clicked for this finger mustn't do so as well.
     if event.cancelable { event.prevent_default() }
-    click(tap.control)
+    click(control)
   }
 }
 
+// This is why the page needs browser.Navigation. Stet counts any click that code makes under that
+// port, since the element might be a link, and it counts dispatching an event there too. Only a
+// button or a label is clicked here, and the page has no links or forms, so it navigates nowhere.
+// Without this, each control would need a second handler for fingers, to keep in step with its own.
 action click(control: HTMLElement) {
   overlap if running
 
@@ -67,4 +65,5 @@ fn is_behind_dialog(control: HTMLElement) -> Bool {
   cook.interlude is not none and control.closest("dialog") is none
 }
 
+// A tap is measured on the screen, since a page that scrolls or zooms moves with the finger.
 fn on_screen(finger: Touch) -> Vector { Vector(finger.screen_x, finger.screen_y) }

@@ -4,20 +4,22 @@ import ./picture/image { Image }
 import ./picture/scene { Level }
 import ./picture/target { Target, target_at }
 import ./rules/vector { Vector }
+import ./taps { Taps }
 
-// A press is a tap until it has moved this many pixels of the screen, whatever the picture's size.
-pub const tap_slack = 10.0
+// The whisk stays in a hand that swings a good way wide of the bowl: this many radii of the sauce
+// to either side. The picture squashes the bowl from front to back, so a swing that way counts for
+// only this share of its length.
+const widest_swing = 1.3
+const depth_share = 0.65
 
-// A press, by a finger or a mouse, that may yet turn out to be a tap. `from` is in the window,
-// since longer advice can move the canvas under it. Only one on the sauce `looks_at` a pixel.
-type Tap { from: Vector, looks_at: Vector? }
+// Where a finger or a mouse went down.
+type Press { target: Target, pixel: Vector }
 
 // Each of these belongs to one pointer, so that two fingers can do different things.
 var whisk_holder: Int? = none
 var lens_holder: Int? = none
 
-// Each pointer has its own, since several fingers can be down at once.
-var taps = Map<Int, Tap>()
+var picture_taps = Taps<Press>()
 
 pub var is_over_prop = false
 
@@ -26,18 +28,14 @@ task let_go {
   restart on cook.attempt_number, cook.interlude
 
   for holder in [@whisk_holder, @lens_holder] { cancel(holder else continue) }
-  @taps.clear()
+  @picture_taps.clear()
 }
 
 pub fn press(event: PointerEvent, sauce: Image) {
   if event.button != 0 { return }
   pixel = pixel_of(event)
   target = target_under(pixel, sauce)
-  @taps[event.id] = Tap {
-    from: in_window(event),
-    looks_at: if target == :sauce { pixel } else { none },
-  }
-
+  @picture_taps.begin(event.id, in_window(event), Press { target, pixel })
   match target {
     :jug => cook.toggle_pouring()
     :ingredient(addition) => cook.add(addition)
@@ -50,38 +48,47 @@ pub fn press(event: PointerEvent, sauce: Image) {
 
 pub fn move(event: PointerEvent, sauce: Image) {
   pixel = pixel_of(event)
-  point = level().to_sauce(pixel)
   if @lens_holder == event.id {
-    cook.look_at(point)
-    drop_whisk(event.id)
-    return
+    carry_lens(event.id, pixel)
+  } else {
+    @is_over_prop = target_under(pixel, sauce) is :jug | :ingredient(_)
+    notice_drag(event)
+    if not @picture_taps.has(event.id) { swing_whisk(event.id, pixel) }
   }
+}
 
-  @is_over_prop = target_under(pixel, sauce) is :jug | :ingredient(_)
+fn carry_lens(pointer: Int, pixel: Vector) {
+  cook.look_at(level().to_sauce(pixel))
+  drop_whisk(pointer)
+}
 
-  // A tap leaves the whisk alone, and a drag that began on the sauce takes it from whoever has it.
-  if @taps.get(event.id) is some(tap) {
-    if (in_window(event) - tap.from).length() <= tap_slack { return }
-    if tap.looks_at is not none { @whisk_holder = event.id }
-    _ = @taps.swap_remove(event.id)
-  }
+// A tap leaves the whisk alone, and a drag that began on the sauce takes it from whoever has it.
+fn notice_drag(event: PointerEvent) {
+  drag = @picture_taps.end_if_dragged(event.id, in_window(event)) else return
+  if drag.target == :sauce { @whisk_holder = event.id }
+}
 
-  // The whisk stays in a hand that swings a good way wide of the bowl.
-  if Vector(point.x, point.y * 0.65).length() >= 1.3 {
-    drop_whisk(event.id)
-  } else if @whisk_holder is none or @whisk_holder == event.id {
-    @whisk_holder = event.id
+fn swing_whisk(pointer: Int, pixel: Vector) {
+  point = level().to_sauce(pixel)
+  if Vector(point.x, point.y * depth_share).length() >= widest_swing {
+    drop_whisk(pointer)
+  } else if @whisk_holder is none or @whisk_holder == pointer {
+    @whisk_holder = pointer
     cook.move_hand(point)
   }
 }
 
 pub fn release(event: PointerEvent) {
-  if @taps.get(event.id)?.looks_at is some(pixel) { cook.look_at(level().to_sauce(pixel)) }
-  end_press(event.id)
+  if @picture_taps.end(event.id) is some(tap) and tap.target == :sauce {
+    cook.look_at(level().to_sauce(tap.pixel))
+  }
+
+  drop_lens(event.id)
 }
 
 pub fn cancel(pointer: Int) {
-  end_press(pointer)
+  _ = @picture_taps.end(pointer)
+  drop_lens(pointer)
   drop_whisk(pointer)
 }
 
@@ -91,13 +98,13 @@ pub fn drop_whisk(pointer: Int) {
   cook.move_hand(none)
 }
 
-fn end_press(pointer: Int) {
-  _ = @taps.swap_remove(pointer)
+fn drop_lens(pointer: Int) {
   if @lens_holder == pointer { @lens_holder = none }
 }
 
 fn level() -> Level { Level.of(cook.attempt.bowl) }
 
+// A tap is measured in the window, since longer advice can move the canvas under it.
 fn in_window(event: PointerEvent) -> Vector { Vector(event.client_x, event.client_y) }
 
 fn pixel_of(event: PointerEvent) -> Vector {
