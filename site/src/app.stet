@@ -59,7 +59,7 @@ view TopBar() {
       <Icon name={icons.circle_question_mark}/>
     </button>
     <button on.click={cook.start_over()}><Icon name={icons.rotate_ccw}/>"Start over"</button>
-    <button class.primary={cook.sauce.stage() == :peaks} on.click={cook.pause_for(:serving)}>
+    <button class.primary={cook.summary.stage() == :peaks} on.click={cook.pause_for(:serving)}>
       <Icon name={icons.utensils}/>"Serve"
     </button>
   </header>

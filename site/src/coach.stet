@@ -18,7 +18,7 @@ pub view Coach() {
   live is_false_praise = if @shown.advice == :done {
     @latest.advice != :done
   } else {
-    @shown.advice.tone == :delighted and cook.sauce.stage() != :peaks
+    @shown.advice.tone == :delighted and cook.summary.stage() != :peaks
   }
 
   // Each piece of advice stays long enough to be read, even while the sauce is on a knife's edge.

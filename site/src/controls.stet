@@ -39,7 +39,7 @@ view PourControl() {
 
 view FlameControl() {
   <section>
-    <h2>"Flame " <small id="warmth">"{cook.sauce.warmth.floor().to_fixed(0)} °C"</small></h2>
+    <h2>"Flame " <small id="warmth">"{cook.summary.warmth.floor().to_fixed(0)} °C"</small></h2>
     <div class="segmented" role="group" aria-label="Flame">
       for flame in Flame.all {
         <button aria-pressed={cook.attempt.flame == flame} on.click={cook.set_flame(flame)}>

@@ -11,7 +11,7 @@ import ./rules/vector { Vector }
 // it.
 pub var attempt_number = 1
 pub var attempt = new_kitchen()
-pub live sauce = Summary.of(@attempt.bowl)
+pub live summary = Summary.of(@attempt.bowl)
 
 pub var lens_place: Place = grid.place_at(Vector(-0.45, 0.45))
 pub live magnified = @attempt.bowl.patches[@lens_place]

@@ -31,10 +31,10 @@ task let_go {
   @picture_taps.clear()
 }
 
-pub fn press(event: PointerEvent, sauce: Image) {
+pub fn press(event: PointerEvent, sauce_image: Image) {
   if event.button != 0 { return }
   pixel = pixel_of(event)
-  target = target_under(pixel, sauce)
+  target = target_under(pixel, sauce_image)
   @picture_taps.begin(event.id, in_window(event), Press { target, pixel })
   match target {
     :jug => cook.toggle_pouring()
@@ -43,15 +43,15 @@ pub fn press(event: PointerEvent, sauce: Image) {
     :sauce | :counter => {}
   }
 
-  move(event, sauce)
+  move(event, sauce_image)
 }
 
-pub fn move(event: PointerEvent, sauce: Image) {
+pub fn move(event: PointerEvent, sauce_image: Image) {
   pixel = pixel_of(event)
   if @lens_holder == event.id {
     carry_lens(event.id, pixel)
   } else {
-    @is_over_prop = target_under(pixel, sauce) is :jug | :ingredient(_)
+    @is_over_prop = target_under(pixel, sauce_image) is :jug | :ingredient(_)
     notice_drag(event)
     if not @picture_taps.has(event.id) { swing_whisk(event.id, pixel) }
   }
@@ -111,6 +111,6 @@ fn pixel_of(event: PointerEvent) -> Vector {
   Vector(event.x, event.y) * (scene.width / max(event.width, 1.0))
 }
 
-fn target_under(pixel: Vector, sauce: Image) -> Target {
-  target_at(pixel, cook.attempt, sauce, cook.lens_place)
+fn target_under(pixel: Vector, sauce_image: Image) -> Target {
+  target_at(pixel, cook.attempt, sauce_image, cook.lens_place)
 }

@@ -1,7 +1,7 @@
 // The sauce, just as it is, spooned over a poached egg.
 import widgets/dialog { Dialog }
 import ./cook
-import ./picture/color { Color }
+import ./picture/color
 import ./rules/summary { mean }
 import ./rules/tasting { Serving }
 import ./rules/texture
@@ -34,13 +34,13 @@ pub view Served() {
 
 view Breakfast(serving: Serving) {
   live paleness = F64(mean(cook.attempt.bowl, it => texture.paleness(it))) / 100.0
-  live sauce = if serving.is_greasy { color.melted_butter } else { color.of_sauce(@paleness) }
-  live thickness = F64(cook.sauce.thickness) / 100.0
+  live sauce_color = if serving.is_greasy { color.melted_butter } else { color.of_sauce(@paleness) }
+  live thickness = F64(cook.summary.thickness) / 100.0
   live puddle = 150.0 - 42.0 * @thickness
 
   <radialGradient id="sauce" cx="0.38" cy="0.25" r="0.8">
-    <Stop offset={0.3} shade={@sauce}/>
-    <Stop offset={1.0} shade={@sauce.lit(Vector(0.7, 0.0), 0.0)}/>
+    <stop offset="0.3" stop-color="{@sauce_color.css()}"/>
+    <stop offset="1" stop-color="{@sauce_color.lit(Vector(0.7, 0.0), 0.0).css()}"/>
   </radialGradient>
   <ellipse cx="200" cy="165" rx="190" ry="64" fill="#f7f5ec" stroke="#27539c" stroke-width="7"/>
   <ellipse cx="200" cy="168" rx="156" ry="48" fill="#e4e4dc"/>
@@ -54,13 +54,6 @@ view Breakfast(serving: Serving) {
     <Flecks count={22} size={4.5} fill="#fff4c8" turn={1.0}/>
   }
   <Flecks count={12} size={2.6} fill="#3f8a35" turn={2.0}/>
-}
-
-view Stop(offset: F64, shade: Color) {
-  <stop
-    offset={offset}
-    stop-color="rgb({shade.red.round()} {shade.green.round()} {shade.blue.round()})"
-  />
 }
 
 view MuffinAndEgg() {

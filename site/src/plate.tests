@@ -20,6 +20,14 @@ test "the plate shows the sauce that was served" {
   expect text(tab, "dialog h2") == title and tab.attribute(css("#blanket"), "opacity") == opacity
 }
 
+test "a new bowl is served in the color of raw yolk, shaded toward its edge" {
+  set_time_limit(120s)
+  tab = open_kitchen()
+  tab.click("Serve")
+  expect tab.attribute(css("#sauce stop:first-child"), "stop-color") == "#f99610ff"
+  expect tab.attribute(css("#sauce stop:last-child"), "stop-color") == "#e47e0aff"
+}
+
 test "a finished sauce that has begun to split on the flame is on the turn" {
   set_time_limit(240s)
   tab = finished_sauce()

@@ -4,13 +4,13 @@ import ./cook
 import ./rules/seasoning { Seasoning, Standing }
 
 pub view Progress() {
-  live thickness = cook.sauce.thickness
+  live thickness = cook.summary.thickness
 
   <section>
     <header>
-      <h2 id="stage">{cook.sauce.stage().label}</h2>
+      <h2 id="stage">{cook.summary.stage().label}</h2>
       <small id="thickness">
-        if cook.sauce.split > 0 { <b>"{cook.sauce.split}% split, "</b> }
+        if cook.summary.split > 0 { <b>"{cook.summary.split}% split, "</b> }
         "{@thickness}% thick"
       </small>
     </header>
@@ -24,8 +24,8 @@ pub view Progress() {
     </dl>
     <dl id="ledger">
       <Entry label="In the jug" units={cook.attempt.bowl.jug}/>
-      <Entry label="+ pools" units={cook.sauce.in_pools}/>
-      <Entry label="+ droplets" units={cook.sauce.in_droplets}/>
+      <Entry label="+ pools" units={cook.summary.in_pools}/>
+      <Entry label="+ droplets" units={cook.summary.in_droplets}/>
       <Entry label="= butter units" units={cook.attempt.bowl.melted}/>
     </dl>
   </section>

@@ -192,10 +192,10 @@ test "the button is in view with the bowl, the controls and the stage, and moves
 }
 
 fn fullest_level() -> Level {
-  var sauce = Bowl()
-  sauce.melt(jugful)
-  sauce.pour(2 * jugful)
-  Level.of(sauce)
+  var bowl = Bowl()
+  bowl.melt(jugful)
+  bowl.pour(2 * jugful)
+  Level.of(bowl)
 }
 
 test "in a window of any size, the button covers no sauce, advice or control" {

@@ -13,10 +13,11 @@ const sharpness = 1.5
 
 // The sauce as it was last painted. Its peaks can stand above its edge, and a press has to find
 // them.
-var sauce = Image()
+var sauce_image = Image()
 
-// Whether the browser has reset its graphics since the cooking last moved on. That wipes a canvas.
-var is_wiped = false
+// Whether the browser has reset its graphics, which wipes a canvas, since the cooking last moved
+// on.
+var has_lost_picture = false
 
 pub view Worktop() {
   <canvas
@@ -31,13 +32,13 @@ pub view Worktop() {
     height={scene.height * sharpness}
     class.pointing={gestures.is_over_prop}
     role="img"
-    aria-label="The bowl of sauce: {cook.sauce.stage().label}"
-    on.pointerdown={gestures.press(event, @sauce)}
-    on.pointermove={gestures.move(event, @sauce)}
+    aria-label="The bowl of sauce: {cook.summary.stage().label}"
+    on.pointerdown={gestures.press(event, @sauce_image)}
+    on.pointermove={gestures.move(event, @sauce_image)}
     on.pointerup={gestures.release(event)}
     on.pointercancel={gestures.cancel(event.id)}
     on.pointerleave={gestures.drop_whisk(event.id)}
-    on.mount={await animate(element)}
+    on.mount={await run_frames(element)}
   ></canvas>
 }
 
@@ -53,20 +54,28 @@ fn keep_backdrop(canvas: HTMLCanvasElement) {
   cookware.draw_backdrop(pen_for(canvas) else return)
 }
 
-fn animate(canvas: HTMLCanvasElement) {
-  canvas.on_contextrestored(_ => @is_wiped = true)
+// Each frame moves the cooking on, unless a dialog has paused it, and then shows it.
+fn run_frames(canvas: HTMLCanvasElement) {
+  canvas.on_contextrestored(_ => @has_lost_picture = true)
   var painter = Painter()
   await each_frame(seconds => {
     if cook.interlude is none {
       cook.advance(seconds)
-      is_calm = Window.matches_media("(prefers-reduced-motion: reduce)")
-      painter.advance(cook.attempt, seconds, is_calm)
-      @sauce = painter.paint_sauce()
-      @is_wiped = false
-    } else if not @is_wiped {
-      return
+      update_picture(edit painter, seconds)
     }
 
-    painter.draw(pen_for(canvas) else return, cook.attempt, @sauce, cook.lens_place)
+    // Behind a dialog the canvas just keeps its last picture, unless that has been lost.
+    if cook.interlude is none or @has_lost_picture { draw_picture(painter, canvas) }
   })
+}
+
+fn update_picture(edit painter: Painter, seconds: F64) {
+  is_calm = Window.matches_media("(prefers-reduced-motion: reduce)")
+  painter.advance(cook.attempt, seconds, is_calm)
+  @sauce_image = painter.paint_sauce()
+  @has_lost_picture = false
+}
+
+fn draw_picture(painter: Painter, canvas: HTMLCanvasElement) {
+  painter.draw(pen_for(canvas) else return, cook.attempt, @sauce_image, cook.lens_place)
 }

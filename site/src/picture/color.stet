@@ -1,3 +1,4 @@
+import colors
 import ../rules/vector { Vector }
 import ./field { ramp, within }
 
@@ -19,7 +20,10 @@ const mirroring_lean = Vector { x: -0.32, y: -0.12 }
 
 pub fn Color.toward(self, other: Color, share: F64) -> Color { self + (other - self) * share }
 
-pub fn Color.css(self) -> Text { "rgb({@red.round()} {@green.round()} {@blue.round()})" }
+// In a string, this is the color as CSS writes it. It isn't Text, which markup refuses as a color.
+pub fn Color.css(self) -> colors.Color { colors.rgb(nearest(@red), nearest(@green), nearest(@blue)) }
+
+fn nearest(channel: F64) -> u8 { u8(channel.round().to_int_clamped(0, 255)) }
 
 // The first few droplets make the most difference to the eye.
 pub fn of_sauce(paleness: F64) -> Color {

@@ -102,15 +102,16 @@ fn draw_rim(pen: Pen, from: F64) {
   stroke(pen, "#b9d4ffa0", 2.5)
 }
 
-// Steam begins to rise a few degrees before the yolks would scramble.
-pub fn draw_steam(pen: Pen, level: Level, warmth: F64, seconds: F64) {
+// Wisps begin to rise a few degrees before the yolks would scramble. They only warn of heat, and
+// have nothing to do with the steam that the rules count.
+pub fn draw_heat_wisps(pen: Pen, level: Level, warmth: F64, seconds: F64) {
   strength = ramp(warmth, 61.0, 74.0)
   if strength == 0.0 { return }
-  for puff in 0..12 {
-    age = (seconds * 0.35 + F64(puff) * 0.618).floor_mod(1.0)
-    source = level.to_picture(Vector.at_angle(F64(puff) * 1.1) * 0.7)
+  for wisp in 0..12 {
+    age = (seconds * 0.35 + F64(wisp) * 0.618).floor_mod(1.0)
+    source = level.to_picture(Vector.at_angle(F64(wisp) * 1.1) * 0.7)
     pen.global_alpha = strength * 4.0 * age * (1.0 - age)
-    rise = Vector(24.0 * (age * 5.0 + F64(puff)).sin(), -150.0 * age)
+    rise = Vector(24.0 * (age * 5.0 + F64(wisp)).sin(), -150.0 * age)
     glow(pen, source + rise, 45.0 + 55.0 * age, ["#ffffff60", "#ffffff28", "#ffffff00"])
   }
 

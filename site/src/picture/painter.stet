@@ -37,15 +37,15 @@ pub fn Painter.advance(edit self, now: Kitchen, seconds: F64, is_calm: Bool) {
 
 pub fn Painter.paint_sauce(self) -> Image { Image { bytes: @top.paint() } }
 
-pub fn Painter.draw(self, pen: Pen, now: Kitchen, sauce: Image, lens_place: Place) {
+pub fn Painter.draw(self, pen: Pen, now: Kitchen, sauce_image: Image, lens_place: Place) {
   level = Level.of(now.bowl)
   pen.clear_rect(0, 0, scene.width, scene.height)
   cookware.draw_flame(pen, now.flame, now.seconds)
   pantry.draw(pen, now.counter)
-  cookware.within_bowl(pen, () => @draw_sauce(pen, level, sauce))
+  cookware.within_bowl(pen, () => @draw_sauce(pen, level, sauce_image))
   @splashes.draw(pen, level)
   magnifier.draw(pen, level.to_picture(grid.center_of(lens_place)))
-  cookware.draw_steam(pen, level, Summary.of(now.bowl).warmth, now.seconds)
+  cookware.draw_heat_wisps(pen, level, Summary.of(now.bowl).warmth, now.seconds)
   jug.draw(pen, now, level)
   @draw_whisk(pen, level, now.whisk.position)
 }
@@ -56,10 +56,10 @@ fn Painter.draw_whisk(self, pen: Pen, level: Level, held_at: Vector) {
   whisk.draw(pen, level.to_picture(at), 4.0 * @whisk_resting * (1.0 - @whisk_resting))
 }
 
-fn Painter.draw_sauce(self, pen: Pen, level: Level, sauce: Image) {
+fn Painter.draw_sauce(self, pen: Pen, level: Level, sauce_image: Image) {
   cookware.draw_tide_mark(pen, level)
   sheet_pen = @sheet.get_context("2d") else return
-  sheet_pen.put_image_data(ImageData(Uint8ClampedArray(sauce.bytes), side), 0, 0)
+  sheet_pen.put_image_data(ImageData(Uint8ClampedArray(sauce_image.bytes), side), 0, 0)
   half_height = level.radius * squash * F64(image.rows) / F64(side)
   (left, top) = (level.center.x - level.radius, level.center.y - half_height)
   pen.draw_image(@sheet, left, top, 2.0 * level.radius, 2.0 * half_height)

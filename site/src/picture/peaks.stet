@@ -42,7 +42,7 @@ fn Peak.advance(edit self, whisk: Whisk, thickness: F64, seconds: F64) {
 }
 
 // Paints a fluted cone with hollow sides. `sway` bends it, from -1 to 1.
-pub fn Peak.paint(self, edit picture: Image, sauce: Color, sway: F64) {
+pub fn Peak.paint(self, edit picture: Image, sauce_color: Color, sway: F64) {
   foot = (@at + Vector(1.0, 1.0)) * F64(side / 2) + Vector(0.0, F64(margin))
   foot_width = foot_radius * F64(side / 2)
   height = tallest * rows_per_height * @stature * (0.8 + 0.2 * (@at.x * 40.0).sin()) + 1.0
@@ -63,7 +63,7 @@ pub fn Peak.paint(self, edit picture: Image, sauce: Color, sway: F64) {
       outward = (F64(column) - foot.x) / foot_width
       rooted = ramp(below + 0.3 * outward * outward, 1.0, 0.72) * ramp(outward.abs(), 1.0, 0.7)
       edge = ramp((1.0 - aside.abs()) * half_width, 0.0, 1.2)
-      shade = sauce.lit(flank(aside, below) * @stature, 0.7)
+      shade = sauce_color.lit(flank(aside, below) * @stature, 0.7)
       picture.cover(column, row, shade, edge * rooted * ramp(@stature, 0.05, 0.3))
     }
   }

@@ -25,8 +25,8 @@ pub fn is_on_oval(offset: Vector, radius: F64, stroke_width: F64) -> Bool {
 // The top of the sauce, which rises and widens as the bowl fills.
 pub data Level { center: Vector, radius: F64 }
 
-pub fn Level.of(sauce: Bowl) -> Level {
-  poured = F64(sauce.butter())
+pub fn Level.of(bowl: Bowl) -> Level {
+  poured = F64(bowl.butter())
   fullness = poured / (poured + F64(jugful))
   Level {
     center: rim_center + Vector(0.0, 52.0 - 44.0 * fullness),

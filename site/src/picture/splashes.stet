@@ -126,7 +126,7 @@ fn draw_yolk(pen: Pen, yolk: Splash) {
   pen.begin_path()
   pen.ellipse(0, 0, 45, 40, 0, pi, 0)
   pen.ellipse(0, 0, 45, 25, 0, 0, pi)
-  shades = yolk_shades.map(((raw, cooked)) => raw.toward(cooked, yolk.doneness).css())
+  shades = yolk_shades.map(((raw, cooked)) => "{raw.toward(cooked, yolk.doneness).css()}")
   fill_around(pen, Vector(-10.0, -18.0), 60.0, shades.map(shade => shade[..]))
   pen.global_alpha *= 1.0 - yolk.doneness
   pen.begin_path()

@@ -36,14 +36,14 @@ pub fn paint(shape: Relief, look: Look, swell: Field) -> Image {
 
 inline fn color_of(strip: Strip, grain: Field, column: Int, row: Int, lean: Vector) -> Color {
   fleck = grain.get(column, row)
-  sauce =
+  sauce_color =
     color.of_sauce(strip.paleness[column] + strip.streaks[column] * (0.5 - fleck)).lit(lean, 0.62)
   if fleck < strip.grease[column] {
-    under_grease(sauce, lean, strip.grease[column] - fleck, fall(grain, column, row))
+    under_grease(sauce_color, lean, strip.grease[column] - fleck, fall(grain, column, row))
   } else if 1.0 - fleck < strip.curds[column] {
-    under_curd(sauce, lean, strip.curds[column] - 1.0 + fleck, fall(grain, column, row))
+    under_curd(sauce_color, lean, strip.curds[column] - 1.0 + fleck, fall(grain, column, row))
   } else {
-    sauce
+    sauce_color
   }
 }
 
@@ -55,16 +55,16 @@ fn meniscus(point: Vector) -> Vector {
 
 // A pool has a rounded edge, which catches the light. Dividing the `depth` into the grain by the
 // grain's steepness gives the distance from that edge.
-fn under_grease(sauce: Color, lean: Vector, depth: F64, grain_fall: Vector) -> Color {
+fn under_grease(sauce_color: Color, lean: Vector, depth: F64, grain_fall: Vector) -> Color {
   gentleness = 1.0 / (grain_fall.length() + 0.5)
   edge = grain_fall * (-0.75 * gentleness * ramp(depth * gentleness, 0.035, 0.0))
-  sauce.toward(color.melted_butter.lit(lean + edge, 0.85), ramp(depth * gentleness, 0.0, 0.008))
+  sauce_color.toward(color.melted_butter.lit(lean + edge, 0.85), ramp(depth * gentleness, 0.0, 0.008))
 }
 
-fn under_curd(sauce: Color, lean: Vector, depth: F64, grain_fall: Vector) -> Color {
+fn under_curd(sauce_color: Color, lean: Vector, depth: F64, grain_fall: Vector) -> Color {
   gentleness = 1.0 / (grain_fall.length() + 0.5)
   edge = grain_fall * (1.6 * gentleness * ramp(depth * gentleness, 0.05, 0.0))
-  sauce.toward(color.scrambled.lit(lean + edge, 0.0), ramp(depth * gentleness, 0.0, 0.008))
+  sauce_color.toward(color.scrambled.lit(lean + edge, 0.0), ramp(depth * gentleness, 0.0, 0.008))
 }
 
 // How steeply a field falls to the right and toward the viewer.

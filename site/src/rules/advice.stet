@@ -139,7 +139,7 @@ pub fn advice_for(now: Kitchen) -> Advice {
       or result is :getting_hot | :whisk_back | :pools_left
   }
 
-  sauce = Summary.of(now.bowl)
+  summary = Summary.of(now.bowl)
 
   // Heat comes first, since curds can't be undone. The edge can be far hotter than the whole.
   if has_reached(now, scrambling_point) {
@@ -148,17 +148,17 @@ pub fn advice_for(now: Kitchen) -> Advice {
   }
 
   if now.flame == :high and has_reached(now, warning_point) { return :getting_hot }
-  if now.pour != :stop and sauce.split > passing_split { return :stop_pouring }
-  if now.pour == :stop and sauce.split > 0 { return remedy(now) }
-  if sauce.is_pooling() {
+  if now.pour != :stop and summary.split > passing_split { return :stop_pouring }
+  if now.pour == :stop and summary.split > 0 { return remedy(now) }
+  if summary.is_pooling() {
     return if now.pour == :stop { :pools_left } else { :pooling }
   }
 
   if is_drying_out(now) { return drying_step(now) }
-  if sauce.stage() == :peaks { return finishing_step(now, sauce) }
-  if now.flame == :off and sauce.is_cold() { return :too_cool }
+  if summary.stage() == :peaks { return finishing_step(now, summary) }
+  if now.flame == :off and summary.is_cold() { return :too_cool }
   if now.pour != :stop { return :keep_pouring }
-  if sauce.butter() == 0 { :begin } else { next_step(now) }
+  if summary.butter() == 0 { :begin } else { next_step(now) }
 }
 
 // These go by the words, so they cover any advice that's added later.
@@ -235,8 +235,8 @@ fn next_step(now: Kitchen) -> Advice {
 }
 
 // More butter changes how much seasoning is right, so the butter is settled first.
-fn finishing_step(now: Kitchen, sauce: Summary) -> Advice {
-  if sauce.is_cold() {
+fn finishing_step(now: Kitchen, summary: Summary) -> Advice {
+  if summary.is_cold() {
     return if now.flame == :off { :warm_it } else { :warming }
   }
 

@@ -158,8 +158,8 @@ pub fn Kitchen.offered(self) -> Addition? {
 
 pub fn Kitchen.offered_at(self) -> F64? { @offer?.made_at }
 
-spec fn is_boiled_away(addition: Addition, sauce: Bowl) -> Bool {
-  water = total_of(:water, sauce.patches)
+spec fn is_boiled_away(addition: Addition, bowl: Bowl) -> Bool {
+  water = total_of(:water, bowl.patches)
   (addition == :spoonful and water < 15_000) or (addition == :squeeze and water < 5000)
 }
 
@@ -272,8 +272,8 @@ spec fn gives_cause(then: Kitchen, place: Place, split: Trouble?) -> Bool {
   }
 }
 
-spec fn hides_no_trouble(sauce: Bowl) -> Bool {
-  every patch in sauce.patches {
+spec fn hides_no_trouble(bowl: Bowl) -> Bool {
+  every patch in bowl.patches {
     if patch.split is none { is_untroubled(patch.mixture) }
   }
 }

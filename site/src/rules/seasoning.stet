@@ -31,20 +31,20 @@ pub table Amount | label: Str {
 
 pub data Standing { amount: Amount, is_uneven: Bool = false }
 
-pub fn Standing.of(seasoning: Seasoning, sauce: Bowl) -> Standing {
+pub fn Standing.of(seasoning: Seasoning, bowl: Bowl) -> Standing {
   claim never panics
-  claim (result.amount == :unjudged) == (total_of(:butter, sauce.patches) == 0)
-  claim (result.amount == :too_little) == has_too_little(seasoning, sauce)
-  claim (result.amount == :too_much) == has_too_much(seasoning, sauce)
-  claim result.is_uneven == is_unevenly_spread(seasoning, sauce)
+  claim (result.amount == :unjudged) == (total_of(:butter, bowl.patches) == 0)
+  claim (result.amount == :too_little) == has_too_little(seasoning, bowl)
+  claim (result.amount == :too_much) == has_too_much(seasoning, bowl)
+  claim result.is_uneven == is_unevenly_spread(seasoning, bowl)
 
-  butter = sauce.butter()
+  butter = bowl.butter()
   if butter == 0 { return Standing { amount: :unjudged } }
 
-  units = sauce.patches.sum(patch => seasoning.units_in(patch.mixture))
+  units = bowl.patches.sum(patch => seasoning.units_in(patch.mixture))
   Standing {
     amount: amount_for(units, butter),
-    is_uneven: sauce.patches.any(
+    is_uneven: bowl.patches.any(
       patch => is_far_from_mean(seasoning.units_in(patch.mixture), units)
     ),
   }
@@ -63,22 +63,22 @@ fn is_far_from_mean(units: Size, total: Size) -> Bool {
 }
 
 // The rules again, stated apart from the code. With no butter in the bowl, none of them applies.
-pub spec fn has_too_little(seasoning: Seasoning, sauce: Bowl) -> Bool {
-  total_of(:butter, sauce.patches) > 100 * units_of(seasoning, sauce)
+pub spec fn has_too_little(seasoning: Seasoning, bowl: Bowl) -> Bool {
+  total_of(:butter, bowl.patches) > 100 * units_of(seasoning, bowl)
 }
 
-pub spec fn has_too_much(seasoning: Seasoning, sauce: Bowl) -> Bool {
-  0 < total_of(:butter, sauce.patches) < 50 * units_of(seasoning, sauce)
+pub spec fn has_too_much(seasoning: Seasoning, bowl: Bowl) -> Bool {
+  0 < total_of(:butter, bowl.patches) < 50 * units_of(seasoning, bowl)
 }
 
-pub spec fn is_unevenly_spread(seasoning: Seasoning, sauce: Bowl) -> Bool {
-  total = units_of(seasoning, sauce)
-  total_of(:butter, sauce.patches) > 0 and any patch in sauce.patches {
+pub spec fn is_unevenly_spread(seasoning: Seasoning, bowl: Bowl) -> Bool {
+  total = units_of(seasoning, bowl)
+  total_of(:butter, bowl.patches) > 0 and any patch in bowl.patches {
     units = if seasoning == :lemon { patch.mixture.lemon } else { patch.mixture.salt }
     632 * units < total or 158 * units > total
   }
 }
 
-spec fn units_of(seasoning: Seasoning, sauce: Bowl) -> Int {
-  if seasoning == :lemon { total_of(:lemon, sauce.patches) } else { total_of(:salt, sauce.patches) }
+spec fn units_of(seasoning: Seasoning, bowl: Bowl) -> Int {
+  if seasoning == :lemon { total_of(:lemon, bowl.patches) } else { total_of(:salt, bowl.patches) }
 }

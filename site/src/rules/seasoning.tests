@@ -23,13 +23,13 @@ test is_far_from_mean {
 }
 
 test "each is judged by itself, from the first unit of butter, and pools count" {
-  var sauce = Bowl()
-  sauce.add(:pinch)
-  expect Standing.of(:lemon, sauce) == Standing { amount: :unjudged }
-  expect Standing.of(:salt, sauce) == Standing { amount: :unjudged }
-  sauce.pour(1)
-  expect Standing.of(:lemon, sauce) == Standing { amount: :too_little }
-  expect Standing.of(:salt, sauce) == Standing { amount: :too_much, is_uneven: true }
-  sauce.pour(49_999)
-  expect Standing.of(:salt, sauce) == Standing { amount: :right, is_uneven: true }
+  var bowl = Bowl()
+  bowl.add(:pinch)
+  expect Standing.of(:lemon, bowl) == Standing { amount: :unjudged }
+  expect Standing.of(:salt, bowl) == Standing { amount: :unjudged }
+  bowl.pour(1)
+  expect Standing.of(:lemon, bowl) == Standing { amount: :too_little }
+  expect Standing.of(:salt, bowl) == Standing { amount: :too_much, is_uneven: true }
+  bowl.pour(49_999)
+  expect Standing.of(:salt, bowl) == Standing { amount: :right, is_uneven: true }
 }

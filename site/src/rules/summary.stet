@@ -14,26 +14,26 @@ pub data Summary {
   warmth: F64,
 }
 
-pub fn Summary.of(sauce: Bowl) -> Summary {
-  claim result.in_droplets + result.in_pools + sauce.jug == sauce.melted
-  claim result.in_pools == sauce.patches.sum(patch => Int(patch.mixture.pool))
-  claim (result.split == 0) == every patch in sauce.patches { patch.split is none }
+pub fn Summary.of(bowl: Bowl) -> Summary {
+  claim result.in_droplets + result.in_pools + bowl.jug == bowl.melted
+  claim result.in_pools == bowl.patches.sum(patch => Int(patch.mixture.pool))
+  claim (result.split == 0) == every patch in bowl.patches { patch.split is none }
 
   // No sauce is called finished while a patch of it is split.
   claim if result.stage() == :peaks {
-    every patch in sauce.patches { patch.split is none }
+    every patch in bowl.patches { patch.split is none }
   }
 
   // Nor without at least 120 grams of butter in droplets.
   claim if result.stage() == :peaks { result.in_droplets >= 120_000 }
 
-  patches = sauce.patches
+  patches = bowl.patches
   in_pools = patches.sum(patch => Int(patch.mixture.pool))
-  surface = mean(sauce, it => it.droplets.surface())
+  surface = mean(bowl, it => it.droplets.surface())
   Summary {
     in_droplets: patches.sum(patch => patch.mixture.droplets.butter()),
     in_pools,
-    thickness: texture.thickness_for(surface, mean(sauce, it => it.water), in_pools / patch_count),
+    thickness: texture.thickness_for(surface, mean(bowl, it => it.water), in_pools / patch_count),
     split: (100 * patches.count(patch => patch.is_split())).ceil_div(patch_count),
     warmth: patches.sum(patch => patch.mixture.warmth) / F64(patch_count),
   }
@@ -45,6 +45,6 @@ pub fn Summary.is_cold(self) -> Bool { @warmth < 40.0 }
 pub fn Summary.stage(self) -> Stage { texture.stage(@thickness, @split) }
 
 // What each patch would have if the whole bowl were stirred together.
-pub fn mean(sauce: Bowl, part: fn(Mixture) -> Size) -> Size {
-  sauce.patches.sum(patch => part(patch.mixture)) / patch_count
+pub fn mean(bowl: Bowl, part: fn(Mixture) -> Size) -> Size {
+  bowl.patches.sum(patch => part(patch.mixture)) / patch_count
 }

@@ -38,59 +38,57 @@ pub data Serving {
   salt: Standing,
 }
 
-pub fn Serving.of(sauce: Bowl) -> Serving {
+pub fn Serving.of(bowl: Bowl) -> Serving {
   claim never panics
 
   // A sauce with a split patch is never served as a good one, or as nearly so.
-  claim if any patch in sauce.patches { patch.split is not none } {
+  claim if any patch in bowl.patches { patch.split is not none } {
     result.taste() is :splitting | :greasy | :scrambled
   }
 
   // Nor is one done right with over 10 grams of butter lying on it.
-  claim if result.taste() == :perfect { Summary.of(sauce).in_pools <= 10_000 }
+  claim if result.taste() == :perfect { Summary.of(bowl).in_pools <= 10_000 }
 
   // Nor one that's cold, or wrongly or unevenly seasoned.
   claim if result.taste() == :perfect {
-    every fault: Fault { not applies_to(fault, sauce) }
+    every fault: Fault { not applies_to(fault, bowl) }
   }
 
   // The plate lists each fault that applies, and no other.
-  claim every fault: Fault { result.faults().has(fault) == applies_to(fault, sauce) }
+  claim every fault: Fault { result.faults().has(fault) == applies_to(fault, bowl) }
 
   // Curds count from a mean of 5 units a patch, as the help says.
-  claim result.has_curds == (sauce.patches.sum(patch => Int(patch.mixture.curds)) >= 5 * 316)
+  claim result.has_curds == (bowl.patches.sum(patch => Int(patch.mixture.curds)) >= 5 * 316)
   claim result.has_curds == (result.taste() is :lumpy | :scrambled)
 
   // The picture shows butter whenever over 10 grams are in pools, or the words speak of it. It
   // shows none on a sauce that's done right, or that has no pools.
-  claim if Summary.of(sauce).in_pools > 10_000 or result.taste() is :buttery | :greasy {
+  claim if Summary.of(bowl).in_pools > 10_000 or result.taste() is :buttery | :greasy {
     result.shows_butter()
   }
 
-  claim if result.shows_butter() {
-    result.taste() != :perfect and Summary.of(sauce).in_pools > 0
-  }
+  claim if result.shows_butter() { result.taste() != :perfect and Summary.of(bowl).in_pools > 0 }
 
-  whole = Summary.of(sauce)
+  whole = Summary.of(bowl)
   Serving {
     stage: if whole.split > 0 { :split } else { whole.stage() },
     is_greasy: whole.in_pools * 5 > whole.butter(),
-    has_curds: mean(sauce, it => it.curds) >= 5,
+    has_curds: mean(bowl, it => it.curds) >= 5,
     is_pooling: whole.is_pooling(),
     is_cold: whole.is_cold(),
-    lemon: Standing.of(:lemon, sauce),
-    salt: Standing.of(:salt, sauce),
+    lemon: Standing.of(:lemon, bowl),
+    salt: Standing.of(:salt, bowl),
   }
 }
 
-spec fn applies_to(fault: Fault, sauce: Bowl) -> Bool {
+spec fn applies_to(fault: Fault, bowl: Bowl) -> Bool {
   match fault {
-    :cold => sauce.patches.sum(patch => patch.mixture.warmth) / F64(patch_count) < 40.0
-    :needs_lemon => has_too_little(:lemon, sauce)
-    :too_sharp => has_too_much(:lemon, sauce)
-    :needs_salt => has_too_little(:salt, sauce)
-    :too_salty => has_too_much(:salt, sauce)
-    :not_whisked_in => is_unevenly_spread(:lemon, sauce) or is_unevenly_spread(:salt, sauce)
+    :cold => bowl.patches.sum(patch => patch.mixture.warmth) / F64(patch_count) < 40.0
+    :needs_lemon => has_too_little(:lemon, bowl)
+    :too_sharp => has_too_much(:lemon, bowl)
+    :needs_salt => has_too_little(:salt, bowl)
+    :too_salty => has_too_much(:salt, bowl)
+    :not_whisked_in => is_unevenly_spread(:lemon, bowl) or is_unevenly_spread(:salt, bowl)
   }
 }
 

@@ -7,12 +7,12 @@ fn served(now: Kitchen) -> (Taste, List<Fault>) {
 }
 
 test "a seasoned sauce is done right under 10 g of butter, and not under a unit more" {
-  var sauce = seasoned().bowl
-  sauce.melt(10_001)
-  sauce.pour(10_000 - Summary.of(sauce).in_pools)
-  expect Serving.of(sauce).taste() == :perfect
-  sauce.pour(1)
-  expect Serving.of(sauce).taste() == :buttery
+  var bowl = seasoned().bowl
+  bowl.melt(10_001)
+  bowl.pour(10_000 - Summary.of(bowl).in_pools)
+  expect Serving.of(bowl).taste() == :perfect
+  bowl.pour(1)
+  expect Serving.of(bowl).taste() == :buttery
 }
 
 test "pools change no verdict but those of a sauce that's done right or only unfinished" (
@@ -89,8 +89,8 @@ test "a minute off the flame leaves a seasoned sauce cold, and half a minute on 
   now.advance(:away, 15.0)
   steam = now.steam
   now.advance(:away, 45.0)
-  sauce = Summary.of(now.bowl)
-  expect sauce.warmth.is_near(25.0, 1.0) and sauce.stage() == :peaks and now.steam == steam
+  summary = Summary.of(now.bowl)
+  expect summary.warmth.is_near(25.0, 1.0) and summary.stage() == :peaks and now.steam == steam
   expect served(now) == (:unfinished, [:cold])
 
   now.flame = :low
@@ -99,9 +99,9 @@ test "a minute off the flame leaves a seasoned sauce cold, and half a minute on 
 }
 
 test "a sauce is cold just under 40 degrees" {
-  sauce = Summary.of(Bowl())
-  expect Summary { ..sauce, warmth: 39.99 }.is_cold()
-  expect not Summary { ..sauce, warmth: 40.0 }.is_cold()
+  summary = Summary.of(Bowl())
+  expect Summary { ..summary, warmth: 39.99 }.is_cold()
+  expect not Summary { ..summary, warmth: 40.0 }.is_cold()
 }
 
 test "with no butter, seasoning isn't judged, but cold is" {
