@@ -21,7 +21,9 @@ const mirroring_lean = Vector { x: -0.32, y: -0.12 }
 pub fn Color.toward(self, other: Color, share: F64) -> Color { self + (other - self) * share }
 
 // In a string, this is the color as CSS writes it. It isn't Text, which markup refuses as a color.
-pub fn Color.css(self) -> colors.Color { colors.rgb(nearest(@red), nearest(@green), nearest(@blue)) }
+pub fn Color.css(self) -> colors.Color {
+  colors.rgb(nearest(@red), nearest(@green), nearest(@blue))
+}
 
 fn nearest(channel: F64) -> u8 { u8(channel.round().to_int_clamped(0, 255)) }
 

@@ -58,7 +58,10 @@ fn meniscus(point: Vector) -> Vector {
 fn under_grease(sauce_color: Color, lean: Vector, depth: F64, grain_fall: Vector) -> Color {
   gentleness = 1.0 / (grain_fall.length() + 0.5)
   edge = grain_fall * (-0.75 * gentleness * ramp(depth * gentleness, 0.035, 0.0))
-  sauce_color.toward(color.melted_butter.lit(lean + edge, 0.85), ramp(depth * gentleness, 0.0, 0.008))
+  sauce_color.toward(
+    color.melted_butter.lit(lean + edge, 0.85),
+    ramp(depth * gentleness, 0.0, 0.008),
+  )
 }
 
 fn under_curd(sauce_color: Color, lean: Vector, depth: F64, grain_fall: Vector) -> Color {

@@ -161,8 +161,12 @@ pub fn advice_for(now: Kitchen) -> Advice {
   if summary.butter() == 0 { :begin } else { next_step(now) }
 }
 
-// These go by the words, so they cover any advice that's added later.
-spec fn says(advice: Advice, words: Str) -> Bool { advice.detail.contains(words) }
+// These go by the words, so they cover any advice that's added later. Filtering the table has the
+// prover read it a row at a time.
+spec fn says(advice: Advice, words: Str) -> Bool {
+  Advice.all.filter(row => row.detail.contains(words)).has(advice)
+}
+
 spec fn says_to_stop(advice: Advice) -> Bool { says(advice, "Stop") or says(advice, "stop") }
 
 spec fn is_about_seasoning(advice: Advice) -> Bool {

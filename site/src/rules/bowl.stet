@@ -84,11 +84,21 @@ pub fn Bowl.pour(edit self, units: Count) {
 }
 
 pub fn Bowl.add(edit self, addition: Addition) {
+  proved require every kind: Ingredient {
+    total_of(kind, @patches) + units_in(addition, kind) <= most_units
+  }
+
+  claim never panics
   claim every kind: Ingredient {
     gain_of(kind, old @patches, @patches) == units_in(addition, kind)
   }
 
-  for ingredient in Ingredient.all {
+  for done, ingredient in Ingredient.all {
+    invariant every kind: Ingredient {
+      gain_of(kind, old @patches, @patches)
+        == (if Int(kind) < done { units_in(addition, kind) } else { 0 })
+    }
+
     units = units_in(addition, ingredient)
     if units > 0 {
       spread(edit @patches, ingredient, units, addition.warmth, addition.landing)

@@ -1,9 +1,11 @@
 // Shares an ingredient out among the patches, and gathers it up again.
-import ./bowl_specs { gain_of, has_lost, have_same_splits, robs_no_patch, total_of }
+import ./bowl_specs {
+  gain_of, has_lost, have_same_splits, no_patch_has_more_than_the_bowl, robs_no_patch, total_of,
+}
 import ./grid { Place, patch_count }
 import ./mixture { Ingredient, amount_of }
 import ./patch { Patch }
-import ./portion { Count }
+import ./portion { Count, most_units }
 
 pub fn spread(
   edit patches: [Patch],
@@ -13,6 +15,9 @@ pub fn spread(
   over: [Place],
 ) {
   require not over.is_empty()
+  proved require patches.size == patch_count
+  proved require total_of(ingredient, patches) + units <= most_units
+  claim never panics
   claim every kind: Ingredient {
     gain_of(kind, old patches, patches) == (if kind == ingredient { units } else { 0 })
   }
@@ -26,6 +31,7 @@ pub fn spread(
     }
 
     share = left / (over.size - done)
+    proof no_patch_has_more_than_the_bowl(patches, place)
     patches[place].mixture.add(ingredient, share, warmth)
     left -= share
   }
