@@ -107,6 +107,19 @@ test "a patient cook gets through each stage to quivering peaks" {
   expect text(tab, ".coach strong, #thickness") == "Quivering peaks! | 100% thick"
 }
 
+test "the first sauce in README.md goes just as it says" {
+  set_time_limit(240s)
+  tab = open_kitchen()
+  for button in ["Whisk for me", "Thread"] { tab.click(button) }
+  wait(1m)
+  expect text(tab, "#jug, #stage") == "0 g in the jug | Quivering peaks"
+  for button in ["Lemon", "Lemon", "Salt", "Salt"] { tab.click(button) }
+  wait(10s)
+  expect text(tab, ".coach span").starts_with("That's hollandaise.")
+  tab.click("Serve")
+  expect text(tab, "dialog h2") == "Eggs Benedict, done right"
+}
+
 test "a hasty cook splits the sauce, and rescues it as the page says" {
   set_time_limit(180s)
   tab = open_kitchen()
