@@ -58,6 +58,10 @@ pub type Kitchen {
   claim @counter.left(:squeeze) * dose + total_of(:lemon, @bowl.patches)
     == Addition.squeeze.spare * dose
   claim @counter.left(:pinch) * dose + total_of(:salt, @bowl.patches) == Addition.pinch.spare * dose
+  // The page and the advice go by what's left, which is just what hasn't been used.
+  claim every addition: Addition {
+    @counter.left(addition) + @counter.used(addition) == addition.spare
+  }
   // Only what has left the counter is on offer, and never for more than five seconds.
   claim if @offer is some(offer) { @counter.used(offer.addition) > 0 }
   claim if @offer is some(offer) { 1 <= offer.ticks_left <= 150 }
